@@ -1,0 +1,65 @@
+// How a performer makes up their mind about a plan.
+import ./cast { Aim, Performer }
+import ./dilemma { Plan }
+import ./powers { Powers }
+import ./troupe { Troupe }
+
+pub const love_weight = 3
+pub const like_weight = 1
+pub const hate_weight = -4
+pub const favour_weight = 3
+
+// How hard you're pressing for a plan. A plea is advice that also calls in a favour.
+pub type Pressure = silence | advice | plea
+
+// The reasons for and against a plan. `bonds` is how they feel about those they'd be working with.
+pub data Opinion { aims: Int, bonds: Int, trust: Int, favour: Int }
+
+pub fn Opinion.total(self) -> Int { @aims + @bonds + @trust + @favour }
+
+// Nobody agrees to a plan without some reason to, so a tie is a no.
+pub fn Opinion.is_yes(self) -> Bool { @total() > 0 }
+
+pub fn weight(who: Performer, aim: Aim) -> Int {
+  if aim == who.loves { return love_weight }
+  if aim == who.likes { return like_weight }
+  if aim == who.hates { hate_weight } else { 0 }
+}
+
+pub fn appeal(who: Performer, plan: Plan) -> Int { plan.aims.sum(aim => weight(who, aim)) }
+
+// The performers who hold a power that the plan needs, each named once.
+pub fn deciders(plan: Plan, powers: Powers) -> List<Performer> {
+  Performer.all.filter(who => plan.needs().any(power => powers.holder(power) == :performer(who)))
+}
+
+pub fn opinion_of(
+  who: Performer,
+  plan: Plan,
+  pressure: Pressure,
+  powers: Powers,
+  troupe: Troupe,
+) -> Opinion {
+  Opinion {
+    aims: appeal(who, plan),
+    bonds: deciders(plan, powers).sum(other => troupe.bond(who, other)),
+    trust: if pressure == :silence { 0 } else { troupe.trust(who) },
+    favour: if pressure == :plea and troupe.affection(who) > 0 { favour_weight } else { 0 },
+  }
+}
+
+// Advice is never a command, and it never backfires.
+pub proof fn advice_weighs_what_trust_does(
+  who: Performer,
+  plan: Plan,
+  powers: Powers,
+  troupe: Troupe,
+) {
+  spec alone = opinion_of(who, plan, :silence, powers, troupe)
+  spec advised = opinion_of(who, plan, :advice, powers, troupe)
+  spec begged = opinion_of(who, plan, :plea, powers, troupe)
+  claim advised.total() == alone.total() + troupe.trust(who)
+  claim if alone.is_yes() { advised.is_yes() }
+  claim if advised.is_yes() { begged.is_yes() }
+  claim if troupe.trust(who) == 0 and troupe.affection(who) == 0 { begged == alone }
+}
