@@ -1,5 +1,5 @@
 // How a performer makes up their mind about a plan.
-import ./cast { Aim, Performer }
+import ./cast { Aim, Performer, Power }
 import ./dilemma { Plan }
 import ./powers { Powers }
 import ./troupe { Troupe }
@@ -30,7 +30,13 @@ pub fn appeal(who: Performer, plan: Plan) -> Int { plan.aims.sum(aim => weight(w
 
 // The performers who hold a power that the plan needs, each named once.
 pub fn deciders(plan: Plan, powers: Powers) -> List<Performer> {
-  Performer.all.filter(who => plan.needs().any(power => powers.holder(power) == :performer(who)))
+  claim every who: Performer {
+    result.has(who) == any power: Power {
+      plan.requires(power) and powers.holder(power) == :performer(who)
+    }
+  }
+
+  Performer.all.filter(who => powers.holds_any(:performer(who), plan.needs()))
 }
 
 pub fn opinion_of(

@@ -30,6 +30,12 @@ pub fn Powers.held_by(self, holder: Holder) -> List<Power> {
   Power.all.filter(power => @holder(power) == holder)
 }
 
+pub fn Powers.holds_any(self, holder: Holder, wanted: [Power]) -> Bool {
+  claim result == any power: Power { wanted.has(power) and @holder(power) == holder }
+
+  wanted.any(power => @holder(power) == holder)
+}
+
 pub fn Powers.gift_count(self) -> Int { Power.all.count(power => not @is_yours(power)) }
 
 pub fn Powers.give(edit self, power: Power, heir: Performer) {

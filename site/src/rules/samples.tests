@@ -1,8 +1,10 @@
 // A small dilemma for the rules' tests, so that they don't depend on the story.
 import ./cast { Aim, Performer, Power }
 import ./dilemma { Dilemma, Outcome, Plan }
-import ./fortunes { Effect }
+import ./fortunes { Effect, Fortunes }
+import ./meeting { Meeting, Stance }
 import ./powers { Powers }
+import ./troupe { Troupe }
 
 fn plan(lead: Power, partners: List<Power>, aims: List<Aim>, effect: Effect) -> Plan {
   Plan { label: "", lead, partners, aims, outcome: Outcome { effect, story: "" } }
@@ -25,4 +27,9 @@ pub fn given(gifts: [(Power, Performer)]) -> Powers {
   var powers = Powers()
   for (power, heir) in gifts { powers.give(power, heir) }
   powers
+}
+
+pub fn flood_meeting(gifts: [(Power, Performer)], stance: Stance) -> Meeting {
+  fortunes = Fortunes { cash: 3, renown: 5, spirits: 5 }
+  Meeting { dilemma: flood(), powers: given(gifts), troupe: Troupe(), fortunes, stance }
 }

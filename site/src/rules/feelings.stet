@@ -1,0 +1,77 @@
+// How a meeting, an evening or a gift changes the way that people feel.
+import ./cast { Performer, Power }
+import ./dilemma { Choice }
+import ./meeting { Meeting }
+import ./opinion { appeal }
+import ./troupe { Troupe, pairs }
+
+// A plan has to appeal this strongly, one way or the other, to change anyone's trust in you.
+const strong_appeal = 2
+
+// You spend an evening with one performer, or bring two together over supper.
+pub type Evening = visit(Performer) | supper(Performer, Performer)
+
+pub fn after_meeting(meeting: Meeting) -> Troupe {
+  var troupe = meeting.troupe
+  if meeting.stance is :pleading(choice) {
+    for who in meeting.deciders(choice) { troupe.shift_affection(who, -1) }
+  }
+
+  for choice in meeting.failures() { resent_refusal(edit troupe, meeting, choice) }
+  if meeting.verdict() is :carried(choice) {
+    if meeting.is_backed(choice) { judge_your_advice(edit troupe, meeting, choice) }
+    if meeting.stance == :quiet { grow_together(edit troupe, meeting.deciders(choice)) }
+  }
+
+  troupe
+}
+
+// A performer who wanted their plan holds it against whoever stopped it.
+fn resent_refusal(edit troupe: Troupe, meeting: Meeting, choice: Choice) {
+  :performer(leader) = meeting.powers.holder(meeting.plan(choice).lead) else return
+  if not meeting.opinion(leader, choice).is_yes() { return }
+  for objector in meeting.objectors(choice) { troupe.shift_bond(leader, objector, -1) }
+  if meeting.refused.has(choice) { troupe.shift_trust(leader, -1) }
+}
+
+// Everyone judges you by the plans that you get carried, whether or not they had a say.
+fn judge_your_advice(edit troupe: Troupe, meeting: Meeting, choice: Choice) {
+  for who in Performer.all {
+    feeling = appeal(who, meeting.plan(choice))
+    if feeling >= strong_appeal { troupe.shift_trust(who, 1) }
+    if feeling <= -strong_appeal { troupe.shift_trust(who, -1) }
+  }
+}
+
+// Those who were left to decide, and did, think better of you and of each other.
+fn grow_together(edit troupe: Troupe, deciders: [Performer]) {
+  for who in deciders { troupe.shift_trust(who, 1) }
+  for (one, other) in pairs() {
+    if deciders.has(one) and deciders.has(other) { troupe.shift_bond(one, other, 1) }
+  }
+}
+
+pub fn after_evening(take troupe: Troupe, evening: Evening) -> Troupe {
+  match evening {
+    :visit(who) => {
+      troupe.shift_trust(who, 1)
+      troupe.shift_affection(who, 1)
+    }
+    :supper(one, other) => troupe.shift_bond(one, other, 2)
+  }
+
+  troupe
+}
+
+// The heir is grateful, and anyone else who had set their heart on that power is sore at you both.
+pub fn after_gift(take troupe: Troupe, power: Power, heir: Performer) -> Troupe {
+  troupe.shift_trust(heir, 1)
+  if heir.wish == power { troupe.shift_affection(heir, 1) }
+  for rival in Performer.all {
+    if rival == heir or rival.wish != power { continue }
+    troupe.shift_trust(rival, -1)
+    troupe.shift_bond(rival, heir, -1)
+  }
+
+  troupe
+}

@@ -1,0 +1,133 @@
+// A meeting settles one dilemma. Plans are heard in turn, and the first to win the consent of every
+// power that it needs is carried out.
+import ./cast { Performer, Power }
+import ./dilemma { Choice, Dilemma, Outcome, Plan }
+import ./fortunes { Fortunes }
+import ./opinion { Opinion, Pressure, deciders, opinion_of }
+import ./powers { Powers }
+import ./troupe { Troupe }
+
+// What you said when the meeting began.
+pub type Stance = quiet | backing(Choice) | pleading(Choice)
+
+// A plan is awaiting when the performers have all agreed to it, and it needs your consent too.
+pub type Verdict = carried(Choice) | awaiting(Choice) | deadlock
+
+// All that a meeting depends on. `granted` and `refused` are your answers when you were asked.
+pub data Meeting {
+  dilemma: Dilemma,
+  powers: Powers,
+  troupe: Troupe,
+  fortunes: Fortunes,
+  stance: Stance = :quiet,
+  granted: Choice? = none,
+  refused: List<Choice> = [],
+}
+
+pub fn Meeting.plan(self, choice: Choice) -> read Plan { @dilemma.plan(choice) }
+
+pub fn Meeting.pressure(self, choice: Choice) -> Pressure {
+  match @stance {
+    :backing(backed) if backed == choice => :advice
+    :pleading(backed) if backed == choice => :plea
+    else => :silence
+  }
+}
+
+pub fn Meeting.is_backed(self, choice: Choice) -> Bool { @pressure(choice) != :silence }
+
+pub fn Meeting.opinion(self, who: Performer, choice: Choice) -> Opinion {
+  opinion_of(who, @plan(choice), @pressure(choice), @powers, @troupe)
+}
+
+pub fn Meeting.deciders(self, choice: Choice) -> List<Performer> {
+  deciders(@plan(choice), @powers)
+}
+
+pub fn Meeting.objectors(self, choice: Choice) -> List<Performer> {
+  claim result.is_empty() == every who in @deciders(choice) { @opinion(who, choice).is_yes() }
+
+  @deciders(choice).filter(who => not @opinion(who, choice).is_yes())
+}
+
+pub fn Meeting.needs_you(self, choice: Choice) -> Bool {
+  @powers.holds_any(:ringmaster, @plan(choice).needs())
+}
+
+pub fn Meeting.is_affordable(self, choice: Choice) -> Bool {
+  @fortunes.can_afford(@plan(choice).outcome.effect)
+}
+
+// A plan that only you could put forward isn't heard unless you do.
+pub fn Meeting.is_on_agenda(self, choice: Choice) -> Bool {
+  @is_affordable(choice) and (@is_backed(choice) or not @powers.is_yours(@plan(choice).lead))
+}
+
+// Your own order or plea is heard first. After that, whoever is keenest on their plan speaks next.
+fn Meeting.place(self, choice: Choice) -> (Int, Int) {
+  match @powers.holder(@plan(choice).lead) {
+    :performer(leader) if @pressure(choice) != :plea => (1, -@opinion(leader, choice).total())
+    else => (0, 0)
+  }
+}
+
+pub fn Meeting.agenda(self) -> List<Choice> {
+  claim every choice: Choice { result.has(choice) == @is_on_agenda(choice) }
+
+  Choice.all.filter(choice => @is_on_agenda(choice)).sorted_by(choice => @place(choice))
+}
+
+// Whether this power's holder has agreed to the plan. You agree only by saying so.
+pub spec fn consents(meeting: Meeting, power: Power, choice: Choice) -> Bool {
+  match meeting.powers.holder(power) {
+    :performer(who) => meeting.opinion(who, choice).total() > 0
+    :ringmaster => not meeting.refused.has(choice)
+      and (meeting.stance == :backing(choice)
+        or meeting.stance == :pleading(choice)
+        or meeting.granted == choice)
+  }
+}
+
+pub spec fn has_consent(meeting: Meeting, choice: Choice) -> Bool {
+  spec plan = meeting.plan(choice)
+  every power: Power {
+    if power == plan.lead or plan.partners.has(power) { consents(meeting, power, choice) }
+  }
+}
+
+fn Meeting.is_blocked(self, choice: Choice) -> Bool {
+  claim if has_consent(self, choice) { result == @refused.has(choice) }
+
+  @refused.has(choice) or not @objectors(choice).is_empty()
+}
+
+pub fn Meeting.verdict(self) -> Verdict {
+  claim if result is :carried(choice) { has_consent(self, choice) and @is_affordable(choice) }
+  claim if result is :awaiting(choice) { @needs_you(choice) and not @refused.has(choice) }
+
+  // Without this, a troupe that never agreed to anything would keep the rule of consent.
+  claim if result == :deadlock {
+    every choice: Choice {
+      not (@is_on_agenda(choice) and has_consent(self, choice)) or @refused.has(choice)
+    }
+  }
+
+  choice = @agenda().first_where(choice => not @is_blocked(choice)) else return :deadlock
+  has_your_word = @is_backed(choice) or @granted == choice
+  if @needs_you(choice) and not has_your_word { :awaiting(choice) } else { :carried(choice) }
+}
+
+// The plans that were heard and turned down before the meeting reached its verdict.
+pub fn Meeting.failures(self) -> List<Choice> {
+  agenda = @agenda()
+  agenda[..agenda.find_where(choice => not @is_blocked(choice)) else agenda.size]
+}
+
+// What came of the meeting, or none if it's still waiting for you.
+pub fn Meeting.outcome(self) -> Outcome? {
+  match @verdict() {
+    :carried(choice) => @plan(choice).outcome
+    :deadlock => @dilemma.deadlock
+    :awaiting(_) => none
+  }
+}

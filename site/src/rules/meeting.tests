@@ -1,0 +1,38 @@
+import ./samples { flood_meeting }
+
+test "with every power in hand, your order stands and your silence does nothing" {
+  expect flood_meeting([], :backing(:second)).verdict() == :carried(:second)
+  expect flood_meeting([], :quiet).verdict() == :deadlock
+}
+
+test "one holder can stop your order, and the troupe then hears its own plans" {
+  meeting = flood_meeting([(:safety, :bruno), (:megaphone, :pim)], :backing(:first))
+  expect meeting.objectors(:first) == [Performer.bruno]
+  expect meeting.failures() == [Choice.first]
+  expect meeting.verdict() == :carried(:third)
+}
+
+test "the keenest holder speaks first, so advice can go unheard where a plea doesn't" {
+  gifts: List<(Power, Performer)> = [(:route, :odile), (:megaphone, :pim)]
+  expect flood_meeting(gifts, :backing(:first)).verdict() == :carried(:third)
+  expect flood_meeting(gifts, :pleading(:first)).verdict() == :carried(:first)
+}
+
+test "a plan that needs your power waits for your answer" {
+  meeting = flood_meeting([(:tent, :odile)], :quiet)
+  expect meeting.verdict() == :awaiting(:second) and meeting.outcome() is none
+  expect Meeting { ..meeting, granted: :second }.verdict() == :carried(:second)
+  expect Meeting { ..meeting, refused: [:second] }.verdict() == :deadlock
+}
+
+test "backing one plan isn't consent to another" {
+  meeting = flood_meeting([(:tent, :odile), (:safety, :bruno)], :backing(:first))
+  expect meeting.verdict() == :awaiting(:second)
+}
+
+test "a plan that can't be paid for isn't heard" {
+  meeting = flood_meeting([(:route, :zofia)], :quiet)
+  poor = Meeting { ..meeting, fortunes: Fortunes { ..meeting.fortunes, cash: 2 } }
+  expect meeting.agenda() == [Choice.first]
+  expect poor.agenda().is_empty()
+}
