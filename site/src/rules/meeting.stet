@@ -1,14 +1,15 @@
 // A meeting settles one dilemma. Plans are heard in turn, and the first to win the consent of every
 // power that it needs is carried out.
-import ./cast { Performer, Power }
+import ./cast { Aim, Performer, Power }
 import ./dilemma { Choice, Dilemma, Outcome, Plan }
 import ./fortunes { Fortunes }
 import ./opinion { Opinion, Pressure, deciders, opinion_of }
 import ./powers { Powers }
 import ./troupe { Troupe }
 
-// What you said when the meeting began.
-pub type Stance = quiet | backing(Choice) | pleading(Choice)
+// What you said when the meeting began. In the final show you aren't there, and they have only
+// the memory of your parting words.
+pub type Stance = quiet | backing(Choice) | pleading(Choice) | remembered(Aim)
 
 // A plan is awaiting when the performers have all agreed to it, and it needs your consent too.
 pub type Verdict = carried(Choice) | awaiting(Choice) | deadlock
@@ -30,11 +31,14 @@ pub fn Meeting.pressure(self, choice: Choice) -> Pressure {
   match @stance {
     :backing(backed) if backed == choice => :advice
     :pleading(backed) if backed == choice => :plea
+    :remembered(aim) if @plan(choice).aims.has(aim) => :advice
     else => :silence
   }
 }
 
-pub fn Meeting.is_backed(self, choice: Choice) -> Bool { @pressure(choice) != :silence }
+pub fn Meeting.is_backed(self, choice: Choice) -> Bool {
+  @stance == :backing(choice) or @stance == :pleading(choice)
+}
 
 pub fn Meeting.opinion(self, who: Performer, choice: Choice) -> Opinion {
   opinion_of(who, @plan(choice), @pressure(choice), @powers, @troupe)

@@ -1,9 +1,10 @@
 // A small dilemma for the rules' tests, so that they don't depend on the story.
 import ./cast { Aim, Performer, Power }
-import ./dilemma { Dilemma, Outcome, Plan }
+import ./dilemma { Choice, Dilemma, Outcome, Plan }
 import ./fortunes { Effect, Fortunes }
 import ./meeting { Meeting, Stance }
 import ./powers { Powers }
+import ./season { Move, Season }
 import ./troupe { Troupe }
 
 fn plan(lead: Power, partners: List<Power>, aims: List<Aim>, effect: Effect) -> Plan {
@@ -32,4 +33,26 @@ pub fn given(gifts: [(Power, Performer)]) -> Powers {
 pub fn flood_meeting(gifts: [(Power, Performer)], stance: Stance) -> Meeting {
   fortunes = Fortunes { cash: 3, renown: 5, spirits: 5 }
   Meeting { dilemma: flood(), powers: given(gifts), troupe: Troupe(), fortunes, stance }
+}
+
+pub fn flood_season() -> Season { Season(List.filled(20, flood())) }
+
+pub fn every_move() -> List<Move> {
+  var moves: List<Move> = [:keep_quiet, :consent, :refuse, :carry_on]
+  for choice in Choice.all {
+    moves.extend([:order(choice), :advise(choice), :plead(choice)])
+  }
+
+  for aim in Aim.all { moves.push(:part_with(aim)) }
+  for who in Performer.all {
+    moves.push(:spend(:visit(who)))
+    for other in Performer.all { moves.push(:spend(:supper(who, other))) }
+    for power in Power.all { moves.push(:give(power, who)) }
+  }
+
+  moves
+}
+
+pub fn allowed_moves(season: Season) -> List<Move> {
+  every_move().filter(move => season.allows(move))
 }

@@ -1,0 +1,241 @@
+// A whole game: eight towns, each with two dilemmas, an evening and a gift, and then the final
+// show.
+import ./cast { Aim, Performer, Power }
+import ./dilemma { Choice, Dilemma }
+import ./feelings { Evening, after_evening, after_gift, after_meeting }
+import ./fortunes { Fortunes }
+import ./meeting { Meeting, Stance, has_consent }
+import ./night { night_effect }
+import ./powers { Powers, keeps_gifts }
+import ./troupe { Troupe }
+
+pub const town_count = 8
+pub const dilemmas_per_town = 2
+pub const tour_length = town_count * dilemmas_per_town
+pub const act_count = 4
+
+// The tour's dilemmas in order, and then the acts of the final show.
+pub type Script = List<Dilemma> where it.size == tour_length + act_count
+
+pub type Phase =
+  | deciding
+  | asked(Meeting)
+  | settled
+  | evening
+  | handover(Evening)
+  | farewell
+  | finale(Aim)
+  | over
+
+pub type Move =
+  | order(Choice)
+  | advise(Choice)
+  | plead(Choice)
+  | keep_quiet
+  | consent
+  | refuse
+  | carry_on
+  | spend(Evening)
+  | give(Power, Performer)
+  | part_with(Aim)
+
+pub data Gift { power: Power, heir: Performer }
+pub data NotAllowed {}
+
+pub type Season {
+  script: Script,
+  pub readonly powers: Powers,
+  pub readonly troupe: Troupe,
+  pub readonly fortunes: Fortunes,
+  pub readonly phase: Phase = :deciding,
+  pub readonly meetings: List<Meeting> = [],
+  pub readonly gifts: List<Gift> = [],
+}
+  claim every method { keeps_gifts(old @powers, @powers) }
+  claim is_on_schedule(@phase, @powers.gift_count(), @meetings.size)
+  claim if @phase is :asked(meeting) {
+    meeting.powers == @powers and meeting.troupe == @troupe and meeting.stance is not :remembered(_)
+  }
+
+// One power goes for each town. There's no reaching the next town's dilemmas without that gift, and
+// no reaching the final show with a power in hand.
+spec fn is_on_schedule(phase: Phase, gifts: Int, meetings: Int) -> Bool {
+  spec held_here = meetings - gifts * dilemmas_per_town
+  match phase {
+    :deciding | :asked(_) => gifts < town_count and 0 <= held_here < dilemmas_per_town
+    :settled => gifts < town_count and 0 < held_here <= dilemmas_per_town
+    :evening | :handover(_) => gifts < town_count and held_here == dilemmas_per_town
+    :farewell => gifts == town_count and held_here == 0
+    :finale(_) => gifts == town_count and 0 < held_here <= act_count
+    :over => gifts == town_count and held_here == act_count
+  }
+}
+
+pub fn Season.new(take script: Script) -> Season {
+  claim every power: Power { result.powers.is_yours(power) }
+
+  fortunes = Fortunes { cash: 7, renown: 6, spirits: 7 }
+  Season { script, powers: Powers(), troupe: Troupe(), fortunes }
+}
+
+// Towns are counted from 0, and the final show is number 8.
+pub fn Season.town(self) -> Int { @powers.gift_count() }
+
+// The meeting that the next dilemma would have, if you took this stance.
+pub fn Season.meeting(self, stance: Stance) -> Meeting {
+  dilemma = @script[@meetings.size]
+  Meeting { dilemma, powers: @powers, troupe: @troupe, fortunes: @fortunes, stance }
+}
+
+// The plans that are still yours to order.
+pub fn Season.menu(self) -> List<Choice> {
+  claim every choice: Choice {
+    result.has(choice) == @powers.is_yours(@script[@meetings.size].plan(choice).lead)
+  }
+
+  Choice.all.filter(choice => @powers.is_yours(@script[@meetings.size].plan(choice).lead))
+}
+
+fn Season.can_back(self, choice: Choice) -> Bool {
+  @phase == :deciding and @meeting(:quiet).is_affordable(choice)
+}
+
+// Those who would hear a plea for this plan, which takes some affection for you.
+pub fn Season.fond_deciders(self, choice: Choice) -> List<Performer> {
+  @meeting(:quiet).deciders(choice).filter(who => @troupe.affection(who) > 0)
+}
+
+pub fn Season.allows(self, move: Move) -> Bool {
+  claim if result and move is :order(choice) {
+    @powers.is_yours(@script[@meetings.size].plan(choice).lead)
+  }
+
+  claim if @phase is :handover(_) {
+    result == (move is :give(power, _) and @powers.is_yours(power))
+  }
+
+  claim if @phase is :finale(_) { result == (move == :carry_on) }
+
+  match move {
+    :order(choice) => @can_back(choice) and @menu().has(choice)
+    :advise(choice) => @can_back(choice) and not @menu().has(choice)
+    :plead(choice) => @can_back(choice) and not @fond_deciders(choice).is_empty()
+    :keep_quiet => @phase == :deciding
+    :consent | :refuse => @phase is :asked(_)
+    :carry_on => @phase is :settled | :finale(_)
+    :spend(:visit(_)) => @phase == :evening
+    :spend(:supper(one, other)) => @phase == :evening and one != other
+    :give(power, _) => @phase is :handover(_) and @powers.is_yours(power)
+    :part_with(_) => @phase == :farewell
+  }
+}
+
+pub fn Season.play(edit self, move: Move) {
+  claim succeeds == old @allows(move)
+  claim if fails { identical(self, old self) }
+  claim if succeeds and move is :give(power, heir) { @powers.holder(power) == :performer(heir) }
+  claim move is :give(_, _) or @powers == old @powers
+
+  // The circus's fortunes change only by a meeting's outcome, or by the night's takings.
+  claim if @meetings.size == old @meetings.size {
+    @fortunes == old @fortunes or (old @phase == :settled and @phase == :evening)
+  } else {
+    @meetings.last() is some(meeting)
+      and is_faithful(old self, move, meeting)
+      and is_carried_out(meeting, old @fortunes, @fortunes)
+  }
+
+  claim if succeeds and @phase is :asked(meeting) { is_faithful(old self, move, meeting) }
+
+  if not @allows(move) { fail NotAllowed {} }
+  match move {
+    :order(choice) | :advise(choice) => @hold(@meeting(:backing(choice)))
+    :plead(choice) => @hold(@meeting(:pleading(choice)))
+    :keep_quiet => @hold(@meeting(:quiet))
+    :consent | :refuse => @hold(@answered(move == :consent))
+    :carry_on => @carry_on()
+    :spend(evening) => {
+      @troupe = after_evening(@troupe, evening)
+      @phase = :handover(evening)
+    }
+    :give(power, heir) => @give(power, heir)
+    :part_with(aim) => @hold(@meeting(:remembered(aim)))
+  }
+}
+
+// You say yes to a plan by backing it when its meeting begins, or by consenting when you're asked.
+spec fn says_yes(phase: Phase, move: Move, choice: Choice) -> Bool {
+  match phase {
+    :asked(earlier) =>
+      earlier.is_backed(choice) or (move == :consent and earlier.verdict() == :awaiting(choice))
+    else => move == :order(choice) or move == :advise(choice) or move == :plead(choice)
+  }
+}
+
+// The meeting is among the real holders, and puts no words in your mouth.
+spec fn is_faithful(season: Season, move: Move, meeting: Meeting) -> Bool {
+  meeting.powers == season.powers and meeting.troupe == season.troupe and every choice: Choice {
+    if meeting.is_backed(choice) or meeting.granted == choice {
+      says_yes(season.phase, move, choice)
+    }
+  }
+}
+
+// The outcome had the consent that it needed, and the fortunes moved by just its effect.
+spec fn is_carried_out(meeting: Meeting, before: Fortunes, after: Fortunes) -> Bool {
+  match meeting.verdict() {
+    :carried(choice) =>
+      has_consent(meeting, choice) and after == before.after(meeting.plan(choice).outcome.effect)
+    :deadlock => after == before.after(meeting.dilemma.deadlock.effect)
+    :awaiting(_) => false
+  }
+}
+
+// The meeting that's waiting for you, with your answer in it.
+fn Season.answered(self, agrees: Bool) -> Meeting {
+  :asked(meeting) = @phase else panic("nobody has asked")
+  :awaiting(choice) = meeting.verdict() else panic("the meeting isn't waiting")
+  if agrees { return Meeting { ..meeting, granted: choice } }
+  Meeting { ..meeting, granted: none, refused: meeting.refused + [choice] }
+}
+
+fn Season.hold(edit self, meeting: Meeting) {
+  proved require meeting.powers == @powers and meeting.troupe == @troupe
+  proved require if meeting.stance is :remembered(_) {
+    @phase is :farewell | :finale(_) and @meetings.size < @script.size
+  } else {
+    @phase is :deciding | :asked(_)
+  }
+
+  outcome = meeting.outcome() else {
+    @phase = :asked(meeting)
+    return
+  }
+
+  @fortunes = @fortunes.after(outcome.effect)
+  @troupe = after_meeting(meeting)
+  @meetings.push(meeting)
+  @phase = if meeting.stance is :remembered(aim) { :finale(aim) } else { :settled }
+}
+
+fn Season.carry_on(edit self) {
+  proved require @phase is :settled | :finale(_)
+
+  if @phase is :finale(aim) {
+    if @meetings.size == @script.size { @phase = :over } else { @hold(@meeting(:remembered(aim))) }
+  } else if @meetings.size % dilemmas_per_town == 0 {
+    @fortunes = @fortunes.after(night_effect(@fortunes.renown, @powers))
+    @phase = :evening
+  } else {
+    @phase = :deciding
+  }
+}
+
+fn Season.give(edit self, power: Power, heir: Performer) {
+  proved require @phase is :handover(_)
+
+  @powers.give(power, heir) catch _ { panic("the power isn't yours") }
+  @troupe = after_gift(@troupe, power, heir)
+  @gifts.push(Gift { power, heir })
+  @phase = if @powers.gift_count() == town_count { :farewell } else { :deciding }
+}
