@@ -25,6 +25,8 @@ pub fn Effect.on(self, gauge: Gauge) -> Int {
   }
 }
 
+pub fn Effect.net(self) -> Int { @cash + @renown + @spirits }
+
 pub fn Fortunes.level(self, gauge: Gauge) -> Int {
   match gauge {
     :cash => @cash
