@@ -3,8 +3,8 @@ import ./cast { Performer }
 import ./fortunes { Effect, Level }
 import ./powers { Powers }
 
-pub const wages = 2
-pub const renown_per_coin = 4
+pub const wages = 3
+pub const renown_per_coin = 5
 
 // A performer can carry this many powers. Each one more wears on everybody's spirits.
 pub const fair_load = 2

@@ -74,7 +74,7 @@ spec fn is_on_schedule(phase: Phase, gifts: Int, meetings: Int) -> Bool {
 pub fn Season.new(take script: Script) -> Season {
   claim every power: Power { result.powers.is_yours(power) }
 
-  fortunes = Fortunes { cash: 7, renown: 6, spirits: 7 }
+  fortunes = Fortunes { cash: 8, renown: 6, spirits: 7 }
   Season { script, powers: Powers(), troupe: Troupe(), fortunes }
 }
 

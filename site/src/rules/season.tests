@@ -12,7 +12,7 @@ const first_town: List<Move> = [:order(:first), :carry_on, :order(:second), :car
 test "a town's fortunes are its two outcomes, and the takings less wages" {
   season = after(first_town)
   expect season.phase == :evening
-  expect season.fortunes == Fortunes { cash: 7 - 3 + 2 - 2, renown: 10, spirits: 8 }
+  expect season.fortunes == Fortunes { cash: 8 - 3 + 2 - 3, renown: 10, spirits: 8 }
 }
 
 test "there's no leaving town without a gift" {
@@ -46,7 +46,7 @@ test "a third power in one pair of hands lowers spirits every night" {
   for power in [Power.route, :tent] { powers.give(power, :kit) }
   expect night_effect(7, powers).spirits == 0
   powers.give(:bill, :kit)
-  expect night_effect(7, powers).spirits == -1 and night_effect(7, powers).cash == -1
+  expect night_effect(7, powers).spirits == -1 and night_effect(7, powers).cash == -2
 }
 
 test "however it's played, a season reaches its end with eight gifts" (seed: u16) {
