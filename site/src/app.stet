@@ -1,14 +1,18 @@
-import ./art/company { Company, describe }
-import ./rules/powers { Powers }
+// The page: the circus on one side, and the story so far on the other.
+import widgets/tooltips
+import ./game
+import ./screens/route { Route }
+import ./screens/stage { Stage }
 
 view Page() {
-  live powers = Powers()
-
-  <main class="light">
-    <h1>"The Ringmaster Steps Down"</h1>
-    <svg class="scene" viewBox="0 0 800 460" role="img" aria-label={describe(@powers)}>
-      <rect width="800" height="460" fill="#8fb8c9"/>
-      <Company powers={@powers} moods={[:calm, :glad, :cross, :glad, :calm, :cross]} lit={[:tent]}/>
-    </svg>
-  </main>
+  <div class="page light">
+    <header class="masthead">
+      <h1>"The Ringmaster Steps Down"</h1>
+      <Route town={game.season.town()}/>
+    </header>
+    <main class="spread">
+      <section class="stage sheet" aria-label="The circus"><Stage season={game.season}/></section>
+    </main>
+    <tooltips.Tooltips/>
+  </div>
 }
