@@ -18,11 +18,20 @@
   --font-story: "Iowan Old Style", Charter, Georgia, "Liberation Serif", serif;
 }
 
-body {
-  background: radial-gradient(ellipse at 50% 0, #3a2c55, var(--night) 70%) fixed var(--night);
+html { background: var(--night); }
+
+.page {
+  min-height: 100dvh;
+  padding: 0 max(1.25rem, 50% - 43rem) 1.25rem;
+  background: radial-gradient(ellipse at 50% 0, #3a2c55, var(--night) 70%);
+  color: var(--ink);
 }
 
-.page { max-width: 86rem; margin: 0 auto; padding: 0 1.25rem 1.25rem; color: var(--ink); }
+h1, h2, h3, h4, p { margin: 0; }
+h1, h2 { font-family: var(--font-heading); font-weight: 700; }
+button { font-weight: 600; }
+button:not(.primary, .danger, .ghost, [role="tab"]) { border: 1px solid #a8946c; background: var(--paper-bright); }
+button:not(.primary, .danger, .ghost, [role="tab"]):hover { border-color: var(--ink); }
 
 .masthead {
   display: flex;
@@ -45,6 +54,40 @@ body {
 
 .sheet { overflow: hidden; border-radius: 10px; background: var(--paper); box-shadow: 0 6px 24px #0006; }
 .stage { grid-area: stage; }
+.story { grid-area: story; align-self: stretch; }
+
+/* An awning hangs along the top of the story. */
+.story::before {
+  content: "";
+  display: block;
+  height: 22px;
+  background: repeating-linear-gradient(90deg, var(--red) 0 28px, #f0dcb4 28px 56px);
+  mask: radial-gradient(14px 12px at 14px 10px, #000 96%, #0000) 0 0 / 28px 22px,
+    linear-gradient(#000 0 0) 0 0 / 100% 10px no-repeat;
+}
+
+.screen { display: grid; gap: 0.7rem; padding: 0.8rem clamp(0.8rem, 2.5vw, 1.5rem) 1.1rem; animation: arrive 0.35s; }
+.screen h2 { color: var(--red); font-size: 1.65rem; line-height: 1.15; outline: none; }
+
+@keyframes arrive {
+  from { opacity: 0; transform: translateY(6px); }
+}
+
+.screen .kicker, .divider {
+  color: var(--faded);
+  font: 700 0.74rem/1.6 var(--font-sans);
+  letter-spacing: 0.09em;
+  text-transform: uppercase;
+}
+
+.divider { display: flex; align-items: center; gap: 0.6rem; }
+.divider::after { content: ""; flex: 1; border-top: 1px solid var(--rule); }
+.prose { font: 1.12rem/1.45 var(--font-story); }
+.aside { color: var(--faded); font-size: 0.9rem; }
+.actions { display: flex; flex-wrap: wrap; align-items: center; justify-content: end; gap: 0.6rem; }
+.actions > p { display: flex; flex-wrap: wrap; align-items: center; gap: 0 0.5rem; margin-right: auto; }
+.aim { padding: 0 0.5em; border-radius: 1em; background: #efe2c4; font-size: 0.8rem; }
+.heart { color: var(--red); fill: currentColor; }
 
 @media (max-width: 900px) {
   .page { padding-inline: 0.5rem; }

@@ -3,6 +3,7 @@ import widgets/tooltips
 import ./game
 import ./screens/route { Route }
 import ./screens/stage { Stage }
+import ./screens/story { Story }
 
 view Page() {
   <div class="page light">
@@ -12,6 +13,9 @@ view Page() {
     </header>
     <main class="spread">
       <section class="stage sheet" aria-label="The circus"><Stage season={game.season}/></section>
+      <section class="story sheet" aria-label="The story">
+        <Story key={game.turn} season={game.season}/>
+      </section>
     </main>
     <tooltips.Tooltips/>
   </div>

@@ -3,8 +3,9 @@ import icons { Icon }
 import ../art/company { Company, describe }
 import ../art/faces { Mood }
 import ../art/landscape { Landscape }
-import ../game
-import ../rules/cast { Performer }
+import ../game { Spotlight }
+import ../rules/cast { Performer, Power }
+import ../rules/dilemma { Plan }
 import ../rules/fortunes { Effect, Gauge, goal_level, top_level }
 import ../rules/opinion { appeal }
 import ../rules/season { Season, town_count }
@@ -18,8 +19,8 @@ pub view Stage(season: Season) {
     />
     <Company
       powers={season.powers}
-      moods={Performer.all.map(who => mood(season, who))}
-      lit={game.spotlight}
+      moods={Performer.all.map(who => mood(season, game.spotlight, who))}
+      lit={lit_powers(game.spotlight)}
     />
   </svg>
   <dl class="gauges">
@@ -29,12 +30,25 @@ pub view Stage(season: Season) {
   </dl>
 }
 
-// Just after a meeting, faces show what people made of it. Otherwise they show their trust in you.
-fn mood(season: Season, who: Performer) -> Mood {
+fn lit_powers(spotlight: Spotlight) -> List<Power> {
+  match spotlight {
+    :off => []
+    :on_plan(plan) => plan.needs()
+    :on_power(power) => [power]
+  }
+}
+
+fn reaction(who: Performer, plan: Plan) -> Mood {
+  feeling = appeal(who, plan)
+  if feeling > 0 { :glad } else if feeling < 0 { :cross } else { :calm }
+}
+
+// Faces show what people make of a plan, if there's one to look at, or else their trust in you.
+fn mood(season: Season, spotlight: Spotlight, who: Performer) -> Mood {
+  if spotlight is :on_plan(plan) { return reaction(who, plan) }
   if season.phase == :settled and season.meetings.last() is some(meeting) {
     :carried(choice) = meeting.verdict() else return :cross
-    feeling = appeal(who, meeting.plan(choice))
-    return if feeling > 0 { :glad } else if feeling < 0 { :cross } else { :calm }
+    return reaction(who, meeting.plan(choice))
   }
 
   match season.troupe.trust(who) {

@@ -1,0 +1,42 @@
+section { display: grid; gap: 0.5rem; }
+
+.plan {
+  display: grid;
+  grid-template: "label buttons" "terms buttons" "needs needs" / 1fr auto;
+  gap: 0.25rem 0.6rem;
+  padding: 0.65rem 0.85rem;
+  border: 1px solid var(--rule);
+  border-radius: 8px;
+  background: var(--paper-bright);
+  transition: border-color 0.2s;
+}
+
+.others .plan { border: 1px dashed #b9a57c; background: none; }
+.plan:hover, .plan:focus-within { border-color: var(--ink); }
+h4 { grid-area: label; font: 700 1.1rem/1.25 var(--font-story); }
+.terms { grid-area: terms; display: flex; flex-wrap: wrap; align-items: center; gap: 0.3rem; }
+.terms > .aim:nth-child(2) { margin-right: 0.4rem; }
+.buttons { grid-area: buttons; display: flex; align-items: start; gap: 0.4rem; }
+
+.needs {
+  grid-area: needs;
+  display: flex;
+  flex-wrap: wrap;
+  gap: 0.3rem 1.1rem;
+  margin: 0.2rem 0 0;
+  padding: 0;
+  list-style: none;
+}
+
+.needs li { display: flex; align-items: center; gap: 0.4rem; margin: 0; line-height: 1.15; }
+.needs b { display: block; font-size: 0.85rem; }
+.needs small { display: block; color: var(--faded); font-size: 0.82rem; }
+.needs [data-leaning="willing"] { color: var(--good); }
+.needs [data-leaning^="needs"] { color: #8a5a00; }
+.needs [data-leaning="unmoved"] { color: var(--bad); }
+
+@media (max-width: 560px) {
+  .plan { grid-template: "label" "terms" "needs" "buttons" / 1fr; }
+  .buttons { margin-top: 0.3rem; }
+  .buttons :global(button) { flex: 1; }
+}

@@ -1,0 +1,113 @@
+// A dilemma, with the plans that you can order and those that you can only advise.
+import icons { Icon }
+import ../art/balloons { Token }
+import ../game
+import ../rules/cast { Power }
+import ../rules/dilemma { Choice }
+import ../rules/leaning { Leaning, leaning }
+import ../rules/meeting { Meeting }
+import ../rules/season { Season }
+import ./parts { Heading, MoveButton, in_words }
+import ./stage { Effects }
+
+pub view Deciding(season: Season, place: Str) {
+  live meeting = season.meeting(:quiet)
+  live yours = season.menu()
+  live theirs = Choice.all.filter(choice => not @yours.has(choice))
+
+  <Heading kicker={place} title={@meeting.dilemma.title}/>
+  <p class="prose">{@meeting.dilemma.story}</p>
+  <section class="menu" aria-label="Yours to order">
+    <h3 class="divider">"Yours to order"</h3>
+    for choice in @yours {
+      <PlanCard season={season} choice={choice} is_yours={true}/>
+    }
+    if @yours.is_empty() {
+      <p class="aside">"Nothing. You've given these choices away."</p>
+    }
+  </section>
+  if not @theirs.is_empty() {
+    <section class="others" aria-label="In other hands">
+      <h3 class="divider">"In other hands"</h3>
+      for choice in @theirs {
+        <PlanCard season={season} choice={choice} is_yours={false}/>
+      }
+    </section>
+  }
+  <footer class="actions">
+    <p class="aside">
+      "If nothing is agreed: " <Effects effect={@meeting.dilemma.deadlock.effect}/>
+    </p>
+    <MoveButton move={:keep_quiet}>
+      if @theirs.is_empty() { "Do nothing" } else { "Leave it to them" }
+    </MoveButton>
+  </footer>
+}
+
+view PlanCard(season: Season, choice: Choice, is_yours: Bool) {
+  live meeting = season.meeting(:quiet)
+  live plan = @meeting.plan(choice)
+
+  <article
+    class="plan"
+    on.pointerenter={game.shine(:on_plan(@plan))}
+    on.pointerleave={game.shine(:off)}
+    on.focusin={game.shine(:on_plan(@plan))}
+    on.focusout={game.shine(:off)}
+  >
+    <h4>{@plan.label}</h4>
+    <p class="terms">
+      for aim in @plan.aims { <span class="aim">{aim.label}</span> }
+      <Effects effect={@plan.outcome.effect}/>
+    </p>
+    <ul class="needs" aria-label="Needs the consent of">
+      for power in @plan.needs() {
+        <Need meeting={@meeting} choice={choice} power={power}/>
+      }
+    </ul>
+    <div class="buttons">
+      if not @meeting.is_affordable(choice) {
+        <span class="aside">"Not enough cash"</span>
+      } else if is_yours {
+        <MoveButton move={:order(choice)} class="primary" aria-label="Order: {@plan.label}">
+          "Order"
+        </MoveButton>
+      } else {
+        <MoveButton move={:advise(choice)} aria-label="Advise: {@plan.label}">"Advise"</MoveButton>
+      }
+      if season.allows(:plead(choice)) {
+        fond = in_words(season.fond_deciders(choice).map(who => who.label))
+        <MoveButton
+          move={:plead(choice)}
+          aria-label="Plead: {@plan.label}"
+          data-tip="Be heard first, and spend a heart with {fond}"
+        >
+          <Icon name={icons.heart} class="heart"/>"Plead"
+        </MoveButton>
+      }
+    </div>
+  </article>
+}
+
+table forecast(leaning: Leaning) -> Str {
+  :willing      => "is for it"
+  :needs_advice => "will if you ask"
+  :needs_plea   => "will if you plead"
+  :unmoved      => "won't agree"
+}
+
+view Need(meeting: Meeting, choice: Choice, power: Power) {
+  <li>
+    <Token power={power}/>
+    <span>
+      <b>"{power.label} "</b>
+      match meeting.powers.holder(power) {
+        :ringmaster => <small>"yours"</small>
+        :performer(who) => {
+          lean = leaning(meeting, who, choice)
+          <small data-leaning={lean.name}>"{who.label} {forecast(lean)}"</small>
+        }
+      }
+    </span>
+  </li>
+}

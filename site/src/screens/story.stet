@@ -1,0 +1,20 @@
+// The screen for whichever part of the season has been reached.
+import ../rules/season { Season, town_count }
+import ../story/towns { Town }
+import ./deciding { Deciding }
+
+fn place_of(season: Season) -> Text {
+  town = Town.all.get(season.town()) else return "December · The final show"
+  "{town.month} · {town.label} · Town {season.town() + 1} of {town_count}"
+}
+
+pub view Story(season: Season) {
+  live place = place_of(season)
+
+  <div class="screen">
+    match season.phase {
+      :deciding => <Deciding season={season} place={@place}/>
+      else => {}
+    }
+  </div>
+}
