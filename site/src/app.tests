@@ -28,3 +28,19 @@ test "pointing at a plan lights the balloons that it needs" with test_tabs {
   tab.hover(css("h1"))
   expect tab.count(css(".balloon.lit")) == 0
 }
+
+test "an order is carried out, and the troupe judges you by it" with test_tabs {
+  tab = open_tab("/")
+  tab.click("Order: Give them a share of the takings")
+  expect tab.texts(css(".stamp")) == ["Carried"]
+  expect tab.texts(css(".result .effect")) == ["−2 Cash", "+3 Spirits"]
+  expect tab.texts(css(".level")) == ["6", "6", "10"]
+  expect tab.texts(css(".changes li"))
+    == ["Odile's trust −1", "Pim's trust +1", "Renata's trust −1", "Kit's trust +1"]
+}
+
+test "a double click makes one move" with test_tabs {
+  tab = open_tab("/")
+  tab.double_click("Do nothing")
+  expect tab.is_visible("Nothing is agreed")
+}

@@ -45,5 +45,7 @@ pub view Balloon(power: Power, at: Point, is_lit: Bool) {
 
 // A power's emblem at the size of text.
 pub view Token(power: Power) {
-  <span class="token power-{power.name}"><Icon name={emblem(power)}/></span>
+  <span class="token power-{power.name}" role="img" aria-label={power.label} data-tip={power.label}>
+    <Icon name={emblem(power)}/>
+  </span>
 }

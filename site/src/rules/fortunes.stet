@@ -45,10 +45,21 @@ pub fn Fortunes.after(self, effect: Effect) -> Fortunes {
   }
 }
 
+// What really changed, which is less than an effect promised if a gauge was near its end.
+pub fn Fortunes.change_from(self, effect: Effect) -> Effect {
+  after = @after(effect)
+  Effect {
+    cash: after.cash - @cash,
+    renown: after.renown - @renown,
+    spirits: after.spirits - @spirits,
+  }
+}
+
 test "a gauge stops at empty and at full" {
   fortunes = Fortunes { cash: 2, renown: 19, spirits: 7 }
   after = fortunes.after(Effect { cash: -3, renown: 4, spirits: -1 })
   expect after == Fortunes { cash: 0, renown: 20, spirits: 6 }
+  expect fortunes.change_from(Effect { cash: -3, renown: 4 }) == Effect { cash: -2, renown: 1 }
 }
 
 test "the last coin can be spent, but no more" {

@@ -127,6 +127,13 @@ pub fn Meeting.failures(self) -> List<Choice> {
   agenda[..agenda.find_where(choice => not @is_blocked(choice)) else agenda.size]
 }
 
+// The plan that you advised, if the meeting never got as far as hearing it.
+pub fn Meeting.unheard_advice(self) -> Choice? {
+  :backing(advised) = @stance else return none
+  (:carried(reached) | :awaiting(reached)) = @verdict() else return none
+  if advised == reached or @failures().has(advised) { none } else { advised }
+}
+
 // What came of the meeting, or none if it's still waiting for you.
 pub fn Meeting.outcome(self) -> Outcome? {
   match @verdict() {

@@ -8,13 +8,14 @@ test "with every power in hand, your order stands and your silence does nothing"
 test "one holder can stop your order, and the troupe then hears its own plans" {
   meeting = flood_meeting([(:safety, :bruno), (:megaphone, :pim)], :backing(:first))
   expect meeting.objectors(:first) == [Performer.bruno]
-  expect meeting.failures() == [Choice.first]
+  expect meeting.failures() == [Choice.first] and meeting.unheard_advice() is none
   expect meeting.verdict() == :carried(:third)
 }
 
 test "the keenest holder speaks first, so advice can go unheard where a plea doesn't" {
   gifts: List<(Power, Performer)> = [(:route, :odile), (:megaphone, :pim)]
   expect flood_meeting(gifts, :backing(:first)).verdict() == :carried(:third)
+  expect flood_meeting(gifts, :backing(:first)).unheard_advice() == :first
   expect flood_meeting(gifts, :pleading(:first)).verdict() == :carried(:first)
 }
 

@@ -20,6 +20,21 @@ pub fn Opinion.total(self) -> Int { @aims + @bonds + @trust + @favour }
 // Nobody agrees to a plan without some reason to, so a tie is a no.
 pub fn Opinion.is_yes(self) -> Bool { @total() > 0 }
 
+// The reason that tipped an opinion. The first five are for a yes, and the rest for a no.
+pub type Reason = passion | liking | friendship | trust | favour | distaste | feud | indifference
+
+pub fn Opinion.reason(self) -> Reason {
+  claim (result is :distaste | :feud | :indifference) == not @is_yes()
+
+  if not @is_yes() {
+    return if @aims < 0 { :distaste } else if @bonds < 0 { :feud } else { :indifference }
+  }
+
+  if @aims + @bonds + @trust <= 0 { return :favour }
+  if @aims + @bonds <= 0 { return :trust }
+  if @aims >= love_weight { :passion } else if @aims > 0 { :liking } else { :friendship }
+}
+
 pub fn weight(who: Performer, aim: Aim) -> Int {
   if aim == who.loves { return love_weight }
   if aim == who.likes { return like_weight }

@@ -31,3 +31,13 @@ test "a plea adds to advice only for someone who is fond of you" {
   expect opinion_of(:renata, plan, :advice, powers, troupe).total() == -2
   expect opinion_of(:renata, plan, :plea, powers, troupe).total() == 1
 }
+
+test "the reason given is the one that tipped the balance" {
+  opinions = [
+    (3, -2, 0, 0), (1, 0, 5, 0), (-1, 2, 5, 0), (3, -3, 1, 3), (-4, 0, 2, 3), (-4, -1, 1, 0),
+    (1, -2, 1, 0), (0, 0, 0, 0),
+  ]
+  reasons =
+    opinions.map(((aims, bonds, trust, favour)) => Opinion { aims, bonds, trust, favour }.reason())
+  expect reasons == Reason.all
+}

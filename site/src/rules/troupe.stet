@@ -66,6 +66,28 @@ pub fn pairs() -> List<(Performer, Performer)> {
   )
 }
 
+pub type Change =
+  | trust(Performer, Int)
+  | affection(Performer, Int)
+  | bond(Performer, Performer, Int)
+
+pub fn Troupe.changes_since(self, before: Troupe) -> List<Change> {
+  var changes = List<Change>()
+  for who in Performer.all {
+    trust = @trust(who) - before.trust(who)
+    if trust != 0 { changes.push(:trust(who, trust)) }
+    affection = @affection(who) - before.affection(who)
+    if affection != 0 { changes.push(:affection(who, affection)) }
+  }
+
+  for (one, other) in pairs() {
+    bond = @bond(one, other) - before.bond(one, other)
+    if bond != 0 { changes.push(:bond(one, other, bond)) }
+  }
+
+  changes
+}
+
 pub proof fn bonds_are_mutual(troupe: Troupe, one: Performer, other: Performer) {
   claim troupe.bond(one, other) == troupe.bond(other, one)
 }

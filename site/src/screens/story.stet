@@ -2,6 +2,7 @@
 import ../rules/season { Season, town_count }
 import ../story/towns { Town }
 import ./deciding { Deciding }
+import ./minutes { Asked, Settled }
 
 fn place_of(season: Season) -> Text {
   town = Town.all.get(season.town()) else return "December · The final show"
@@ -14,6 +15,10 @@ pub view Story(season: Season) {
   <div class="screen">
     match season.phase {
       :deciding => <Deciding season={season} place={@place}/>
+      :asked(meeting) => <Asked meeting={meeting} place={@place}/>
+      :settled => if season.meetings.last() is some(meeting) {
+        <Settled meeting={meeting} place={@place}/>
+      }
       else => {}
     }
   </div>

@@ -1,0 +1,1 @@
+.portrait { display: block; width: 100%; border-radius: 50%; background: #cfdfdc; }
