@@ -89,6 +89,27 @@ button:not(.primary, .danger, .ghost, [role="tab"]):hover { border-color: var(--
 .aim { padding: 0 0.5em; border-radius: 1em; background: #efe2c4; font-size: 0.8rem; }
 .heart { color: var(--red); fill: currentColor; }
 
+.notice { display: grid; gap: 0.3rem; padding: 0.55rem 0.85rem; border-radius: 8px; background: #f1e4c6; font-size: 0.93rem; }
+.notice .tokens { display: flex; flex-wrap: wrap; gap: 1rem; font-weight: 700; }
+.thanks { grid-template-columns: 2.4rem 1fr; align-items: center; gap: 0.6rem; padding-block: 0.35rem; }
+.thanks q { font: italic 1.02rem var(--font-story); }
+.preview { display: grid; align-content: start; gap: 0.35rem; min-height: 3.2rem; }
+.strain { color: var(--bad); }
+
+/* A picker is a grid of buttons, of which the chosen ones are pressed. */
+.picker { display: grid; grid-template-columns: repeat(4, 1fr); gap: 0.4rem; }
+.picker.people { grid-template-columns: repeat(6, 1fr); }
+.picker button { min-width: 0; height: auto; padding: 0.35rem 0.4rem; white-space: normal; }
+.picker.people button { flex-direction: column; justify-content: start; gap: 0.1rem; }
+.picker .portrait { width: 3.4rem; height: 3.4rem; }
+.picker small { color: var(--faded); font-size: 0.74rem; font-weight: 400; }
+.page .picker button[aria-pressed="true"] { border-color: var(--red); background: #ffe9b0; box-shadow: 0 0 0 2px var(--red); color: var(--ink); }
+
+@media (max-width: 560px) {
+  .picker { grid-template-columns: repeat(2, 1fr); }
+  .picker.people { grid-template-columns: repeat(3, 1fr); }
+}
+
 @media (max-width: 900px) {
   .page { padding-inline: 0.5rem; }
   .spread { grid-template: "stage" "story" "notes" / minmax(0, 1fr); }

@@ -1,4 +1,4 @@
-import test_tabs { css, open_tab }
+import test_tabs { BrowserTab, css, open_tab, role }
 
 test "the ringmaster starts with all eight balloons" with test_tabs {
   tab = open_tab("/")
@@ -43,4 +43,55 @@ test "a double click makes one move" with test_tabs {
   tab = open_tab("/")
   tab.double_click("Do nothing")
   expect tab.is_visible("Nothing is agreed")
+}
+
+// Plays the first town's dilemmas, which leaves cash at 4, renown at 9 and spirits at 10.
+fn reach_first_evening() -> BrowserTab {
+  tab = open_tab("/")
+  tab.click("Order: Give them a share of the takings")
+  tab.click("Carry on")
+  tab.click("Order: Fly a dummy in your coat, with fireworks")
+  tab.click("Carry on")
+  tab
+}
+
+fn reach_first_handover() -> BrowserTab {
+  tab = reach_first_evening()
+  tab.click("Bruno")
+  tab.click("Spend the evening with Bruno")
+  tab
+}
+
+test "the evening accounts for the takings" with test_tabs {
+  tab = reach_first_evening()
+  expect tab.texts(css(".takings p")) == ["With a renown of 9, the house paid 1. Wages came to 3."]
+  expect tab.texts(css(".takings .effect")) == ["−2 Cash"]
+  expect tab.texts(css(".level")) == ["4", "9", "10"]
+}
+
+test "an evening is for one guest or two, and a third takes the first one's stool" with test_tabs {
+  tab = reach_first_evening()
+  expect tab.is_disabled("Choose one or two guests")
+  tab.click("Pim")
+  expect tab.texts(css(".changes li")) == ["Pim's trust +1", "Pim's hearts +1"]
+  tab.click("Zofia")
+  tab.click("Renata")
+  expect tab.texts(css(".changes li")) == ["Zofia and Renata's bond +2"]
+  tab.click("Zofia")
+  expect tab.is_visible("Spend the evening with Renata")
+}
+
+test "a gift needs a power and an heir, says whom it will hurt, and moves a balloon"
+    with test_tabs {
+  tab = reach_first_handover()
+  expect tab.texts(css(".ahead .tokens > span")) == ["Animals", "Safety", "Route"]
+  tab.click(role(:button, "Purse"))
+  expect tab.is_disabled("Choose a power and an heir")
+  tab.click("Pim")
+  expect tab.texts(css(".changes li"))
+    == ["Pim's trust +1", "Pim's hearts +1", "Odile and Pim's bond −1"]
+  tab.click("Give the purse to Pim")
+  expect tab.attribute(css(".scene"), "aria-label")
+    == "You hold Hiring, Route, Safety, Bill, Tent, Animals, Megaphone. Pim holds Purse."
+  expect tab.texts(css("[aria-current]")) == ["Ferrymead"]
 }

@@ -142,3 +142,8 @@ pub fn Meeting.outcome(self) -> Outcome? {
     :awaiting(_) => none
   }
 }
+
+pub fn Meeting.fortunes_after(self) -> Fortunes {
+  outcome = @outcome() else return @fortunes
+  @fortunes.after(outcome.effect)
+}

@@ -22,7 +22,7 @@ pub type Phase =
   | asked(Meeting)
   | settled
   | evening
-  | handover(Evening)
+  | handover
   | farewell
   | finale(Aim)
   | over
@@ -49,6 +49,7 @@ pub type Season {
   pub readonly fortunes: Fortunes,
   pub readonly phase: Phase = :deciding,
   pub readonly meetings: List<Meeting> = [],
+  pub readonly evenings: List<Evening> = [],
   pub readonly gifts: List<Gift> = [],
 }
   claim every method { keeps_gifts(old @powers, @powers) }
@@ -64,7 +65,7 @@ spec fn is_on_schedule(phase: Phase, gifts: Int, meetings: Int) -> Bool {
   match phase {
     :deciding | :asked(_) => gifts < town_count and 0 <= held_here < dilemmas_per_town
     :settled => gifts < town_count and 0 < held_here <= dilemmas_per_town
-    :evening | :handover(_) => gifts < town_count and held_here == dilemmas_per_town
+    :evening | :handover => gifts < town_count and held_here == dilemmas_per_town
     :farewell => gifts == town_count and held_here == 0
     :finale(_) => gifts == town_count and 0 < held_here <= act_count
     :over => gifts == town_count and held_here == act_count
@@ -80,6 +81,15 @@ pub fn Season.new(take script: Script) -> Season {
 
 // Towns are counted from 0, and the final show is number 8.
 pub fn Season.town(self) -> Int { @powers.gift_count() }
+
+// The gift that was made by the last move, if that's what it was.
+pub fn Season.fresh_gift(self) -> Gift? {
+  if @meetings.size == @town() * dilemmas_per_town and @phase is not :asked(_) {
+    @gifts.last()
+  } else {
+    none
+  }
+}
 
 // The meeting that the next dilemma would have, if you took this stance.
 pub fn Season.meeting(self, stance: Stance) -> Meeting {
@@ -110,7 +120,7 @@ pub fn Season.allows(self, move: Move) -> Bool {
     @powers.is_yours(@script[@meetings.size].plan(choice).lead)
   }
 
-  claim if @phase is :handover(_) {
+  claim if @phase is :handover {
     result == (move is :give(power, _) and @powers.is_yours(power))
   }
 
@@ -125,7 +135,7 @@ pub fn Season.allows(self, move: Move) -> Bool {
     :carry_on => @phase is :settled | :finale(_)
     :spend(:visit(_)) => @phase == :evening
     :spend(:supper(one, other)) => @phase == :evening and one != other
-    :give(power, _) => @phase is :handover(_) and @powers.is_yours(power)
+    :give(power, _) => @phase is :handover and @powers.is_yours(power)
     :part_with(_) => @phase == :farewell
   }
 }
@@ -156,7 +166,8 @@ pub fn Season.play(edit self, move: Move) {
     :carry_on => @carry_on()
     :spend(evening) => {
       @troupe = after_evening(@troupe, evening)
-      @phase = :handover(evening)
+      @evenings.push(evening)
+      @phase = :handover
     }
     :give(power, heir) => @give(power, heir)
     :part_with(aim) => @hold(@meeting(:remembered(aim)))
@@ -232,7 +243,7 @@ fn Season.carry_on(edit self) {
 }
 
 fn Season.give(edit self, power: Power, heir: Performer) {
-  proved require @phase is :handover(_)
+  proved require @phase is :handover
 
   @powers.give(power, heir) catch _ { panic("the power isn't yours") }
   @troupe = after_gift(@troupe, power, heir)

@@ -15,7 +15,7 @@ pub view Stage(season: Season) {
   <svg class="scene" viewBox="0 0 800 460" role="img" aria-label={describe(season.powers)}>
     <Landscape
       town={Town.all[min(season.town(), town_count - 1)]}
-      is_night={season.phase is :evening | :handover(_) | :farewell}
+      is_night={season.phase is :evening | :handover | :farewell}
     />
     <Company
       powers={season.powers}

@@ -2,6 +2,8 @@
 import ../rules/season { Season, town_count }
 import ../story/towns { Town }
 import ./deciding { Deciding }
+import ./evening { Fireside }
+import ./handover { Handover, Thanks }
 import ./minutes { Asked, Settled }
 
 fn place_of(season: Season) -> Text {
@@ -13,12 +15,15 @@ pub view Story(season: Season) {
   live place = place_of(season)
 
   <div class="screen">
+    if season.fresh_gift() is some(gift) { <Thanks gift={gift}/> }
     match season.phase {
       :deciding => <Deciding season={season} place={@place}/>
       :asked(meeting) => <Asked meeting={meeting} place={@place}/>
       :settled => if season.meetings.last() is some(meeting) {
         <Settled meeting={meeting} place={@place}/>
       }
+      :evening => <Fireside season={season} place={@place}/>
+      :handover => <Handover season={season} place={@place}/>
       else => {}
     }
   </div>

@@ -52,3 +52,18 @@ pub table remark(who: Performer, reason: Reason) -> Str {
   :kit    | :feud         => "Those two parts don't fit, and I'm one of them."
   :kit    | :indifference => "Does any of it go bang? Then no."
 }
+
+pub table thanks(heir: Performer, is_wished_for: Bool) -> Str {
+  :zofia  | true  => "Mine? Then everything's going to be higher."
+  :zofia  | false => "It isn't what I'd have picked, but I've never dropped anything yet."
+  :bruno  | true  => "Now I will sleep. No. Now I will never sleep. Thank you."
+  :bruno  | false => "It is heavier than it looks. Good."
+  :odile  | true  => "I foresaw this. I have still had to sit down."
+  :odile  | false => "You'll want a receipt."
+  :pim    | true  => "Me? With the money? Oh, we're going to have a lovely time."
+  :pim    | false => "Nobody's ever handed me a thing that didn't squirt."
+  :renata | true  => "At last. I have had the running order drafted for eleven years."
+  :renata | false => "I shall keep it exactly as you left it, only straighter."
+  :kit    | true  => "So if I say it's safe, it's safe? That saves so much time."
+  :kit    | false => "Can I take it apart? Only to see."
+}

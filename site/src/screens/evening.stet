@@ -1,0 +1,71 @@
+// The night's takings, and the choice of whom to spend the evening with.
+import ../art/faces { Portrait }
+import ../rules/cast { Performer }
+import ../rules/feelings { Evening, after_evening }
+import ../rules/night { night_effect, overload, takings, wages }
+import ../rules/season { Season }
+import ./changes { Changes }
+import ./parts { Heading, MoveButton, in_words }
+import ./stage { Effects }
+
+pub view Fireside(season: Season, place: Str) {
+  var guests: List<Performer> = []
+
+  live evening: Evening? = match @guests {
+    [who] => :visit(who)
+    [one, other] => :supper(one, other)
+    else => none
+  }
+
+  // There are two stools, so a third guest takes the place of the first.
+  fn toggle(who: Performer) {
+    if @guests.has(who) { return @guests.retain(guest => guest != who) }
+    @guests.push(who)
+    if @guests.size > 2 { _ = @guests.remove(0) }
+  }
+
+  <Heading kicker={place} title="After the show"/>
+  <Takings season={season}/>
+  <p class="prose">
+    "The lamps are out, and there are two spare stools by your fire. Ask one performer over, to win their trust and a heart. Or ask two, and let them get to like each other."
+  </p>
+  <div class="picker people" role="group" aria-label="Guests">
+    for who in Performer.all {
+      <button aria-pressed={@guests.has(who)} on.click={toggle(who)}>
+        <Portrait who={:performer(who)} mood={if @guests.has(who) { :glad } else { :calm }}/>
+        {who.label}
+      </button>
+    }
+  </div>
+  <div class="preview" role="status">
+    if @evening is some(evening) {
+      after = after_evening(season.troupe, evening)
+      <Changes before={season.troupe} after={after}/>
+      if after == season.troupe {
+        <p class="aside">"They couldn't be any fonder than they are."</p>
+      }
+    }
+  </div>
+  <footer class="actions">
+    if @evening is some(evening) {
+      <MoveButton move={:spend(evening)} class="primary">
+        "Spend the evening with {in_words(@guests.map(who => who.label))}"
+      </MoveButton>
+    } else {
+      <button class="primary" disabled>"Choose one or two guests"</button>
+    }
+  </footer>
+}
+
+view Takings(season: Season) {
+  before = season.meetings.last()?.fortunes_after() else return
+  overworked = Performer.all.filter(who => overload(season.powers, who) > 0).map(who => who.label)
+
+  <div class="notice takings">
+    <p>
+      "With a renown of {before.renown}, the house paid {takings(before.renown)}. Wages came to {wages}."
+      if not overworked.is_empty() { " Everyone feels the strain on {in_words(overworked)}." }
+    </p>
+    <Effects effect={before.change_from(night_effect(before.renown, season.powers))}/>
+  </div>
+}

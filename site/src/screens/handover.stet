@@ -1,0 +1,104 @@
+// Giving a power away, which is the only way out of town.
+import ../art/balloons { Token }
+import ../art/faces { Portrait }
+import ../game
+import ../rules/cast { Performer, Power }
+import ../rules/feelings { after_gift }
+import ../rules/night { fair_load }
+import ../rules/season { Gift, Season, town_count }
+import ../story/evenings { tell_latest }
+import ../story/towns { Town }
+import ../story/voices { thanks }
+import ./changes { Changes }
+import ./parts { Heading, MoveButton }
+
+pub view Handover(season: Season, place: Str) {
+  var power: Power? = none
+  var heir: Performer? = none
+
+  <Heading kicker={place} title="Let one go"/>
+  <p class="prose">{tell_latest(season.evenings)}</p>
+  <RoadAhead town={season.town() + 1}/>
+  <h3 class="divider">"Which power?"</h3>
+  <div class="picker powers" role="group" aria-label="Your powers">
+    for yours in season.powers.held_by(:ringmaster) {
+      <button
+        aria-label={yours.label}
+        aria-pressed={@power == yours}
+        on.click={
+          @power = yours
+          game.shine(:on_power(yours))
+        }
+      >
+        <Token power={yours}/>
+        {yours.label}
+      </button>
+    }
+  </div>
+  <h3 class="divider">"To whom?"</h3>
+  <div class="picker people" role="group" aria-label="Heirs">
+    for who in Performer.all {
+      <button aria-label={who.label} aria-pressed={@heir == who} on.click={@heir = who}>
+        <Portrait who={:performer(who)} mood={if @heir == who { :glad } else { :calm }}/>
+        {who.label}
+        if season.powers.is_yours(who.wish) { <small>"wants {who.wish.label}"</small> }
+      </button>
+    }
+  </div>
+  <div class="preview" role="status">
+    if @power is some(power) {
+      <p class="aside">"Whoever has {power.title} decides {power.scope}."</p>
+      if @heir is some(heir) {
+        <Consequences season={season} gift={Gift { power, heir }}/>
+      }
+    }
+  </div>
+  <footer class="actions">
+    <p class="aside">"A gift can never be taken back."</p>
+    if @power is some(power) and @heir is some(heir) {
+      <MoveButton move={:give(power, heir)} class="primary">
+        "Give {power.title} to {heir.label}"
+      </MoveButton>
+    } else {
+      <button class="primary" disabled>"Choose a power and an heir"</button>
+    }
+  </footer>
+}
+
+view RoadAhead(town: Int) {
+  <div class="notice ahead">
+    if Town.all.get(town) is some(next) {
+      <p><b>"Next is {next.label}. "</b>"{next.rumour} The best way through will take:"</p>
+      <p class="tokens">
+        for power in next.crisis().plan(:first).needs() {
+          <span><Token power={power}/>" {power.label}"</span>
+        }
+      </p>
+    } else {
+      <p><b>"Next is the final show. "</b>"It will call on every power, and you'll have none."</p>
+    }
+  </div>
+}
+
+view Consequences(season: Season, gift: Gift) {
+  <Changes before={season.troupe} after={after_gift(season.troupe, gift.power, gift.heir)}/>
+
+  is_last_town = season.town() + 1 == town_count
+
+  if season.powers.held_by(:performer(gift.heir)).size >= fair_load and not is_last_town {
+    <p class="aside strain">
+      "{gift.heir.label} has enough to carry. One more will cost 1 Spirits in each town that's left."
+    </p>
+  }
+}
+
+// The heir's first words, which open the next town.
+pub view Thanks(gift: Gift) {
+  <div class="notice thanks">
+    <Portrait who={:performer(gift.heir)} mood={:glad}/>
+    <p>
+      <b>"{gift.heir.label} has {gift.power.title} now. "</b>
+      <q>{thanks(gift.heir, gift.heir.wish == gift.power)}</q>
+    </p>
+  </div>
+}
