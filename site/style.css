@@ -54,6 +54,8 @@ button:not(.primary, .danger, .ghost, [role="tab"]):hover { border-color: var(--
 
 .sheet { overflow: hidden; border-radius: 10px; background: var(--paper); box-shadow: 0 6px 24px #0006; }
 .stage { grid-area: stage; }
+.notes { grid-area: notes; padding: 0.1rem 0.7rem 0.7rem; }
+.notes [role="tabpanel"] { margin: 0; padding: 0.55rem 0 0; }
 .story { grid-area: story; align-self: stretch; }
 
 /* An awning hangs along the top of the story. */

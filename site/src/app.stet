@@ -1,6 +1,7 @@
 // The page: the circus on one side, and the story so far on the other.
 import widgets/tooltips
 import ./game
+import ./screens/notes { Notes }
 import ./screens/route { Route }
 import ./screens/stage { Stage }
 import ./screens/story { Story }
@@ -16,6 +17,7 @@ view Page() {
       <section class="story sheet" aria-label="The story">
         <Story key={game.turn} season={game.season}/>
       </section>
+      <section class="notes sheet" aria-label="Notes"><Notes season={game.season}/></section>
     </main>
     <tooltips.Tooltips/>
   </div>
