@@ -92,7 +92,8 @@ button:not(.primary, .danger, .ghost, [role="tab"]):hover { border-color: var(--
 .heart { color: var(--red); fill: currentColor; }
 
 .notice { display: grid; gap: 0.3rem; padding: 0.55rem 0.85rem; border-radius: 8px; background: #f1e4c6; font-size: 0.93rem; }
-.notice .tokens { display: flex; flex-wrap: wrap; gap: 1rem; font-weight: 700; }
+.notice .tokens { display: flex; flex-wrap: wrap; align-items: center; gap: 0.3rem 1rem; font-weight: 700; }
+.tokens small { font-weight: 400; }
 .thanks { grid-template-columns: 2.4rem 1fr; align-items: center; gap: 0.6rem; padding-block: 0.35rem; }
 .thanks q { font: italic 1.02rem var(--font-story); }
 .preview { display: grid; align-content: start; gap: 0.35rem; min-height: 3.2rem; }

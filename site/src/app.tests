@@ -1,4 +1,4 @@
-import test_tabs { BrowserTab, css, open_tab, role }
+import test_tabs { BrowserTab, css, open_tab, role, wait }
 import ./rules/cast { Performer }
 
 test "the ringmaster starts with all eight balloons" with test_tabs {
@@ -123,4 +123,67 @@ test "the notes keep up with trust, hearts, powers, bonds and decisions" with te
     "They want to see it again · Your plan: Fly a dummy in your coat, with fireworks.",
     "You gave the purse to Pim.",
   ]
+}
+
+// Leaves every dilemma to the troupe, and gives the powers to Zofia and Bruno by turns.
+fn reach_farewell() -> BrowserTab {
+  tab = open_tab("/")
+  for town in 0..8 {
+    for _ in 0..2 {
+      tab.click(css(".actions button"))
+      while tab.is_visible("Consent") { tab.click("Consent") }
+      tab.click("Carry on")
+    }
+
+    heir = if town % 2 == 0 { "Zofia" } else { "Bruno" }
+    for target in ["Pim", "Spend the evening with Pim", css(".powers button:first-child"), heir] {
+      tab.click(target)
+    }
+
+    tab.click(css(".actions button"))
+  }
+
+  tab
+}
+
+fn take_seat(tab: BrowserTab) {
+  tab.click("Daring: Go higher than I did.")
+  tab.click("Say it, and take your seat")
+}
+
+test "the final show offers no choices, and plays to the end by itself" with test_tabs {
+  tab = reach_farewell()
+  expect tab.is_disabled("Choose your words")
+  take_seat(tab)
+  for act in [
+    "one: The doors",
+    "two: The grand entry",
+    "three: The high trapeze",
+    "four: The teeterboard",
+  ] {
+    expect tab.texts(css("h2")) == ["Act {act}"]
+    expect tab.texts(css(".story button")) == ["Pause", "Applaud"]
+    wait(30.1s)
+  }
+
+  expect tab.texts(css("h2")) == ["The last fold of the canvas"]
+  expect tab.count(css(".fate .token")) == 8
+  tab.click("Play another season")
+  expect tab.texts(css(".level")) == ["8", "6", "7"]
+}
+
+test "the show waits while it's paused, or while you're in another tab" with test_tabs {
+  tab = reach_farewell()
+  take_seat(tab)
+  tab.click("Pause")
+  tab.click("Applaud")
+  wait(2m)
+  expect tab.texts(css("h2")) == ["Act two: The grand entry"]
+  tab.click("Play")
+  tab.hide()
+  wait(2m)
+  tab.show()
+  expect tab.texts(css("h2")) == ["Act two: The grand entry"]
+  wait(31s)
+  expect tab.texts(css("h2")) == ["Act three: The high trapeze"]
 }

@@ -14,6 +14,11 @@ pub type Spotlight = off | on_plan(Plan) | on_power(Power)
 
 pub var spotlight = Spotlight.off
 
+pub fn begin() {
+  @season = Season(script_for(Random.below(1_000_000)))
+  @turn += 1
+}
+
 pub fn play(move: Move) {
   @season.play(move) catch _ { return }
   @turn += 1

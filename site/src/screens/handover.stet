@@ -10,7 +10,7 @@ import ../story/evenings { tell_latest }
 import ../story/towns { Town }
 import ../story/voices { thanks }
 import ./changes { Changes }
-import ./parts { Heading, MoveButton }
+import ./parts { Heading, MoveButton, in_words }
 
 pub view Handover(season: Season, place: Str) {
   var power: Power? = none
@@ -68,11 +68,13 @@ pub view Handover(season: Season, place: Str) {
 view RoadAhead(town: Int) {
   <div class="notice ahead">
     if Town.all.get(town) is some(next) {
-      <p><b>"Next is {next.label}. "</b>"{next.rumour} The best way through will take:"</p>
+      <p><b>"Next is {next.label}. "</b>"{next.rumour} The best plan needs:"</p>
+      best = next.crisis().plan(:first)
       <p class="tokens">
-        for power in next.crisis().plan(:first).needs() {
+        for power in best.needs() {
           <span><Token power={power}/>" {power.label}"</span>
         }
+        <small>"Its aims are {in_words(best.aims.map(aim => aim.name))}."</small>
       </p>
     } else {
       <p><b>"Next is the final show. "</b>"It will call on every power, and you'll have none."</p>

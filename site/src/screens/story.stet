@@ -1,8 +1,10 @@
 // The screen for whichever part of the season has been reached.
 import ../rules/season { Season, town_count }
 import ../story/towns { Town }
+import ./curtain { Curtain }
 import ./deciding { Deciding }
 import ./evening { Fireside }
+import ./finale { Act, Farewell }
 import ./handover { Handover, Thanks }
 import ./minutes { Asked, Settled }
 
@@ -24,7 +26,11 @@ pub view Story(season: Season) {
       }
       :evening => <Fireside season={season} place={@place}/>
       :handover => <Handover season={season} place={@place}/>
-      else => {}
+      :farewell => <Farewell place={@place}/>
+      :finale(parting) => if season.meetings.last() is some(meeting) {
+        <Act meeting={meeting} parting={parting}/>
+      }
+      :over => <Curtain season={season}/>
     }
   </div>
 }

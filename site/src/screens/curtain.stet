@@ -1,0 +1,39 @@
+// The end of the season.
+import ../art/balloons { Token }
+import ../art/faces { Portrait }
+import ../game
+import ../rules/cast { Performer }
+import ../rules/ending { ending_for, fate_of }
+import ../rules/fortunes { Gauge, goal_level }
+import ../rules/season { Season, act_count, tour_length }
+import ../story/endings { afterword, epilogue, headline }
+import ./parts { Heading }
+
+pub view Curtain(season: Season) {
+  live ending = ending_for(season.fortunes)
+  live reached = Gauge.all.count(gauge => season.fortunes.level(gauge) >= goal_level)
+  live agreed = season.meetings[tour_length..].count(act => act.verdict() is :carried(_))
+
+  <Heading kicker="The end of the season" title={headline(@ending)}/>
+  <p class="prose">{epilogue(@ending)}</p>
+  <p class="notice score">
+    "Without you, they agreed on {@agreed} of {act_count} acts. You left {@reached} of the 3 gauges at {goal_level} or more."
+  </p>
+  <ul>
+    for who in Performer.all {
+      fate = fate_of(who, season.powers, season.troupe)
+      <li class="fate">
+        <Portrait who={:performer(who)} mood={if fate == :leaves { :cross } else { :glad }}/>
+        <p>{afterword(who, fate)}</p>
+        <span class="held">
+          for power in season.powers.held_by(:performer(who)) { <Token power={power}/> }
+        </span>
+      </li>
+    }
+  </ul>
+  <footer class="actions">
+    <button class="primary" on.click={if event.click_count <= 1 { game.begin() }}>
+      "Play another season"
+    </button>
+  </footer>
+}

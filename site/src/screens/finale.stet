@@ -1,0 +1,85 @@
+// Your parting words, and then the final show, which plays by itself.
+import icons { Icon }
+import ../art/balloons { Token }
+import ../game
+import ../rules/cast { Aim }
+import ../rules/meeting { Meeting }
+import ../story/endings { parting_words }
+import ../story/finale { acts }
+import ./minutes { Motions, Result }
+import ./parts { Heading, MoveButton }
+
+const seconds_per_act = 30
+
+// This outlasts each act's screen, so that a paused show stays paused.
+var is_paused = false
+
+pub view Farewell(place: Str) {
+  var chosen: Aim? = none
+
+  <Heading kicker={place} title="One last word"/>
+  <p class="prose">
+    "Your hands are empty. At the tent flap they ask if you've any advice, and there's time for one sentence. It will count toward every plan with that aim, as far as each of them trusts you."
+  </p>
+  <div class="notice">
+    <b>"At their best, judging by the rehearsals:"</b>
+    for act in acts key act.title {
+      best = act.plan(:first)
+      <p class="rehearsal">
+        <span class="act">{act.title}</span>
+        for aim in best.aims { <span class="aim">{aim.label}</span> }
+        for power in best.needs() { <Token power={power}/> }
+      </p>
+    }
+  </div>
+  <div class="picker sayings" role="group" aria-label="Parting words">
+    for aim in Aim.all {
+      <button
+        aria-label="{aim.label}: {parting_words(aim)}"
+        aria-pressed={@chosen == aim}
+        on.click={@chosen = aim}
+      >
+        <q>{parting_words(aim)}</q>
+        <small>{aim.label}</small>
+      </button>
+    }
+  </div>
+  <footer class="actions">
+    if @chosen is some(aim) {
+      <MoveButton move={:part_with(aim)} class="primary">"Say it, and take your seat"</MoveButton>
+    } else {
+      <button class="primary" disabled>"Choose your words"</button>
+    }
+  </footer>
+}
+
+pub view Act(meeting: Meeting, parting: Aim) {
+  var seconds = 0
+
+  // The show waits for a player who has gone to another tab.
+  task play_on {
+    run while not @is_paused
+
+    while @seconds < seconds_per_act {
+      await sleep(1s)
+      if Window.is_visible() { @seconds += 1 }
+    }
+
+    game.play(:carry_on)
+  }
+
+  <Heading
+    kicker="Row C · You told them: “{parting_words(parting)}”"
+    title={meeting.dilemma.title}
+  />
+  <p class="prose">{meeting.dilemma.story}</p>
+  <Motions meeting={meeting}/>
+  <Result meeting={meeting}/>
+  <footer class="actions">
+    <progress aria-label="Time gone in this act" value={@seconds} max={seconds_per_act}></progress>
+    <button on.click={@is_paused = not @is_paused}>
+      if @is_paused { <Icon name={icons.play}/> "Play" } else { <Icon name={icons.pause}/> "Pause" }
+    </button>
+    <MoveButton move={:carry_on} class="primary">"Applaud"</MoveButton>
+  </footer>
+}
