@@ -52,8 +52,16 @@ button:not(.primary, .danger, .ghost, [role="tab"]):hover { border-color: var(--
   gap: 0.8rem 1.1rem;
 }
 
+/* During the final show there's nothing to plan, so the stage takes over. */
+.watching .notes { display: none; }
+
+@media (min-width: 901px) {
+  .spread.watching { grid-template: "stage story" / minmax(0, 3fr) minmax(0, 2fr); }
+}
+
 .sheet { overflow: hidden; border-radius: 10px; background: var(--paper); box-shadow: 0 6px 24px #0006; }
 .stage { grid-area: stage; }
+.scene { display: block; width: 100%; }
 .notes { grid-area: notes; padding: 0.1rem 0.7rem 0.7rem; }
 .notes [role="tabpanel"] { margin: 0; padding: 0.55rem 0 0; }
 .story { grid-area: story; align-self: stretch; }

@@ -12,7 +12,7 @@ view Page() {
       <h1>"The Ringmaster Steps Down"</h1>
       <Route town={game.season.town()}/>
     </header>
-    <main class="spread">
+    <main class="spread" class.watching={game.season.phase is :finale(_)}>
       <section class="stage sheet" aria-label="The circus"><Stage season={game.season}/></section>
       <section class="story sheet" aria-label="The story">
         <Story key={game.turn} season={game.season}/>

@@ -163,6 +163,7 @@ test "the final show offers no choices, and plays to the end by itself" with tes
   ] {
     expect tab.texts(css("h2")) == ["Act {act}"]
     expect tab.texts(css(".story button")) == ["Pause", "Applaud"]
+    expect (tab.count(css("[data-sight=dark]")) == 1) == tab.is_visible("Nothing is agreed")
     wait(30.1s)
   }
 

@@ -32,14 +32,25 @@ fn balloon_place(power: Power, powers: Powers) -> Point {
   Point { x: feet(holder).x + across, y: ground + up }
 }
 
-// `moods` has one for each performer, and `lit` has the powers that are being called on.
-pub view Company(powers: Powers, moods: [Mood], lit: [Power]) {
-  for power in Power.all {
-    <Tether hand={hand(powers.holder(power))} at={balloon_place(power, powers)}/>
-  }
+pub view Ringmaster() {
   <Standing who={:ringmaster} name="You" mood={:calm}/>
+}
+
+// `moods` has one for each performer, and `lit` has the powers that are being called on. Someone
+// who is `away` has left their balloons tied to a peg.
+pub view Troupe(powers: Powers, moods: [Mood], lit: [Power], away: Performer? = none) {
+  for power in Power.all {
+    holder = powers.holder(power)
+    is_pegged = holder is :performer(who) and away == who
+    <Tether
+      hand={if is_pegged { feet(holder) } else { hand(holder) }}
+      at={balloon_place(power, powers)}
+    />
+  }
   for who in Performer.all {
-    <Standing who={:performer(who)} name={who.label} mood={moods[Int(who)]}/>
+    if away != who {
+      <Standing who={:performer(who)} name={who.label} mood={moods[Int(who)]}/>
+    }
   }
   for power in Power.all {
     <Balloon power={power} at={balloon_place(power, powers)} is_lit={lit.has(power)}/>

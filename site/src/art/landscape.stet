@@ -1,6 +1,7 @@
 // The country round each town, with the big top pitched in it. The colors are in landscape.css.
 import ../story/towns { Town }
 import ./landmarks { Landmark }
+import ./props { Elephant }
 
 pub view Landscape(town: Town, is_night: Bool) {
   <g class="land town-{town.name}" class.night={is_night}>
@@ -20,6 +21,7 @@ pub view Landscape(town: Town, is_night: Bool) {
       <path class="far" d="M0 205 Q110 150 250 200 T520 190 T800 175 V290 H0Z"/>
       <Landmark town={town}/>
       <path class="near" d="M0 240 Q200 222 400 246 T800 250 V460 H0Z"/>
+      <g transform="translate(208 256) scale(0.36)"><Elephant/></g>
       <g transform="translate(352 258)"><BigTop/></g>
       <path class="front" d="M0 372 Q400 340 800 372 V460 H0Z"/>
     </g>

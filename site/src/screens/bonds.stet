@@ -2,7 +2,7 @@
 import ../art/faces { Head }
 import ../rules/cast { Performer }
 import ../rules/troupe { Bond, Troupe, pairs }
-import ./stage { signed }
+import ./gauges { signed }
 
 const seats: [(Int, Int); 6] = [(90, 32), (190, 32), (246, 112), (190, 192), (90, 192), (34, 112)]
 

@@ -1,6 +1,6 @@
 // A list of the feelings that have changed.
 import ../rules/troupe { Change, Troupe }
-import ./stage { signed }
+import ./gauges { signed }
 
 pub view Changes(before: Troupe, after: Troupe) {
   <ul class="changes" aria-label="Feelings">

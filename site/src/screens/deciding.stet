@@ -8,7 +8,7 @@ import ../rules/leaning { Leaning, leaning }
 import ../rules/meeting { Meeting }
 import ../rules/season { Season }
 import ./parts { Heading, MoveButton, in_words }
-import ./stage { Effects }
+import ./gauges { Effects }
 
 pub view Deciding(season: Season, place: Str) {
   live meeting = season.meeting(:quiet)

@@ -6,7 +6,7 @@ import ../rules/night { night_effect, overload, takings, wages }
 import ../rules/season { Season }
 import ./changes { Changes }
 import ./parts { Heading, MoveButton, in_words }
-import ./stage { Effects }
+import ./gauges { Effects }
 
 pub view Fireside(season: Season, place: Str) {
   var guests: List<Performer> = []

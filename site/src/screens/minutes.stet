@@ -9,7 +9,7 @@ import ../rules/powers { Holder }
 import ../story/voices { remark }
 import ./changes { Changes }
 import ./parts { Heading, MoveButton, in_words }
-import ./stage { Effects, signed }
+import ./gauges { Effects, signed }
 
 table Stamp | label: Str {
   carried   | "Carried"

@@ -1,33 +1,62 @@
 // The picture of the circus, and the gauges under it.
-import icons { Icon }
-import ../art/company { Company, describe }
+import ../art/big_top { FinalShow, Sight }
+import ../art/company { Ringmaster, Troupe, describe }
 import ../art/faces { Mood }
 import ../art/landscape { Landscape }
 import ../game { Spotlight }
 import ../rules/cast { Performer, Power }
-import ../rules/dilemma { Plan }
-import ../rules/fortunes { Effect, Gauge, goal_level, top_level }
+import ../rules/dilemma { Choice, Plan }
+import ../rules/ending { ending_for }
 import ../rules/opinion { appeal }
-import ../rules/season { Season, town_count }
+import ../rules/season { Season, tour_length, town_count }
 import ../story/towns { Town }
+import ./gauges { Gauges }
 
 pub view Stage(season: Season) {
-  <svg class="scene" viewBox="0 0 800 460" role="img" aria-label={describe(season.powers)}>
-    <Landscape
-      town={Town.all[min(season.town(), town_count - 1)]}
-      is_night={season.phase is :evening | :handover | :farewell}
-    />
-    <Company
-      powers={season.powers}
-      moods={Performer.all.map(who => mood(season, game.spotlight, who))}
-      lit={lit_powers(game.spotlight)}
-    />
-  </svg>
-  <dl class="gauges">
-    for gauge in Gauge.all {
-      <Dial gauge={gauge} level={season.fortunes.level(gauge)}/>
+  live moods = Performer.all.map(who => mood(season, game.spotlight, who))
+  live sight = final_sight(season)
+  live description = "{describe(season.powers)} {@sight?.description else ""}"
+
+  <svg class="scene" viewBox="0 0 800 460" role="img" aria-label={@description.trim()}>
+    if @sight is some(sight) {
+      <FinalShow powers={season.powers} moods={@moods} sight={sight}/>
+    } else {
+      <Landscape
+        town={Town.all[min(season.town(), town_count - 1)]}
+        is_night={season.phase is :evening | :handover | :farewell}
+      />
+      <Ringmaster/>
+      <Troupe powers={season.powers} moods={@moods} lit={lit_powers(game.spotlight)}/>
     }
-  </dl>
+  </svg>
+  <Gauges fortunes={season.fortunes}/>
+}
+
+// What's in the ring, or none until the final show has begun.
+fn final_sight(season: Season) -> Sight? {
+  if season.phase == :over {
+    return match ending_for(season.fortunes) {
+      :triumph => :elephant
+      :folds => :dark
+      else => :bows
+    }
+  }
+
+  if season.phase is not :finale(_) { return none }
+  :carried(choice) = (try season.meetings.last()).verdict() else return :dark
+  sight_of(season.meetings.size - tour_length, choice)
+}
+
+// This follows the plans in ../story/finale, whose acts are counted from 1.
+table sight_of(act: Int, choice: Choice) -> Sight {
+  1 | :first            => :open_walls
+  2 | :first            => :elephant
+  2 | :second           => :goose
+  3 | :first or :second => :trapeze
+  4 | :first            => :flying_hat
+  4 | :second           => :teeterboard
+  4 | :third            => :elephant
+  _ | _                 => :bows
 }
 
 fn lit_powers(spotlight: Spotlight) -> List<Power> {
@@ -46,7 +75,7 @@ fn reaction(who: Performer, plan: Plan) -> Mood {
 // Faces show what people make of a plan, if there's one to look at, or else their trust in you.
 fn mood(season: Season, spotlight: Spotlight, who: Performer) -> Mood {
   if spotlight is :on_plan(plan) { return reaction(who, plan) }
-  if season.phase == :settled and season.meetings.last() is some(meeting) {
+  if season.phase is :settled | :finale(_) and season.meetings.last() is some(meeting) {
     :carried(choice) = meeting.verdict() else return :cross
     return reaction(who, meeting.plan(choice))
   }
@@ -56,39 +85,4 @@ fn mood(season: Season, spotlight: Spotlight, who: Performer) -> Mood {
     1..=2 => :calm
     else => :glad
   }
-}
-
-table symbol(gauge: Gauge) -> icons.Drawing {
-  :cash    => icons.banknote
-  :renown  => icons.star
-  :spirits => icons.smile
-}
-
-view Dial(gauge: Gauge, level: Int) {
-  <div class="gauge gauge-{gauge.name}">
-    <dt><Icon name={symbol(gauge)}/>{gauge.label}</dt>
-    <dd class="level">"{level}"</dd>
-    <dd class="track" aria-hidden="true" data-tip="Aim to end the season at {goal_level} or more">
-      <span class="fill" style.width="{level * 100 / top_level}%"></span>
-      <span class="goal" style.left="{goal_level * 100 / top_level}%"></span>
-    </dd>
-  </div>
-}
-
-// Writes a number with its sign, and with a proper minus.
-pub fn signed(n: Int) -> Text {
-  if n < 0 { "−{-n}" } else { "+{n}" }
-}
-
-pub view Effects(effect: Effect) {
-  <span class="effects">
-    for gauge in Gauge.all {
-      shift = effect.on(gauge)
-      if shift == 0 { continue }
-      <span class="effect" class.loss={shift < 0}>
-        <Icon name={symbol(gauge)}/>"{signed(shift)} {gauge.label}"
-      </span>
-    }
-    if effect == Effect {} { <span class="effect even">"No change"</span> }
-  </span>
 }

@@ -1,5 +1,3 @@
-.scene { display: block; width: 100%; }
-
 .gauges {
   display: grid;
   grid-template-columns: repeat(3, 1fr);

@@ -1,0 +1,114 @@
+// The final show, as it looks from row C.
+import ../rules/cast { Performer }
+import ../rules/powers { Powers }
+import ./company { Troupe }
+import ./faces { Mood }
+import ./figures { Figure }
+import ./props { Elephant, Goose, Teeterboard, TopHat }
+
+// What there is to see in the ring. It's dark when the troupe couldn't agree.
+pub table Sight | description: Str {
+  dark          | "The ring is dim."
+  bows          | "The troupe stands in the ring."
+  open_walls    | "The tent's walls are rolled up, under the stars."
+  elephant      | "The elephant is in the ring."
+  goose         | "The goose is in the ring, in a top hat."
+  trapeze       | "Zofia is flying."
+  teeterboard   | "The teeterboard is in the ring."
+  flying_hat    | "Your hat is flying off the teeterboard."
+}
+
+pub view FinalShow(powers: Powers, moods: [Mood], sight: Sight) {
+  live flyer: Performer? = if sight == :trapeze { :zofia } else { none }
+
+  <g class="show" data-sight={sight.name}>
+    <Canvas is_open={sight == :open_walls}/>
+    <ellipse cx="400" cy="372" rx="450" ry="84" fill="#b5271f"/>
+    <ellipse cx="400" cy="372" rx="428" ry="72" fill="#d9b676"/>
+    <g class="beams">
+      <path class="beam" d="M150 -20 L110 400 Q250 440 390 400Z"/>
+      <path class="beam late" d="M650 -20 L400 400 Q550 440 700 400Z"/>
+    </g>
+    <Feature sight={sight}/>
+    <g transform="translate(142 48) scale(0.82)">
+      <Troupe powers={powers} moods={moods} lit={[]} away={@flyer}/>
+    </g>
+    <rect class="gloom" width="800" height="460"/>
+    if sight != :dark { <Confetti/> }
+    <Audience has_hat={sight != :flying_hat}/>
+  </g>
+}
+
+view Canvas(is_open: Bool) {
+  <rect width="800" height="460" fill="#171a3d"/>
+  if is_open {
+    for star in 0..60 {
+      <circle cx={star * 173 % 800} cy={190 + star * star * 37 % 110} r="1.5" fill="#fff6d6"/>
+    }
+  } else {
+    <path d="M0 260 H800" stroke="#3d1626" stroke-width="220"/>
+    <path d="M0 260 H800" stroke="#511a2a" stroke-width="220" stroke-dasharray="40"/>
+  }
+  for panel in 0..10 {
+    <path
+      d="M400 -110 Q{200 + panel * 40} 90 {panel * 80} 168 a40 20 0 0 0 80 0 Q{240 + panel * 40} 90 400 -110"
+      fill={if panel % 2 == 0 { "#8c2226" } else { "#b8957c" }}
+    />
+  }
+  <path
+    d="M0 170 H800"
+    stroke="#ffe9a8"
+    stroke-width="8"
+    stroke-linecap="round"
+    stroke-dasharray="0 80"
+  />
+}
+
+view Feature(sight: Sight) {
+  match sight {
+    :elephant => <g transform="translate(135 380) scale(1.1)"><Elephant/></g>
+    :goose => <g transform="translate(160 385) scale(1.2)"><Goose/></g>
+    :teeterboard => <g transform="translate(160 380)"><Teeterboard tilt={-18}/></g>
+    :flying_hat => {
+      <g transform="translate(160 380)"><Teeterboard tilt={18}/></g>
+      <g transform="translate(110 130) scale(1.5)"><g class="tumble"><TopHat/></g></g>
+    }
+    :trapeze => <g transform="translate(190 -30)">
+      <g class="swing">
+        <path d="M-30 0 V250 H30 V0" fill="none" stroke="#fffaf2" stroke-width="2.5"/>
+        <g transform="translate(0 249) scale(0.84)">
+          <Figure who={:performer(:zofia)} mood={:glad}/>
+        </g>
+      </g>
+    </g>
+    :dark | :bows | :open_walls => {}
+  }
+}
+
+view Confetti() {
+  for piece in 0..36 {
+    <rect
+      class="confetti confetti-{piece % 3}"
+      x={piece * 227 % 800}
+      width="6"
+      height="9"
+      style.animation-delay="{-(piece * piece * 613 % 7000)}ms"
+    />
+  }
+}
+
+// The backs of the heads in front, and your own among them.
+view Audience(has_hat: Bool) {
+  for seat in 0..15 {
+    <circle cx={seat * 56 + 8} cy={452 + seat * 7 % 12} r="23" fill="#120f22"/>
+  }
+  <g transform="translate(250 436)">
+    <ellipse cy="36" rx="46" ry="22" fill="#96231f"/>
+    <ellipse cy="3" rx="29" ry="7" fill="#d9a985"/>
+    <circle r="24" fill="#e6e0d8"/>
+    <ellipse cy="-15" rx="15" ry="9" fill="#d9a985"/>
+    if has_hat {
+      <g transform="translate(0 -11) rotate(-6) scale(1.25)"><TopHat/></g>
+    }
+  </g>
+}
