@@ -1,29 +1,35 @@
 import test_tabs { BrowserTab, css, open_tab, role, wait }
 import ./rules/cast { Performer }
 
-test "the ringmaster starts with all eight balloons" with test_tabs {
+fn begin() -> BrowserTab {
   tab = open_tab("/")
+  tab.click("Begin the last tour")
+  tab
+}
+
+test "the ringmaster starts with all eight balloons" with test_tabs {
+  tab = begin()
   expect tab.count(css(".balloon")) == 8
   expect tab.attribute(css(".scene"), "aria-label")
     == "You hold Hiring, Route, Purse, Safety, Bill, Tent, Animals, Megaphone."
 }
 
 test "the gauges and the tour start where the season does" with test_tabs {
-  tab = open_tab("/")
+  tab = begin()
   expect tab.texts(css(".gauge dt")) == ["Cash", "Renown", "Spirits"]
   expect tab.texts(css(".level")) == ["8", "6", "7"]
   expect tab.texts(css("[aria-current]")) == ["Little Tumbling"]
 }
 
 test "at first every plan is yours to order, and doing nothing has a price" with test_tabs {
-  tab = open_tab("/")
+  tab = begin()
   expect tab.count(css(".menu .plan")) == 3 and tab.count(css(".others")) == 0
   tab.click("Do nothing")
   expect tab.texts(css(".level")) != ["8", "6", "7"]
 }
 
 test "pointing at a plan lights the balloons that it needs" with test_tabs {
-  tab = open_tab("/")
+  tab = begin()
   tab.hover(css(".plan:first-of-type"))
   expect tab.count(css(".balloon.lit")) == tab.count(css(".plan:first-of-type .needs li"))
   tab.hover(css("h1"))
@@ -31,7 +37,7 @@ test "pointing at a plan lights the balloons that it needs" with test_tabs {
 }
 
 test "an order is carried out, and the troupe judges you by it" with test_tabs {
-  tab = open_tab("/")
+  tab = begin()
   tab.click("Order: Give them a share of the takings")
   expect tab.texts(css(".stamp")) == ["Carried"]
   expect tab.texts(css(".result .effect")) == ["−2 Cash", "+3 Spirits"]
@@ -41,14 +47,14 @@ test "an order is carried out, and the troupe judges you by it" with test_tabs {
 }
 
 test "a double click makes one move" with test_tabs {
-  tab = open_tab("/")
+  tab = begin()
   tab.double_click("Do nothing")
   expect tab.is_visible("Nothing is agreed")
 }
 
 // Plays the first town's dilemmas, which leaves cash at 4, renown at 9 and spirits at 10.
 fn reach_first_evening() -> BrowserTab {
-  tab = open_tab("/")
+  tab = begin()
   tab.click("Order: Give them a share of the takings")
   tab.click("Carry on")
   tab.click("Order: Fly a dummy in your coat, with fireworks")
@@ -127,7 +133,7 @@ test "the notes keep up with trust, hearts, powers, bonds and decisions" with te
 
 // Leaves every dilemma to the troupe, and gives the powers to Zofia and Bruno by turns.
 fn reach_farewell() -> BrowserTab {
-  tab = open_tab("/")
+  tab = begin()
   for town in 0..8 {
     for _ in 0..2 {
       tab.click(css(".actions button"))
@@ -187,4 +193,39 @@ test "the show waits while it's paused, or while you're in another tab" with tes
   expect tab.texts(css("h2")) == ["Act two: The grand entry"]
   wait(31s)
   expect tab.texts(css("h2")) == ["Act three: The high trapeze"]
+}
+
+test "a reload doesn't take a gift back" with test_tabs {
+  tab = reach_first_handover()
+  for target in [role(:button, "Tent"), "Kit", "Give the tent to Kit"] { tab.click(target) }
+  before = tab.screen()
+  tab.reload()
+  expect tab.screen() == before and before.contains("Kit holds Tent.")
+}
+
+test "a gift made in one tab ends the half-made choice in another" with test_tabs {
+  first = reach_first_handover()
+  second = open_tab("/")
+  for target in [role(:button, "Tent"), "Pim"] { second.click(target) }
+  expect second.is_visible("Give the tent to Pim")
+  for target in [role(:button, "Tent"), "Kit", "Give the tent to Kit"] { first.click(target) }
+  wait(1s)
+  expect not second.is_visible("Give the tent to Pim")
+  expect second.count(css(".balloon.lit")) == 0
+  expect second.count(css("[data-who=kit] .token")) == 1
+}
+
+test "a save that can't be read leads to the first screen" with test_tabs {
+  tab = begin()
+  tab.store(:local, "season", `{"seed":1,"moves":["consent"]}`)
+  tab.reload()
+  tab.click("Begin the last tour")
+  expect tab.texts(css(".level")) == ["8", "6", "7"]
+}
+
+test "the game can be played when the browser won't save it" with test_tabs {
+  tab = open_tab("/")
+  tab.set_storage_full(true)
+  for target in ["Begin the last tour", "Do nothing", "Carry on"] { tab.click(target) }
+  expect tab.texts(css("h2")) == ["They want to see it again"]
 }

@@ -1,28 +1,43 @@
-// The season that's being played. Other files can read it, and can change it only by making a move.
+// The season that's being played, which is saved in the browser after every move. Other files can
+// read it, and can change it only by making a move or beginning again.
+import storage
 import ./rules/cast { Power }
 import ./rules/dilemma { Plan }
-import ./rules/season { Move, Season }
-import ./story/script { script_for }
-
-pub var season = Season(script_for(Random.below(1_000_000)))
-
-// How many moves have been made. A screen starts afresh whenever this changes.
-pub var turn = 0
+import ./rules/season { Move }
+import ./story/journal { Journal, read_journal }
 
 // What the player is looking at. Its balloons glow, and faces show what they think of a plan.
 pub type Spotlight = off | on_plan(Plan) | on_power(Power)
 
 pub var spotlight = Spotlight.off
 
+live saved = storage.slot(
+  "season",
+  Journal { seed: 0 },
+  from_text: read_journal,
+  on.outside_change: @spotlight = :off,
+)
+
+pub live has_begun = @saved.found is not none
+pub live season = @saved.value.replay() else panic("only allowed moves are recorded")
+
+// This is different after every move, so that a screen can start afresh.
+pub live turn = "{@saved.value.seed} {@saved.value.moves.size}"
+
 pub fn begin() {
-  @season = Season(script_for(Random.below(1_000_000)))
-  @turn += 1
+  @saved.set(Journal { seed: Random.below(1_000_000) })
+  turn_page()
 }
 
 pub fn play(move: Move) {
-  @season.play(move) catch _ { return }
-  @turn += 1
+  seen = copy @saved.value
+  @saved.change(journal => journal.record(seen, move))
+  turn_page()
+}
+
+fn turn_page() {
   @spotlight = :off
+  Window.scroll("html", 0, 0)
 }
 
 pub fn shine(target: Spotlight) { @spotlight = target }

@@ -1,10 +1,11 @@
 // Everyone's head, drawn round the origin. The same head goes on a figure and in a portrait.
 import ../rules/powers { Holder }
 
-pub table Mood | mouth: Str          | brows: Str {
-  glad         | "M-7 8 Q0 17 7 8"   | "M-11 -7 q3 -4 7 -3 M11 -7 q-3 -4 -7 -3"
-  calm         | "M-5 10 Q0 13 5 10" | "M-10 -7 q3 -2 6 -1 M10 -7 q-3 -2 -6 -1"
-  cross        | "M-6 13 Q0 8 6 13"  | "M-11 -9 l7 4 M11 -9 l-7 4"
+pub table Mood | mouth: Str                              | brows: Str {
+  glad         | "M-7 8 Q0 17 7 8"                       | "M-11 -7 q3 -4 7 -3 M11 -7 q-3 -4 -7 -3"
+  calm         | "M-5 10 Q0 13 5 10"                     | "M-10 -7 q3 -2 6 -1 M10 -7 q-3 -2 -6 -1"
+  cross        | "M-6 13 Q0 8 6 13"                      | "M-11 -9 l7 4 M11 -9 l-7 4"
+  agape        | "M-3 12 a3 4 0 1 0 6 0 a3 4 0 1 0 -6 0" | "M-11 -8 q3 -4 7 -3 M11 -8 q-3 -4 -7 -3"
 }
 
 pub view Portrait(who: Holder, mood: Mood = :calm) {
