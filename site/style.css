@@ -39,11 +39,15 @@ button:not(.primary, .danger, .ghost, [role="tab"]):hover { border-color: var(--
   align-items: center;
   justify-content: space-between;
   gap: 0.4rem 1.5rem;
-  padding: 0.7rem 0;
+  padding: 0.4rem 0;
   color: var(--paper);
 }
 
 .masthead h1 { color: var(--gold); font-size: 1.3rem; }
+
+.tools { display: flex; }
+.tools button { color: var(--paper); }
+.tools button:hover { background: #ffffff22; }
 
 .spread {
   display: grid;
@@ -123,6 +127,7 @@ button:not(.primary, .danger, .ghost, [role="tab"]):hover { border-color: var(--
 
 @media (max-width: 900px) {
   .page { padding-inline: 0.5rem; }
+  .masthead { justify-content: center; gap: 0.3rem 1.5rem; }
   .spread { grid-template: "stage" "story" "notes" / minmax(0, 1fr); }
 }
 

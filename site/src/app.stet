@@ -1,6 +1,9 @@
 // The page: the circus on one side, and the story so far on the other.
+import icons { Icon }
+import widgets/dialog
 import widgets/tooltips
 import ./game
+import ./screens/help { Help }
 import ./screens/notes { Notes }
 import ./screens/route { Route }
 import ./screens/stage { Stage }
@@ -10,15 +13,41 @@ import ./screens/title { Title }
 view Page() {
   <div class="page light">
     if game.has_begun { <Tour/> } else { <Title/> }
+    <dialog.ConfirmDialog/>
     <tooltips.Tooltips/>
   </div>
 }
 
+action start_over() {
+  skip if running
+
+  detail = "This season will be forgotten, and a new one will begin in April."
+  if await dialog.confirm(
+    "Abandon this season?",
+    detail: detail,
+    accept: "Abandon it",
+    is_destructive: true,
+  ) {
+    game.begin()
+  }
+}
+
 view Tour() {
+  var shows_help = false
+
   <header class="masthead">
     <h1>"The Ringmaster Steps Down"</h1>
     <Route town={game.season.town()}/>
+    <div class="tools">
+      <button class="ghost" on.click={@shows_help = true}>
+        <Icon name={icons.book_open}/>"How to play"
+      </button>
+      <button class="ghost" on.click={start_over()}>
+        <Icon name={icons.rotate_ccw}/>"Start over"
+      </button>
+    </div>
   </header>
+  if @shows_help { <Help on.close={@shows_help = false}/> }
   <main class="spread" class.watching={game.season.phase is :finale(_)}>
     <section class="stage sheet" aria-label="The circus"><Stage season={game.season}/></section>
     <section class="story sheet" aria-label="The story">

@@ -229,3 +229,23 @@ test "the game can be played when the browser won't save it" with test_tabs {
   for target in ["Begin the last tour", "Do nothing", "Carry on"] { tab.click(target) }
   expect tab.texts(css("h2")) == ["They want to see it again"]
 }
+
+test "starting over asks first" with test_tabs {
+  tab = reach_first_evening()
+  tab.click("Start over")
+  tab.click("Cancel")
+  expect tab.texts(css(".level")) == ["4", "9", "10"]
+  tab.click("Start over")
+  tab.click("Abandon it")
+  expect tab.texts(css(".level")) == ["8", "6", "7"]
+}
+
+test "reading the rules leaves a half-made choice as it was" with test_tabs {
+  tab = reach_first_evening()
+  tab.click("Kit")
+  tab.click("How to play")
+  expect tab.is_visible("How a holder decides")
+  tab.click("Back to the circus")
+  expect not tab.is_visible("How a holder decides")
+  expect tab.is_visible("Spend the evening with Kit")
+}

@@ -17,6 +17,11 @@ pub view Deciding(season: Season, place: Str) {
 
   <Heading kicker={place} title={@meeting.dilemma.title}/>
   <p class="prose">{@meeting.dilemma.story}</p>
+  if season.meetings.is_empty() {
+    <p class="notice">
+      "For now your word is law. But a plan that suits a performer's aims wins their trust, and one that offends them loses it. Soon, trust will be all that you have."
+    </p>
+  }
   <section class="menu" aria-label="Yours to order">
     <h3 class="divider">"Yours to order"</h3>
     for choice in @yours {

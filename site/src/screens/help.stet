@@ -1,0 +1,60 @@
+// The rules, in a dialog.
+import widgets/dialog
+import ../art/balloons { Token }
+import ../rules/cast { Power }
+import ../rules/fortunes { goal_level }
+import ../rules/night { fair_load, renown_per_coin, wages }
+import ../rules/opinion { favour_weight, hate_weight, like_weight, love_weight }
+import ./gauges { signed }
+
+pub view Help(on.close) {
+  <dialog.Dialog class="help" aria-label="How to play" on.close={on.close()}>
+    <h2 tabindex="-1" autofocus>"How to play"</h2>
+    <p>
+      "Each town has two dilemmas, an evening and a gift. Try to end the final show with {goal_level} or more on all three gauges."
+    </p>
+    <h3>"Getting a plan carried"</h3>
+    <p>
+      "A plan needs a yes from the holder of every power on it. You can "
+      <b>"order"</b>
+      " it while you hold the first of those, and it's heard first. After that you can only "
+      <b>"advise"</b>
+      " it, and whoever is keenest on their own plan speaks first. The first plan with every yes is carried out."
+    </p>
+    <h3>"How a holder decides"</h3>
+    <p>"They add these up, and say yes if the total is above zero."</p>
+    <ul>
+      <li>
+        <b>"Aims: "</b>
+        "{signed(love_weight)} for the one they love, {signed(like_weight)} for the one they like, and {signed(hate_weight)} for the one they hate."
+      </li>
+      <li><b>"Bonds: "</b>"from −2 to +2, with each other performer whose yes is needed."</li>
+      <li><b>"Trust: "</b>"up to +5, if you back the plan."</li>
+      <li>
+        <b>"A favour: "</b>
+        "{signed(favour_weight)} if you plead, and they have a heart for you. A plea is heard first, and spends a heart with each of the plan's holders."
+      </li>
+    </ul>
+    <h3>"How feelings change"</h3>
+    <ul>
+      <li>
+        "When a plan that you backed is carried, those it suits well trust you more, and those it offends trust you less."
+      </li>
+      <li>"When you leave it to them and they agree, they grow closer, and trust you more."</li>
+      <li>"Whoever blocks a performer's plan loses ground with them, and that includes you."</li>
+    </ul>
+    <h3>"Each night"</h3>
+    <p>
+      "The house pays 1 cash for every {renown_per_coin} renown, and wages are {wages}. Each power that a performer holds beyond {fair_load} costs 1 spirits."
+    </p>
+    <h3>"The powers"</h3>
+    <ul class="scopes">
+      for power in Power.all {
+        <li><Token power={power}/><span><b>"{power.label}: "</b>{power.scope}</span></li>
+      }
+    </ul>
+    <footer class="actions">
+      <button class="primary" on.click={on.close()}>"Back to the circus"</button>
+    </footer>
+  </dialog.Dialog>
+}
