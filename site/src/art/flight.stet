@@ -15,7 +15,7 @@ pub view Flight() {
     aria-label="The ringmaster sails over the big top, trailing eight balloons."
   >
     <Landscape town={:tumbling} is_night={false}/>
-    <path class="trail" d="M262 340 Q330 150 520 150"/>
+    <path class="trail" d="M262 340 Q300 200 455 178"/>
     <g transform="translate(165 430)"><Teeterboard tilt={-19}/></g>
     <g transform="translate(84 416) rotate(-8)"><Figure who={:performer(:bruno)} mood={:agape}/></g>
     for i, who in bystanders key i {
@@ -25,12 +25,12 @@ pub view Flight() {
     }
     <g class="soar">
       for power in Power.all {
-        <Tether hand={Point { x: 624, y: 167 }} at={trailing(power)}/>
+        <Tether hand={Point { x: 533, y: 78 }} at={trailing(power)}/>
       }
       for power in Power.all {
         <Balloon power={power} at={trailing(power)} is_lit={false}/>
       }
-      <g transform="translate(535 215) rotate(42) scale(0.95)">
+      <g transform="translate(480 170) rotate(50) scale(-1 1)">
         <Figure who={:ringmaster} mood={:agape}/>
       </g>
     </g>
@@ -38,5 +38,5 @@ pub view Flight() {
 }
 
 fn trailing(power: Power) -> Point {
-  Point { x: 545 - Int(power) * 27, y: 52 + Int(power) % 2 * 40 + Int(power) * 3 }
+  Point { x: 460 - Int(power) * 28, y: 40 + Int(power) % 2 * 36 + Int(power) * 4 }
 }

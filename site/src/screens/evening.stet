@@ -1,4 +1,5 @@
 // The night's takings, and the choice of whom to spend the evening with.
+import ../art/campfire { Campfire }
 import ../art/faces { Portrait }
 import ../rules/cast { Performer }
 import ../rules/feelings { Evening, after_evening }
@@ -29,6 +30,7 @@ pub view Fireside(season: Season, place: Str) {
   <p class="prose">
     "The lamps are out, and there are two spare stools by your fire. Ask one performer over, to win their trust and a heart. Or ask two, and let them get to like each other."
   </p>
+  <Campfire guests={@guests}/>
   <div class="picker people" role="group" aria-label="Guests">
     for who in Performer.all {
       <button aria-pressed={@guests.has(who)} on.click={toggle(who)}>
