@@ -1,0 +1,74 @@
+// Ways to get the page to a part of the season, for the page's tests.
+import json
+import test_tabs { BrowserTab, css, open_tab, role }
+import ./rules/cast { Performer, Power }
+import ./rules/season { Move }
+import ./story/journal { Journal }
+
+// This seed's first two matters are the riggers' wages and the wedding.
+pub fn reach_first_town() -> BrowserTab { open_saved(359_800, []) }
+
+// Plays the first town's dilemmas, which leaves cash at 4, renown at 9 and spirits at 10.
+pub fn reach_first_evening() -> BrowserTab {
+  tab = reach_first_town()
+  tab.click("Order: Give them a share of the takings")
+  tab.click("Carry on")
+  tab.click("Order: Fly a dummy in your coat, with fireworks")
+  tab.click("Carry on")
+  tab
+}
+
+pub fn reach_first_handover() -> BrowserTab {
+  tab = reach_first_evening()
+  tab.click("Bruno")
+  tab.click("Spend the evening with Bruno")
+  tab
+}
+
+pub fn give(tab: BrowserTab, power: Power, heir: Performer) {
+  tab.click(role(:button, power.label))
+  tab.click(heir.label)
+  tab.click("Give {power.title} to {heir.label}")
+}
+
+// Makes one gift, and passes over the wedding. The gauges are still at 4, 9 and 10.
+pub fn reach_flood(power: Power, heir: Performer) -> BrowserTab {
+  tab = reach_first_handover()
+  give(tab, power, heir)
+  tab.click("Order: Move on, and leave them the field")
+  tab.click("Carry on")
+  tab
+}
+
+// Leaves every dilemma to the troupe, and gives the powers to Zofia and Bruno by turns.
+pub fn reach_farewell() -> BrowserTab {
+  tab = reach_first_town()
+  for town in 0..8 {
+    for _ in 0..2 {
+      tab.click(css(".actions button"))
+      while tab.is_visible("Consent") { tab.click("Consent") }
+      tab.click("Carry on")
+    }
+
+    heir = if town % 2 == 0 { "Zofia" } else { "Bruno" }
+    for target in ["Pim", "Spend the evening with Pim", css(".powers button:first-child"), heir] {
+      tab.click(target)
+    }
+
+    tab.click(css(".actions button"))
+  }
+
+  tab
+}
+
+pub fn take_seat(tab: BrowserTab) {
+  tab.click("Daring: Go higher than I did.")
+  tab.click("Say it, and take your seat")
+}
+
+pub fn open_saved(seed: Int, moves: [Move]) -> BrowserTab {
+  tab = open_tab("/")
+  tab.store(:local, "season", json.encode(Journal { seed, moves }))
+  tab.reload()
+  tab
+}

@@ -1,0 +1,39 @@
+import test_tabs { css, open_tab, role, wait }
+import ./driving { reach_first_town, reach_first_handover }
+
+with test_tabs
+
+test "a reload doesn't take a gift back" {
+  tab = reach_first_handover()
+  for target in [role(:button, "Tent"), "Kit", "Give the tent to Kit"] { tab.click(target) }
+  before = tab.screen()
+  tab.reload()
+  expect tab.screen() == before and before.contains("Kit holds Tent.")
+}
+
+test "a gift made in one tab ends the half-made choice in another" {
+  first = reach_first_handover()
+  second = open_tab("/")
+  for target in [role(:button, "Tent"), "Pim"] { second.click(target) }
+  expect second.is_visible("Give the tent to Pim")
+  for target in [role(:button, "Tent"), "Kit", "Give the tent to Kit"] { first.click(target) }
+  wait(1s)
+  expect not second.is_visible("Give the tent to Pim")
+  expect second.count(css(".balloon.lit")) == 0
+  expect second.count(css("[data-who=kit] .token")) == 1
+}
+
+test "a save that can't be read leads to the first screen" {
+  tab = reach_first_town()
+  tab.store(:local, "season", `{"seed":1,"moves":["consent"]}`)
+  tab.reload()
+  tab.click("Begin the last tour")
+  expect tab.texts(css(".level")) == ["8", "6", "7"]
+}
+
+test "the game can be played when the browser won't save it" {
+  tab = open_tab("/")
+  tab.set_storage_full(true)
+  for target in ["Begin the last tour", "Do nothing", "Carry on"] { tab.click(target) }
+  expect tab.texts(css("h2")) == ["They want to see it again"]
+}

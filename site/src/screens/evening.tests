@@ -1,0 +1,23 @@
+import test_tabs { css }
+import ../driving { reach_first_evening }
+
+with test_tabs
+
+test "the evening accounts for the takings" {
+  tab = reach_first_evening()
+  expect tab.texts(css(".takings p")) == ["With a renown of 9, the house paid 1. Wages came to 3."]
+  expect tab.texts(css(".takings .effect")) == ["−2 Cash"]
+  expect tab.texts(css(".level")) == ["4", "9", "10"]
+}
+
+test "an evening is for one guest or two, and a third takes the first one's stool" {
+  tab = reach_first_evening()
+  expect tab.is_disabled("Choose one or two guests")
+  tab.click("Pim")
+  expect tab.texts(css(".changes li")) == ["Pim's trust +1", "Pim's hearts +1"]
+  tab.click("Zofia")
+  tab.click("Renata")
+  expect tab.texts(css(".changes li")) == ["Zofia and Renata's bond +2"]
+  tab.click("Zofia")
+  expect tab.is_visible("Spend the evening with Renata")
+}

@@ -1,0 +1,55 @@
+import test_tabs { css, wait }
+import ../driving { open_saved, reach_farewell, take_seat }
+import ../story/players { play_through }
+
+with test_tabs
+
+test "the final show offers no choices, and plays to the end by itself" {
+  tab = reach_farewell()
+  expect tab.is_disabled("Choose your words")
+  take_seat(tab)
+  for act in [
+    "one: The doors",
+    "two: The grand entry",
+    "three: The high trapeze",
+    "four: The teeterboard",
+  ] {
+    expect tab.texts(css("h2")) == ["Act {act}"]
+    expect tab.texts(css(".story button")) == ["Pause", "Applaud"]
+    expect (tab.count(css("[data-sight=dark]")) == 1) == tab.is_visible("Nothing is agreed")
+    wait(30.1s)
+  }
+
+  expect tab.texts(css("h2")) == ["The last fold of the canvas"]
+  expect tab.count(css(".fate .token")) == 8
+  tab.click("Play another season")
+  expect tab.texts(css(".level")) == ["8", "6", "7"]
+}
+
+test "the show waits while it's paused, or while you're in another tab" {
+  tab = reach_farewell()
+  take_seat(tab)
+  tab.click("Pause")
+  tab.click("Applaud")
+  wait(2m)
+  expect tab.texts(css("h2")) == ["Act two: The grand entry"]
+  tab.click("Play")
+  tab.hide()
+  wait(2m)
+  tab.show()
+  expect tab.texts(css("h2")) == ["Act two: The grand entry"]
+  wait(31s)
+  expect tab.texts(css("h2")) == ["Act three: The high trapeze"]
+}
+
+test "the ending counts the acts that were agreed, and the gauges that reached the goal" {
+  tab = open_saved(3, play_through(3, :thoughtful).1)
+  expect tab.texts(css(".level")) == ["15", "19", "17"]
+  expect tab.texts(css("h2")) == ["The greatest show you never ran"]
+  expect tab.texts(css(".score"))
+    == ["Without you, they agreed on 3 of 4 acts. You left 3 of the 3 gauges at 12 or more."]
+  tab.click("Logbook")
+  expect tab.texts(css(".logbook ul:first-of-type li"))
+      .count(entry => entry.ends_with("Nothing was agreed."))
+    == 1
+}

@@ -1,0 +1,41 @@
+import test_tabs { css, role }
+import ../driving { give, open_saved, reach_first_handover }
+import ../rules/season { Move }
+
+with test_tabs
+
+test "a gift needs a power and an heir, says whom it will hurt, and moves a balloon" {
+  tab = reach_first_handover()
+  expect tab.texts(css(".ahead .tokens > span")) == ["Animals", "Safety", "Route"]
+  tab.click(role(:button, "Purse"))
+  expect tab.is_disabled("Choose a power and an heir")
+  tab.click("Pim")
+  expect tab.texts(css(".changes li"))
+    == ["Pim's trust +1", "Pim's hearts +1", "Odile and Pim's bond −1"]
+  tab.click("Give the purse to Pim")
+  expect tab.attribute(css(".scene"), "aria-label")
+    == "You hold Hiring, Route, Safety, Bill, Tent, Animals, Megaphone. Pim holds Purse."
+  expect tab.texts(css("[aria-current]")) == ["Ferrymead"]
+}
+
+test "a balloon's string runs to its holder's hand" {
+  tab = reach_first_handover()
+  give(tab, :hiring, :odile)
+
+  // Odile stands at 432 and you stand at 78, each with a hand 36 to the right.
+  expect tab.count(css(`.tether[style*="translate(468px"]`)) == 1
+  expect tab.count(css(`.tether[style*="translate(114px"]`)) == 7
+  expect tab.count(css(`.balloon.power-hiring[style*="translate(460px"]`)) == 1
+}
+
+test "a power that's gone can't be chosen again, and a third gift to one heir gets a warning" {
+  idle: List<Move> = [:keep_quiet, :carry_on, :keep_quiet, :carry_on, :spend(:visit(:kit))]
+  tab = open_saved(359_800, idle + [:give(:purse, :kit)] + idle + [:give(:animals, :kit)] + idle)
+  expect tab.texts(css(".powers button"))
+    == ["Hiring", "Route", "Safety", "Bill", "Tent", "Megaphone"]
+  tab.click(role(:button, "Tent"))
+  tab.click("Pim")
+  expect tab.count(css(".strain")) == 0
+  tab.click("Kit")
+  expect tab.count(css(".strain")) == 1
+}

@@ -1,0 +1,52 @@
+import test_tabs { css }
+import ../driving { reach_first_town, reach_flood }
+
+with test_tabs
+
+test "an order is carried out, and the troupe judges you by it" {
+  tab = reach_first_town()
+  tab.click("Order: Give them a share of the takings")
+  expect tab.texts(css(".stamp")) == ["Carried"]
+  expect tab.texts(css(".result .effect")) == ["−2 Cash", "+3 Spirits"]
+  expect tab.texts(css(".level")) == ["6", "6", "10"]
+  expect tab.texts(css(".changes li"))
+    == ["Odile's trust −1", "Pim's trust +1", "Renata's trust −1", "Kit's trust +1"]
+}
+
+const ferry = "Let the elephant ferry the whole town over"
+
+test "a holder can refuse your order, and then it doesn't happen" {
+  tab = reach_flood(:safety, :bruno)
+  tab.click("Order: {ferry}")
+  expect tab.texts(css(".stamp")) == ["Refused"] and tab.texts(css(".voter b")) == ["Bruno: no"]
+  expect tab.texts(css(".sum")) == ["aims −3, trust +3"]
+  expect tab.texts(css(".level")) == ["2", "8", "9"]
+}
+
+test "a plea wins that holder over, and spends a heart" {
+  tab = reach_flood(:safety, :bruno)
+  tab.click("Plead: {ferry}")
+  expect tab.texts(css(".voter b")) == ["Bruno: yes", "You: yes"]
+  expect tab.texts(css(".sum")) == ["aims −3, trust +3, favour +3"]
+  expect tab.texts(css(".level")) == ["3", "12", "11"]
+  expect tab.count(css("[data-who=bruno] .heart")) == 1
+}
+
+test "a performer's plan waits for your power, even across a reload" {
+  tab = reach_flood(:tent, :kit)
+  tab.click("Leave it to them")
+  tab.reload()
+  expect tab.is_visible("Everyone turns to you. It can't be done without the route.")
+  expect tab.texts(css(".level")) == ["4", "9", "10"]
+  tab.click("Consent")
+  expect tab.texts(css(".level")) == ["6", "9", "9"]
+}
+
+test "refusing a performer's plan costs their trust" {
+  tab = reach_flood(:tent, :kit)
+  tab.click("Leave it to them")
+  tab.click("Refuse")
+  expect tab.texts(css(".voter b")) == ["You: no"]
+  expect tab.texts(css(".changes li")) == ["Kit's trust −1"]
+  expect tab.texts(css(".level")) == ["2", "8", "9"]
+}
