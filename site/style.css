@@ -61,6 +61,7 @@ button:not(.primary, .danger, .ghost, [role="tab"]):hover { border-color: var(--
 
 @media (min-width: 901px) {
   .spread.watching { grid-template: "stage story" / minmax(0, 3fr) minmax(0, 2fr); }
+  .watching .stage { position: sticky; top: 0.5rem; }
 }
 
 .sheet { overflow: hidden; border-radius: 10px; background: var(--paper); box-shadow: 0 6px 24px #0006; }
@@ -68,7 +69,7 @@ button:not(.primary, .danger, .ghost, [role="tab"]):hover { border-color: var(--
 .scene { display: block; width: 100%; }
 .notes { grid-area: notes; padding: 0.1rem 0.7rem 0.7rem; }
 .notes [role="tabpanel"] { margin: 0; padding: 0.55rem 0 0; }
-.story { grid-area: story; align-self: stretch; }
+.story { grid-area: story; }
 
 /* An awning hangs along the top of the story. */
 .story::before {

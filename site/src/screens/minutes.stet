@@ -23,8 +23,13 @@ pub view Asked(meeting: Meeting, place: Str) {
   yours = plan.needs().filter(power => meeting.powers.is_yours(power)).map(power => power.title)
 
   <Heading kicker={place} title={meeting.dilemma.title}/>
+  <p class="prose">{meeting.dilemma.story}</p>
   <Motions meeting={meeting}/>
   <p class="prose">"Everyone turns to you. It can't be done without {in_words(yours)}."</p>
+  <p class="notice">
+    <span>"If you refuse, they'll try any plan that's left. If nothing is agreed:"</span>
+    <Effects effect={meeting.dilemma.deadlock.effect}/>
+  </p>
   <footer class="actions">
     <p class="aside">"If you consent: " <Effects effect={plan.outcome.effect}/></p>
     <MoveButton move={:refuse}>"Refuse"</MoveButton>
@@ -79,7 +84,7 @@ view Motion(meeting: Meeting, choice: Choice, stamp: Stamp) {
 
   <article class="motion" data-stamp={stamp.name}>
     <header>
-      <h3><small>"{whose(meeting.powers.holder(@plan.lead))} plan "</small>{@plan.label}</h3>
+      <h3><small>"{whose(meeting.powers.holder(@plan.lead))} call "</small>{@plan.label}</h3>
       <span class="stamp">{stamp.label}</span>
     </header>
     for who in @speakers {
