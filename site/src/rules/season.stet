@@ -55,7 +55,10 @@ pub type Season {
   claim every method { keeps_gifts(old @powers, @powers) }
   claim is_on_schedule(@phase, @powers.gift_count(), @meetings.size)
   claim if @phase is :asked(meeting) {
-    meeting.powers == @powers and meeting.troupe == @troupe and meeting.stance is not :remembered(_)
+    meeting.powers == @powers
+      and meeting.troupe == @troupe
+      and meeting.dilemma == @script[@meetings.size]
+      and meeting.stance is not :remembered(_)
   }
 
 // One power goes for each town. There's no reaching the next town's dilemmas without that gift, and
@@ -148,7 +151,11 @@ pub fn Season.play(edit self, move: Move) {
 
   // The circus's fortunes change only by a meeting's outcome, or by the night's takings.
   claim if @meetings.size == old @meetings.size {
-    @fortunes == old @fortunes or (old @phase == :settled and @phase == :evening)
+    if old @phase == :settled and @phase == :evening {
+      @fortunes == (old @fortunes).after(night_effect(old @fortunes.renown, @powers))
+    } else {
+      @fortunes == old @fortunes
+    }
   } else {
     @meetings.last() is some(meeting)
       and is_faithful(old self, move, meeting)
@@ -183,13 +190,17 @@ spec fn says_yes(phase: Phase, move: Move, choice: Choice) -> Bool {
   }
 }
 
-// The meeting is among the real holders, and puts no words in your mouth.
+// The meeting is about the dilemma at hand, is among the real holders, and puts no words in your
+// mouth.
 spec fn is_faithful(season: Season, move: Move, meeting: Meeting) -> Bool {
-  meeting.powers == season.powers and meeting.troupe == season.troupe and every choice: Choice {
-    if meeting.is_backed(choice) or meeting.granted == choice {
-      says_yes(season.phase, move, choice)
+  meeting.dilemma == season.script[season.meetings.size]
+    and meeting.powers == season.powers
+    and meeting.troupe == season.troupe
+    and every choice: Choice {
+      if meeting.is_backed(choice) or meeting.granted == choice {
+        says_yes(season.phase, move, choice)
+      }
     }
-  }
 }
 
 // The outcome had the consent that it needed, and the fortunes moved by just its effect.
@@ -212,8 +223,9 @@ fn Season.answered(self, agrees: Bool) -> Meeting {
 
 fn Season.hold(edit self, meeting: Meeting) {
   proved require meeting.powers == @powers and meeting.troupe == @troupe
+  proved require @meetings.size < @script.size and meeting.dilemma == @script[@meetings.size]
   proved require if meeting.stance is :remembered(_) {
-    @phase is :farewell | :finale(_) and @meetings.size < @script.size
+    @phase is :farewell | :finale(_)
   } else {
     @phase is :deciding | :asked(_)
   }
