@@ -71,7 +71,8 @@ view Feature(sight: Sight) {
     :teeterboard => <g transform="translate(160 380)"><Teeterboard tilt={-18}/></g>
     :flying_hat => {
       <g transform="translate(160 380)"><Teeterboard tilt={18}/></g>
-      <g transform="translate(110 130) scale(1.5)"><g class="tumble"><TopHat/></g></g>
+      <circle cx="150" cy="136" r="56" fill="#fff3b0" opacity="0.55"/>
+      <g transform="translate(150 160) scale(1.5)"><g class="tumble"><TopHat/></g></g>
     }
     :trapeze => <g transform="translate(190 -30)">
       <g class="swing">

@@ -37,3 +37,10 @@ test "a plan that can't be paid for isn't heard" {
   expect meeting.agenda() == [Choice.first]
   expect poor.agenda().is_empty()
 }
+
+test "parting words count as advice for each plan with that aim, and aren't your consent" {
+  meeting = flood_meeting([(:route, :odile), (:tent, :renata)], :remembered(:daring))
+  expect meeting.opinion(:odile, :first).trust == 1
+  expect meeting.opinion(:renata, :second).trust == 0
+  expect meeting.verdict() == :awaiting(:first)
+}

@@ -53,3 +53,17 @@ test "the ending counts the acts that were agreed, and the gauges that reached t
       .count(entry => entry.ends_with("Nothing was agreed."))
     == 1
 }
+
+test "the ring shows the act that was agreed on" {
+  moves = play_through(4, :thoughtful).1
+  tab = open_saved(4, moves[..moves.size - 3])
+  for (plan, sight) in [
+    ("Bring the parade in", "elephant"),
+    ("Put every hand on the rope", "trapeze"),
+    ("Send your top hat up", "flying_hat"),
+  ] {
+    expect tab.has_text(css("[data-stamp=carried] h3"), plan)
+    expect tab.attribute(css(".show"), "data-sight") == sight
+    tab.click("Applaud")
+  }
+}

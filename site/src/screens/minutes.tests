@@ -50,3 +50,13 @@ test "refusing a performer's plan costs their trust" {
   expect tab.texts(css(".changes li")) == ["Kit's trust −1"]
   expect tab.texts(css(".level")) == ["2", "8", "9"]
 }
+
+test "faces show what people make of the plan that was carried" {
+  tab = reach_first_town()
+  tab.click("Order: Read them their contracts")
+  moods = List.filled_by(
+    6,
+    i => tab.attribute(css(":nth-child({i + 2} of .standing)"), "data-mood") else "",
+  )
+  expect moods == ["calm", "calm", "glad", "cross", "glad", "cross"]
+}

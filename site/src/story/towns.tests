@@ -4,6 +4,10 @@ import ./finale
 test "every crisis and every act has a plan for three powers, one for two and one for one" {
   for dilemma in Town.all.map(town => town.crisis()) + finale.acts {
     expect dilemma.plans.map(plan => Set.of(plan.needs()).size) == [3, 2, 1]
+
+    // The page calls the first plan the best.
+    nets = dilemma.plans.map(plan => plan.outcome.effect.net())
+    expect nets[0] > nets[1] and nets[0] > nets[2]
   }
 }
 
