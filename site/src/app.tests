@@ -1,8 +1,11 @@
 import test_tabs { BrowserTab, css, open_tab }
-import ./driving { reach_first_town, give, open_saved, reach_first_evening }
-import ./rules/cast { Power }
+import ./driving {
+  idle_through, take_seat, reach_first_town, give, open_saved, reach_first_evening,
+}
+import ./rules/cast { Performer, Power }
 import ./rules/season { Move, Season }
 import ./story/endings { parting_words }
+import ./story/journal { read_journal }
 import ./story/players { Player, play_through }
 import ./story/script { script_for }
 
@@ -26,6 +29,27 @@ test "a double click makes one move" {
   tab = reach_first_town()
   tab.double_click("Do nothing")
   expect tab.is_visible("Nothing is agreed")
+}
+
+// On a phone the buttons are as wide as their cards, so one of them often lands under the pointer.
+test "a double click doesn't press a button on the next screen" {
+  set_time_limit(120s)
+  moves = play_through(3, :thoughtful).1
+  tab = open_saved(3, [])
+  tab.resize(390, 2000)
+  var season = Season(script_for(3))
+  for made, move in moves[..40] {
+    if move == :carry_on { tab.double_click("Carry on") } else { click_through(tab, season, move) }
+    season.play(move)
+    expect read_journal(tab.stored(:local, "season") else "")?.moves == moves[..made + 1]
+  }
+}
+
+test "a gauge's bar is as long as its level" {
+  tab = reach_first_town()
+  for (gauge, width) in [("cash", 40), ("renown", 30), ("spirits", 35)] {
+    expect tab.count(css(".gauge-{gauge} .fill[style*='width: {width}%']")) == 1
+  }
 }
 
 test "starting over asks first" {

@@ -2,11 +2,14 @@
 import json
 import test_tabs { BrowserTab, css, open_tab, role }
 import ./rules/cast { Performer, Power }
-import ./rules/season { Move }
+import ./rules/season { Move, Season }
 import ./story/journal { Journal }
+import ./story/script { script_for }
 
-// This seed's first two matters are the riggers' wages and the wedding.
-pub fn reach_first_town() -> BrowserTab { open_saved(359_800, []) }
+// This seed's first three matters are the riggers' wages, the wedding and the cannon.
+const usual_seed = 359_800
+
+pub fn reach_first_town() -> BrowserTab { open_saved(usual_seed, []) }
 
 // Plays the first town's dilemmas, which leaves cash at 4, renown at 9 and spirits at 10.
 pub fn reach_first_evening() -> BrowserTab {
@@ -71,4 +74,18 @@ pub fn open_saved(seed: Int, moves: [Move]) -> BrowserTab {
   tab.store(:local, "season", json.encode(Journal { seed, moves }))
   tab.reload()
   tab
+}
+
+// Says nothing and refuses every request, and stops just after the last of these gifts.
+pub fn idle_through(gifts: [(Power, Performer)]) -> BrowserTab {
+  var season = Season(script_for(usual_seed)), moves = List<Move>()
+  while season.town() < gifts.size {
+    (power, heir) = gifts[season.town()]
+    idle: List<Move> = [:keep_quiet, :refuse, :carry_on, :spend(:visit(:pim)), :give(power, heir)]
+    move = idle.first_where(move => season.allows(move)) else panic("the season is stuck")
+    season.play(move)
+    moves.push(move)
+  }
+
+  open_saved(usual_seed, moves)
 }

@@ -32,8 +32,6 @@ pub view Curtain(season: Season) {
     }
   </ul>
   <footer class="actions">
-    <button class="primary" on.click={if event.click_count <= 1 { game.begin() }}>
-      "Play another season"
-    </button>
+    <button class="primary" on.click={game.begin()}>"Play another season"</button>
   </footer>
 }

@@ -1,5 +1,5 @@
 import test_tabs { css }
-import ../driving { reach_first_evening }
+import ../driving { idle_through, reach_first_evening }
 
 with test_tabs
 
@@ -20,4 +20,10 @@ test "an evening is for one guest or two, and a third takes the first one's stoo
   expect tab.texts(css(".changes li")) == ["Zofia and Renata's bond +2"]
   tab.click("Zofia")
   expect tab.is_visible("Spend the evening with Renata")
+}
+
+test "the accounts name whoever is carrying too much" {
+  tab = idle_through([(:hiring, :kit), (:animals, :kit), (:megaphone, :kit)])
+  while not tab.is_visible("After the show") { tab.click(css(".actions button:last-child")) }
+  expect tab.has_text(css(".takings"), "Everyone feels the strain on Kit.")
 }

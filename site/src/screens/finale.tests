@@ -1,5 +1,6 @@
 import test_tabs { css, wait }
-import ../driving { open_saved, reach_farewell, take_seat }
+import ../driving { idle_through, open_saved, reach_farewell, take_seat }
+import ../rules/cast { Performer, Power }
 import ../story/players { play_through }
 
 with test_tabs
@@ -66,4 +67,13 @@ test "the ring shows the act that was agreed on" {
     expect tab.attribute(css(".show"), "data-sight") == sight
     tab.click("Applaud")
   }
+}
+
+test "an idle season folds, and those who got nothing leave unless they trust you" {
+  tab = idle_through(Power.all.map(power => (power, Performer.kit)))
+  take_seat(tab)
+  wait(3m)
+  expect tab.has_text(css(".score"), "You left 0 of the 3 gauges")
+  expect tab.has_text(css(".fate:nth-child(1)"), "signs with Grandioso")
+  expect tab.has_text(css(".fate:nth-child(4)"), "gets a ten-minute routine out of it")
 }

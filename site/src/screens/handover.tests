@@ -1,6 +1,5 @@
 import test_tabs { css, role }
-import ../driving { give, open_saved, reach_first_handover }
-import ../rules/season { Move }
+import ../driving { idle_through, give, reach_first_handover }
 
 with test_tabs
 
@@ -29,8 +28,10 @@ test "a balloon's string runs to its holder's hand" {
 }
 
 test "a power that's gone can't be chosen again, and a third gift to one heir gets a warning" {
-  idle: List<Move> = [:keep_quiet, :carry_on, :keep_quiet, :carry_on, :spend(:visit(:kit))]
-  tab = open_saved(359_800, idle + [:give(:purse, :kit)] + idle + [:give(:animals, :kit)] + idle)
+  tab = idle_through([(:purse, :kit), (:animals, :kit)])
+  while not tab.is_visible("After the show") { tab.click(css(".actions button:last-child")) }
+  tab.click("Kit")
+  tab.click("Spend the evening with Kit")
   expect tab.texts(css(".powers button"))
     == ["Hiring", "Route", "Safety", "Bill", "Tent", "Megaphone"]
   tab.click(role(:button, "Tent"))
@@ -38,4 +39,9 @@ test "a power that's gone can't be chosen again, and a third gift to one heir ge
   expect tab.count(css(".strain")) == 0
   tab.click("Kit")
   expect tab.count(css(".strain")) == 1
+}
+
+test "an heir's thanks depend on whether they wished for the gift" {
+  expect idle_through([(:purse, :odile)]).has_text(css(".thanks"), "I foresaw this.")
+  expect idle_through([(:tent, :odile)]).has_text(css(".thanks"), "You'll want a receipt.")
 }

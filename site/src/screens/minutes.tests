@@ -1,5 +1,5 @@
 import test_tabs { css }
-import ../driving { reach_first_town, reach_flood }
+import ../driving { idle_through, reach_first_town, reach_flood }
 
 with test_tabs
 
@@ -59,4 +59,24 @@ test "faces show what people make of the plan that was carried" {
     i => tab.attribute(css(":nth-child({i + 2} of .standing)"), "data-mood") else "",
   )
   expect moods == ["calm", "calm", "glad", "cross", "glad", "cross"]
+}
+
+test "an outcome shows what really changed, so an empty cash box loses nothing" {
+  tab = idle_through([(:hiring, :pim), (:animals, :kit)])
+  expect tab.texts(css(".level")) == ["0", "2", "4"]
+  expect tab.texts(css(".actions .effect")) == ["−1 Cash", "−1 Spirits"]
+  tab.click("Do nothing")
+  expect tab.texts(css(".result .effect")) == ["−1 Spirits"]
+}
+
+test "you're told when your advice was never heard, and not otherwise" {
+  for (plan, count) in [
+    ("Test it with turnips, and sell tickets", 1),
+    ("Fire it, with Kit inside", 0),
+  ] {
+    tab = idle_through([(:hiring, :pim), (:safety, :zofia)])
+    tab.click("Advise: {plan}")
+    expect tab.count(css(".unheard")) == count
+    tab.close()
+  }
 }

@@ -10,11 +10,8 @@ pub view Heading(kicker: Str, title: Str) {
   </hgroup>
 }
 
-// The second half of a double click would land on the next screen, and no move can be undone.
 pub view MoveButton(move: Move, children: view(), ...button) {
-  <button ... on.click={if event.click_count <= 1 { game.play(move) }}>
-    children()
-  </button>
+  <button ... on.click={game.play(move)}>children()</button>
 }
 
 // Joins names as in "Zofia, Pim and Kit".
