@@ -15,7 +15,10 @@ test "a gift made in one tab ends the half-made choice in another" {
   first = reach_first_handover()
   second = open_tab("/")
   for target in [role(:button, "Tent"), "Pim"] { second.click(target) }
-  expect second.is_visible("Give the tent to Pim")
+  expect second.is_visible("Give the tent to Pim") and second.count(css(".balloon.lit")) == 1
+
+  // A pointer that stayed here would come to rest on a plan, and light its balloons.
+  second.hover(css("h1"))
   for target in [role(:button, "Tent"), "Kit", "Give the tent to Kit"] { first.click(target) }
   wait(1s)
   expect not second.is_visible("Give the tent to Pim")
