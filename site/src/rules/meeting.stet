@@ -14,6 +14,10 @@ pub type Stance = quiet | backing(Choice) | pleading(Choice) | remembered(Aim)
 // A plan is awaiting when the performers have all agreed to it, and it needs your consent too.
 pub type Verdict = carried(Choice) | awaiting(Choice) | deadlock
 
+// A plan that you advised, and that was never heard. It's a tie if the plan that the meeting
+// stopped at was no keener, and went first only because it's listed first.
+pub data Unheard { advised: Choice, is_tie: Bool }
+
 // All that a meeting depends on. `granted` and `refused` are your answers when you were asked.
 pub data Meeting {
   dilemma: Dilemma,
@@ -68,6 +72,7 @@ pub fn Meeting.is_on_agenda(self, choice: Choice) -> Bool {
 }
 
 // Your own order or plea is heard first. After that, whoever is keenest on their plan speaks next.
+// The sort is stable, so plans that tie are heard as they're listed.
 fn Meeting.place(self, choice: Choice) -> (Int, Int) {
   match @powers.holder(@plan(choice).lead) {
     :performer(leader) if @pressure(choice) != :plea => (1, -@opinion(leader, choice).total())
@@ -75,8 +80,30 @@ fn Meeting.place(self, choice: Choice) -> (Int, Int) {
   }
 }
 
+// How much the performer who leads a plan wants it, with any advice of yours counted in.
+spec fn keenness(meeting: Meeting, choice: Choice) -> Int {
+  :performer(leader) = meeting.powers.holder(meeting.plan(choice).lead) else return 0
+  meeting.opinion(leader, choice).total()
+}
+
+spec fn is_order_or_plea(meeting: Meeting, choice: Choice) -> Bool {
+  meeting.stance == :pleading(choice)
+    or (meeting.stance == :backing(choice) and meeting.powers.is_yours(meeting.plan(choice).lead))
+}
+
+// The order of hearing, as "How to play" gives it.
+pub spec fn goes_before(meeting: Meeting, one: Choice, other: Choice) -> Bool {
+  if is_order_or_plea(meeting, other) { return false }
+  is_order_or_plea(meeting, one)
+    or keenness(meeting, one) > keenness(meeting, other)
+    or (keenness(meeting, one) == keenness(meeting, other) and Int(one) < Int(other))
+}
+
 pub fn Meeting.agenda(self) -> List<Choice> {
   claim every choice: Choice { result.has(choice) == @is_on_agenda(choice) }
+  claim every later in 0..result.size {
+    every earlier in 0..later { goes_before(self, result[earlier], result[later]) }
+  }
 
   Choice.all.filter(choice => @is_on_agenda(choice)).sorted_by(choice => @place(choice))
 }
@@ -123,15 +150,41 @@ pub fn Meeting.verdict(self) -> Verdict {
 
 // The plans that were heard and turned down before the meeting reached its verdict.
 pub fn Meeting.failures(self) -> List<Choice> {
+  claim every choice: Choice {
+    result.has(choice)
+      == (@is_on_agenda(choice) and match @verdict() {
+        :carried(reached) | :awaiting(reached) => goes_before(self, choice, reached)
+        :deadlock => true
+      })
+  }
+
   agenda = @agenda()
   agenda[..agenda.find_where(choice => not @is_blocked(choice)) else agenda.size]
 }
 
 // The plan that you advised, if the meeting never got as far as hearing it.
-pub fn Meeting.unheard_advice(self) -> Choice? {
+pub fn Meeting.unheard_advice(self) -> Unheard? {
+  // The reason that the page gives is true.
+  claim if result is some(unheard) {
+    @stance == :backing(unheard.advised)
+      and @verdict() is :carried(reached) | :awaiting(reached)
+      and if unheard.is_tie {
+        keenness(self, reached) == keenness(self, unheard.advised)
+          and Int(reached) < Int(unheard.advised)
+      } else {
+        keenness(self, reached) > keenness(self, unheard.advised)
+      }
+  }
+
+  // You're always told.
+  claim if @stance is :backing(advised) and @verdict() is :carried(reached) | :awaiting(reached) {
+    (result is not none) == (@is_on_agenda(advised) and goes_before(self, reached, advised))
+  }
+
   :backing(advised) = @stance else return none
   (:carried(reached) | :awaiting(reached)) = @verdict() else return none
-  if advised == reached or @failures().has(advised) { none } else { advised }
+  if advised == reached or @failures().has(advised) or not @is_on_agenda(advised) { return none }
+  Unheard { advised, is_tie: @place(advised) == @place(reached) }
 }
 
 // What came of the meeting, or none if it's still waiting for you.

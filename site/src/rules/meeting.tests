@@ -15,8 +15,22 @@ test "one holder can stop your order, and the troupe then hears its own plans" {
 test "the keenest holder speaks first, so advice can go unheard where a plea doesn't" {
   gifts: List<(Power, Performer)> = [(:route, :odile), (:megaphone, :pim)]
   expect flood_meeting(gifts, :backing(:first)).verdict() == :carried(:third)
-  expect flood_meeting(gifts, :backing(:first)).unheard_advice() == :first
+  expect flood_meeting(gifts, :backing(:first)).unheard_advice()
+    == Unheard { advised: :first, is_tie: false }
   expect flood_meeting(gifts, :pleading(:first)).verdict() == :carried(:first)
+}
+
+// Bruno's total is 3 for the second plan, and Renata's is 3 for the third.
+test "of two equally keen plans, the one that's listed first is heard first" {
+  var meeting = flood_meeting([(:tent, :bruno), (:purse, :bruno), (:megaphone, :renata)], :quiet)
+  expect meeting.agenda() == [Choice.second, Choice.third]
+
+  meeting.stance = :backing(:third)
+  expect meeting.agenda() == [Choice.third, Choice.second]
+
+  meeting.troupe.shift_trust(:renata, -1)
+  expect meeting.verdict() == :carried(:second)
+  expect meeting.unheard_advice() == Unheard { advised: :third, is_tie: true }
 }
 
 test "a plan that needs your power waits for your answer" {

@@ -19,7 +19,7 @@ pub view Help(on.close) {
       <b>"order"</b>
       " it while you hold the first of those, and it's heard first. After that you can only "
       <b>"advise"</b>
-      " it, and whoever is keenest on their own plan speaks first. The first plan with every yes is carried out."
+      " it, and whoever is keenest on their own plan speaks first. If two are equally keen, the plan that's listed higher is heard first. The first plan with every yes is carried out."
     </p>
     <h3>"How a holder decides"</h3>
     <p>"They add these up, and say yes if the total is above zero."</p>

@@ -66,9 +66,14 @@ pub view Motions(meeting: Meeting) {
     :awaiting(choice) => <Motion meeting={meeting} choice={choice} stamp={:waiting}/>
     :deadlock => {}
   }
-  if meeting.unheard_advice() is some(choice) {
+  if meeting.unheard_advice() is some(unheard) {
     <p class="aside unheard">
-      "You advised “{meeting.plan(choice).label}”, but a keener plan was heard first."
+      "You advised “{meeting.plan(unheard.advised).label}”, but "
+      if unheard.is_tie {
+        "an equally keen plan was listed above it, and so was heard first."
+      } else {
+        "a keener plan was heard first."
+      }
     </p>
   }
 }

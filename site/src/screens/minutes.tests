@@ -1,5 +1,6 @@
 import test_tabs { css }
-import ../driving { idle_through, reach_first_town, reach_flood }
+import ../driving { idle_through, open_saved, reach_first_town, reach_flood }
+import ../rules/season { Move }
 
 with test_tabs
 
@@ -79,4 +80,32 @@ test "you're told when your advice was never heard, and not otherwise" {
     expect tab.count(css(".unheard")) == count
     tab.close()
   }
+}
+
+test "advice that lost to a keener plan is put down to that" {
+  tab = idle_through([(:hiring, :pim), (:safety, :zofia)])
+  tab.click("Advise: Test it with turnips, and sell tickets")
+  expect tab.texts(css(".unheard"))
+    == ["You advised “Test it with turnips, and sell tickets”, but a keener plan was heard first."]
+}
+
+// Kit's total is 3 for a share of the takings, and with your advice it's 3 for an act of their own.
+test "advice that lost a tie isn't put down to a keener plan" {
+  idle: List<Move> = [:keep_quiet, :carry_on, :keep_quiet, :carry_on]
+  tab = open_saved(5, idle + [:spend(:supper(:zofia, :kit)), :give(:hiring, :kit)])
+  expect tab.texts(css(".others h4"))[..2]
+    == ["Give them a share of the takings", "Give them an act of their own instead"]
+  tab.click("Advise: Give them an act of their own instead")
+  told = "You advised “Give them an act of their own instead”, but an equally keen plan was listed above it, and so was heard first."
+  expect tab.texts(css(".unheard")) == [told]
+  tab.click("Consent")
+  expect tab.has_text(css("[data-stamp=carried] h3"), "Give them a share of the takings")
+  expect tab.texts(css(".sum")) == ["aims +3"]
+  expect tab.texts(css(".unheard")) == [told]
+
+  tab.click("How to play")
+  expect tab.has_text(
+    css(".help"),
+    "If two are equally keen, the plan that's listed higher is heard first.",
+  )
 }
