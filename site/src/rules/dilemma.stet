@@ -13,7 +13,11 @@ pub data Plan { label: Text, lead: Power, partners: List<Power>, aims: List<Aim>
 // The deadlock is what comes of doing nothing, so it needs no power.
 pub data Dilemma { title: Text, story: Text, plans: [Plan; 3], deadlock: Outcome }
 
-pub fn Plan.requires(self, power: Power) -> Bool { power == @lead or @partners.has(power) }
+pub fn Plan.requires(self, power: Power) -> Bool {
+  claim result == ([@lead] + @partners).has(power)
+
+  power == @lead or @partners.has(power)
+}
 
 pub fn Plan.needs(self) -> List<Power> {
   claim every power: Power { result.has(power) == @requires(power) }

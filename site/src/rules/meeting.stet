@@ -3,7 +3,7 @@
 import ./cast { Aim, Performer, Power }
 import ./dilemma { Choice, Dilemma, Outcome, Plan }
 import ./fortunes { Fortunes }
-import ./opinion { Opinion, Pressure, deciders, opinion_of }
+import ./opinion { Opinion, Pressure, deciders, has_a_say, opinion_of }
 import ./powers { Powers }
 import ./troupe { Troupe }
 
@@ -32,6 +32,11 @@ pub data Meeting {
 pub fn Meeting.plan(self, choice: Choice) -> read Plan { @dilemma.plan(choice) }
 
 pub fn Meeting.pressure(self, choice: Choice) -> Pressure {
+  claim (result == :plea) == (@stance == :pleading(choice))
+  claim (result == :advice)
+    == (@stance == :backing(choice)
+      or (@stance is :remembered(aim) and @plan(choice).aims.has(aim)))
+
   match @stance {
     :backing(backed) if backed == choice => :advice
     :pleading(backed) if backed == choice => :plea
@@ -41,11 +46,31 @@ pub fn Meeting.pressure(self, choice: Choice) -> Pressure {
 }
 
 pub fn Meeting.is_backed(self, choice: Choice) -> Bool {
+  claim result == (@stance is :backing(backed) | :pleading(backed) and backed == choice)
+
   @stance == :backing(choice) or @stance == :pleading(choice)
 }
 
 pub fn Meeting.opinion(self, who: Performer, choice: Choice) -> Opinion {
   opinion_of(who, @plan(choice), @pressure(choice), @powers, @troupe)
+}
+
+// Whatever you say counts for the plans that it's about, and for no others.
+pub proof fn words_count_for_their_own_plan(
+  meeting: Meeting,
+  who: Performer,
+  choice: Choice,
+  stance: Stance,
+) {
+  spec alone = Meeting { ..meeting, stance: :quiet }.opinion(who, choice).total()
+  spec trust = meeting.troupe.trust(who)
+  spec favour = if meeting.troupe.affection(who) > 0 { 3 } else { 0 }
+  claim Meeting { ..meeting, stance }.opinion(who, choice).total() == match stance {
+    :backing(backed) if backed == choice => alone + trust
+    :pleading(backed) if backed == choice => alone + trust + favour
+    :remembered(aim) if meeting.plan(choice).aims.has(aim) => alone + trust
+    else => alone
+  }
 }
 
 pub fn Meeting.deciders(self, choice: Choice) -> List<Performer> {
@@ -54,20 +79,33 @@ pub fn Meeting.deciders(self, choice: Choice) -> List<Performer> {
 
 pub fn Meeting.objectors(self, choice: Choice) -> List<Performer> {
   claim result.is_empty() == every who in @deciders(choice) { @opinion(who, choice).is_yes() }
+  claim every who: Performer {
+    result.has(who)
+      == (has_a_say(who, @plan(choice), @powers) and not @opinion(who, choice).is_yes())
+  }
 
   @deciders(choice).filter(who => not @opinion(who, choice).is_yes())
 }
 
 pub fn Meeting.needs_you(self, choice: Choice) -> Bool {
+  claim result == any power: Power { @plan(choice).requires(power) and @powers.is_yours(power) }
+
   @powers.holds_any(:ringmaster, @plan(choice).needs())
 }
 
 pub fn Meeting.is_affordable(self, choice: Choice) -> Bool {
+  claim result == (-@plan(choice).outcome.effect.cash <= @fortunes.cash)
+
   @fortunes.can_afford(@plan(choice).outcome.effect)
 }
 
 // A plan that only you could put forward isn't heard unless you do.
 pub fn Meeting.is_on_agenda(self, choice: Choice) -> Bool {
+  claim result == match @powers.holder(@plan(choice).lead) {
+    :performer(_) => @is_affordable(choice)
+    :ringmaster => @is_affordable(choice) and @is_backed(choice)
+  }
+
   @is_affordable(choice) and (@is_backed(choice) or not @powers.is_yours(@plan(choice).lead))
 }
 
@@ -126,7 +164,16 @@ pub spec fn has_consent(meeting: Meeting, choice: Choice) -> Bool {
   }
 }
 
+// Someone whose power the plan needs has said no to it.
+pub spec fn is_stopped(meeting: Meeting, choice: Choice) -> Bool {
+  meeting.refused.has(choice) or any who: Performer {
+    has_a_say(who, meeting.plan(choice), meeting.powers)
+      and meeting.opinion(who, choice).total() <= 0
+  }
+}
+
 fn Meeting.is_blocked(self, choice: Choice) -> Bool {
+  claim result == is_stopped(self, choice)
   claim if has_consent(self, choice) { result == @refused.has(choice) }
 
   @refused.has(choice) or not @objectors(choice).is_empty()
@@ -135,6 +182,19 @@ fn Meeting.is_blocked(self, choice: Choice) -> Bool {
 pub fn Meeting.verdict(self) -> Verdict {
   claim if result is :carried(choice) { has_consent(self, choice) and @is_affordable(choice) }
   claim if result is :awaiting(choice) { @needs_you(choice) and not @refused.has(choice) }
+  claim if result is :awaiting(choice) { not @is_backed(choice) and @granted != choice }
+
+  // The meeting stops at the first plan that nobody says no to, and is deadlocked if there's none.
+  claim match result {
+    :carried(choice) | :awaiting(choice) => @is_on_agenda(choice)
+      and not is_stopped(self, choice)
+      and every other: Choice {
+        if @is_on_agenda(other) and goes_before(self, other, choice) { is_stopped(self, other) }
+      }
+    :deadlock => every choice: Choice {
+      if @is_on_agenda(choice) { is_stopped(self, choice) }
+    }
+  }
 
   // Without this, a troupe that never agreed to anything would keep the rule of consent.
   claim if result == :deadlock {
@@ -159,7 +219,10 @@ pub fn Meeting.failures(self) -> List<Choice> {
   }
 
   agenda = @agenda()
-  agenda[..agenda.find_where(choice => not @is_blocked(choice)) else agenda.size]
+  heard = agenda.find_where(choice => not @is_blocked(choice)) else agenda.size
+  prove (heard == agenda.size) == (@verdict() == :deadlock)
+  prove if @verdict() is :carried(reached) | :awaiting(reached) { agenda[heard] == reached }
+  agenda[..heard]
 }
 
 // The plan that you advised, if the meeting never got as far as hearing it.

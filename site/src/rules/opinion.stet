@@ -18,7 +18,11 @@ pub data Opinion { aims: Int, bonds: Int, trust: Int, favour: Int }
 pub fn Opinion.total(self) -> Int { @aims + @bonds + @trust + @favour }
 
 // Nobody agrees to a plan without some reason to, so a tie is a no.
-pub fn Opinion.is_yes(self) -> Bool { @total() > 0 }
+pub fn Opinion.is_yes(self) -> Bool {
+  claim result == (@total() >= 1)
+
+  @total() > 0
+}
 
 // The reason that tipped an opinion. The first five are for a yes, and the rest for a no.
 pub type Reason = passion | liking | friendship | trust | favour | distaste | feud | indifference
@@ -43,15 +47,30 @@ pub fn weight(who: Performer, aim: Aim) -> Int {
 
 pub fn appeal(who: Performer, plan: Plan) -> Int { plan.aims.sum(aim => weight(who, aim)) }
 
+pub spec fn has_a_say(who: Performer, plan: Plan, powers: Powers) -> Bool {
+  any power: Power {
+    plan.requires(power) and powers.holder(power) == :performer(who)
+  }
+}
+
 // The performers who hold a power that the plan needs, each named once.
 pub fn deciders(plan: Plan, powers: Powers) -> List<Performer> {
-  claim every who: Performer {
-    result.has(who) == any power: Power {
-      plan.requires(power) and powers.holder(power) == :performer(who)
-    }
-  }
+  claim every who: Performer { result.has(who) == has_a_say(who, plan, powers) }
+  claim result == Performer.all.filter(who => has_a_say(who, plan, powers))
 
   Performer.all.filter(who => powers.holds_any(:performer(who), plan.needs()))
+}
+
+spec fn promised_weight(who: Performer, aim: Aim) -> Int {
+  if who.loves == aim {
+    3
+  } else if who.likes == aim {
+    1
+  } else if who.hates == aim {
+    -4
+  } else {
+    0
+  }
 }
 
 pub fn opinion_of(
@@ -61,6 +80,19 @@ pub fn opinion_of(
   powers: Powers,
   troupe: Troupe,
 ) -> Opinion {
+  // This is the sum that "How to play" gives.
+  claim result.aims == plan.aims.sum(aim => promised_weight(who, aim))
+  claim result.bonds == Performer.all.sum(other => {
+    if other != who and has_a_say(other, plan, powers) { troupe.bond(who, other) } else { 0 }
+  })
+
+  claim result.total()
+    == result.aims + result.bonds + match pressure {
+      :silence => 0
+      :advice => troupe.trust(who)
+      :plea => troupe.trust(who) + if troupe.affection(who) > 0 { 3 } else { 0 }
+    }
+
   Opinion {
     aims: appeal(who, plan),
     bonds: deciders(plan, powers).sum(other => troupe.bond(who, other)),
