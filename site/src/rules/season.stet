@@ -57,8 +57,10 @@ pub type Season {
   claim if @phase is :asked(meeting) {
     meeting.powers == @powers
       and meeting.troupe == @troupe
+      and meeting.fortunes == @fortunes
       and meeting.dilemma == @script[@meetings.size]
       and meeting.stance is not :remembered(_)
+      and meeting.verdict() is :awaiting(_)
   }
 
 // One power goes for each town. There's no reaching the next town's dilemmas without that gift, and
@@ -96,6 +98,9 @@ pub fn Season.fresh_gift(self) -> Gift? {
 
 // The meeting that the next dilemma would have, if you took this stance.
 pub fn Season.meeting(self, stance: Stance) -> Meeting {
+  claim result.dilemma == @script[@meetings.size] and opens_with(result, stance)
+  claim result.powers == @powers and result.troupe == @troupe and result.fortunes == @fortunes
+
   dilemma = @script[@meetings.size]
   Meeting { dilemma, powers: @powers, troupe: @troupe, fortunes: @fortunes, stance }
 }
@@ -158,11 +163,46 @@ pub fn Season.play(edit self, move: Move) {
     }
   } else {
     @meetings.last() is some(meeting)
+      and @meetings == old @meetings + [meeting]
       and is_faithful(old self, move, meeting)
       and is_carried_out(meeting, old @fortunes, @fortunes)
   }
 
   claim if succeeds and @phase is :asked(meeting) { is_faithful(old self, move, meeting) }
+
+  // Your consent carries the plan that you were asked about.
+  claim if succeeds and move == :consent and old @phase is :asked(earlier) {
+    earlier.verdict() is :awaiting(choice)
+      and @phase == :settled
+      and @meetings.last()?.verdict() == :carried(choice)
+  }
+
+  // Once you've refused a plan, that meeting neither carries it nor asks about it again.
+  claim if succeeds and old @phase is :asked(earlier) {
+    every choice: Choice {
+      if earlier.refused.has(choice)
+          or (move == :refuse and earlier.verdict() == :awaiting(choice)) {
+        latest_meeting(self) is some(meeting)
+          and meeting.refused.has(choice)
+          and meeting.verdict() != :carried(choice)
+          and meeting.verdict() != :awaiting(choice)
+      }
+    }
+  }
+
+  // A plan that's carried is paid for in full, from cash that the circus had.
+  claim if @meetings.size > old @meetings.size
+      and @meetings.last() is some(meeting)
+      and meeting.verdict() is :carried(choice) {
+    spec left = old @fortunes.cash + meeting.plan(choice).outcome.effect.cash
+    left >= 0 and @fortunes.cash == min(left, 20)
+  }
+
+  // Your parting words are the same in every act.
+  claim if succeeds and @phase is :finale(aim) {
+    (move == :part_with(aim) or old @phase == :finale(aim))
+      and @meetings.last()?.stance == :remembered(aim)
+  }
 
   if not @allows(move) { fail NotAllowed {} }
   match move {
@@ -190,12 +230,43 @@ spec fn says_yes(phase: Phase, move: Move, choice: Choice) -> Bool {
   }
 }
 
-// The meeting is about the dilemma at hand, is among the real holders, and puts no words in your
-// mouth.
+// The meeting that's waiting for you, or else the last one that was settled.
+spec fn latest_meeting(season: Season) -> Meeting? {
+  if season.phase is :asked(meeting) { some(meeting) } else { season.meetings.last() }
+}
+
+spec fn opens_with(meeting: Meeting, stance: Stance) -> Bool {
+  meeting.stance == stance and meeting.granted is none and meeting.refused.is_empty()
+}
+
+// The meeting has just what you said, with your earlier answers if you've been asked.
+spec fn hears(phase: Phase, move: Move, meeting: Meeting) -> Bool {
+  match move {
+    :order(choice) | :advise(choice) => opens_with(meeting, :backing(choice))
+    :plead(choice) => opens_with(meeting, :pleading(choice))
+    :keep_quiet => opens_with(meeting, :quiet)
+    :part_with(aim) => opens_with(meeting, :remembered(aim))
+    :carry_on => phase is :finale(aim) and opens_with(meeting, :remembered(aim))
+    :consent | :refuse => phase is :asked(earlier)
+      and earlier.verdict() is :awaiting(choice)
+      and meeting.stance == earlier.stance
+      and if move == :consent {
+        meeting.granted == choice and meeting.refused == earlier.refused
+      } else {
+        meeting.granted is none and meeting.refused == earlier.refused + [choice]
+      }
+    :spend(_) | :give(_, _) => false
+  }
+}
+
+// The meeting is about the dilemma at hand, is among the real holders, sees the real gauges, and
+// puts no words in your mouth.
 spec fn is_faithful(season: Season, move: Move, meeting: Meeting) -> Bool {
   meeting.dilemma == season.script[season.meetings.size]
     and meeting.powers == season.powers
     and meeting.troupe == season.troupe
+    and meeting.fortunes == season.fortunes
+    and hears(season.phase, move, meeting)
     and every choice: Choice {
       if meeting.is_backed(choice) or meeting.granted == choice {
         says_yes(season.phase, move, choice)
@@ -223,6 +294,7 @@ fn Season.answered(self, agrees: Bool) -> Meeting {
 
 fn Season.hold(edit self, meeting: Meeting) {
   proved require meeting.powers == @powers and meeting.troupe == @troupe
+  proved require meeting.fortunes == @fortunes
   proved require @meetings.size < @script.size and meeting.dilemma == @script[@meetings.size]
   proved require if meeting.stance is :remembered(_) {
     @phase is :farewell | :finale(_)

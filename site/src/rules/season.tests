@@ -1,4 +1,5 @@
 import random
+import ./meeting { Verdict }
 import ./samples { allowed_moves, flood_season }
 
 fn after(moves: [Move]) -> Season {
@@ -34,6 +35,22 @@ test "nothing changes until you answer a request for your consent" {
   expect after(moves).phase is :asked(_) and after(moves).fortunes.spirits == 8
   expect after(moves + [:consent]).fortunes.spirits == 9
   expect after(moves + [:refuse]).fortunes.spirits == 6
+}
+
+// Zofia's plan and then Odile's each need your purse.
+test "you're asked about each plan once, and a second refusal keeps the first" {
+  town: List<Move> = [:keep_quiet, :carry_on, :keep_quiet, :carry_on, :spend(:visit(:pim))]
+  second_town: List<Move> = [
+    :order(:third), :carry_on, :order(:third), :carry_on, :spend(:visit(:pim)),
+  ]
+  moves = town + [:give(:route, :zofia)] + second_town + [:give(:tent, :odile), :keep_quiet]
+  verdicts = [moves, moves + [:refuse]].map(made => {
+    if after(made).phase is :asked(meeting) { some(meeting.verdict()) } else { none }
+  })
+
+  expect verdicts == [some(Verdict.awaiting(:first)), some(Verdict.awaiting(:second))]
+  expect after(moves + [:refuse, :consent]).meetings.last()?.verdict() == :carried(:second)
+  expect after(moves + [:refuse, :refuse]).meetings.last()?.verdict() == :deadlock
 }
 
 test "a plea needs a holder who is fond of you" {
