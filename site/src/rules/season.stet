@@ -6,6 +6,7 @@ import ./feelings { Evening, after_evening, after_gift, after_meeting }
 import ./fortunes { Fortunes }
 import ./meeting { Meeting, Stance, has_consent }
 import ./night { night_effect }
+import ./opinion { has_a_say }
 import ./powers { Powers, keeps_gifts }
 import ./troupe { Troupe }
 
@@ -98,6 +99,7 @@ pub fn Season.fresh_gift(self) -> Gift? {
 
 // The meeting that the next dilemma would have, if you took this stance.
 pub fn Season.meeting(self, stance: Stance) -> Meeting {
+  require @meetings.size < @script.size
   claim result.dilemma == @script[@meetings.size] and opens_with(result, stance)
   claim result.powers == @powers and result.troupe == @troupe and result.fortunes == @fortunes
 
@@ -107,6 +109,7 @@ pub fn Season.meeting(self, stance: Stance) -> Meeting {
 
 // The plans that are still yours to order.
 pub fn Season.menu(self) -> List<Choice> {
+  require @meetings.size < @script.size
   claim every choice: Choice {
     result.has(choice) == @powers.is_yours(@script[@meetings.size].plan(choice).lead)
   }
@@ -123,6 +126,19 @@ pub fn Season.fond_deciders(self, choice: Choice) -> List<Performer> {
   @meeting(:quiet).deciders(choice).filter(who => @troupe.affection(who) > 0)
 }
 
+// What you may do about the dilemma at hand.
+spec fn is_open_to_you(season: Season, move: Move) -> Bool {
+  (:order(choice) | :advise(choice) | :plead(choice)) = move else return move == :keep_quiet
+  spec plan = season.script[season.meetings.size].plan(choice)
+  season.fortunes.cash + plan.outcome.effect.cash >= 0 and match move {
+    :order(_) => season.powers.holder(plan.lead) == :ringmaster
+    :advise(_) => season.powers.holder(plan.lead) is :performer(_)
+    else => any who: Performer {
+      has_a_say(who, plan, season.powers) and season.troupe.affection(who) > 0
+    }
+  }
+}
+
 pub fn Season.allows(self, move: Move) -> Bool {
   claim if result and move is :order(choice) {
     @powers.is_yours(@script[@meetings.size].plan(choice).lead)
@@ -133,6 +149,15 @@ pub fn Season.allows(self, move: Move) -> Bool {
   }
 
   claim if @phase is :finale(_) { result == (move == :carry_on) }
+  claim if @phase is :deciding { result == is_open_to_you(self, move) }
+  claim if @phase is :asked(_) { result == (move is :consent | :refuse) }
+  claim if @phase is :settled { result == (move == :carry_on) }
+  claim if @phase is :evening {
+    result == (move is :spend(:visit(_)) or (move is :spend(:supper(one, other)) and one != other))
+  }
+
+  claim if @phase is :farewell { result == (move is :part_with(_)) }
+  claim if @phase is :over { not result }
 
   match move {
     :order(choice) => @can_back(choice) and @menu().has(choice)
@@ -149,10 +174,17 @@ pub fn Season.allows(self, move: Move) -> Bool {
 }
 
 pub fn Season.play(edit self, move: Move) {
+  claim never panics
+  claim terminates
   claim succeeds == old @allows(move)
   claim if fails { identical(self, old self) }
   claim if succeeds and move is :give(power, heir) { @powers.holder(power) == :performer(heir) }
   claim move is :give(_, _) or @powers == old @powers
+
+  // No part of a town is skipped, and no move leaves the season where it was.
+  claim if succeeds {
+    follows(old self, self) and progress(self) > progress(old self)
+  }
 
   // The circus's fortunes change only by a meeting's outcome, or by the night's takings.
   claim if @meetings.size == old @meetings.size {
@@ -221,6 +253,55 @@ pub fn Season.play(edit self, move: Move) {
   }
 }
 
+// The parts of a season, in their order.
+spec fn follows(before: Season, after: Season) -> Bool {
+  spec held = after.meetings.size - before.meetings.size
+  match before.phase {
+    :deciding | :asked(_) =>
+      (after.phase is :asked(_) and held == 0) or (after.phase is :settled and held == 1)
+    :settled => held == 0
+      and if before.meetings.size % 2 == 0 {
+        after.phase is :evening
+      } else {
+        after.phase is :deciding
+      }
+    :evening => held == 0 and after.phase is :handover
+    :handover => held == 0 and after.phase is :deciding | :farewell
+    :farewell => held == 1 and after.phase is :finale(_)
+    :finale(_) => (after.phase is :finale(_) and held == 1) or (after.phase is :over and held == 0)
+    :over => false
+  }
+}
+
+// How far a season has got. Every move raises this, and it has a limit, so a season can't go on for
+// ever.
+spec fn progress(season: Season) -> Int {
+  8 * season.meetings.size + match season.phase {
+    :settled | :finale(_) => 0
+    :evening | :over => 1
+    :handover => 2
+    :deciding | :farewell => 3
+    :asked(meeting) => 4 + Choice.all.count(choice => meeting.refused.has(choice))
+  }
+}
+
+pub proof fn can_be_played_to_its_end(season: Season) {
+  claim 0 <= progress(season) <= 161
+  claim season.phase is :over or any move: Move { season.allows(move) }
+
+  spec power = season.powers.held_by(:ringmaster).first() else Power.hiring
+  spec move: Move = match season.phase {
+    :deciding => :keep_quiet
+    :asked(_) => :consent
+    :evening => :spend(:visit(:pim))
+    :handover => :give(power, :pim)
+    :farewell => :part_with(:daring)
+    else => :carry_on
+  }
+
+  prove season.phase is :over or season.allows(move)
+}
+
 // You say yes to a plan by backing it when its meeting begins, or by consenting when you're asked.
 spec fn says_yes(phase: Phase, move: Move, choice: Choice) -> Bool {
   match phase {
@@ -286,6 +367,8 @@ spec fn is_carried_out(meeting: Meeting, before: Fortunes, after: Fortunes) -> B
 
 // The meeting that's waiting for you, with your answer in it.
 fn Season.answered(self, agrees: Bool) -> Meeting {
+  proved require @phase is :asked(_)
+
   :asked(meeting) = @phase else panic("nobody has asked")
   :awaiting(choice) = meeting.verdict() else panic("the meeting isn't waiting")
   if agrees { return Meeting { ..meeting, granted: choice } }
@@ -327,7 +410,7 @@ fn Season.carry_on(edit self) {
 }
 
 fn Season.give(edit self, power: Power, heir: Performer) {
-  proved require @phase is :handover
+  proved require @phase is :handover and @powers.is_yours(power)
 
   @powers.give(power, heir) catch _ { panic("the power isn't yours") }
   @troupe = after_gift(@troupe, power, heir)
