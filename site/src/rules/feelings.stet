@@ -2,7 +2,7 @@
 import ./cast { Performer, Power }
 import ./dilemma { Choice }
 import ./meeting { Meeting }
-import ./opinion { appeal }
+import ./opinion { appeal, has_a_say }
 import ./troupe { Troupe, pairs }
 
 // A plan has to appeal this strongly, one way or the other, to change anyone's trust in you.
@@ -12,9 +12,26 @@ const strong_appeal = 2
 pub type Evening = visit(Performer) | supper(Performer, Performer)
 
 pub fn after_meeting(meeting: Meeting) -> Troupe {
+  // A plea spends a heart with each of its plan's holders, whatever comes of it. Nothing else at a
+  // meeting spends a heart, or wins one.
+  claim every who: Performer {
+    spec hearts = meeting.troupe.affection(who)
+    spec was_begged =
+      meeting.stance is :pleading(choice) and has_a_say(who, meeting.plan(choice), meeting.powers)
+    result.affection(who) == if was_begged and hearts > 0 { hearts - 1 } else { hearts }
+  }
+
   var troupe = meeting.troupe
   if meeting.stance is :pleading(choice) {
-    for who in meeting.deciders(choice) { troupe.shift_affection(who, -1) }
+    begged = meeting.deciders(choice)
+    for at, who in begged {
+      invariant every other: Performer {
+        spec hearts = meeting.troupe.affection(other)
+        troupe.affection(other) == if begged[..at].has(other) { max(0, hearts - 1) } else { hearts }
+      }
+
+      troupe.shift_affection(who, -1)
+    }
   }
 
   for choice in meeting.failures() { resent_refusal(edit troupe, meeting, choice) }
@@ -52,6 +69,20 @@ fn grow_together(edit troupe: Troupe, deciders: [Performer]) {
 }
 
 pub fn after_evening(take troupe: Troupe, evening: Evening) -> Troupe {
+  claim every who: Performer {
+    spec warmth = if evening == :visit(who) { 1 } else { 0 }
+    result.trust(who) == min(5, (old troupe).trust(who) + warmth)
+      and result.affection(who) == min(3, (old troupe).affection(who) + warmth)
+  }
+
+  claim every one: Performer {
+    every other: Performer {
+      spec dined =
+        one != other and (evening == :supper(one, other) or evening == :supper(other, one))
+      result.bond(one, other) == min(2, (old troupe).bond(one, other) + if dined { 2 } else { 0 })
+    }
+  }
+
   match evening {
     :visit(who) => {
       troupe.shift_trust(who, 1)
@@ -65,6 +96,11 @@ pub fn after_evening(take troupe: Troupe, evening: Evening) -> Troupe {
 
 // The heir is grateful, and anyone else who had set their heart on that power is sore at you both.
 pub fn after_gift(take troupe: Troupe, power: Power, heir: Performer) -> Troupe {
+  claim every who: Performer {
+    spec pleased = if who == heir and who.wish == power { 1 } else { 0 }
+    result.affection(who) == min(3, (old troupe).affection(who) + pleased)
+  }
+
   troupe.shift_trust(heir, 1)
   if heir.wish == power { troupe.shift_affection(heir, 1) }
   for rival in Performer.all {

@@ -32,6 +32,15 @@ test "a plea spends a heart of each holder it's made to, and of nobody else" {
   expect troupe.affection(:renata) == 1 and troupe.affection(:kit) == 2
 }
 
+test "a plea spends its hearts even when the plan is turned down" {
+  var meeting = flood_meeting([(:safety, :bruno), (:purse, :odile)], :pleading(:first))
+  meeting.troupe.shift_affection(:bruno, 2)
+  meeting.troupe.shift_affection(:odile, 1)
+  expect meeting.objectors(:first) == [Performer.bruno] and meeting.verdict() == :deadlock
+  troupe = after_meeting(meeting)
+  expect troupe.affection(:bruno) == 1 and troupe.affection(:odile) == 0
+}
+
 test "an evening warms one performer to you, or two to each other" {
   visited = after_evening(Troupe(), :visit(:kit))
   expect visited.trust(:kit) == 2 and visited.affection(:kit) == 1

@@ -38,6 +38,10 @@ pub fn Fortunes.level(self, gauge: Gauge) -> Int {
 pub fn Fortunes.can_afford(self, effect: Effect) -> Bool { @cash + effect.cash >= 0 }
 
 pub fn Fortunes.after(self, effect: Effect) -> Fortunes {
+  claim every gauge: Gauge {
+    result.level(gauge) == max(0, min(20, @level(gauge) + effect.on(gauge)))
+  }
+
   Fortunes {
     cash: (@cash + effect.cash).clamp(0, top_level),
     renown: (@renown + effect.renown).clamp(0, top_level),
@@ -47,6 +51,10 @@ pub fn Fortunes.after(self, effect: Effect) -> Fortunes {
 
 // What really changed, which is less than an effect promised if a gauge was near its end.
 pub fn Fortunes.change_from(self, effect: Effect) -> Effect {
+  claim every gauge: Gauge {
+    @level(gauge) + result.on(gauge) == @after(effect).level(gauge)
+  }
+
   after = @after(effect)
   Effect {
     cash: after.cash - @cash,

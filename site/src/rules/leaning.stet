@@ -2,7 +2,8 @@
 import ./cast { Performer }
 import ./dilemma { Choice }
 import ./meeting { Meeting, Stance }
-import ./opinion { Pressure, opinion_of }
+import ./opinion { Pressure, has_a_say, opinion_of }
+import ./season { Season }
 
 pub type Leaning = willing | needs_advice | needs_plea | unmoved
 
@@ -28,4 +29,26 @@ pub fn leaning(meeting: Meeting, who: Performer, choice: Choice) -> Leaning {
   if agrees_under(:silence, meeting, who, choice) { return :willing }
   if agrees_under(:advice, meeting, who, choice) { return :needs_advice }
   if agrees_under(:plea, meeting, who, choice) { :needs_plea } else { :unmoved }
+}
+
+// The same promise in terms of your moves. The plan is one that the circus can pay for.
+pub proof fn a_forecast_can_be_acted_on(season: Season, who: Performer, choice: Choice) {
+  require season.phase is :deciding
+
+  spec meeting = season.meeting(:quiet)
+
+  require meeting.is_affordable(choice) and has_a_say(who, meeting.plan(choice), season.powers)
+
+  // "Will if you ask": you may ask, and they then say yes.
+  claim if leaning(meeting, who, choice) == :needs_advice {
+    (season.allows(:order(choice)) or season.allows(:advise(choice)))
+      and season.meeting(:backing(choice)).opinion(who, choice).is_yes()
+  }
+
+  // "Will if you plead": you may plead, they then say yes, and the heart wasn't wasted.
+  claim if leaning(meeting, who, choice) == :needs_plea {
+    season.allows(:plead(choice))
+      and season.meeting(:pleading(choice)).opinion(who, choice).is_yes()
+      and not season.meeting(:backing(choice)).opinion(who, choice).is_yes()
+  }
 }

@@ -57,6 +57,7 @@ pub spec fn has_a_say(who: Performer, plan: Plan, powers: Powers) -> Bool {
 pub fn deciders(plan: Plan, powers: Powers) -> List<Performer> {
   claim every who: Performer { result.has(who) == has_a_say(who, plan, powers) }
   claim result == Performer.all.filter(who => has_a_say(who, plan, powers))
+  claim every at, who in result { not result[..at].has(who) }
 
   Performer.all.filter(who => powers.holds_any(:performer(who), plan.needs()))
 }

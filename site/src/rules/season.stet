@@ -55,6 +55,8 @@ pub type Season {
 }
   claim every method { keeps_gifts(old @powers, @powers) }
   claim is_on_schedule(@phase, @powers.gift_count(), @meetings.size)
+  claim @gifts.size == @powers.gift_count()
+  claim every gift in @gifts { @powers.holder(gift.power) == :performer(gift.heir) }
   claim if @phase is :asked(meeting) {
     meeting.powers == @powers
       and meeting.troupe == @troupe
@@ -201,6 +203,19 @@ pub fn Season.play(edit self, move: Move) {
   }
 
   claim if succeeds and @phase is :asked(meeting) { is_faithful(old self, move, meeting) }
+
+  // Feelings change only by a meeting that's over, an evening or a gift.
+  claim if succeeds {
+    @troupe == match move {
+      :spend(evening) => after_evening(old @troupe, evening)
+      :give(power, heir) => after_gift(old @troupe, power, heir)
+      else => if @meetings.size > old @meetings.size {
+        after_meeting(@meetings[@meetings.size - 1])
+      } else {
+        old @troupe
+      }
+    }
+  }
 
   // Your consent carries the plan that you were asked about.
   claim if succeeds and move == :consent and old @phase is :asked(earlier) {
