@@ -66,5 +66,13 @@ logbook is a list of sentences, and the troupe is six cards with nothing to sort
 - The gauges, the goal of 12, and hearts as the measure of affection are this game's own.
 - Before the final show you leave one piece of advice, so that trust still counts when you're silent.
 - "Start over" forgets a whole season and begins another. There's no undo within one.
-- A save is a seed and a list of moves. Changing the dilemmas or the numbers can change what an old
-  save replays to, or make it unreadable, in which case the page opens at its first screen.
+
+## Saves
+
+A save is a seed and a list of moves. Changing the dilemmas or the numbers can change what an old
+save replays to, or make it unreadable, in which case the page opens at its first screen.
+
+So story/journal.tests holds the game to the numbers that people's saves were made with: every
+plan's powers, aims and effects (in story/golden/ledger.txt), the troupe, what four seeds draw, and
+two whole saves. Words can change freely. To change a number, first decide what becomes of seasons
+that are under way, and only then update those tests.

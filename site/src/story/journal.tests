@@ -1,0 +1,105 @@
+// A save is only a seed and some moves, so it replays by today's numbers. These tests hold those
+// numbers as people's saves were made with them. If one fails, your change would alter seasons that
+// are under way, so don't just update it: see "Saves" in README.md.
+import ../rules/cast { Performer }
+import ../rules/dilemma { Dilemma }
+import ../rules/fortunes { Effect, Fortunes }
+import ../rules/troupe { Troupe, pairs }
+import ./finale
+import ./matters
+import ./towns { Town }
+
+const ledger: [u8] = embed "golden/ledger.txt"
+const triumph: [u8] = embed "golden/triumph.json"
+const muddle: [u8] = embed "golden/muddle.json"
+
+fn terms(effect: Effect) -> Text { "{effect.cash} {effect.renown} {effect.spirits}" }
+
+fn ledger_lines(dilemma: Dilemma) -> List<Text> {
+  plans = dilemma.plans.map(plan => {
+    powers = plan.needs().map(power => power.name).join(" ")
+    aims = plan.aims.map(aim => aim.name).join(" ")
+    "{powers} | {aims} | {terms(plan.outcome.effect)}"
+  })
+
+  plans + ["deadlock | {terms(dilemma.deadlock.effect)}"]
+}
+
+fn every_dilemma() -> List<Dilemma> {
+  matters.all + Town.all.map(town => town.crisis()) + finale.acts
+}
+
+test "every plan has the powers, aims and effects that it was saved with" {
+  lines =
+    ledger.utf8_lossy().lines().filter(line => not line.is_blank() and not line.starts_with("#"))
+  expect lines.size == 4 * every_dilemma().size
+  for at, dilemma in every_dilemma() {
+    expect ledger_lines(dilemma).join("\n") == lines[4 * at..4 * at + 4].join("\n")
+  }
+}
+
+// Everyone's trust, then their hearts, then each pair's bond.
+fn feelings(troupe: Troupe) -> Text {
+  trusts = Performer.all.map(who => "{troupe.trust(who)}")
+  hearts = Performer.all.map(who => "{troupe.affection(who)}")
+  bonds = pairs().map(((one, other)) => "{troupe.bond(one, other)}")
+  [trusts, hearts, bonds].map(row => row.join(" ")).join(" | ")
+}
+
+fn gauges(fortunes: Fortunes) -> Text { "{fortunes.cash} {fortunes.renown} {fortunes.spirits}" }
+
+test "a seed draws the matters that it always has" {
+  drawn = [0, 5, 359_800, 999_999].map(
+    seed => script_for(seed).filter_map(dilemma => matters.all.find(dilemma))
+  )
+  expect drawn == [
+    [7, 9, 3, 6, 1, 11, 8, 4],
+    [3, 7, 8, 10, 2, 0, 9, 11],
+    [7, 11, 1, 9, 2, 6, 8, 4],
+    [3, 1, 10, 9, 5, 0, 2, 6],
+  ]
+}
+
+test "the troupe starts with the aims, wishes and feelings that it was saved with" {
+  natures =
+    Performer.all.map(who => "{who.loves.name} {who.likes.name} {who.hates.name} {who.wish.name}")
+  expect natures == [
+    "daring novelty caution bill",
+    "caution generosity daring safety",
+    "thrift caution generosity purse",
+    "generosity tradition thrift purse",
+    "tradition daring novelty bill",
+    "novelty thrift tradition safety",
+  ]
+  expect feelings(Troupe()) == "1 1 1 1 1 1 | 0 0 0 0 0 0 | 1 0 0 -2 1 0 2 0 -1 -1 1 0 0 0 -1"
+}
+
+fn load(save: [u8]) -> Season {
+  read_journal(save.utf8_lossy())?.replay() else panic("the save can't be read")
+}
+
+fn gauges_after_each_meeting(season: Season) -> List<Text> {
+  season.meetings.map(meeting => gauges(meeting.fortunes_after()))
+}
+
+test "a saved triumph replays as it was played" {
+  season = load(triumph)
+  expect season.phase == :over
+  expect gauges_after_each_meeting(season) == [
+    "6 7 9", "6 10 9", "6 11 8", "5 14 9", "5 14 9", "3 16 12", "6 15 11", "7 16 12", "9 17 10",
+    "10 19 10", "8 19 13", "10 20 13", "13 20 12", "14 20 12", "16 19 12", "15 19 14", "13 18 13",
+    "14 18 14", "14 16 12", "15 17 14",
+  ]
+  expect feelings(season.troupe) == "5 5 5 0 5 4 | 1 0 2 0 3 0 | 1 0 0 -2 1 -1 2 1 -2 -2 1 0 0 0 -1"
+}
+
+test "a saved season of careless moves replays as it was played" {
+  season = load(muddle)
+  expect season.phase == :over
+  expect gauges_after_each_meeting(season) == [
+    "6 6 7", "8 6 6", "4 6 9", "3 6 9", "1 6 9", "4 5 6", "3 7 4", "1 10 4", "1 11 2", "2 13 2",
+    "1 14 2", "3 15 2", "4 15 1", "3 14 0", "4 14 0", "6 13 0", "8 13 0", "9 16 0", "9 19 0",
+    "10 20 2",
+  ]
+  expect feelings(season.troupe) == "4 3 5 0 5 1 | 0 0 0 1 0 0 | 2 1 -1 -2 1 0 2 0 -2 -1 1 2 2 0 -1"
+}
