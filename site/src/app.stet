@@ -10,6 +10,9 @@ import ./screens/stage { Stage }
 import ./screens/story { Story }
 import ./screens/title { Title }
 
+// Nothing writes to the save, except to add a move or to begin a season.
+claim never uses Storage.set except [game.play, game.begin]
+
 view Page() {
   <div class="page light">
     if game.has_begun { <Tour/> } else { <Title/> }

@@ -1,5 +1,5 @@
 import test_tabs { css, open_tab, role, wait }
-import ./driving { reach_first_town, reach_first_handover }
+import ./driving { give, reach_farewell, reach_first_town, reach_first_handover, take_seat }
 
 with test_tabs
 
@@ -39,4 +39,28 @@ test "the game can be played when the browser won't save it" {
   tab.set_storage_full(true)
   for target in ["Begin the last tour", "Do nothing", "Carry on"] { tab.click(target) }
   expect tab.texts(css("h2")) == ["They want to see it again"]
+}
+
+test "a season goes on when the browser stops saving it, and is saved whole once it can be" {
+  tab = reach_first_handover()
+  tab.set_storage_full(true)
+  give(tab, :tent, :kit)
+  tab.click("Order: Move on, and leave them the field")
+  expect tab.count(css("[data-who=kit] .token")) == 1 and tab.texts(css(".stamp")) == ["Carried"]
+
+  tab.set_storage_full(false)
+  tab.click("Carry on")
+  tab.reload()
+  expect tab.count(css("[data-who=kit] .token")) == 1
+    and tab.texts(css("h2")) == ["The bridge is out"]
+}
+
+test "two tabs whose timers end an act together move the show on by one act" {
+  first = reach_farewell()
+  second = open_tab("/")
+  take_seat(first)
+  for act in ["Act two: The grand entry", "Act three: The high trapeze"] {
+    wait(30.5s)
+    expect first.texts(css("h2")) == [act] and second.texts(css("h2")) == [act]
+  }
 }

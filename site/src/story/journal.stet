@@ -22,6 +22,8 @@ pub fn Journal.replay(self) -> Season? {
 pub fn Journal.record(edit self, seen: Journal, move: Move) {
   claim @seed == old @seed
   claim @moves == old @moves or (old self == seen and @moves == old @moves + [move])
+  claim (@moves != old @moves)
+    == (old self == seen and seen.replay() is some(season) and season.allows(move))
 
   if self == seen and @replay() is some(season) and season.allows(move) { @moves.push(move) }
 }

@@ -4,6 +4,7 @@
 import ../rules/cast { Performer }
 import ../rules/dilemma { Dilemma }
 import ../rules/fortunes { Effect, Fortunes }
+import ../rules/samples { allowed_moves }
 import ../rules/troupe { Troupe, pairs }
 import ./finale
 import ./matters
@@ -102,4 +103,29 @@ test "a saved season of careless moves replays as it was played" {
     "10 20 2",
   ]
   expect feelings(season.troupe) == "4 3 5 0 5 1 | 0 0 0 1 0 0 | 2 1 -1 -2 1 0 2 0 -2 -1 1 2 2 0 -1"
+}
+
+// Each tab tries a move that was allowed when it last looked, however long ago that was.
+type Tab = one | two | three
+type Step = look(Tab) | press(Tab, u8)
+
+test "tabs that act at once never undo a move, or make one on a screen that has passed" (
+  steps: List<Step>,
+) {
+  var saved = Journal { seed: 5 }
+  var seen = Tab.all.map(_ => copy saved)
+  for step in steps {
+    match step {
+      :look(tab) => seen[Int(tab)] = copy saved
+      :press(tab, pick) => {
+        moves = allowed_moves(seen[Int(tab)].replay() else panic("the save can't be read"))
+        if moves.is_empty() { return }
+        move = moves[pick % moves.size]
+        expected = if seen[Int(tab)] == saved { saved.moves + [move] } else { copy saved.moves }
+        saved.record(seen[Int(tab)], move)
+        expect saved.moves == expected
+        seen[Int(tab)] = copy saved
+      }
+    }
+  }
 }
