@@ -72,6 +72,20 @@ test "reading the rules leaves a half-made choice as it was" {
   expect tab.is_visible("Spend the evening with Kit")
 }
 
+test "How to play gives the numbers that the rules are proved with" {
+  tab = reach_first_town()
+  tab.click("How to play")
+  expect tab.texts(css(".help li"))[..4] == [
+    "Aims: +3 for the one they love, +1 for the one they like, and −4 for the one they hate.",
+    "Bonds: from −2 to +2, with each other performer whose yes is needed.",
+    "Trust: up to +5, if you back the plan.",
+    "A favour: +3 if you plead, and they have a heart for you. A plea is heard first, and spends a heart with each of the plan's holders.",
+  ]
+  expect tab.is_visible(
+    "The house pays 1 cash for every 5 renown, and wages are 3. Each power that a performer holds beyond 2 costs 1 spirits."
+  )
+}
+
 test "the first screen starts a season, and hands the focus to its first dilemma" {
   tab = open_tab("/")
   tab.click("Begin the last tour")
@@ -108,10 +122,12 @@ test "whole seasons can be played by clicking, and a gift never returns to the m
   set_time_limit(120s)
   (seed, player) = (each(0..3), each(Player.careless, Player.thoughtful))
   tab = open_saved(seed, [])
-  var season = Season(script_for(seed)), given = List<Power>()
+  var season = Season(script_for(seed)), given = List<Power>(), made = List<Move>()
   for move in play_through(seed, player).1 {
     click_through(tab, season, move)
     season.play(move)
+    made.push(move)
+    expect read_journal(tab.stored(:local, "season") else "")?.moves == made
     if move is :give(power, _) { given.push(power) }
     fortunes = season.fortunes
     expect tab.texts(css(".level"))

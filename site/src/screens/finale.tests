@@ -1,6 +1,7 @@
 import test_tabs { css, wait }
 import ../driving { idle_through, open_saved, reach_farewell, take_seat }
-import ../rules/cast { Performer, Power }
+import ../rules/cast { Aim, Performer, Power }
+import ../story/endings { parting_words }
 import ../story/players { play_through }
 
 with test_tabs
@@ -76,4 +77,15 @@ test "an idle season folds, and those who got nothing leave unless they trust yo
   expect tab.has_text(css(".score"), "You left 0 of the 3 gauges")
   expect tab.has_text(css(".fate:nth-child(1)"), "signs with Grandioso")
   expect tab.has_text(css(".fate:nth-child(4)"), "gets a ten-minute routine out of it")
+}
+
+test "each parting word is the one that's remembered, in every act" {
+  aim = each(Aim.daring, Aim.caution, Aim.thrift, Aim.generosity, Aim.tradition, Aim.novelty)
+  tab = idle_through(Power.all.map(power => (power, Performer.kit)))
+  tab.click("{aim.label}: {parting_words(aim)}")
+  tab.click("Say it, and take your seat")
+  for _ in 0..4 {
+    expect tab.texts(css(".kicker")) == ["Row C · You told them: “{parting_words(aim)}”"]
+    tab.click("Applaud")
+  }
 }

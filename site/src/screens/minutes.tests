@@ -33,12 +33,28 @@ test "a plea wins that holder over, and spends a heart" {
   expect tab.count(css("[data-who=bruno] .heart")) == 1
 }
 
+test "a plea that fails still spends its heart" {
+  tab = idle_through([(:safety, :pim), (:bill, :bruno)])
+  expect tab.texts(css(".others .plan:first-of-type .needs small"))
+    == ["Pim is for it", "Bruno won't agree"]
+  expect tab.count(css("[data-who=pim] .heart")) == 2
+
+  plea = "Plead: Fire it, with Kit inside"
+  expect tab.attribute(plea, "data-tip") == "Be heard first, and spend a heart with Pim"
+  tab.click(plea)
+  expect tab.is_visible("Nothing is agreed")
+  expect tab.texts(css(".changes li")) == ["Pim's hearts −1", "Bruno and Pim's bond −1"]
+  expect tab.count(css("[data-who=pim] .heart")) == 1
+}
+
 test "a performer's plan waits for your power, even across a reload" {
   tab = reach_flood(:tent, :kit)
   tab.click("Leave it to them")
   tab.reload()
   expect tab.is_visible("Everyone turns to you. It can't be done without the route.")
   expect tab.texts(css(".level")) == ["4", "9", "10"]
+  expect tab.texts(css(".actions .effect")) == ["+2 Cash", "−1 Spirits"]
+  expect tab.texts(css(".notice .effect")) == ["−2 Cash", "−1 Renown", "−1 Spirits"]
   tab.click("Consent")
   expect tab.texts(css(".level")) == ["6", "9", "9"]
 }
