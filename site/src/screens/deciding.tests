@@ -1,5 +1,9 @@
 import test_tabs { css }
-import ../driving { reach_first_town, give, reach_first_handover, reach_flood }
+import ../driving { give, open_saved, reach_first_town, reach_first_handover, reach_flood }
+import ../rules/dilemma { Choice }
+import ../rules/meeting { Stance }
+import ../story/players { play_through }
+import ../story/script { script_for }
 
 with test_tabs
 
@@ -51,4 +55,32 @@ test "a plan that costs more than you have can't be ordered" {
   give(tab, :route, :kit)
   expect tab.texts(css(".level"))[0] == "0"
   expect tab.is_visible("Not enough cash")
+}
+
+// What the page should say of a power's holder, found by holding each meeting that you could call.
+fn foreseen(season: Season, choice: Choice, power: Power) -> Text {
+  :performer(who) = season.powers.holder(power) else return "yours"
+  stances: List<Stance> = [:quiet, :backing(choice), :pleading(choice)]
+  first_yes = stances.find_where(stance => season.meeting(stance).opinion(who, choice).total() > 0)
+  words = ["is for it", "will if you ask", "will if you plead", "won't agree"]
+  "{who.label} {words[first_yes else 3]}"
+}
+
+test "through a whole season, each plan shows the forecast for its own holders" {
+  set_time_limit(120s)
+  moves = play_through(9, :thoughtful).1
+  var season = Season(script_for(9))
+  for made, move in moves {
+    if season.phase == :deciding {
+      tab = open_saved(9, moves[..made])
+      shown = season.menu() + Choice.all.filter(choice => not season.menu().has(choice))
+      expect tab.texts(css(".plan .needs small")) == shown.flat_map(choice => {
+        season.meeting(:quiet).plan(choice).needs().map(power => foreseen(season, choice, power))
+      })
+
+      tab.close()
+    }
+
+    season.play(move)
+  }
 }

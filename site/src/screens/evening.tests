@@ -27,3 +27,15 @@ test "the accounts name whoever is carrying too much" {
   while not tab.is_visible("After the show") { tab.click(css(".actions button:last-child")) }
   expect tab.has_text(css(".takings"), "Everyone feels the strain on Kit.")
 }
+
+test "the accounts show what really changed, so an empty cash box pays no wages" {
+  tab = idle_through([(:hiring, :pim), (:animals, :kit)])
+  for _ in 0..2 {
+    tab.click(css(".actions button"))
+    while tab.is_visible("Refuse") { tab.click("Refuse") }
+    tab.click("Carry on")
+  }
+
+  expect tab.texts(css(".takings p")) == ["With a renown of 2, the house paid 0. Wages came to 3."]
+  expect tab.texts(css(".takings .effect")) == ["No change"]
+}

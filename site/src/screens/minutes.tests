@@ -125,3 +125,15 @@ test "advice that lost a tie isn't put down to a keener plan" {
     "If two are equally keen, the plan that's listed higher is heard first.",
   )
 }
+
+// The plan is daring and novel. Zofia and Kit start at +1, and each gift was the other's wish.
+test "a vote shows whose call it was, and every term of its sum" {
+  tab = idle_through([(:safety, :zofia), (:bill, :kit)])
+  tab.click("Leave it to them")
+  expect tab.texts(css(".motion h3")) == ["Zofia's call Fire it, with Kit inside"]
+  expect tab.texts(css(".voter b")) == ["Zofia: yes", "Kit: yes"]
+  expect tab.texts(css(".sum")) == ["aims +4, bonds −1", "aims +3, bonds −1"]
+  tab.click("Logbook")
+  expect tab.texts(css(".logbook li"))[0]
+    == "Kit has improved the cannon · Zofia's plan: Fire it, with Kit inside."
+}
