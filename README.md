@@ -19,34 +19,80 @@ It's written in Stet, whose pages are experimental. It has been tried only in Ch
 
 ## The rules, and what's proved
 
-These are proved of the code in site/src/rules, for any dilemmas and any moves. A proof says nothing
-about a call that panics.
+These are proved of the code in site/src/rules, for any dilemmas and any moves.
 
+**Powers**
 - **Every power has exactly one holder,** and you start with all eight.
 - **A gift is never taken back,** or passed on, within a season.
 - **One power goes after each town.** You can't reach the next town's dilemmas without giving one,
   or the final show with any in hand.
-- **A power's plans leave your menu with it.** You can't order a plan that someone else's power leads.
+- **A power's plans leave your menu with it.** You can order a plan just when you hold the power
+  that leads it, and can advise it otherwise. You can plead for it just when one of its holders has
+  a heart for you. Each of those also needs the cash for the plan, and nothing else.
+
+**Meetings**
+- **A meeting hears just what you said.** An order, advice, a plea or silence is held as that, about
+  the dilemma at hand, among the real holders, and with the real gauges.
 - **No plan is carried out without the consent of every power that it needs.** A performer consents
   when their opinion adds up to more than zero. You consent only by backing that plan, or by saying
   yes when you're asked.
-- **A meeting isn't deadlocked while a plan on its agenda has every consent,** unless you refused it.
+- **Your consent carries the plan that you were asked about.** If you refuse it, that meeting neither
+  carries it nor asks about it again.
+- **No plan is carried that the circus can't pay for.**
+- **Your order or plea is heard first, and then the keenest leader's plan.** Of two that are equally
+  keen, the one that's listed first goes first. When your advice goes unheard, the meeting reports
+  that, and rightly says whether it lost to a keener plan or on a tie.
+- **A meeting stops at the first plan that nobody says no to,** and is deadlocked only if there's
+  none. Its agenda has every plan that can be paid for, apart from your own that you didn't back.
   A deadlock is what comes of doing nothing, so it needs no power.
-- **The gauges move only by a meeting's outcome, or by the night's accounts.**
-- **Advice adds just as much as that performer trusts you,** and never turns their yes into a no.
-- **The forecast of how each holder will vote is right,** whichever stance you then take.
-- **In the final show, the only move is to go on to the next act.**
 
-These are only tested.
+**Holders**
+- **Holders decide by their aims, their bonds and their trust,** by the sum in "How to play".
+- **Advice adds just as much as that performer trusts you,** to that plan and no other, and never
+  turns their yes into a no. A plea adds 3 more if they have a heart for you.
+- **The forecast of how each holder will vote is right,** whichever stance you then take. If it says
+  "will if you plead" of a plan that you can pay for, you may plead, and advice wouldn't have done.
+- **A plea spends a heart with each of the plan's holders who has one,** even if the plan fails.
+  Hearts change in no other way, except that a visit or a wished-for gift wins one, up to three.
+- **Feelings change only after a meeting, an evening or a gift.** A visit adds 1 to trust, and a
+  supper adds 2 to a bond, up to their limits.
 
-- **Holders decide by their aims, their bonds and their trust.** The proofs of consent take each
-  opinion as it's worked out. The weights in it are checked against examples, as are the order in
-  which plans are heard, the way that feelings change, and the sums for takings and gauges.
-- A season can always be played to its end. A triumph is rare for a random player, and usual for a
-  thoughtful one.
-- A reload or a second tab doesn't undo a move, and a save that breaks a rule isn't loaded.
-- What the page shows: the menus, forecasts, votes, gauges, balloons and notes. Whole seasons are
-  played by clicking, one of them at a phone's width.
+**The season**
+- **The gauges move only by a meeting's outcome, or by the night's accounts,** and by just those
+  amounts, stopping at 0 and 20. The accounts are the sum in "How to play".
+- **In the final show, the only move is to go on to the next act,** and every act hears the same
+  parting words.
+- **A season can always be played to its end.** Until then some move is allowed, no move panics or
+  skips a part of a town, and no run of moves goes on for ever.
+
+Of saving, it's proved that a move is added to a journal just when it's allowed and the journal is
+as you saw it, and that this changes no earlier move. The compiler also checks that the page writes
+its save only in `game.play` and `game.begin`.
+
+### Where the proofs stop
+
+- They're about a `Season` and the moves that it's given, and none is about what a view draws. The
+  page's buttons, its words, and the replay of a save's moves into a `Season` are only tested.
+- They suppose that memory doesn't run out. Those about anything but a move say nothing of a call
+  that panics.
+- They hold for any story, so they don't notice a change to a plan's numbers. See "Saves".
+
+### Checked as it runs
+
+- A save is played through as it's loaded, and isn't loaded if one of its moves wasn't allowed.
+- A script has twenty dilemmas, and the page doesn't ask for a meeting or a menu after the last.
+
+### Only tested
+
+- How much trust and bonds change after a meeting or a gift, which is compared with a plain model.
+- An old save replays to the same gauges and feelings.
+- A triumph is rare for a random player, and usual for a thoughtful one. Which of the other endings
+  you get, and who stays on, is checked against examples.
+- A reload or a second tab doesn't undo a move. The exception is a browser that won't save, where
+  you can play on, but a reload goes back to the last move that it did save.
+- What the page shows: the menus, forecasts, votes, gauges, balloons, notes and "How to play". Whole
+  seasons are played by clicking, one of them at a phone's width, and each button saves the move
+  that it names.
 
 ## Where things are
 
@@ -64,6 +110,8 @@ logbook is a list of sentences, and the troupe is six cards with nothing to sort
 ## Choices that the brief left open
 
 - The gauges, the goal of 12, and hearts as the measure of affection are this game's own.
+- Of two equally keen plans, the one that's listed first is heard first. Your advice counts toward
+  keenness, and doesn't also break the tie.
 - Before the final show you leave one piece of advice, so that trust still counts when you're silent.
 - "Start over" forgets a whole season and begins another. There's no undo within one.
 
