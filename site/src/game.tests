@@ -1,5 +1,9 @@
+import json
 import test_tabs { css, open_tab, role, wait }
-import ./driving { give, reach_farewell, reach_first_town, reach_first_handover, take_seat }
+import ./driving {
+  give, open_saved, reach_farewell, reach_first_town, reach_first_handover, take_seat,
+}
+import ./story/players { play_through }
 
 with test_tabs
 
@@ -63,4 +67,43 @@ test "two tabs whose timers end an act together move the show on by one act" {
     wait(30.5s)
     expect first.texts(css("h2")) == [act] and second.texts(css("h2")) == [act]
   }
+}
+
+// What another tab has saved: a season that has reached its third town.
+fn other_season() -> Text {
+  json.encode(Journal { seed: 7, moves: play_through(7, :careless).1[..16] })
+}
+
+// A tab that's frozen, or is kept for the Back button, doesn't hear what other tabs save.
+test "a first screen that was left open doesn't erase a season that has begun since" {
+  tab = open_tab("/")
+  tab.store(:local, "season", other_season(), is_heard: false)
+  tab.click("Begin the last tour")
+  expect tab.stored(:local, "season") == other_season()
+  expect tab.texts(css("[aria-current]")) == ["Cinderby"]
+}
+
+test "an ending that was left open doesn't erase a season that has begun since" {
+  tab = open_saved(3, play_through(3, :careless).1)
+  tab.store(:local, "season", other_season(), is_heard: false)
+  tab.click("Play another season")
+  expect tab.stored(:local, "season") == other_season()
+  expect tab.texts(css("[aria-current]")) == ["Cinderby"]
+}
+
+test "agreeing to abandon one season doesn't erase another" {
+  tab = reach_first_handover()
+  tab.click("Start over")
+  tab.store(:local, "season", other_season())
+  wait(1s)
+  tab.click("Abandon it")
+  expect tab.stored(:local, "season") == other_season()
+}
+
+test "a move in a season whose save has been cleared doesn't begin another" {
+  tab = reach_first_town()
+  tab.store(:local, "season", none, is_heard: false)
+  tab.click("Do nothing")
+  expect tab.stored(:local, "season") is none
+  expect tab.is_visible("Begin the last tour")
 }
