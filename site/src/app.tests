@@ -1,10 +1,9 @@
-import test_tabs { BrowserTab, css, open_tab }
+import test_tabs { css, open_tab }
 import ./driving {
-  idle_through, take_seat, reach_first_town, give, open_saved, reach_first_evening,
+  click_through, open_saved, reach_first_evening, reach_first_town,
 }
-import ./rules/cast { Performer, Power }
+import ./rules/cast { Power }
 import ./rules/season { Move, Season }
-import ./story/endings { parting_words }
 import ./story/journal { read_journal }
 import ./story/players { Player, play_through }
 import ./story/script { script_for }
@@ -92,30 +91,6 @@ test "the first screen starts a season, and hands the focus to its first dilemma
   expect tab.is_focused(css("h2"))
   tab.click("Do nothing")
   expect tab.is_focused(css("h2"))
-}
-
-// Makes a move as a person would, by the page's own buttons.
-fn click_through(tab: BrowserTab, season: Season, move: Move) {
-  match move {
-    :order(choice) => tab.click("Order: {season.meeting(:quiet).plan(choice).label}")
-    :advise(choice) => tab.click("Advise: {season.meeting(:quiet).plan(choice).label}")
-    :plead(choice) => tab.click("Plead: {season.meeting(:quiet).plan(choice).label}")
-    :refuse => tab.click("Refuse")
-    :give(power, heir) => give(tab, power, heir)
-    else => {
-      for label in picks_before(move) { tab.click(label) }
-      tab.click(css(".actions button:last-child"))
-    }
-  }
-}
-
-fn picks_before(move: Move) -> List<Text> {
-  match move {
-    :spend(:visit(who)) => [who.label]
-    :spend(:supper(one, other)) => [one.label, other.label]
-    :part_with(aim) => ["{aim.label}: {parting_words(aim)}"]
-    else => []
-  }
 }
 
 test "whole seasons can be played by clicking, and a gift never returns to the menu" {

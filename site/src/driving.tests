@@ -2,8 +2,10 @@
 import json
 import test_tabs { BrowserTab, css, open_tab, role }
 import ./rules/cast { Performer, Power }
-import ./rules/season { Move, Season }
+import ./rules/season { Move, Phase, Season }
+import ./story/endings { parting_words }
 import ./story/journal { Journal }
+import ./story/players { play_through }
 import ./story/script { script_for }
 
 // This seed's first three matters are the riggers' wages, the wedding and the cannon.
@@ -89,3 +91,58 @@ pub fn idle_through(gifts: [(Power, Performer)]) -> BrowserTab {
 
   open_saved(usual_seed, moves)
 }
+
+// Makes a move as a person would, by the page's own buttons.
+pub fn click_through(tab: BrowserTab, season: Season, move: Move) {
+  match move {
+    :order(choice) => tab.click("Order: {season.meeting(:quiet).plan(choice).label}")
+    :advise(choice) => tab.click("Advise: {season.meeting(:quiet).plan(choice).label}")
+    :plead(choice) => tab.click("Plead: {season.meeting(:quiet).plan(choice).label}")
+    :refuse => tab.click("Refuse")
+    :give(power, heir) => give(tab, power, heir)
+    else => {
+      for label in picks_before(move) { tab.click(label) }
+      tab.click(css(".actions button:last-child"))
+    }
+  }
+}
+
+fn picks_before(move: Move) -> List<Text> {
+  match move {
+    :spend(:visit(who)) => [who.label]
+    :spend(:supper(one, other)) => [one.label, other.label]
+    :part_with(aim) => ["{aim.label}: {parting_words(aim)}"]
+    else => []
+  }
+}
+
+// The moves that lead to one of each kind of screen, and the move that was made there.
+pub data Screen { seed: Int, moves: List<Move>, season: Season, next: Move? }
+
+pub fn every_kind_of_screen() -> List<Screen> {
+  seed = 3
+  moves = play_through(seed, :careless).1
+  var season = Season(script_for(seed)), screens = List<Screen>()
+  for made in 0..=moves.size {
+    if not screens.any(screen => kind_of(screen.season.phase) == kind_of(season.phase)) {
+      screens.push(Screen { seed, moves: moves[..made], season, next: moves.get(made) })
+    }
+
+    if moves.get(made) is some(move) { season.play(move) }
+  }
+
+  screens
+}
+
+table kind_of(phase: Phase) -> Str {
+  :deciding => "deciding"
+  :asked(_) => "asked"
+  :settled => "settled"
+  :evening => "evening"
+  :handover => "handover"
+  :farewell => "farewell"
+  :finale(_) => "finale"
+  :over => "over"
+}
+
+expect every_kind_of_screen().size == 8

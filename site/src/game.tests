@@ -1,7 +1,8 @@
 import json
 import test_tabs { css, open_tab, role, wait }
 import ./driving {
-  give, open_saved, reach_farewell, reach_first_town, reach_first_handover, take_seat,
+  click_through, every_kind_of_screen, give, open_saved, reach_farewell, reach_first_town,
+  reach_first_handover, take_seat,
 }
 import ./story/players { play_through }
 
@@ -106,4 +107,38 @@ test "a move in a season whose save has been cleared doesn't begin another" {
   tab.click("Do nothing")
   expect tab.stored(:local, "season") is none
   expect tab.is_visible("Begin the last tour")
+}
+
+type Elsewhere = played_on | began_another | cleared
+
+test "on any screen, a tab that has fallen behind saves nothing, and catches up" {
+  set_time_limit(120s)
+  (elsewhere, starts_over) =
+    (each(Elsewhere.played_on, Elsewhere.began_another, Elsewhere.cleared), each(false, true))
+  for screen in every_kind_of_screen() {
+    newest: Text? = match elsewhere {
+      :played_on => json.encode(Journal {
+        seed: screen.seed,
+        moves: screen.moves + [screen.next else continue],
+      })
+      :began_another => other_season()
+      :cleared => none
+    }
+
+    tab = open_saved(screen.seed, screen.moves)
+    tab.store(:local, "season", newest, is_heard: false)
+    if starts_over {
+      for target in ["Start over", "Abandon it"] { tab.click(target) }
+    } else if screen.next is some(move) {
+      click_through(tab, screen.season, move)
+    } else {
+      tab.click("Play another season")
+    }
+
+    expect tab.stored(:local, "season") == newest
+    shown = tab.screen()
+    tab.reload()
+    expect tab.screen() == shown
+    tab.close()
+  }
 }
