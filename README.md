@@ -66,8 +66,9 @@ These are proved of the code in site/src/rules, for any dilemmas and any moves.
   skips a part of a town, and no run of moves goes on for ever.
 
 Of saving, it's proved that a move is added to a journal just when it's allowed and the journal is
-as you saw it, and that this changes no earlier move. The compiler also checks that the page writes
-its save only in `game.play` and `game.begin`.
+as you saw it, and that this changes no earlier move. A journal is replaced by a new one just when
+it's as you saw it. The compiler also checks that the page writes its save only in `game.play` and
+`game.replace`.
 
 ### Where the proofs stop
 
@@ -114,6 +115,8 @@ logbook is a list of sentences, and the troupe is six cards with nothing to sort
   keenness, and doesn't also break the tie.
 - Before the final show you leave one piece of advice, so that trust still counts when you're silent.
 - "Start over" forgets a whole season and begins another. There's no undo within one.
+- If another tab has changed the save since you last saw it, your move or your new season is dropped,
+  and the page shows that save. So is "Start over", if the save changes while it's asking.
 
 ## Saves
 

@@ -11,7 +11,7 @@ import ./screens/story { Story }
 import ./screens/title { Title }
 
 // Nothing writes to the save, except to add a move or to begin a season.
-claim never uses Storage.set except [game.play, game.begin]
+claim never uses Storage.set except [game.play, game.replace]
 
 view Page() {
   <div class="page light">
@@ -19,20 +19,6 @@ view Page() {
     <dialog.ConfirmDialog/>
     <tooltips.Tooltips/>
   </div>
-}
-
-action start_over() {
-  skip if running
-
-  detail = "This season will be forgotten, and a new one will begin in April."
-  if await dialog.confirm(
-    "Abandon this season?",
-    detail: detail,
-    accept: "Abandon it",
-    is_destructive: true,
-  ) {
-    game.begin()
-  }
 }
 
 view Tour() {
@@ -45,7 +31,7 @@ view Tour() {
       <button class="ghost" on.click={@shows_help = true}>
         <Icon name={icons.book_open}/>"How to play"
       </button>
-      <button class="ghost" on.click={start_over()}>
+      <button class="ghost" on.click={game.start_over()}>
         <Icon name={icons.rotate_ccw}/>"Start over"
       </button>
     </div>

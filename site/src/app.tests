@@ -1,7 +1,5 @@
 import test_tabs { css, open_tab }
-import ./driving {
-  click_through, open_saved, reach_first_evening, reach_first_town,
-}
+import ./driving { click_through, open_saved, reach_first_evening, reach_first_town }
 import ./rules/cast { Power }
 import ./rules/season { Move, Season }
 import ./story/journal { read_journal }

@@ -135,14 +135,14 @@ pub fn every_kind_of_screen() -> List<Screen> {
 }
 
 table kind_of(phase: Phase) -> Str {
-  :deciding => "deciding"
-  :asked(_) => "asked"
-  :settled => "settled"
-  :evening => "evening"
-  :handover => "handover"
-  :farewell => "farewell"
+  :deciding  => "deciding"
+  :asked(_)  => "asked"
+  :settled   => "settled"
+  :evening   => "evening"
+  :handover  => "handover"
+  :farewell  => "farewell"
   :finale(_) => "finale"
-  :over => "over"
+  :over      => "over"
 }
 
 expect every_kind_of_screen().size == 8

@@ -1,10 +1,11 @@
 // The season that's being played, which is saved in the browser after every move. Other files can
 // read it, and can change it only by making a move or beginning again.
 import storage
+import widgets/dialog
 import ./rules/cast { Power }
 import ./rules/dilemma { Plan }
 import ./rules/season { Move }
-import ./story/journal { Journal, read_journal }
+import ./story/journal { Journal, Outdated, read_journal }
 
 // What the player is looking at. Its balloons glow, and faces show what they think of a plan.
 pub type Spotlight = off | on_plan(Plan) | on_power(Power)
@@ -24,14 +25,34 @@ pub live season = @saved.value.replay() else panic("only allowed moves are recor
 // This is different after every move, so that a screen can start afresh.
 pub live turn = "{@saved.value.seed} {@saved.value.moves.size}"
 
-pub fn begin() {
-  @saved.set(Journal { seed: Random.below(1_000_000) })
+// Begins the first season, or the one after a season that's over.
+pub fn begin() { replace(copy @saved.value) }
+
+pub action start_over() {
+  skip if running
+
+  seen = copy @saved.value
+  detail = "This season will be forgotten, and a new one will begin in April."
+  if await dialog.confirm(
+    "Abandon this season?",
+    detail: detail,
+    accept: "Abandon it",
+    is_destructive: true,
+  ) {
+    replace(seen)
+  }
+}
+
+// Here and in `play`, a tab that has fallen behind saves nothing, and shows the newest save.
+fn replace(seen: Journal) {
+  seed = Random.below(1_000_000)
+  @saved.change(journal => journal.replace(seen, seed)) catch Outdated {} {}
   turn_page()
 }
 
 pub fn play(move: Move) {
   seen = copy @saved.value
-  @saved.change(journal => journal.record(seen, move))
+  @saved.change(journal => journal.record(seen, move)) catch Outdated {} {}
   turn_page()
 }
 

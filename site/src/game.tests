@@ -60,6 +60,15 @@ test "a season goes on when the browser stops saving it, and is saved whole once
     and tab.texts(css("h2")) == ["The bridge is out"]
 }
 
+test "starting over works when the browser won't save, or the save can't be read" {
+  tab = reach_first_handover()
+  if each(true, false) { tab.set_storage_full(true) } else { tab.store(:local, "season", "?") }
+  for target in ["Start over", "Abandon it"] { tab.click(target) }
+  expect tab.texts(css(".level")) == ["8", "6", "7"]
+  tab.click("Do nothing")
+  expect tab.is_visible("Nothing is agreed")
+}
+
 test "two tabs whose timers end an act together move the show on by one act" {
   first = reach_farewell()
   second = open_tab("/")

@@ -7,6 +7,9 @@ import ./script { script_for }
 pub data Journal { seed: Int, moves: List<Move> = [] }
 pub Journal is Json
 
+// The journal is no longer as the player saw it, since another tab has changed it.
+pub data Outdated {}
+
 // Returns none if a move wasn't allowed when it was made.
 pub fn Journal.replay(self) -> Season? {
   var season = Season(script_for(@seed))
@@ -17,15 +20,25 @@ pub fn Journal.replay(self) -> Season? {
   season
 }
 
-// Adds a move that was chosen while looking at `seen`. Another tab may have played on since then,
-// and the move is dropped if so.
+// Adds a move that was chosen while looking at `seen`, if it's allowed.
 pub fn Journal.record(edit self, seen: Journal, move: Move) {
+  claim succeeds == (old self == seen)
   claim @seed == old @seed
   claim @moves == old @moves or (old self == seen and @moves == old @moves + [move])
   claim (@moves != old @moves)
     == (old self == seen and seen.replay() is some(season) and season.allows(move))
 
-  if self == seen and @replay() is some(season) and season.allows(move) { @moves.push(move) }
+  if self != seen { fail Outdated {} }
+  if @replay() is some(season) and season.allows(move) { @moves.push(move) }
+}
+
+// Forgets the season that was `seen`, and begins another.
+pub fn Journal.replace(edit self, seen: Journal, seed: Int) {
+  claim succeeds == (old self == seen)
+  claim if fails { self == old self } else { @seed == seed and @moves.is_empty() }
+
+  if self != seen { fail Outdated {} }
+  self = Journal { seed }
 }
 
 pub fn read_journal(text: Str) -> Journal? {
@@ -38,7 +51,7 @@ test "a move is recorded only if it's allowed, and the journal is as the player 
   var journal = copy opening
   journal.record(opening, :carry_on)
   journal.record(opening, :keep_quiet)
-  journal.record(opening, :carry_on)
+  expect journal.record(opening, :carry_on) fails Outdated {}
   expect journal.moves == [Move.keep_quiet]
 }
 

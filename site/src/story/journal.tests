@@ -122,7 +122,7 @@ test "tabs that act at once never undo a move, or make one on a screen that has 
         if moves.is_empty() { return }
         move = moves[pick % moves.size]
         expected = if seen[Int(tab)] == saved { saved.moves + [move] } else { copy saved.moves }
-        saved.record(seen[Int(tab)], move)
+        saved.record(seen[Int(tab)], move) catch Outdated {} {}
         expect saved.moves == expected
         seen[Int(tab)] = copy saved
       }
