@@ -68,7 +68,8 @@ These are proved of the code in site/src/rules, for any dilemmas and any moves.
 Of saving, it's proved that a move is added to a journal just when it's allowed and the journal is
 as you saw it, and that this changes no earlier move. A journal is replaced by a new one just when
 it's as you saw it. The compiler also checks that the page writes its save only in `game.play` and
-`game.replace`.
+`game.replace`. It's proved that a season that's under way is replaced only after a yes in a dialog.
+For "Start over" that's by its own question, and any other way of beginning is checked as it runs.
 
 ### Where the proofs stop
 
@@ -81,6 +82,7 @@ it's as you saw it. The compiler also checks that the page writes its save only 
 ### Checked as it runs
 
 - A save is played through as it's loaded, and isn't loaded if one of its moves wasn't allowed.
+- The first screen and the ending can't begin a season over one that's under way.
 - A script has twenty dilemmas, and the page doesn't ask for a meeting or a menu after the last.
 
 ### Only tested

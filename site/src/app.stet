@@ -13,6 +13,9 @@ import ./screens/title { Title }
 // Nothing writes to the save, except to add a move or to begin a season.
 claim never uses Storage.set except [game.play, game.replace]
 
+// A season that's under way is never forgotten unless the player has said yes.
+claim before game.replace(seen) { not seen.is_under_way() or dialog.confirm returned true }
+
 view Page() {
   <div class="page light">
     if game.has_begun { <Tour/> } else { <Title/> }

@@ -26,7 +26,11 @@ pub live season = @saved.value.replay() else panic("only allowed moves are recor
 pub live turn = "{@saved.value.seed} {@saved.value.moves.size}"
 
 // Begins the first season, or the one after a season that's over.
-pub fn begin() { replace(copy @saved.value) }
+pub fn begin() {
+  seen = copy @saved.value
+  if seen.is_under_way() { panic("only `start_over` may abandon a season") }
+  replace(seen)
+}
 
 pub action start_over() {
   skip if running

@@ -60,6 +60,20 @@ test "a season goes on when the browser stops saving it, and is saved whole once
     and tab.texts(css("h2")) == ["The bridge is out"]
 }
 
+test "on any screen, starting over asks first, and begins a season only after a yes" {
+  set_time_limit(120s)
+  for screen in every_kind_of_screen() {
+    tab = open_saved(screen.seed, screen.moves)
+    before = tab.stored(:local, "season")
+    for target in ["Start over", "Cancel"] { tab.click(target) }
+    expect tab.stored(:local, "season") == before
+    for target in ["Start over", "Abandon it"] { tab.click(target) }
+    fresh = read_journal(tab.stored(:local, "season") else "") else panic("nothing is saved")
+    expect fresh.moves.is_empty() and fresh.seed != screen.seed
+    tab.close()
+  }
+}
+
 test "starting over works when the browser won't save, or the save can't be read" {
   tab = reach_first_handover()
   if each(true, false) { tab.set_storage_full(true) } else { tab.store(:local, "season", "?") }
