@@ -19,7 +19,7 @@ It's written in Stet, whose pages are experimental. It has been tried only in Ch
 
 ## The rules, and what's proved
 
-These are proved of the code in site/src/rules, for any dilemmas and any moves.
+These are proved for any dilemmas and any moves, and all but "Saving" of the code in site/src/rules.
 
 **Powers**
 - **Every power has exactly one holder,** and you start with all eight.
@@ -65,16 +65,21 @@ These are proved of the code in site/src/rules, for any dilemmas and any moves.
 - **A season can always be played to its end.** Until then some move is allowed, no move panics or
   skips a part of a town, and no run of moves goes on for ever.
 
-Of saving, it's proved that a move is added to a journal just when it's allowed and the journal is
-as you saw it, and that this changes no earlier move. A journal is replaced by a new one just when
-it's as you saw it. The compiler also checks that the page writes its save only in `game.play` and
-`game.replace`. It's proved that a season that's under way is replaced only after a yes in a dialog.
-For "Start over" that's by its own question, and any other way of beginning is checked as it runs.
+**Saving**
+- **A move is added to a save just when it's allowed and the save is as you saw it,** and this changes
+  no earlier move. A new season replaces a save just when that's as you saw it.
+- **A save that loads has just the gifts that were made in it.** None is taken back, and none is added.
+- **A season that's under way is forgotten only after you've said yes in a dialog.** Which seasons
+  count as under way, and that the dialog is the one for "Start over", are only tested.
+
+Those are proved of story/journal.stet and game.stet. The compiler also checks that the page writes
+its save only in `game.play` and `game.replace`. That those two go through the proved functions, with
+the save that was on the screen, is only tested.
 
 ### Where the proofs stop
 
-- They're about a `Season` and the moves that it's given, and none is about what a view draws. The
-  page's buttons, its words, and the replay of a save's moves into a `Season` are only tested.
+- They're about a `Season`, its moves and its save, and none is about what a view draws. The
+  page's buttons, its words, and all but the gifts in the replay of a save are only tested.
 - They suppose that memory doesn't run out. Those about anything but a move say nothing of a call
   that panics.
 - They hold for any story, so they don't notice a change to a plan's numbers. See "Saves".

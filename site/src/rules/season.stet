@@ -182,6 +182,10 @@ pub fn Season.play(edit self, move: Move) {
   claim if fails { identical(self, old self) }
   claim if succeeds and move is :give(power, heir) { @powers.holder(power) == :performer(heir) }
   claim move is :give(_, _) or @powers == old @powers
+  claim every power: Power {
+    (move is :give(given, _) and given == power)
+      or @powers.holder(power) == (old @powers).holder(power)
+  }
 
   // No part of a town is skipped, and no move leaves the season where it was.
   claim if succeeds {

@@ -1,6 +1,8 @@
 // A season as it's saved: its seed, and the moves that were made. Loading plays them again, so not
 // even a save that was written by hand can break a rule.
 import json { Json }
+import ../rules/cast { Performer, Power }
+import ../rules/powers { Powers }
 import ../rules/season { Move, Season }
 import ./script { script_for }
 
@@ -10,10 +12,23 @@ pub Journal is Json
 // The journal is no longer as the player saw it, since another tab has changed it.
 pub data Outdated {}
 
+// Loading a save takes no gift back, and makes none that the player didn't.
+spec fn has_just_the_gifts_in(moves: [Move], powers: Powers) -> Bool {
+  every power: Power {
+    every heir: Performer {
+      (powers.holder(power) == :performer(heir)) == moves.has(:give(power, heir))
+    }
+  }
+}
+
 // Returns none if a move wasn't allowed when it was made.
 pub fn Journal.replay(self) -> Season? {
+  claim if result is some(season) { has_just_the_gifts_in(@moves, season.powers) }
+
   var season = Season(script_for(@seed))
-  for move in @moves {
+  for made, move in @moves {
+    invariant has_just_the_gifts_in(@moves[..made], season.powers)
+
     season.play(move) catch _ { return none }
   }
 
