@@ -44,6 +44,15 @@ test "the show waits while it's paused, or while you're in another tab" {
   expect tab.texts(css("h2")) == ["Act three: The high trapeze"]
 }
 
+test "the show waits while you read How to play" {
+  tab = reach_farewell()
+  take_seat(tab)
+  tab.click("How to play")
+  wait(3m)
+  tab.click("Back to the circus")
+  expect tab.texts(css("h2")) == ["Act one: The doors"]
+}
+
 test "the ending counts the acts that were agreed, and the gauges that reached the goal" {
   tab = open_saved(3, play_through(3, :thoughtful).1)
   expect tab.texts(css(".level")) == ["15", "19", "17"]
