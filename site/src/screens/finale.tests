@@ -53,6 +53,25 @@ test "the show waits while you read How to play" {
   expect tab.texts(css("h2")) == ["Act one: The doors"]
 }
 
+// The buttons are read from the page, so that a dialog that's added to the masthead is tried too.
+test "an act gets its thirty seconds in view, whatever is opened over it and whenever" {
+  moves = play_through(3, :careless).1
+  tab = open_saved(3, moves[..moves.size - 4])
+  (tools, watched) = (tab.texts(css(".masthead button")), each(0s, 12s, 28s))
+  wait(watched)
+  for tool in tools {
+    tab.click(tool)
+    expect tab.count(css("dialog[open]")) == 1
+    wait(2m)
+    tab.press("escape")
+  }
+
+  wait(29s - watched)
+  expect tools.size >= 2 and tab.texts(css("h2")) == ["Act one: The doors"]
+  wait(2s)
+  expect tab.texts(css("h2")) == ["Act two: The grand entry"]
+}
+
 test "the ending counts the acts that were agreed, and the gauges that reached the goal" {
   tab = open_saved(3, play_through(3, :thoughtful).1)
   expect tab.texts(css(".level")) == ["15", "19", "17"]
