@@ -53,16 +53,20 @@ pub view Farewell(place: Str) {
   </footer>
 }
 
+// The show waits for a player who has gone to another tab, or has a dialog open over it.
+fn is_in_view() -> Bool {
+  Window.is_visible() and Window.find("dialog[open]", "").is_empty()
+}
+
 pub view Act(meeting: Meeting, parting: Aim) {
   var seconds = 0
 
-  // The show waits for a player who has gone to another tab.
   task play_on {
     run while not @is_paused
 
     while @seconds < seconds_per_act {
       await sleep(1s)
-      if Window.is_visible() { @seconds += 1 }
+      if is_in_view() { @seconds += 1 }
     }
 
     game.play(:carry_on)
