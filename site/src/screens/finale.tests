@@ -1,8 +1,11 @@
-import test_tabs { css, wait }
-import ../driving { idle_through, open_saved, reach_farewell, take_seat }
+import test_tabs { BrowserTab, css, wait }
+import ../driving { click_through, idle_through, open_saved, reach_farewell, take_seat }
 import ../rules/cast { Aim, Performer, Power }
+import ../rules/season { Season }
 import ../story/endings { parting_words }
+import ../story/journal { read_journal }
 import ../story/players { play_through }
+import ../story/script { script_for }
 
 with test_tabs
 
@@ -69,6 +72,28 @@ test "an act gets its thirty seconds in view, whatever is opened over it and whe
   wait(29s - watched)
   expect tools.size >= 2 and tab.texts(css("h2")) == ["Act one: The doors"]
   wait(2s)
+  expect tab.texts(css("h2")) == ["Act two: The grand entry"]
+}
+
+// Plays the season that has just begun, as far as the first act of its final show.
+fn play_to_the_show(tab: BrowserTab) {
+  journal = read_journal(tab.stored(:local, "season") else "") else panic("nothing is saved")
+  var season = Season(script_for(journal.seed))
+  for move in play_through(journal.seed, :careless).1 {
+    if season.phase is :finale(_) { return }
+    click_through(tab, season, move)
+    season.play(move)
+  }
+}
+
+test "pausing one season's show doesn't stop the next one from playing" {
+  tab = reach_farewell()
+  take_seat(tab)
+  tab.click("Pause")
+  for _ in 0..4 { tab.click("Applaud") }
+  tab.click("Play another season")
+  play_to_the_show(tab)
+  wait(31s)
   expect tab.texts(css("h2")) == ["Act two: The grand entry"]
 }
 
