@@ -97,6 +97,24 @@ test "pausing one season's show doesn't stop the next one from playing" {
   expect tab.texts(css("h2")) == ["Act two: The grand entry"]
 }
 
+test "however a paused show was left, the next season's is as it would be in a fresh tab" {
+  moves = play_through(3, :careless).1
+  acts_left = each(3, 0)
+  tab = open_saved(3, moves[..moves.size - 4])
+  tab.click("Pause")
+  for _ in acts_left..3 { tab.click("Applaud") }
+  if each(true, false) {
+    for target in ["Start over", "Abandon it"] { tab.click(target) }
+  } else {
+    tab.store(:local, "season", `{"seed":4}`)
+  }
+
+  play_to_the_show(tab)
+  shown = tab.screen()
+  tab.reload()
+  expect tab.screen() == shown
+}
+
 test "the ending counts the acts that were agreed, and the gauges that reached the goal" {
   tab = open_saved(3, play_through(3, :thoughtful).1)
   expect tab.texts(css(".level")) == ["15", "19", "17"]
