@@ -20,10 +20,11 @@ live saved = storage.slot(
 )
 
 pub live has_begun = @saved.found is not none
+pub live seed = @saved.value.seed
 pub live season = @saved.value.replay() else panic("only allowed moves are recorded")
 
 // This is different after every move, so that a screen can start afresh.
-pub live turn = "{@saved.value.seed} {@saved.value.moves.size}"
+pub live turn = "{@seed} {@saved.value.moves.size}"
 
 // Begins the first season, or the one after a season that's over.
 pub fn begin() {
@@ -49,8 +50,8 @@ pub action start_over() {
 
 // Here and in `play`, a tab that has fallen behind saves nothing, and shows the newest save.
 fn replace(seen: Journal) {
-  seed = Random.below(1_000_000)
-  @saved.change(journal => journal.replace(seen, seed)) catch Outdated {} {}
+  drawn = Random.below(1_000_000)
+  @saved.change(journal => journal.replace(seen, drawn)) catch Outdated {} {}
   turn_page()
 }
 

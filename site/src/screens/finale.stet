@@ -14,6 +14,12 @@ const seconds_per_act = 30
 // This outlasts each act's screen, so that a paused show stays paused.
 var is_paused = false
 
+task end_the_pause_with_its_season {
+  restart on game.seed
+
+  @is_paused = false
+}
+
 pub view Farewell(place: Str) {
   var chosen: Aim? = none
 
