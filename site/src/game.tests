@@ -39,6 +39,16 @@ test "a save that can't be read leads to the first screen" {
   expect tab.texts(css(".level")) == ["8", "6", "7"]
 }
 
+const lost_save_notice = "Your saved season can't be read, so the tour will have to begin again."
+
+test "the first screen says when a save can't be read, and not otherwise" {
+  tab = open_tab("/")
+  expect not tab.is_visible(lost_save_notice)
+  tab.store(:local, "season", `{"seed":1,"moves":["consent"]}`)
+  tab.reload()
+  expect tab.is_visible(lost_save_notice)
+}
+
 test "the game can be played when the browser won't save it" {
   tab = open_tab("/")
   tab.set_storage_full(true)
