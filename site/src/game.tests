@@ -1,5 +1,5 @@
 import json
-import test_tabs { css, open_tab, role, wait }
+import test_tabs { css, open_blank_tab, open_tab, role, wait }
 import ./driving {
   click_through, every_kind_of_screen, give, open_saved, reach_farewell, reach_first_town,
   reach_first_handover, take_seat,
@@ -47,6 +47,25 @@ test "the first screen says when a save can't be read, and not otherwise" {
   tab.store(:local, "season", `{"seed":1,"moves":["consent"]}`)
   tab.reload()
   expect tab.is_visible(lost_save_notice)
+}
+
+test "a save that's damaged anywhere is owned up to, and is kept when a new season begins" {
+  whole = other_season()
+  damaged = [1, whole.size / 2, whole.size - 1].map(size => Text(whole.first_bytes(size))) + [
+    whole.replace("seed", "reed"),
+    whole.replace("carry_on", "juggle"),
+    whole.replace("carry_on", "consent"),
+  ]
+  for text in damaged {
+    tab = open_blank_tab()
+    tab.store(:local, "season", text)
+    tab.visit("/")
+    expect tab.is_visible(lost_save_notice)
+    tab.click("Begin the last tour")
+    expect tab.texts(css(".level")) == ["8", "6", "7"]
+    expect tab.stored(:local, "season.unread") == text
+    tab.close()
+  }
 }
 
 test "the game can be played when the browser won't save it" {
