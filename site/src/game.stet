@@ -20,6 +20,7 @@ live saved = storage.slot(
 )
 
 pub live has_begun = @saved.found is not none
+pub live is_unreadable = @saved.is_unreadable
 pub live seed = @saved.value.seed
 pub live season = @saved.value.replay() else panic("only allowed moves are recorded")
 

@@ -21,6 +21,11 @@ pub view Title() {
       <p>
         "Leave the circus with {goal_level} or more in cash, renown and spirits. A season takes about twenty minutes."
       </p>
+      if game.is_unreadable {
+        <p role="alert">
+          <b>"Your saved season can't be read, so the tour will have to begin again."</b>
+        </p>
+      }
       <button autofocus on.click={game.begin()}>"Begin the last tour"</button>
     </div>
   </main>
