@@ -83,6 +83,14 @@ test "How to play gives the numbers that the rules are proved with" {
   )
 }
 
+test "the towns ahead can be found with only a keyboard" {
+  tab = reach_first_town()
+  tab.press_in("How to play", "enter")
+  expect tab.is_visible(
+    "The tour goes to Little Tumbling, Ferrymead, Cinderby, Saltmarket, Harrow St Anne, Castle Morrow, Owlpen and High Lantern. The final show comes after those."
+  )
+}
+
 test "the first screen starts a season, and hands the focus to its first dilemma" {
   tab = open_tab("/")
   tab.click("Begin the last tour")
