@@ -1,10 +1,13 @@
 import test_tabs { css, open_tab }
-import ./driving { click_through, open_saved, reach_first_evening, reach_first_town }
-import ./rules/cast { Power }
+import ./driving {
+  click_through, every_kind_of_screen, open_saved, reach_first_evening, reach_first_town,
+}
+import ./rules/cast { Performer, Power }
 import ./rules/season { Move, Season }
 import ./story/journal { read_journal }
 import ./story/players { Player, play_through }
 import ./story/script { script_for }
+import ./story/towns { Town }
 
 with test_tabs
 
@@ -89,6 +92,35 @@ test "the towns ahead can be found with only a keyboard" {
   expect tab.is_visible(
     "The tour goes to Little Tumbling, Ferrymead, Cinderby, Saltmarket, Harrow St Anne, Castle Morrow, Owlpen and High Lantern. The final show comes after those."
   )
+}
+
+// A keyboard can show only the tips of buttons, so any other has to be said somewhere else.
+test "on any screen, a tip that only a mouse can show tells nothing that a keyboard can't find" {
+  set_time_limit(120s)
+  first = reach_first_town()
+  first.press_in("How to play", "enter")
+  readable = first.texts(css(".help, .profile h3")).join(" ")
+  first.close()
+
+  names = Power.all.map(power => power.label)
+    + Performer.all.map(who => who.label)
+    + Town.all.map(town => town.label)
+    + ["The final show"]
+  tips = names.filter(name => readable.contains(name)).map(name => "[data-tip='{name}']")
+  expect readable.contains("12 or more on all three gauges")
+  found = (tips + ["[data-tip='Aim to end the season at 12 or more']", "button"]).join(", ")
+  for screen in every_kind_of_screen() {
+    tab = open_saved(screen.seed, screen.moves)
+    expect tab.count(css("[data-tip]")) > 0 and tab.count(css("[data-tip]:not({found})")) == 0
+    if screen.season.phase is not :finale(_) {
+      for note in ["Bonds", "Logbook"] {
+        tab.click(note)
+        expect tab.count(css("[data-tip]:not({found})")) == 0
+      }
+    }
+
+    tab.close()
+  }
 }
 
 test "the first screen starts a season, and hands the focus to its first dilemma" {
