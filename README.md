@@ -129,7 +129,8 @@ logbook is a list of sentences, and the troupe is six cards with nothing to sort
 
 A save is a seed and a list of moves. Changing the dilemmas or the numbers can change what an old
 save replays to, or make it unreadable, in which case the page opens at its first screen and says
-so. The next season that's begun moves the old text to the storage key "season.unread".
+so. The next season that's begun moves the old text to the storage key "season.unread", with a
+number after it if that's taken.
 
 So story/journal.tests holds the game to the numbers that people's saves were made with: every
 plan's powers, aims and effects (in story/golden/ledger.txt), the troupe, what four seeds draw, and

@@ -56,8 +56,8 @@ test "a save that's damaged anywhere is owned up to, and is kept when a new seas
     whole.replace("carry_on", "juggle"),
     whole.replace("carry_on", "consent"),
   ]
-  for text in damaged {
-    tab = open_blank_tab()
+  for at, text in damaged {
+    tab = open_blank_tab(browser: "browser {at}")
     tab.store(:local, "season", text)
     tab.visit("/")
     expect tab.is_visible(lost_save_notice)
