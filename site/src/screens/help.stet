@@ -5,13 +5,18 @@ import ../rules/cast { Power }
 import ../rules/fortunes { goal_level }
 import ../rules/night { fair_load, renown_per_coin, wages }
 import ../rules/opinion { favour_weight, hate_weight, like_weight, love_weight }
+import ../story/towns { Town }
 import ./gauges { signed }
+import ./parts { in_words }
 
 pub view Help(on.close) {
   <dialog.Dialog class="help" aria-label="How to play" on.close={on.close()}>
     <h2 tabindex="-1" autofocus>"How to play"</h2>
     <p>
       "Each town has two dilemmas, an evening and a gift. Try to end the final show with {goal_level} or more on all three gauges."
+    </p>
+    <p>
+      "The tour goes to {in_words(Town.all.map(town => town.label))}. The final show comes after those."
     </p>
     <h3>"Getting a plan carried"</h3>
     <p>
