@@ -17,9 +17,26 @@ It's written in Stet, whose pages are experimental. It has been tried only in Ch
     stet prove          # proves the claims
     stet release        # writes the site to site/dist
 
+## Open questions for the owner
+
+The claims allow each of these. Changing any of the first three would alter saved seasons, so decide
+the fourth along with them.
+
+1. **Should spending need the purse?** The page says that its holder decides "what is spent", but 14
+   of the 28 plans that cost cash don't ask them. "Pay the lifeboat crew to man the ropes" is one.
+   Those plans could need the purse too, or the page could describe it more narrowly.
+2. **Should a crisis always take several powers?** Its best plan takes three and its next takes two,
+   but each also has a poorer plan that one holder can carry alone.
+3. **Should an empty cash box have a price?** Wages and the cost of a deadlock stop at 0, and the
+   rest is forgiven. It could be carried as a debt, or taken from spirits.
+4. **What becomes of seasons under way when a number changes?** Saves have no version. See "Saves".
+5. **Should a save outlast a browser that's killed?** Stet's guide says that one may lose its last
+   minute of saves, which could take back a gift. Its `:unsent` storage doesn't, but existing saves
+   would have to be moved there.
+
 ## The rules, and what's proved
 
-These are proved for any dilemmas and any moves, and all but "Saving" of the code in site/src/rules.
+These are proved for any dilemmas and any moves. Up to "Saving", they're about site/src/rules.
 
 **Powers**
 - **Every power has exactly one holder,** and you start with all eight.
@@ -66,15 +83,15 @@ These are proved for any dilemmas and any moves, and all but "Saving" of the cod
   skips a part of a town, and no run of moves goes on for ever.
 
 **Saving**
-- **A move is added to a save just when it's allowed and the save is as you saw it,** and this changes
-  no earlier move. A new season replaces a save just when that's as you saw it.
-- **A save that loads has just the gifts that were made in it.** None is taken back, and none is added.
+- **A move is added to a save just when it's allowed and the save is as you saw it,** and this
+  changes no earlier move. A new season replaces a save just when that's as you saw it.
+- **A save that loads has just the gifts that were made in it,** each with its own heir.
 - **A season that's under way is forgotten only after you've said yes in a dialog.** Which seasons
   count as under way, and that the dialog is the one for "Start over", are only tested.
 
 Those are proved of story/journal.stet and game.stet. The compiler also checks that the page writes
-its save only in `game.play` and `game.replace`. That those two go through the proved functions, with
-the save that was on the screen, is only tested.
+its save only in `game.play` and `game.replace`. That those two go through the proved functions,
+with the save that was on the screen, is only tested.
 
 ### Where the proofs stop
 
@@ -96,8 +113,11 @@ the save that was on the screen, is only tested.
 - An old save replays to the same gauges and feelings.
 - A triumph is rare for a random player, and usual for a thoughtful one. Which of the other endings
   you get, and who stays on, is checked against examples.
-- A reload or a second tab doesn't undo a move. The exception is a browser that won't save, where
-  you can play on, but a reload goes back to the last move that it did save.
+- A reload or a second tab doesn't undo a move, even if that tab has missed some. The exception is a
+  browser that won't save. The page says so and you can play on, but a reload or another tab starts
+  from the last move that it did save. If that tab then saves a move, the first one's stay unsaved.
+- Each act of the final show lasts thirty seconds, not counting time when it's paused, in a hidden
+  tab or behind a dialog. A pause lasts until "Play", a reload or the next season.
 - What the page shows: the menus, forecasts, votes, gauges, balloons, notes and "How to play". Whole
   seasons are played by clicking, one of them at a phone's width, and each button saves the move
   that it names.
@@ -122,8 +142,8 @@ logbook is a list of sentences, and the troupe is six cards with nothing to sort
   keenness, and doesn't also break the tie.
 - Before the final show you leave one piece of advice, so that trust still counts when you're silent.
 - "Start over" forgets a whole season and begins another. There's no undo within one.
-- If another tab has changed the save since you last saw it, your move or your new season is dropped,
-  and the page shows that save. So is "Start over", if the save changes while it's asking.
+- If another tab has changed the save since you last saw it, your move or your new season is
+  dropped, and the page shows that save. That includes a change while "Start over" is asking.
 
 ## Saves
 
