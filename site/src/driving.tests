@@ -120,7 +120,7 @@ fn picks_before(move: Move) -> List<Text> {
 pub data Screen { seed: Int, moves: List<Move>, season: Season, next: Move? }
 
 pub fn every_kind_of_screen() -> List<Screen> {
-  seed = 3
+  seed = 5  // In this season you're asked for your consent, which doesn't happen in all of them.
   moves = play_through(seed, :careless).1
   var season = Season(script_for(seed)), screens = List<Screen>()
   for made in 0..=moves.size {
