@@ -17,23 +17,6 @@ It's written in Stet, whose pages are experimental. It has been tried only in Ch
     stet prove          # proves the claims
     stet release        # writes the site to site/dist
 
-## Open questions for the owner
-
-The claims allow each of these. Changing any of the first three would alter saved seasons, so decide
-the fourth along with them.
-
-1. **Should spending need the purse?** The page says that its holder decides "what is spent", but 14
-   of the 28 plans that cost cash don't ask them. "Pay the lifeboat crew to man the ropes" is one.
-   Those plans could need the purse too, or the page could describe it more narrowly.
-2. **Should a crisis always take several powers?** Its best plan takes three and its next takes two,
-   but each also has a poorer plan that one holder can carry alone.
-3. **Should an empty cash box have a price?** Wages and the cost of a deadlock stop at 0, and the
-   rest is forgiven. It could be carried as a debt, or taken from spirits.
-4. **What becomes of seasons under way when a number changes?** Saves have no version. See "Saves".
-5. **Should a save outlast a browser that's killed?** Stet's guide says that one may lose its last
-   minute of saves, which could take back a gift. Its `:unsent` storage doesn't, but existing saves
-   would have to be moved there.
-
 ## The rules, and what's proved
 
 These are proved for any dilemmas and any moves. Up to "Saving", they're about site/src/rules.
@@ -137,6 +120,18 @@ logbook is a list of sentences, and the troupe is six cards with nothing to sort
 
 ## Choices that the brief left open
 
+The owner settled the first five.
+
+- **Every plan that lowers cash needs the purse,** in the towns and in the final show. Where its
+  dilemma doesn't list the purse, it comes last, so the same power leads. Its holder is then one of
+  the plan's holders in every way. Wages and a deadlock's cost need nobody's consent.
+- **A crisis may have a plan that one power carries alone,** so long as that plan's three effects
+  add up to less than zero.
+- **There's no debt.** What an empty cash box can't pay of wages or a deadlock is forgiven.
+- **A season is finished under the edition of the rules that it began with.** Every new season has
+  the latest. In the first edition, a plan needs the purse only where its dilemma lists it.
+- **A save outlasts a killed browser.** One from before that is taken over with all its moves, and a
+  copy that's left in the old place never comes back over later moves or a later season.
 - The gauges, the goal of 12, and hearts as the measure of affection are this game's own.
 - Of two equally keen plans, the one that's listed first is heard first. Your advice counts toward
   keenness, and doesn't also break the tie.
