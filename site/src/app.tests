@@ -1,10 +1,11 @@
 import test_tabs { css, open_tab }
 import ./driving {
   click_through, every_kind_of_screen, open_saved, reach_first_evening, reach_first_town,
+  saved_journal,
 }
 import ./rules/cast { Performer, Power }
+import ./rules/edition { latest_edition }
 import ./rules/season { Move, Season }
-import ./story/journal { read_journal }
 import ./story/players { Player, play_through }
 import ./story/script { script_for }
 import ./story/towns { Town }
@@ -37,11 +38,11 @@ test "a double click doesn't press a button on the next screen" {
   moves = play_through(3, :thoughtful).1
   tab = open_saved(3, [])
   tab.resize(390, 2000)
-  var season = Season(script_for(3))
+  var season = Season(script_for(3), latest_edition)
   for made, move in moves[..40] {
     if move == :carry_on { tab.double_click("Carry on") } else { click_through(tab, season, move) }
     season.play(move)
-    expect read_journal(tab.stored(:local, "season") else "")?.moves == moves[..made + 1]
+    expect saved_journal(tab).moves == moves[..made + 1]
   }
 }
 
@@ -135,12 +136,12 @@ test "whole seasons can be played by clicking, and a gift never returns to the m
   set_time_limit(120s)
   (seed, player) = (each(0..3), each(Player.careless, Player.thoughtful))
   tab = open_saved(seed, [])
-  var season = Season(script_for(seed)), given = List<Power>(), made = List<Move>()
+  var season = Season(script_for(seed), latest_edition), given = List<Power>(), made = List<Move>()
   for move in play_through(seed, player).1 {
     click_through(tab, season, move)
     season.play(move)
     made.push(move)
-    expect read_journal(tab.stored(:local, "season") else "")?.moves == made
+    expect saved_journal(tab).moves == made
     if move is :give(power, _) { given.push(power) }
     fortunes = season.fortunes
     expect tab.texts(css(".level"))
@@ -157,7 +158,7 @@ test "no screen of a season is too wide for a phone" {
   set_time_limit(120s)
   tab = open_saved(5, [])
   tab.resize(360, 740)
-  var season = Season(script_for(5))
+  var season = Season(script_for(5), latest_edition)
   for move in play_through(5, :careless).1 {
     click_through(tab, season, move)
     season.play(move)

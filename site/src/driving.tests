@@ -2,9 +2,10 @@
 import json
 import test_tabs { BrowserTab, css, open_tab, role }
 import ./rules/cast { Performer, Power }
+import ./rules/edition { Edition, latest_edition }
 import ./rules/season { Move, Phase, Season }
 import ./story/endings { parting_words }
-import ./story/journal { Journal }
+import ./story/journal { Journal, read_journal }
 import ./story/players { play_through }
 import ./story/script { script_for }
 
@@ -71,16 +72,24 @@ pub fn take_seat(tab: BrowserTab) {
   tab.click("Say it, and take your seat")
 }
 
-pub fn open_saved(seed: Int, moves: [Move]) -> BrowserTab {
+pub fn save_of(seed: Int, moves: [Move], edition: Edition = latest_edition) -> Text {
+  json.encode(Journal { edition, seed, moves })
+}
+
+pub fn open_saved(seed: Int, moves: [Move], edition: Edition = latest_edition) -> BrowserTab {
   tab = open_tab("/")
-  tab.store(:local, "season", json.encode(Journal { seed, moves }))
+  tab.store(:local, "season", save_of(seed, moves, edition: edition))
   tab.reload()
   tab
 }
 
+pub fn saved_journal(tab: BrowserTab) -> Journal {
+  read_journal(tab.stored(:local, "season") else "") else panic("nothing is saved")
+}
+
 // Says nothing and refuses every request, and stops just after the last of these gifts.
 pub fn idle_through(gifts: [(Power, Performer)]) -> BrowserTab {
-  var season = Season(script_for(usual_seed)), moves = List<Move>()
+  var season = Season(script_for(usual_seed), latest_edition), moves = List<Move>()
   while season.town() < gifts.size {
     (power, heir) = gifts[season.town()]
     idle: List<Move> = [:keep_quiet, :refuse, :carry_on, :spend(:visit(:pim)), :give(power, heir)]
@@ -122,7 +131,7 @@ pub data Screen { seed: Int, moves: List<Move>, season: Season, next: Move? }
 pub fn every_kind_of_screen() -> List<Screen> {
   seed = 5  // In this season you're asked for your consent, which doesn't happen in all of them.
   moves = play_through(seed, :careless).1
-  var season = Season(script_for(seed)), screens = List<Screen>()
+  var season = Season(script_for(seed), latest_edition), screens = List<Screen>()
   for made in 0..=moves.size {
     if not screens.any(screen => kind_of(screen.season.phase) == kind_of(season.phase)) {
       screens.push(Screen { seed, moves: moves[..made], season, next: moves.get(made) })

@@ -1,8 +1,7 @@
-import json
 import test_tabs { css, open_blank_tab, open_tab, role, wait }
 import ./driving {
   click_through, every_kind_of_screen, give, open_saved, reach_farewell, reach_first_town,
-  reach_first_handover, take_seat,
+  reach_first_handover, save_of, saved_journal, take_seat,
 }
 import ./story/players { play_through }
 
@@ -49,12 +48,13 @@ test "the first screen says when a save can't be read, and not otherwise" {
   expect tab.is_visible(lost_save_notice)
 }
 
-test "a save that's damaged anywhere is owned up to, and is kept when a new season begins" {
+test "a save that's damaged, or of an unknown edition, is owned up to, and is kept afterwards" {
   whole = other_season()
   damaged = [1, whole.size / 2, whole.size - 1].map(size => Text(whole.first_bytes(size))) + [
     whole.replace("seed", "reed"),
     whole.replace("carry_on", "juggle"),
     whole.replace("carry_on", "consent"),
+    whole.replace(`"edition":"second"`, `"edition":"ninth"`),
   ]
   for at, text in damaged {
     tab = open_blank_tab(browser: "browser {at}")
@@ -64,6 +64,25 @@ test "a save that's damaged anywhere is owned up to, and is kept when a new seas
     tab.click("Begin the last tour")
     expect tab.texts(css(".level")) == ["8", "6", "7"]
     expect tab.stored(:local, "season.unread") == text
+    tab.close()
+  }
+}
+
+test "a season has the new edition, however it's begun" {
+  finished = save_of(3, play_through(3, :careless, edition: :first).1, edition: :first)
+  ways: List<(Text?, List<Text>)> = [
+    (none, ["Begin the last tour"]),
+    ("?", ["Begin the last tour"]),
+    (`{"seed":1}`, ["Start over", "Abandon it"]),
+    (`{"seed":1,"moves":["keep_quiet"]}`, ["Start over", "Abandon it"]),
+    (finished, ["Play another season"]),
+  ]
+  for at, (save, targets) in ways {
+    tab = open_blank_tab(browser: "browser {at}")
+    tab.store(:local, "season", save)
+    tab.visit("/")
+    for target in targets { tab.click(target) }
+    expect saved_journal(tab).edition == :second and saved_journal(tab).moves.is_empty()
     tab.close()
   }
 }
@@ -97,7 +116,7 @@ test "on any screen, starting over asks first, and begins a season only after a 
     for target in ["Start over", "Cancel"] { tab.click(target) }
     expect tab.stored(:local, "season") == before
     for target in ["Start over", "Abandon it"] { tab.click(target) }
-    fresh = read_journal(tab.stored(:local, "season") else "") else panic("nothing is saved")
+    fresh = saved_journal(tab)
     expect fresh.moves.is_empty() and fresh.seed != screen.seed
     tab.close()
   }
@@ -123,9 +142,7 @@ test "two tabs whose timers end an act together move the show on by one act" {
 }
 
 // What another tab has saved: a season that has reached its third town.
-fn other_season() -> Text {
-  json.encode(Journal { seed: 7, moves: play_through(7, :careless).1[..16] })
-}
+fn other_season() -> Text { save_of(7, play_through(7, :careless).1[..16]) }
 
 // A tab that's frozen, or is kept for the Back button, doesn't hear what other tabs save.
 test "a first screen that was left open doesn't erase a season that has begun since" {
@@ -169,10 +186,7 @@ test "on any screen, a tab that has fallen behind saves nothing, and catches up"
     (each(Elsewhere.played_on, Elsewhere.began_another, Elsewhere.cleared), each(false, true))
   for screen in every_kind_of_screen() {
     newest: Text? = match elsewhere {
-      :played_on => json.encode(Journal {
-        seed: screen.seed,
-        moves: screen.moves + [screen.next else continue],
-      })
+      :played_on => save_of(screen.seed, screen.moves + [screen.next else continue])
       :began_another => other_season()
       :cleared => none
     }

@@ -1,6 +1,7 @@
 // A small dilemma for the rules' tests, so that they don't depend on the story.
 import ./cast { Aim, Performer, Power }
 import ./dilemma { Choice, Dilemma, Outcome, Plan }
+import ./edition { latest_edition }
 import ./fortunes { Effect, Fortunes }
 import ./meeting { Meeting, Stance }
 import ./powers { Powers }
@@ -35,7 +36,7 @@ pub fn flood_meeting(gifts: [(Power, Performer)], stance: Stance) -> Meeting {
   Meeting { dilemma: flood(), powers: given(gifts), troupe: Troupe(), fortunes, stance }
 }
 
-pub fn flood_season() -> Season { Season(List.filled(20, flood())) }
+pub fn flood_season() -> Season { Season(List.filled(20, flood()), latest_edition) }
 
 pub fn every_move() -> List<Move> {
   var moves: List<Move> = [:keep_quiet, :consent, :refuse, :carry_on]

@@ -2,6 +2,7 @@
 // show.
 import ./cast { Aim, Performer, Power }
 import ./dilemma { Choice, Dilemma }
+import ./edition { Edition }
 import ./feelings { Evening, after_evening, after_gift, after_meeting }
 import ./fortunes { Fortunes }
 import ./meeting { Meeting, Stance, has_consent }
@@ -45,6 +46,7 @@ pub data NotAllowed {}
 
 pub type Season {
   script: Script,
+  pub readonly edition: Edition,
   pub readonly powers: Powers,
   pub readonly troupe: Troupe,
   pub readonly fortunes: Fortunes,
@@ -54,6 +56,7 @@ pub type Season {
   pub readonly gifts: List<Gift> = [],
 }
   claim every method { keeps_gifts(old @powers, @powers) }
+  claim every method { @edition == old @edition and @script == old @script }
   claim is_on_schedule(@phase, @powers.gift_count(), @meetings.size)
   claim @gifts.size == @powers.gift_count()
   claim every gift in @gifts { @powers.holder(gift.power) == :performer(gift.heir) }
@@ -80,11 +83,12 @@ spec fn is_on_schedule(phase: Phase, gifts: Int, meetings: Int) -> Bool {
   }
 }
 
-pub fn Season.new(take script: Script) -> Season {
+pub fn Season.new(take script: Script, edition: Edition) -> Season {
+  claim result.edition == edition
   claim every power: Power { result.powers.is_yours(power) }
 
   fortunes = Fortunes { cash: 8, renown: 6, spirits: 7 }
-  Season { script, powers: Powers(), troupe: Troupe(), fortunes }
+  Season { script, edition, powers: Powers(), troupe: Troupe(), fortunes }
 }
 
 // Towns are counted from 0, and the final show is number 8.

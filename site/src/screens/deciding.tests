@@ -1,6 +1,7 @@
 import test_tabs { css }
 import ../driving { give, open_saved, reach_first_town, reach_first_handover, reach_flood }
 import ../rules/dilemma { Choice }
+import ../rules/edition { latest_edition }
 import ../rules/meeting { Stance }
 import ../story/players { play_through }
 import ../story/script { script_for }
@@ -69,7 +70,7 @@ fn foreseen(season: Season, choice: Choice, power: Power) -> Text {
 test "through a whole season, each plan shows the forecast for its own holders" {
   set_time_limit(120s)
   moves = play_through(9, :thoughtful).1
-  var season = Season(script_for(9))
+  var season = Season(script_for(9), latest_edition)
   for made, move in moves {
     if season.phase == :deciding {
       tab = open_saved(9, moves[..made])

@@ -1,9 +1,10 @@
 import test_tabs { BrowserTab, css, wait }
-import ../driving { click_through, idle_through, open_saved, reach_farewell, take_seat }
+import ../driving {
+  click_through, idle_through, open_saved, reach_farewell, saved_journal, take_seat,
+}
 import ../rules/cast { Aim, Performer, Power }
 import ../rules/season { Season }
 import ../story/endings { parting_words }
-import ../story/journal { read_journal }
 import ../story/players { play_through }
 import ../story/script { script_for }
 
@@ -77,9 +78,9 @@ test "an act gets its thirty seconds in view, whatever is opened over it and whe
 
 // Plays the season that has just begun, as far as the first act of its final show.
 fn play_to_the_show(tab: BrowserTab) {
-  journal = read_journal(tab.stored(:local, "season") else "") else panic("nothing is saved")
-  var season = Season(script_for(journal.seed))
-  for move in play_through(journal.seed, :careless).1 {
+  journal = saved_journal(tab)
+  var season = Season(script_for(journal.seed), journal.edition)
+  for move in play_through(journal.seed, :careless, edition: journal.edition).1 {
     if season.phase is :finale(_) { return }
     click_through(tab, season, move)
     season.play(move)

@@ -1,12 +1,14 @@
-// A season as it's saved: its seed, and the moves that were made. Loading plays them again, so not
-// even a save that was written by hand can break a rule.
+// A season as it's saved: its edition, its seed, and the moves that were made. Loading plays them
+// again, so not even a save that was written by hand can break a rule.
 import json { Json }
 import ../rules/cast { Performer, Power }
+import ../rules/edition { Edition, latest_edition }
 import ../rules/powers { Powers }
 import ../rules/season { Move, Season }
 import ./script { script_for }
 
-pub data Journal { seed: Int, moves: List<Move> = [] }
+// A save that names no edition is from before there was a second.
+pub data Journal { edition: Edition = :first, seed: Int, moves: List<Move> = [] }
 pub Journal is Json
 
 // The journal is no longer as the player saw it, since another tab has changed it.
@@ -24,8 +26,9 @@ spec fn has_just_the_gifts_in(moves: [Move], powers: Powers) -> Bool {
 // Returns none if a move wasn't allowed when it was made.
 pub fn Journal.replay(self) -> Season? {
   claim if result is some(season) { has_just_the_gifts_in(@moves, season.powers) }
+  claim if result is some(season) { season.edition == @edition }
 
-  var season = Season(script_for(@seed))
+  var season = Season(script_for(@seed), @edition)
   for made, move in @moves {
     invariant has_just_the_gifts_in(@moves[..made], season.powers)
 
@@ -41,7 +44,7 @@ pub fn Journal.is_under_way(self) -> Bool { not @moves.is_empty() and @replay()?
 // Adds a move that was chosen while looking at `seen`, if it's allowed.
 pub fn Journal.record(edit self, seen: Journal, move: Move) {
   claim succeeds == (old self == seen)
-  claim @seed == old @seed
+  claim @edition == old @edition and @seed == old @seed
   claim @moves == old @moves or (old self == seen and @moves == old @moves + [move])
   claim (@moves != old @moves)
     == (old self == seen and seen.replay() is some(season) and season.allows(move))
@@ -54,9 +57,10 @@ pub fn Journal.record(edit self, seen: Journal, move: Move) {
 pub fn Journal.replace(edit self, seen: Journal, seed: Int) {
   claim succeeds == (old self == seen)
   claim if fails { self == old self } else { @seed == seed and @moves.is_empty() }
+  claim if succeeds { @edition == latest_edition }
 
   if self != seen { fail Outdated {} }
-  self = Journal { seed }
+  self = Journal { edition: latest_edition, seed }
 }
 
 pub fn read_journal(text: Str) -> Journal? {
@@ -77,4 +81,13 @@ test "a save that breaks the rules can't be read" {
   fair = Journal { seed: 1, moves: [:keep_quiet] }
   expect read_journal(json.encode(fair)) == fair
   expect read_journal(json.encode(Journal { seed: 1, moves: [:give(:purse, :pim)] })) is none
+}
+
+test "a save is of the edition that it names, or of the first if it names none" {
+  expect read_journal(`{"seed":1}`)?.edition == :first
+  expect read_journal(`{"edition":"first","seed":1}`)?.edition == :first
+  expect read_journal(`{"edition":"second","seed":1}`)?.edition == :second
+  for unknown in [`"ninth"`, `""`, "2", "null"] {
+    expect read_journal("\{\"edition\":{unknown},\"seed\":1}") is none
+  }
 }

@@ -1,6 +1,7 @@
 // Imaginary players, for testing that the game is fair and for playing it through the page.
 import random
 import ../rules/cast { Performer }
+import ../rules/edition { Edition, latest_edition }
 import ../rules/fortunes { Gauge }
 import ../rules/samples { allowed_moves }
 import ../rules/season { Move, Season }
@@ -27,8 +28,12 @@ fn worth_of(take season: Season, move: Move) -> Int {
 }
 
 // Plays a whole season, and returns how it ended and the moves that were made.
-pub fn play_through(seed: Int, player: Player) -> (Season, List<Move>) {
-  var season = Season(script_for(seed)), rng = random.new(seed), moves = List<Move>()
+pub fn play_through(
+  seed: Int,
+  player: Player,
+  edition: Edition = latest_edition,
+) -> (Season, List<Move>) {
+  var season = Season(script_for(seed), edition), rng = random.new(seed), moves = List<Move>()
   while season.phase != :over {
     var choices = allowed_moves(season)
     rng.shuffle(edit choices)
