@@ -137,3 +137,11 @@ test "a vote shows whose call it was, and every term of its sum" {
   expect tab.texts(css(".logbook li"))[0]
     == "Kit has improved the cannon · Zofia's plan: Fire it, with Kit inside."
 }
+
+test "the purse's holder can stop a plan that costs cash" {
+  tab = reach_flood(:purse, :odile)
+  tab.click("Order: {ferry}")
+  expect tab.texts(css(".voter b")) == ["Odile: no"]
+  expect tab.texts(css(".sum")) == ["aims −4, trust +1"]
+  expect tab.is_visible("Nothing is agreed") and tab.texts(css(".level")) == ["2", "8", "9"]
+}
