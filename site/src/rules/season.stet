@@ -5,7 +5,7 @@ import ./dilemma { Choice, Dilemma }
 import ./edition { Edition }
 import ./feelings { Evening, after_evening, after_gift, after_meeting }
 import ./fortunes { Fortunes }
-import ./meeting { Meeting, Stance, has_consent }
+import ./meeting { Meeting, Stance, consents, has_consent }
 import ./night { night_effect }
 import ./opinion { has_a_say }
 import ./powers { Powers, keeps_gifts }
@@ -251,6 +251,15 @@ pub fn Season.play(edit self, move: Move) {
       and meeting.verdict() is :carried(choice) {
     spec left = old @fortunes.cash + meeting.plan(choice).outcome.effect.cash
     left >= 0 and @fortunes.cash == min(left, 20)
+  }
+
+  // Since the first edition, no plan takes cash from the box unless the purse's holder agrees.
+  claim if @edition != :first
+      and @meetings.size > old @meetings.size
+      and @fortunes.cash < old @fortunes.cash {
+    @meetings.last() is some(meeting)
+      and (meeting.verdict() == :deadlock
+        or (meeting.verdict() is :carried(choice) and consents(meeting, :purse, choice)))
   }
 
   // Your parting words are the same in every act.
