@@ -57,6 +57,9 @@ pub type Season {
 }
   claim every method { keeps_gifts(old @powers, @powers) }
   claim every method { @edition == old @edition and @script == old @script }
+  claim if @edition != :first {
+    every dilemma in @script { asks_the_purse(dilemma) }
+  }
   claim is_on_schedule(@phase, @powers.gift_count(), @meetings.size)
   claim @gifts.size == @powers.gift_count()
   claim every gift in @gifts { @powers.holder(gift.power) == :performer(gift.heir) }
@@ -68,6 +71,12 @@ pub type Season {
       and meeting.stance is not :remembered(_)
       and meeting.verdict() is :awaiting(_)
   }
+
+spec fn asks_the_purse(dilemma: Dilemma) -> Bool {
+  every choice: Choice {
+    dilemma.plan(choice).outcome.effect.cash >= 0 or dilemma.plan(choice).requires(:purse)
+  }
+}
 
 // One power goes for each town. There's no reaching the next town's dilemmas without that gift, and
 // no reaching the final show with a power in hand.
@@ -83,16 +92,28 @@ spec fn is_on_schedule(phase: Phase, gifts: Int, meetings: Int) -> Bool {
   }
 }
 
-pub fn Season.new(take script: Script, edition: Edition) -> Season {
+pub fn Season.new(written: Script, edition: Edition) -> Season {
   claim result.edition == edition
+  claim every at, dilemma in written { result.script[at] == edition.amend(dilemma) }
   claim every power: Power { result.powers.is_yours(power) }
 
+  script = written.map(dilemma => edition.amend(dilemma))
   fortunes = Fortunes { cash: 8, renown: 6, spirits: 7 }
   Season { script, edition, powers: Powers(), troupe: Troupe(), fortunes }
 }
 
 // Towns are counted from 0, and the final show is number 8.
 pub fn Season.town(self) -> Int { @powers.gift_count() }
+
+// The last of a town's dilemmas, as this season will play it.
+pub fn Season.crisis(self, town: Int) -> read Dilemma {
+  require 0 <= town < town_count
+
+  @script[(town + 1) * dilemmas_per_town - 1]
+}
+
+// The acts of the final show, as this season will play them.
+pub fn Season.acts(self) -> [Dilemma] { @script[tour_length..] }
 
 // The gift that was made by the last move, if that's what it was.
 pub fn Season.fresh_gift(self) -> Gift? {

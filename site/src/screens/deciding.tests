@@ -28,7 +28,7 @@ test "a plan leaves your menu with its power, and each holder's leaning is shown
   give(tab, :tent, :kit)
   expect tab.texts(css(".others h4")) == ["Lend it, and throw in the white horses"]
   expect tab.texts(css(".others button")) == ["Advise"]
-  expect tab.texts(css(".others .needs small")) == ["Kit won't agree", "yours"]
+  expect tab.texts(css(".others .needs small")) == ["Kit won't agree", "yours", "yours"]
   expect tab.texts(css(".menu .needs small")) == ["yours", "Kit is for it", "yours"]
   expect tab.texts(css(".others .effect")) == ["−2 Cash", "+1 Renown", "+2 Spirits"]
   expect tab.texts(css(".actions .effect")) == ["−1 Cash", "−1 Renown"]

@@ -4,8 +4,8 @@ import ../art/balloons { Token }
 import ../game
 import ../rules/cast { Aim }
 import ../rules/meeting { Meeting }
+import ../rules/season { Season }
 import ../story/endings { parting_words }
-import ../story/finale { acts }
 import ./minutes { Motions, Result }
 import ./parts { Heading, MoveButton }
 
@@ -20,7 +20,7 @@ task end_the_pause_with_its_season {
   @is_paused = false
 }
 
-pub view Farewell(place: Str) {
+pub view Farewell(season: Season, place: Str) {
   var chosen: Aim? = none
 
   <Heading kicker={place} title="One last word"/>
@@ -29,7 +29,7 @@ pub view Farewell(place: Str) {
   </p>
   <div class="notice">
     <b>"At their best, judging by the rehearsals:"</b>
-    for act in acts key act.title {
+    for act in season.acts() key act.title {
       best = act.plan(:first)
       <p class="rehearsal">
         <span class="act">{act.title}</span>

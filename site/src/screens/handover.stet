@@ -18,7 +18,7 @@ pub view Handover(season: Season, place: Str) {
 
   <Heading kicker={place} title="Let one go"/>
   <p class="prose">{tell_latest(season.evenings)}</p>
-  <RoadAhead town={season.town() + 1}/>
+  <RoadAhead season={season}/>
   <h3 class="divider">"Which power?"</h3>
   <div class="picker powers" role="group" aria-label="Your powers">
     for yours in season.powers.held_by(:ringmaster) {
@@ -65,11 +65,13 @@ pub view Handover(season: Season, place: Str) {
   </footer>
 }
 
-view RoadAhead(town: Int) {
+view RoadAhead(season: Season) {
+  live town = season.town() + 1
+
   <div class="notice ahead">
-    if Town.all.get(town) is some(next) {
+    if Town.all.get(@town) is some(next) {
       <p><b>"Next is {next.label}. "</b>"{next.rumour} The best plan needs:"</p>
-      best = next.crisis().plan(:first)
+      best = season.crisis(@town).plan(:first)
       <p class="tokens">
         for power in best.needs() {
           <span><Token power={power}/>" {power.label}"</span>

@@ -5,7 +5,7 @@ with test_tabs
 
 test "a gift needs a power and an heir, says whom it will hurt, and moves a balloon" {
   tab = reach_first_handover()
-  expect tab.texts(css(".ahead .tokens > span")) == ["Animals", "Safety", "Route"]
+  expect tab.texts(css(".ahead .tokens > span")) == ["Animals", "Safety", "Route", "Purse"]
   tab.click(role(:button, "Purse"))
   expect tab.is_disabled("Choose a power and an heir")
   tab.click("Pim")

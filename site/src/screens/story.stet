@@ -26,7 +26,7 @@ pub view Story(season: Season) {
       }
       :evening => <Fireside season={season} place={@place}/>
       :handover => <Handover season={season} place={@place}/>
-      :farewell => <Farewell place={@place}/>
+      :farewell => <Farewell season={season} place={@place}/>
       :finale(parting) => if season.meetings.last() is some(meeting) {
         <Act meeting={meeting} parting={parting}/>
       }

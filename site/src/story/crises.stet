@@ -1,4 +1,5 @@
-// The crisis that waits in each town. The best way out always takes three powers.
+// The crisis that waits in each town. The best way out is always written for three powers,
+// and an edition may add the purse to those.
 import ../rules/dilemma { Dilemma }
 import ./writing { outcome, plan }
 

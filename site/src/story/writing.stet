@@ -8,7 +8,8 @@ pub fn outcome(effect: (Shift, Shift, Shift), story: Str) -> Outcome {
   Outcome { effect: Effect { cash: effect.0, renown: effect.1, spirits: effect.2 }, story }
 }
 
-// The first of `needs` is the power that puts the plan forward.
+// The first of `needs` is the power that puts the plan forward. A plan that costs cash gets the
+// purse from its season's edition, if it isn't listed.
 pub fn plan(
   label: Str,
   needs: [Power],
