@@ -1,6 +1,7 @@
-// A save is only a seed and some moves, so it replays by today's numbers. These tests hold those
-// numbers as people's saves were made with them. If one fails, your change would alter seasons that
-// are under way, so don't just update it: see "Saves" in README.md.
+// A save is only an edition, a seed and some moves, so it replays by the code's numbers. These
+// tests hold each edition's numbers as people's saves were made with them. If one fails, your
+// change would alter seasons that are under way, so don't update it: see "Adding an edition" in
+// README.md.
 import ../rules/cast { Performer }
 import ../rules/dilemma { Dilemma }
 import ../rules/fortunes { Effect, Fortunes }
@@ -13,6 +14,8 @@ import ./towns { Town }
 const ledger: [u8] = embed "golden/ledger.txt"
 const triumph: [u8] = embed "golden/triumph.json"
 const muddle: [u8] = embed "golden/muddle.json"
+const second_triumph: [u8] = embed "golden/second_triumph.json"
+const second_muddle: [u8] = embed "golden/second_muddle.json"
 
 fn terms(effect: Effect) -> Text { "{effect.cash} {effect.renown} {effect.spirits}" }
 
@@ -30,12 +33,24 @@ fn every_dilemma() -> List<Dilemma> {
   matters.all + Town.all.map(town => town.crisis()) + finale.acts
 }
 
-test "every plan has the powers, aims and effects that it was saved with" {
-  lines =
+// The ledger is the first edition's, and this says how each of its lines reads in the others.
+fn line_in(edition: Edition, line: Str) -> Text {
+  [powers, aims, effects] = line.split_text(" | ").list() else return line
+  match edition {
+    :second if effects.starts_with("-") and not powers.contains("purse") =>
+      "{powers} purse | {aims} | {effects}"
+    :first | :second => line
+  }
+}
+
+test "in each edition, every plan has the powers, aims and effects that it was saved with" {
+  edition = each(Edition.all)
+  written =
     ledger.utf8_lossy().lines().filter(line => not line.is_blank() and not line.starts_with("#"))
+  lines = written.map(line => line_in(edition, line))
   expect lines.size == 4 * every_dilemma().size
   for at, dilemma in every_dilemma() {
-    expect ledger_lines(dilemma).join("\n") == lines[4 * at..4 * at + 4].join("\n")
+    expect ledger_lines(edition.amend(dilemma)).join("\n") == lines[4 * at..4 * at + 4].join("\n")
   }
 }
 
@@ -103,6 +118,28 @@ test "a saved season of careless moves replays as it was played" {
     "10 20 2",
   ]
   expect feelings(season.troupe) == "4 3 5 0 5 1 | 0 0 0 1 0 0 | 2 1 -1 -2 1 0 2 0 -2 -1 1 2 2 0 -1"
+}
+
+test "a saved triumph of the second edition replays as it was played" {
+  season = load(second_triumph)
+  expect season.phase == :over
+  expect gauges_after_each_meeting(season) == [
+    "6 7 9", "6 10 9", "6 11 8", "5 14 9", "5 14 9", "3 16 12", "6 15 11", "7 16 12", "9 17 10",
+    "10 19 10", "8 19 13", "10 20 13", "13 20 12", "14 20 12", "16 19 12", "15 19 14", "14 20 17",
+    "14 19 18", "14 20 20", "13 19 18",
+  ]
+  expect feelings(season.troupe) == "4 5 4 2 5 4 | 0 0 1 2 3 0 | 0 0 0 -2 2 0 2 1 -2 -2 1 0 0 0 -1"
+}
+
+test "a saved season of careless moves in the second edition replays as it was played" {
+  season = load(second_muddle)
+  expect season.phase == :over
+  expect gauges_after_each_meeting(season) == [
+    "6 6 7", "8 6 6", "4 6 9", "3 6 9", "1 6 9", "4 5 6", "3 7 4", "1 10 4", "1 11 2", "2 13 2",
+    "1 14 2", "3 15 2", "4 15 1", "3 14 0", "4 14 0", "4 16 1", "7 16 0", "8 19 0", "8 20 0",
+    "9 20 2",
+  ]
+  expect feelings(season.troupe) == "3 4 5 1 5 1 | 1 0 0 1 0 1 | 2 1 -1 -2 1 2 2 0 -2 -1 1 0 2 0 -1"
 }
 
 test "a season is under way from its first move until its last" {

@@ -1,5 +1,6 @@
 import ../rules/edition { Edition }
 import ../rules/ending { ending_for }
+import ../rules/season { Season }
 import ./players { Player, play_through }
 
 fn triumphs_in_40_seasons(player: Player, edition: Edition) -> Int {
@@ -13,4 +14,16 @@ test "a triumph takes thought, about people as well as plans" {
   expect triumphs_in_40_seasons(:careless, edition) <= 2
   expect 4 <= triumphs_in_40_seasons(:bossy, edition) <= 20
   expect 24 <= triumphs_in_40_seasons(:thoughtful, edition) <= 36
+}
+
+test "a season knows each town's crisis and the final show's acts, as its edition plays them" (
+  seed: Int,
+  edition: Edition,
+) {
+  season = Season(script_for(seed), edition)
+  for town in Town.all {
+    expect season.crisis(Int(town)) == edition.amend(town.crisis())
+  }
+
+  expect season.acts() == finale.acts.map(act => edition.amend(act))
 }
