@@ -1,6 +1,10 @@
-import test_tabs { css }
-import ../driving { idle_through, open_saved, reach_first_town, reach_flood }
-import ../rules/season { Move }
+import test_tabs { BrowserTab, css }
+import ../driving { click_through, idle_through, open_saved, reach_first_town, reach_flood }
+import ../rules/cast { Performer }
+import ../rules/edition { Edition }
+import ../rules/season { Move, Season }
+import ../story/players { play_through }
+import ../story/script { script_for }
 
 with test_tabs
 
@@ -138,10 +142,77 @@ test "a vote shows whose call it was, and every term of its sum" {
     == "Kit has improved the cannon · Zofia's plan: Fire it, with Kit inside."
 }
 
+// Each vote on the screen, with the powers that are drawn beside it, as in "Pim: yes, Purse".
+fn votes(tab: BrowserTab) -> List<Text> {
+  var shown = List<Text>()
+  for motion in 1..=tab.count(css(".motion")) {
+    for vote in 1..=tab.count(css(":nth-child({motion} of .motion) .vote")) {
+      voter = ":nth-child({motion} of .motion) :nth-child({vote} of .vote) .voter"
+      powers = List.filled_by(tab.count(css("{voter} .token")), at => {
+        tab.attribute(css("{voter} :nth-child({at + 1} of .token)"), "aria-label") else ""
+      })
+
+      shown.push((tab.texts(css("{voter} b")) + powers).join(", "))
+    }
+  }
+
+  shown
+}
+
 test "the purse's holder can stop a plan that costs cash" {
   tab = reach_flood(:purse, :odile)
   tab.click("Order: {ferry}")
-  expect tab.texts(css(".voter b")) == ["Odile: no"]
+  expect votes(tab) == ["Odile: no, Purse"]
   expect tab.texts(css(".sum")) == ["aims −4, trust +1"]
   expect tab.is_visible("Nothing is agreed") and tab.texts(css(".level")) == ["2", "8", "9"]
+}
+
+test "the purse's holder can agree to one, and each vote shows its own powers" {
+  tab = reach_flood(:purse, :pim)
+  tab.click("Order: {ferry}")
+  expect votes(tab) == ["Pim: yes, Purse", "You: yes, Animals, Safety, Route"]
+  expect tab.texts(css(".sum")) == ["aims +3, trust +3"]
+  expect tab.texts(css(".level")) == ["3", "12", "11"]
+}
+
+// The votes that a meeting's minutes should show.
+fn votes_at(meeting: Meeting) -> List<Text> {
+  var heard = meeting.failures(), expected = List<Text>()
+  if meeting.verdict() is :carried(choice) | :awaiting(choice) { heard.push(choice) }
+  for choice in heard {
+    has_failed = meeting.failures().has(choice)
+    for voter in Performer.all.map(who => Holder.performer(who)) + [Holder.ringmaster] {
+      held = meeting.plan(choice).needs().filter(power => meeting.powers.holder(power) == voter)
+      vote = match voter {
+        :performer(who) if not has_failed => "{who.label}: yes"
+        :performer(who) if meeting.opinion(who, choice).total() <= 0 => "{who.label}: no"
+        :ringmaster if meeting.verdict() == :carried(choice) => "You: yes"
+        :ringmaster if meeting.refused.has(choice) => "You: no"
+        else => continue
+      }
+
+      if not held.is_empty() {
+        expected.push(([vote] + held.map(power => power.label)).join(", "))
+      }
+    }
+  }
+
+  expected
+}
+
+test "through a whole season, each vote shows just the powers that its voter holds on that plan" {
+  set_time_limit(120s)
+  edition = each(Edition.all)
+  tab = open_saved(14, [], edition: edition)
+  var season = Season(script_for(14), edition)
+  for move in play_through(14, :careless, edition: edition).1 {
+    click_through(tab, season, move)
+    season.play(move)
+    match season.phase {
+      :asked(meeting) => expect votes(tab) == votes_at(meeting)
+      :settled | :finale(_) =>
+        expect votes(tab) == votes_at(season.meetings[season.meetings.size - 1])
+      else => {}
+    }
+  }
 }
