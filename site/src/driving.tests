@@ -83,6 +83,14 @@ pub fn open_saved(seed: Int, moves: [Move], edition: Edition = latest_edition) -
   tab
 }
 
+// Opens the page on a save that it left before there were editions.
+pub fn open_old_save(text: Str) -> BrowserTab {
+  tab = open_tab("/")
+  tab.store(:local, "season", text)
+  tab.reload()
+  tab
+}
+
 pub fn saved_journal(tab: BrowserTab) -> Journal {
   read_journal(tab.stored(:local, "season") else "") else panic("nothing is saved")
 }
