@@ -39,7 +39,9 @@ view Tour() {
       </button>
     </div>
   </header>
-  if @shows_help { <Help on.close={@shows_help = false}/> }
+  if @shows_help {
+    <Help edition={game.season.edition} on.close={@shows_help = false}/>
+  }
   <main class="spread" class.watching={game.season.phase is :finale(_)}>
     <section class="stage sheet" aria-label="The circus"><Stage season={game.season}/></section>
     <section class="story sheet" aria-label="The story">

@@ -117,3 +117,23 @@ test "an old season can be clicked through to its old ending, and the next has t
   tab.click("Play another season")
   expect saved_journal(tab).edition == :second
 }
+
+test "How to play is true of the season in hand, and says that there's no debt" {
+  always_needed = "Every plan that costs cash needs the purse."
+  only_if_listed = "a plan that costs cash needs the purse only if it lists it."
+  no_debt = "There's no debt: what an empty cash box can't pay of wages or a deadlock is forgiven."
+  tab = open_old_save(at_the_bridge)
+  tab.click("How to play")
+  expect tab.has_text(css(".help"), only_if_listed) and tab.is_visible(no_debt)
+  expect not tab.has_text(css(".help"), always_needed)
+  expect tab.texts(css(".scopes li"))[2]
+    == "Purse: what is spent, and on whom, in the plans that list it"
+
+  for target in ["Back to the circus", "Start over", "Abandon it", "How to play"] {
+    tab.click(target)
+  }
+
+  expect tab.has_text(css(".help"), always_needed) and tab.is_visible(no_debt)
+  expect not tab.has_text(css(".help"), only_if_listed)
+  expect tab.texts(css(".scopes li"))[2] == "Purse: what is spent, and on whom"
+}

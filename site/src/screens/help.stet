@@ -1,7 +1,8 @@
-// The rules, in a dialog.
+// The rules of the season in hand, in a dialog.
 import widgets/dialog
 import ../art/balloons { Token }
 import ../rules/cast { Power }
+import ../rules/edition { Edition }
 import ../rules/fortunes { goal_level }
 import ../rules/night { fair_load, renown_per_coin, wages }
 import ../rules/opinion { favour_weight, hate_weight, like_weight, love_weight }
@@ -9,7 +10,7 @@ import ../story/towns { Town }
 import ./gauges { signed }
 import ./parts { in_words }
 
-pub view Help(on.close) {
+pub view Help(edition: Edition, on.close) {
   <dialog.Dialog class="help" aria-label="How to play" on.close={on.close()}>
     <h2 tabindex="-1" autofocus>"How to play"</h2>
     <p>
@@ -25,6 +26,13 @@ pub view Help(on.close) {
       " it while you hold the first of those, and it's heard first. After that you can only "
       <b>"advise"</b>
       " it, and whoever is keenest on their own plan speaks first. If two are equally keen, the plan that's listed higher is heard first. The first plan with every yes is carried out."
+    </p>
+    <p>
+      if edition.guards_the_purse() {
+        "Every plan that costs cash needs the purse. Wages need nobody's consent, and nor does the cost of a deadlock, when nothing is agreed."
+      } else {
+        "This season began under earlier rules, so a plan that costs cash needs the purse only if it lists it."
+      }
     </p>
     <h3>"How a holder decides"</h3>
     <p>"They add these up, and say yes if the total is above zero."</p>
@@ -52,10 +60,18 @@ pub view Help(on.close) {
     <p>
       "The house pays 1 cash for every {renown_per_coin} renown, and wages are {wages}. Each power that a performer holds beyond {fair_load} costs 1 spirits."
     </p>
+    <p>"There's no debt: what an empty cash box can't pay of wages or a deadlock is forgiven."</p>
     <h3>"The powers"</h3>
     <ul class="scopes">
       for power in Power.all {
-        <li><Token power={power}/><span><b>"{power.label}: "</b>{power.scope}</span></li>
+        <li>
+          <Token power={power}/>
+          <span>
+            <b>"{power.label}: "</b>
+            {power.scope}
+            if power == :purse and not edition.guards_the_purse() { ", in the plans that list it" }
+          </span>
+        </li>
       }
     </ul>
     <footer class="actions">
