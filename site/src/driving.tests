@@ -78,21 +78,29 @@ pub fn save_of(seed: Int, moves: [Move], edition: Edition = latest_edition) -> T
 
 pub fn open_saved(seed: Int, moves: [Move], edition: Edition = latest_edition) -> BrowserTab {
   tab = open_tab("/")
-  tab.store(:local, "season", save_of(seed, moves, edition: edition))
+  tab.store(:unsent, "season", save_of(seed, moves, edition: edition))
   tab.reload()
   tab
 }
 
-// Opens the page on a save that it left before there were editions.
+// A save as the page wrote it before there were editions.
+pub fn old_save_of(seed: Int, moves: [Move]) -> Text {
+  save_of(seed, moves, edition: :first).replace(`"edition":"first",`, "")
+}
+
+expect old_save_of(1, [:keep_quiet]) == `{"seed":1,"moves":["keep_quiet"]}`
+
+// Opens the page with this text in the place where it used to save, and nothing in the new one.
 pub fn open_old_save(text: Str) -> BrowserTab {
   tab = open_tab("/")
+  tab.store(:unsent, "season", none)
   tab.store(:local, "season", text)
   tab.reload()
   tab
 }
 
 pub fn saved_journal(tab: BrowserTab) -> Journal {
-  read_journal(tab.stored(:local, "season") else "") else panic("nothing is saved")
+  read_journal(tab.stored(:unsent, "season") else "") else panic("nothing is saved")
 }
 
 // Says nothing and refuses every request, and stops just after the last of these gifts.
@@ -136,10 +144,10 @@ fn picks_before(move: Move) -> List<Text> {
 // The moves that lead to one of each kind of screen, and the move that was made there.
 pub data Screen { seed: Int, moves: List<Move>, season: Season, next: Move? }
 
-pub fn every_kind_of_screen() -> List<Screen> {
+pub fn every_kind_of_screen(edition: Edition = latest_edition) -> List<Screen> {
   seed = 5  // In this season you're asked for your consent, which doesn't happen in all of them.
-  moves = play_through(seed, :careless).1
-  var season = Season(script_for(seed), latest_edition), screens = List<Screen>()
+  moves = play_through(seed, :careless, edition: edition).1
+  var season = Season(script_for(seed), edition), screens = List<Screen>()
   for made in 0..=moves.size {
     if not screens.any(screen => kind_of(screen.season.phase) == kind_of(season.phase)) {
       screens.push(Screen { seed, moves: moves[..made], season, next: moves.get(made) })
@@ -162,4 +170,4 @@ table kind_of(phase: Phase) -> Str {
   :over      => "over"
 }
 
-expect every_kind_of_screen().size == 8
+expect Edition.all.all(edition => every_kind_of_screen(edition: edition).size == 8)

@@ -1,7 +1,8 @@
 // Each edition of the rules, as a player meets it.
 import test_tabs { BrowserTab, css }
 import ./driving {
-  click_through, give, open_old_save, open_saved, reach_first_handover, reach_flood, saved_journal,
+  click_through, give, old_save_of, open_old_save, open_saved, reach_first_handover, reach_flood,
+  saved_journal,
 }
 import ./rules/season { Season }
 import ./story/journal { read_journal }
@@ -106,7 +107,7 @@ test "an old season can be clicked through to its old ending, and the next has t
   set_time_limit(120s)
   (save, ending) = each((triumph.utf8_lossy(), "15 17 14"), (muddle.utf8_lossy(), "10 20 2"))
   whole = read_journal(save) else panic("the save can't be read")
-  tab = open_old_save("\{\"seed\":{whole.seed}}")
+  tab = open_old_save(old_save_of(whole.seed, []))
   var season = Season(script_for(whole.seed), :first)
   for move in whole.moves {
     click_through(tab, season, move)

@@ -12,24 +12,39 @@ pub type Spotlight = off | on_plan(Plan) | on_power(Power)
 
 pub var spotlight = Spotlight.off
 
+const save_key = "season"
+const no_save = Journal { seed: 0 }
+
+// This area outlasts a killed browser.
 live saved = storage.slot(
-  "season",
-  Journal { seed: 0 },
+  save_key,
+  no_save,
   from_text: read_journal,
+  area: :unsent,
   on.outside_change: @spotlight = :off,
 )
 
-pub live has_begun = @saved.found is not none
-pub live is_unreadable = @saved.is_unreadable
-pub live seed = @saved.value.seed
-pub live season = @saved.value.replay() else panic("only allowed moves are recorded")
+// Where the page used to save. What's there counts only while the new place is empty, and it's
+// moved by the player's next move. It mustn't be moved as the page opens: after a crash the new
+// place looks empty for a moment, and the old copy would be saved over what's about to come back.
+live old_save =
+  storage.slot(save_key, no_save, from_text: read_journal, on.outside_change: @spotlight = :off)
+
+live has_moved = @saved.found is not none or @saved.is_unreadable
+live found = if @has_moved { @saved.found } else { @old_save.found }
+live journal = @found else no_save
+
+pub live has_begun = @found is not none
+pub live is_unreadable = if @has_moved { @saved.is_unreadable } else { @old_save.is_unreadable }
+pub live seed = @journal.seed
+pub live season = @journal.replay() else panic("only allowed moves are recorded")
 
 // This is different after every move, so that a screen can start afresh.
-pub live turn = "{@seed} {@saved.value.moves.size}"
+pub live turn = "{@seed} {@journal.moves.size}"
 
 // Begins the first season, or the one after a season that's over.
 pub fn begin() {
-  seen = copy @saved.value
+  seen = copy @journal
   if seen.is_under_way() { panic("only `start_over` may abandon a season") }
   replace(seen)
 }
@@ -37,7 +52,7 @@ pub fn begin() {
 pub action start_over() {
   skip if running
 
-  seen = copy @saved.value
+  seen = copy @journal
   detail = "This season will be forgotten, and a new one will begin in April."
   if await dialog.confirm(
     "Abandon this season?",
@@ -49,17 +64,52 @@ pub action start_over() {
   }
 }
 
-// Here and in `play`, a tab that has fallen behind saves nothing, and shows the newest save.
 fn replace(seen: Journal) {
   drawn = Random.below(1_000_000)
-  @saved.change(journal => journal.replace(seen, drawn)) catch Outdated {} {}
+  save(newest => newest.replace(seen, drawn))
   turn_page()
 }
 
 pub fn play(move: Move) {
-  seen = copy @saved.value
-  @saved.change(journal => journal.record(seen, move)) catch Outdated {} {}
+  seen = copy @journal
+  save(newest => newest.record(seen, move))
   turn_page()
+}
+
+// Changes the newest save, wherever that is. A tab that has fallen behind saves nothing, and shows
+// that save.
+fn save(change: pure fn(edit Journal) fails Outdated) {
+  @old_save.read_again()
+  stand_in = if Storage.get(:unsent, save_key) is none { copy @old_save.value } else { no_save }
+  @saved.change(newest => {
+    if newest == no_save { newest = copy stand_in }
+    change(edit newest)
+  }) catch Outdated {} {
+    return
+  }
+
+  clear_old_place()
+}
+
+// Text that can't be read is kept, under the name that a slot would give it.
+fn clear_old_place() {
+  // If the browser wouldn't save in the new place, the old copy is all that there is.
+  claim before Storage.set(_, _, _) { Storage.get(:unsent, save_key) returned some(_) }
+
+  text = Storage.get(:local, save_key) else return
+  if Storage.get(:unsent, save_key) is none { return }
+  if read_journal(text) is none and not Storage.set(:local, free_unread_key(), text) { return }
+  _ = Storage.set(:local, save_key, none)
+}
+
+fn free_unread_key() -> Text {
+  var key = "{save_key}.unread", number = 1
+  while Storage.get(:local, key) is not none {
+    number += 1
+    key = "{save_key}.unread.{number}"
+  }
+
+  key
 }
 
 fn turn_page() {

@@ -1,4 +1,4 @@
-import test_tabs { css, open_blank_tab, open_tab, role, wait }
+import test_tabs { TabStorageArea, css, open_tab, role, wait }
 import ./driving {
   click_through, every_kind_of_screen, give, open_saved, reach_farewell, reach_first_town,
   reach_first_handover, save_of, saved_journal, take_seat,
@@ -32,7 +32,7 @@ test "a gift made in one tab ends the half-made choice in another" {
 
 test "a save that can't be read leads to the first screen" {
   tab = reach_first_town()
-  tab.store(:local, "season", `{"seed":1,"moves":["consent"]}`)
+  tab.store(:unsent, "season", `{"seed":1,"moves":["consent"]}`)
   tab.reload()
   tab.click("Begin the last tour")
   expect tab.texts(css(".level")) == ["8", "6", "7"]
@@ -43,12 +43,13 @@ const lost_save_notice = "Your saved season can't be read, so the tour will have
 test "the first screen says when a save can't be read, and not otherwise" {
   tab = open_tab("/")
   expect not tab.is_visible(lost_save_notice)
-  tab.store(:local, "season", `{"seed":1,"moves":["consent"]}`)
+  tab.store(:unsent, "season", `{"seed":1,"moves":["consent"]}`)
   tab.reload()
   expect tab.is_visible(lost_save_notice)
 }
 
 test "a save that's damaged, or of an unknown edition, is owned up to, and is kept afterwards" {
+  area = each(TabStorageArea.unsent, TabStorageArea.local)
   whole = other_season()
   damaged = [1, whole.size / 2, whole.size - 1].map(size => Text(whole.first_bytes(size))) + [
     whole.replace("seed", "reed"),
@@ -57,18 +58,19 @@ test "a save that's damaged, or of an unknown edition, is owned up to, and is ke
     whole.replace(`"edition":"second"`, `"edition":"ninth"`),
   ]
   for at, text in damaged {
-    tab = open_blank_tab(browser: "browser {at}")
-    tab.store(:local, "season", text)
-    tab.visit("/")
+    tab = open_tab("/", browser: "browser {at}")
+    tab.store(area, "season", text)
+    tab.reload()
     expect tab.is_visible(lost_save_notice)
     tab.click("Begin the last tour")
     expect tab.texts(css(".level")) == ["8", "6", "7"]
-    expect tab.stored(:local, "season.unread") == text
+    expect tab.stored(area, "season.unread") == text
     tab.close()
   }
 }
 
 test "a season has the new edition, however it's begun" {
+  area = each(TabStorageArea.unsent, TabStorageArea.local)
   finished = save_of(3, play_through(3, :careless, edition: :first).1, edition: :first)
   ways: List<(Text?, List<Text>)> = [
     (none, ["Begin the last tour"]),
@@ -78,9 +80,9 @@ test "a season has the new edition, however it's begun" {
     (finished, ["Play another season"]),
   ]
   for at, (save, targets) in ways {
-    tab = open_blank_tab(browser: "browser {at}")
-    tab.store(:local, "season", save)
-    tab.visit("/")
+    tab = open_tab("/", browser: "browser {at}")
+    tab.store(area, "season", save)
+    tab.reload()
     for target in targets { tab.click(target) }
     expect saved_journal(tab).edition == :second and saved_journal(tab).moves.is_empty()
     tab.close()
@@ -112,9 +114,9 @@ test "on any screen, starting over asks first, and begins a season only after a 
   set_time_limit(120s)
   for screen in every_kind_of_screen() {
     tab = open_saved(screen.seed, screen.moves)
-    before = tab.stored(:local, "season")
+    before = tab.stored(:unsent, "season")
     for target in ["Start over", "Cancel"] { tab.click(target) }
-    expect tab.stored(:local, "season") == before
+    expect tab.stored(:unsent, "season") == before
     for target in ["Start over", "Abandon it"] { tab.click(target) }
     fresh = saved_journal(tab)
     expect fresh.moves.is_empty() and fresh.seed != screen.seed
@@ -124,7 +126,7 @@ test "on any screen, starting over asks first, and begins a season only after a 
 
 test "starting over works when the browser won't save, or the save can't be read" {
   tab = reach_first_handover()
-  if each(true, false) { tab.set_storage_full(true) } else { tab.store(:local, "season", "?") }
+  if each(true, false) { tab.set_storage_full(true) } else { tab.store(:unsent, "season", "?") }
   for target in ["Start over", "Abandon it"] { tab.click(target) }
   expect tab.texts(css(".level")) == ["8", "6", "7"]
   tab.click("Do nothing")
@@ -147,34 +149,34 @@ fn other_season() -> Text { save_of(7, play_through(7, :careless).1[..16]) }
 // A tab that's frozen, or is kept for the Back button, doesn't hear what other tabs save.
 test "a first screen that was left open doesn't erase a season that has begun since" {
   tab = open_tab("/")
-  tab.store(:local, "season", other_season(), is_heard: false)
+  tab.store(:unsent, "season", other_season(), is_heard: false)
   tab.click("Begin the last tour")
-  expect tab.stored(:local, "season") == other_season()
+  expect tab.stored(:unsent, "season") == other_season()
   expect tab.texts(css("[aria-current]")) == ["Cinderby"]
 }
 
 test "an ending that was left open doesn't erase a season that has begun since" {
   tab = open_saved(3, play_through(3, :careless).1)
-  tab.store(:local, "season", other_season(), is_heard: false)
+  tab.store(:unsent, "season", other_season(), is_heard: false)
   tab.click("Play another season")
-  expect tab.stored(:local, "season") == other_season()
+  expect tab.stored(:unsent, "season") == other_season()
   expect tab.texts(css("[aria-current]")) == ["Cinderby"]
 }
 
 test "agreeing to abandon one season doesn't erase another" {
   tab = reach_first_handover()
   tab.click("Start over")
-  tab.store(:local, "season", other_season())
+  tab.store(:unsent, "season", other_season())
   wait(1s)
   tab.click("Abandon it")
-  expect tab.stored(:local, "season") == other_season()
+  expect tab.stored(:unsent, "season") == other_season()
 }
 
 test "a move in a season whose save has been cleared doesn't begin another" {
   tab = reach_first_town()
-  tab.store(:local, "season", none, is_heard: false)
+  tab.store(:unsent, "season", none, is_heard: false)
   tab.click("Do nothing")
-  expect tab.stored(:local, "season") is none
+  expect tab.stored(:unsent, "season") is none
   expect tab.is_visible("Begin the last tour")
 }
 
@@ -192,7 +194,7 @@ test "on any screen, a tab that has fallen behind saves nothing, and catches up"
     }
 
     tab = open_saved(screen.seed, screen.moves)
-    tab.store(:local, "season", newest, is_heard: false)
+    tab.store(:unsent, "season", newest, is_heard: false)
     if starts_over {
       for target in ["Start over", "Abandon it"] { tab.click(target) }
     } else if screen.next is some(move) {
@@ -201,7 +203,7 @@ test "on any screen, a tab that has fallen behind saves nothing, and catches up"
       tab.click("Play another season")
     }
 
-    expect tab.stored(:local, "season") == newest
+    expect tab.stored(:unsent, "season") == newest
     shown = tab.screen()
     tab.reload()
     expect tab.screen() == shown

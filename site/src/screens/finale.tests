@@ -107,7 +107,7 @@ test "however a paused show was left, the next season's is as it would be in a f
   if each(true, false) {
     for target in ["Start over", "Abandon it"] { tab.click(target) }
   } else {
-    tab.store(:local, "season", `{"seed":4}`)
+    tab.store(:unsent, "season", `{"seed":4}`)
   }
 
   play_to_the_show(tab)
