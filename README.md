@@ -13,7 +13,7 @@ browser after every move.
 It's written in Stet, whose pages are experimental. It has been tried only in Chromium.
 
     stet run --watch    # serves it at http://127.0.0.1:8080, and needs Node 22.15 or later
-    stet test           # runs the tests, some of them in Chromium
+    stet test           # runs the tests, some of them in Chromium. --scripts kills one, too
     stet prove          # proves the claims
     stet release        # writes the site to site/dist
 
@@ -39,6 +39,9 @@ These are proved for any dilemmas and any moves. Up to "Saving", they're about s
 - **Your consent carries the plan that you were asked about.** If you refuse it, that meeting neither
   carries it nor asks about it again.
 - **No plan is carried that the circus can't pay for.**
+- **After the first edition, no plan takes cash without the consent of the purse's holder.** Each
+  plan that costs cash needs the purse, which comes last if it wasn't listed. Nothing else about a
+  dilemma differs from how it's written, and in the first edition nothing does.
 - **Your order or plea is heard first, and then the keenest leader's plan.** Of two that are equally
   keen, the one that's listed first goes first. When your advice goes unheard, the meeting reports
   that, and rightly says whether it lost to a keener plan or on a tie.
@@ -58,6 +61,7 @@ These are proved for any dilemmas and any moves. Up to "Saving", they're about s
   supper adds 2 to a bond, up to their limits.
 
 **The season**
+- **A season keeps the edition and the dilemmas that it began with.**
 - **The gauges move only by a meeting's outcome, or by the night's accounts,** and by just those
   amounts, stopping at 0 and 20. The accounts are the sum in "How to play".
 - **In the final show, the only move is to go on to the next act,** and every act hears the same
@@ -69,20 +73,25 @@ These are proved for any dilemmas and any moves. Up to "Saving", they're about s
 - **A move is added to a save just when it's allowed and the save is as you saw it,** and this
   changes no earlier move. A new season replaces a save just when that's as you saw it.
 - **A save that loads has just the gifts that were made in it,** each with its own heir.
+- **A save keeps its edition, and is loaded under it.** A new season has the latest.
+- **The old place is cleared only once the new one holds a save.** That this save has all the old
+  one's moves is only tested.
 - **A season that's under way is forgotten only after you've said yes in a dialog.** Which seasons
   count as under way, and that the dialog is the one for "Start over", are only tested.
 
 Those are proved of story/journal.stet and game.stet. The compiler also checks that the page writes
-its save only in `game.play` and `game.replace`. That those two go through the proved functions,
-with the save that was on the screen, is only tested.
+to storage only by way of `game.play` and `game.replace`. That those two go through the proved
+functions, with the save that was on the screen, is only tested.
 
 ### Where the proofs stop
 
 - They're about a `Season`, its moves and its save, and none is about what a view draws. The
-  page's buttons, its words, and all but the gifts in the replay of a save are only tested.
+  page's buttons, its words, and all but the gifts and the edition in the replay of a save are only
+  tested.
 - They suppose that memory doesn't run out. Those about anything but a move say nothing of a call
   that panics.
-- They hold for any story, so they don't notice a change to a plan's numbers. See "Saves".
+- They hold for any story, so they don't notice a change to a plan's numbers. See "Adding an
+  edition".
 
 ### Checked as it runs
 
@@ -93,23 +102,29 @@ with the save that was on the screen, is only tested.
 ### Only tested
 
 - How much trust and bonds change after a meeting or a gift, which is compared with a plain model.
-- An old save replays to the same gauges and feelings.
-- A triumph is rare for a random player, and usual for a thoughtful one. Which of the other endings
-  you get, and who stays on, is checked against examples.
+- A save of either edition replays to the same gauges and feelings. One that names no edition is of
+  the first, and one that names an unknown edition can't be read.
+- A crisis's plan that one power carries alone has effects that add up to less than zero.
+- In each edition, a triumph is rare for a random player, and usual for a thoughtful one. Which of
+  the other endings you get, and who stays on, is checked against examples.
+- A save in the old place is taken over whole, and a copy there doesn't come back over a later save.
+- A move outlasts a killed browser. test/killed_browser.py kills Chromium three seconds after one,
+  and starts it again. A power cut is untried, and so is a move in the moment before the save comes
+  back (see "Saves").
 - A reload or a second tab doesn't undo a move, even if that tab has missed some. The exception is a
   browser that won't save. The page says so and you can play on, but a reload or another tab starts
   from the last move that it did save. If that tab then saves a move, the first one's stay unsaved.
 - Each act of the final show lasts thirty seconds, not counting time when it's paused, in a hidden
   tab or behind a dialog. A pause lasts until "Play", a reload or the next season.
-- What the page shows: the menus, forecasts, votes, gauges, balloons, notes and "How to play". Whole
-  seasons are played by clicking, one of them at a phone's width, and each button saves the move
-  that it names.
+- What the page shows: the menus, forecasts, votes and their powers, gauges, balloons, notes and "How
+  to play". Whole seasons are played by clicking, one of them at a phone's width, and each button
+  saves the move that it names.
 
 ## Where things are
 
 | In site/src | |
 |-|-|
-| rules/ | The game, with no page in it. Start with season.stet and meeting.stet |
+| rules/ | The game, with no page in it. Start with season.stet, meeting.stet and edition.stet |
 | story/ | The towns, dilemmas, remarks and endings, and a season as it's saved |
 | art/ | The SVG drawings |
 | screens/ | A view for each part of a town, and the notes beside them |
@@ -142,12 +157,33 @@ The owner settled the first five.
 
 ## Saves
 
-A save is a seed and a list of moves. Changing the dilemmas or the numbers can change what an old
-save replays to, or make it unreadable, in which case the page opens at its first screen and says
-so. The next season that's begun moves the old text to the storage key "season.unread", with a
-number after it if that's taken.
+A save is an edition, a seed and a list of moves. It's under the key "season" in Stet's `:unsent`
+storage, which outlasts a crash. After one, the page may show an earlier screen for a moment, until
+the latest save comes back.
 
-So story/journal.tests holds the game to the numbers that people's saves were made with: every
-plan's powers, aims and effects (in story/golden/ledger.txt), the troupe, what four seeds draw, and
-two whole saves. Words can change freely. To change a number, first decide what becomes of seasons
-that are under way, and only then update those tests.
+The page used to save under the same key in `:local`. That old place counts only while the new one
+is empty. The player's next move, or their next season, is saved in the new place, and each save
+that succeeds clears the old one. So a tab that still runs the old page goes back to its first
+screen, and a season that's begun there isn't taken over.
+
+If a save is damaged, or names an edition that the page doesn't know, the page opens at its first
+screen and says so. The next season that's begun moves the text to the key "season.unread" in the
+same storage, with a number after it if that's taken.
+
+### Adding an edition
+
+A save is replayed by the code, so changing a dilemma, a number or a rule would alter seasons that
+are under way. Words can change freely. For anything else:
+
+1. In rules/edition.stet, add a case to `Edition`, and make it `latest_edition`. Never rename or
+   remove a case, since saves name them, and leave the default in `Journal` as `:first`.
+2. Make the change depend on the edition. A change to plans goes in `Edition.amend`, whose claim
+   says just what differs, and the written dilemmas stay as they are. For another rule, add a table
+   such as `guards_the_purse`, and pass it `season.edition`. A new dilemma changes what a seed
+   draws, so `script_for` then needs the edition too.
+3. Make "How to play" true of each edition. A screen reads its dilemmas from the season, and not
+   from story/, so that it shows them as amended.
+4. Pin the edition in story/journal.tests: say in `line_in` how its plans differ from
+   story/golden/ledger.txt, and add two whole saves. Those tests also hold the troupe, and what four
+   seeds draw. If what they expect of an earlier edition has to change, the code is wrong.
+5. Run `stet accept`, and commit what it writes.
