@@ -116,9 +116,9 @@ functions, with the save that was on the screen, is only tested.
   from the last move that it did save. If that tab then saves a move, the first one's stay unsaved.
 - Each act of the final show lasts thirty seconds, not counting time when it's paused, in a hidden
   tab or behind a dialog. A pause lasts until "Play", a reload or the next season.
-- What the page shows: the menus, forecasts, votes and their powers, gauges, balloons, notes and "How
-  to play". Whole seasons are played by clicking, one of them at a phone's width, and each button
-  saves the move that it names.
+- What the page shows: the menus, forecasts, votes and their powers, gauges, balloons, notes and
+  "How to play". Whole seasons are played by clicking, one of them at a phone's width, and each
+  button saves the move that it names.
 
 ## Where things are
 

@@ -153,3 +153,11 @@ test "an old save that can't be read is kept beside any others, even if storage 
   expect ["", ".unread", ".unread.2", ".unread.3"].map(end => tab.stored(:local, "season{end}"))
     == [none, some("first"), some("second"), some("third")]
 }
+
+test "starting over works when an old save is damaged while it's open, and keeps its text" {
+  tab = open_old_save(before_the_gift())
+  tab.store(:local, "season", "?")
+  for target in ["Start over", "Abandon it"] { tab.click(target) }
+  expect tab.texts(css(".level")) == ["8", "6", "7"]
+  expect tab.stored(:local, "season.unread") == "?"
+}

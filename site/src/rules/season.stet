@@ -274,7 +274,7 @@ pub fn Season.play(edit self, move: Move) {
     left >= 0 and @fortunes.cash == min(left, 20)
   }
 
-  // Since the first edition, no plan takes cash from the box unless the purse's holder agrees.
+  // After the first edition, no plan takes cash from the box unless the purse's holder agrees.
   claim if @edition != :first
       and @meetings.size > old @meetings.size
       and @fortunes.cash < old @fortunes.cash {
