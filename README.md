@@ -10,6 +10,11 @@ spend an evening with one or two performers, and choose a power and its heir. Tr
 or more in cash, renown and spirits. "How to play" has the numbers. The season is saved in your
 browser after every move.
 
+The **programme** lists the final show's plans from the first town on, with a forecast for each
+holder. Before you confirm an evening, a gift or a last word, a **preview** shows the forecasts that
+it would change. An evening can go on a **rehearsal** of one plan, whose holders each spend a heart
+and promise it. A triumph in which every act carried its first plan earns an **encore**.
+
 It's written in Stet, whose pages are experimental. It has been tried only in Chromium.
 
     stet run --watch    # serves it at http://127.0.0.1:8080, and needs Node 22.15 or later
@@ -154,6 +159,21 @@ The owner settled the first five.
 - "Start over" forgets a whole season and begins another. There's no undo within one.
 - If another tab has changed the save since you last saw it, your move or your new season is
   dropped, and the page shows that save. That includes a change while "Start over" is asking.
+
+### The final show
+
+- Rehearsals and the encore belong to the third edition. Older seasons have the programme and the
+  previews, and a save of theirs with a rehearsal in it can't be read.
+- At a rehearsal, each of the plan's holders who has a heart, and hasn't promised it yet, spends one
+  heart and promises. Someone has to. An act keeps its one rehearsed plan for good.
+- In the show, a rehearsed plan is heard first if it can be paid for. A promise adds 3 for that
+  person and that plan, and is never their consent.
+- A forecast is how a holder would vote if the plan were heard then, so a plan that can't be paid
+  for has forecasts too. An earlier act can still sour a bond, and so change a later act's forecast.
+- The programme's tab opens by itself at the last word, and counts a word as soon as it's picked.
+  The notes stay on the page during the show, where a played act has its result and no forecasts.
+- A preview's changes are those to the programme. Of the next crisis, a gift shows just the heir's
+  forecasts.
 
 ## Saves
 
