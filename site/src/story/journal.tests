@@ -2,6 +2,8 @@
 // tests hold each edition's numbers as people's saves were made with them. If one fails, your
 // change would alter seasons that are under way, so don't update it: see "Adding an edition" in
 // README.md.
+import codec
+import sha256
 import ../rules/cast { Performer }
 import ../rules/dilemma { Dilemma }
 import ../rules/fortunes { Effect, Fortunes }
@@ -9,6 +11,7 @@ import ../rules/samples { allowed_moves }
 import ../rules/troupe { Troupe, pairs }
 import ./finale
 import ./matters
+import ./players { Player, play_through }
 import ./towns { Town }
 
 const ledger: [u8] = embed "golden/ledger.txt"
@@ -173,4 +176,30 @@ test "tabs that act at once never undo a move, or make one on a screen that has 
       }
     }
   }
+}
+
+// Stands for every move, verdict, gauge and feeling in twenty seasons of each kind of player.
+fn digest_of_seasons(edition: Edition) -> Text {
+  var record = ""
+  for player in [Player.careless, :bossy, :thoughtful] {
+    for seed in 0..20 {
+      (season, moves) = play_through(seed, player, edition: edition)
+      record.add(json.encode(Journal { edition, seed, moves }))
+      for meeting in season.meetings {
+        record.add(if meeting.verdict() is :carried(choice) { choice.name } else { "deadlock" })
+        record.add(" {gauges(meeting.fortunes_after())} {feelings(meeting.troupe)}\n")
+      }
+
+      record.add(feelings(season.troupe))
+    }
+  }
+
+  codec.hex(sha256.sha256(record)).first_bytes(16)
+}
+
+test "many seasons of the earlier editions play out as they always have" {
+  set_time_limit(120s)
+  (edition, digest) =
+    each((Edition.first, "db79c322deda22ff"), (Edition.second, "c455dd453a850929"))
+  expect digest_of_seasons(edition) == digest
 }
