@@ -85,7 +85,7 @@ test "an old save stays where it is while the browser won't save, and then moves
 
   if each(true, false) {
     tab.reload()
-    expect tab.texts(css("h2")) == ["Let one go"]
+    expect tab.texts(css("h2")) == ["An evening with Bruno", "Let one go"]
   } else {
     tab.set_storage_full(false)
     tab.click("Carry on")
@@ -137,7 +137,8 @@ test "a first screen that was left open doesn't hide a season that the old page 
   tab = open_tab("/")
   tab.store(:local, "season", before_the_gift(), is_heard: false)
   tab.click("Begin the last tour")
-  expect tab.texts(css("h2")) == ["Let one go"] and tab.stored(:unsent, "season") is none
+  expect tab.texts(css("h2")) == ["An evening with Bruno", "Let one go"]
+    and tab.stored(:unsent, "season") is none
 }
 
 test "an old save that can't be read is kept beside any others, even if storage was full" {

@@ -3,6 +3,7 @@ import icons { Icon }
 import ../art/balloons { Token }
 import ../game
 import ../rules/cast { Aim }
+import ../rules/dilemma { Choice }
 import ../rules/meeting { Meeting }
 import ../rules/season { Season }
 import ../story/endings { parting_words }
@@ -83,6 +84,12 @@ pub view Act(meeting: Meeting, parting: Aim) {
     title={meeting.dilemma.title}
   />
   <p class="prose">{meeting.dilemma.story}</p>
+  for choice in Choice.all {
+    if meeting.is_affordable(choice) { continue }
+    <p class="aside unpaid">
+      "“{meeting.plan(choice).label}” can't be paid for, so it's left out."
+    </p>
+  }
   <Motions meeting={meeting}/>
   <Result meeting={meeting}/>
   <footer class="actions">

@@ -161,3 +161,27 @@ test "each parting word is the one that's remembered, in every act" {
     tab.click("Applaud")
   }
 }
+
+test "an act says which plan was left out for want of cash, and only then" {
+  poor = idle_through(Power.all.map(power => (power, Performer.kit)))
+  take_seat(poor)
+  for left_out in [
+    "“Roll up the walls and let them all see” can't be paid for, so it's left out.",
+    "",
+    "",
+  ] {
+    expect poor.texts(css(".unpaid")).join(" ") == left_out
+    poor.click("Applaud")
+  }
+
+  // The goose has earned the one coin that the elephant's rides cost.
+  expect poor.count(css(".unpaid")) == 0 and poor.has_text(css(".motion"), "the children rides")
+}
+
+test "the first act's deadlock counts no heads, since one person may hold everything" {
+  tab = idle_through(Power.all.map(power => (power, Performer.kit)))
+  take_seat(tab)
+  expect tab.texts(css(".result .prose")) == [
+    "The doors are opened, shut, and opened again. The show starts late, and half the house hasn't paid.",
+  ]
+}

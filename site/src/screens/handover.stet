@@ -6,7 +6,7 @@ import ../rules/cast { Performer, Power }
 import ../rules/feelings { after_gift }
 import ../rules/night { fair_load }
 import ../rules/season { Gift, Season, town_count }
-import ../story/evenings { tell_latest }
+import ../story/evenings { tell_latest, title_of }
 import ../story/towns { Town }
 import ../story/voices { thanks }
 import ./changes { Changes }
@@ -16,8 +16,11 @@ pub view Handover(season: Season, place: Str) {
   var power: Power? = none
   var heir: Performer? = none
 
-  <Heading kicker={place} title="Let one go"/>
-  <p class="prose">{tell_latest(season.evenings)}</p>
+  if season.evenings.last() is some(evening) {
+    <Heading kicker={place} title={title_of(evening)}/>
+    <p class="prose">{tell_latest(season.evenings)}</p>
+  }
+  <h2>"Let one go"</h2>
   <RoadAhead season={season}/>
   <h3 class="divider">"Which power?"</h3>
   <div class="picker powers" role="group" aria-label="Your powers">

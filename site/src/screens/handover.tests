@@ -1,5 +1,5 @@
 import test_tabs { css, role }
-import ../driving { idle_through, give, reach_first_handover }
+import ../driving { idle_through, give, reach_first_evening, reach_first_handover }
 
 with test_tabs
 
@@ -44,4 +44,15 @@ test "a power that's gone can't be chosen again, and a third gift to one heir ge
 test "an heir's thanks depend on whether they wished for the gift" {
   expect idle_through([(:purse, :odile)]).has_text(css(".thanks"), "I foresaw this.")
   expect idle_through([(:tent, :odile)]).has_text(css(".thanks"), "You'll want a receipt.")
+}
+
+test "the evening's story has its own heading, and comes before the gift's" {
+  tab = reach_first_evening()
+  for target in ["Pim", "Bruno", "Spend the evening with Pim and Bruno"] { tab.click(target) }
+  expect tab.texts(css("h2, .story .prose")) == [
+    "Supper with Pim and Bruno",
+    "Pim gets Bruno laughing, and you all have to hold on to the crockery.",
+    "Let one go",
+  ]
+  expect tab.is_focused(css("hgroup h2"))
 }

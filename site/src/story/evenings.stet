@@ -2,6 +2,13 @@
 import ../rules/cast { Performer }
 import ../rules/feelings { Evening }
 
+pub fn title_of(evening: Evening) -> Text {
+  match evening {
+    :visit(who) => "An evening with {who.label}"
+    :supper(one, other) => "Supper with {one.label} and {other.label}"
+  }
+}
+
 // Tells the last of these evenings. A performer opens up a little more with each visit.
 pub fn tell_latest(evenings: [Evening]) -> Str {
   latest = evenings.last() else return ""

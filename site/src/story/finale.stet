@@ -32,7 +32,7 @@ const doors = Dilemma {
   ],
   deadlock: outcome(
     (-2, -1, -1),
-    "Three people give three different orders at the door. The show starts late, and half the house hasn't paid.",
+    "The doors are opened, shut, and opened again. The show starts late, and half the house hasn't paid.",
   ),
 }
 
