@@ -104,6 +104,10 @@ button:not(.primary, .danger, .ghost, [role="tab"]):hover { border-color: var(--
 .aim { padding: 0 0.5em; border-radius: 1em; background: #efe2c4; font-size: 0.8rem; }
 .heart { color: var(--red); fill: currentColor; }
 
+[data-leaning="willing"] { --leaning: var(--good); }
+[data-leaning^="needs"] { --leaning: #8a5a00; }
+[data-leaning="unmoved"] { --leaning: var(--bad); }
+
 .notice { display: grid; gap: 0.3rem; padding: 0.55rem 0.85rem; border-radius: 8px; background: #f1e4c6; font-size: 0.93rem; }
 .notice .tokens { display: flex; flex-wrap: wrap; align-items: center; gap: 0.3rem 1rem; font-weight: 700; }
 .tokens small { font-weight: 400; }

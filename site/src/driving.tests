@@ -2,6 +2,7 @@
 import json
 import test_tabs { BrowserTab, css, open_tab, role }
 import ./rules/cast { Performer, Power }
+import ./rules/dilemma { Act, Choice }
 import ./rules/edition { Edition, latest_edition }
 import ./rules/season { Move, Phase, Season }
 import ./story/endings { parting_words }
@@ -115,6 +116,11 @@ pub fn idle_through(gifts: [(Power, Performer)]) -> BrowserTab {
   }
 
   open_saved(usual_seed, moves)
+}
+
+// What the programme says of the holder of each of a plan's powers. Its tab has to be open.
+pub fn holders_of(tab: BrowserTab, act: Act, choice: Choice) -> List<Text> {
+  tab.texts(css(".programme [data-act={act.name}] [data-plan={choice.name}] .needs small"))
 }
 
 // Makes a move as a person would, by the page's own buttons.

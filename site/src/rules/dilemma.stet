@@ -5,6 +5,9 @@ import ./fortunes { Effect }
 // Which of a dilemma's three plans is meant.
 pub type Choice = first | second | third
 
+// Which of the final show's four dilemmas is meant.
+pub type Act = one | two | three | four
+
 pub data Outcome { effect: Effect, story: Text }
 
 // Only the holder of `lead` can put a plan forward, and it also needs the consent of `partners`.

@@ -1,7 +1,7 @@
 // A whole game: eight towns, each with two dilemmas, an evening and a gift, and then the final
 // show.
 import ./cast { Aim, Performer, Power }
-import ./dilemma { Choice, Dilemma }
+import ./dilemma { Act, Choice, Dilemma }
 import ./edition { Edition }
 import ./feelings { Evening, after_evening, after_gift, after_meeting }
 import ./fortunes { Fortunes }
@@ -115,6 +115,11 @@ pub fn Season.crisis(self, town: Int) -> read Dilemma {
 // The acts of the final show, as this season will play them.
 pub fn Season.acts(self) -> [Dilemma] { @script[tour_length..] }
 
+pub fn Season.act(self, act: Act) -> read Dilemma { @acts()[Int(act)] }
+
+// An act's meeting, once it has been played.
+pub fn Season.played(self, act: Act) -> read Meeting? { @meetings.get(tour_length + Int(act)) }
+
 // The gift that was made by the last move, if that's what it was.
 pub fn Season.fresh_gift(self) -> Gift? {
   if @meetings.size == @town() * dilemmas_per_town and @phase is not :asked(_) {
@@ -130,8 +135,20 @@ pub fn Season.meeting(self, stance: Stance) -> Meeting {
   claim result.dilemma == @script[@meetings.size] and opens_with(result, stance)
   claim result.powers == @powers and result.troupe == @troupe and result.fortunes == @fortunes
 
-  dilemma = @script[@meetings.size]
-  Meeting { dilemma, powers: @powers, troupe: @troupe, fortunes: @fortunes, stance }
+  @meeting_at(@meetings.size, stance)
+}
+
+// The meeting that an act would have, if it were played now.
+pub fn Season.act_meeting(self, act: Act, stance: Stance) -> Meeting {
+  claim result.dilemma == @act(act) and opens_with(result, stance)
+  claim result.powers == @powers and result.troupe == @troupe and result.fortunes == @fortunes
+  claim if @meetings.size == tour_length + Int(act) { result == @meeting(stance) }
+
+  @meeting_at(tour_length + Int(act), stance)
+}
+
+fn Season.meeting_at(self, at: Int, stance: Stance) -> Meeting {
+  Meeting { dilemma: @script[at], powers: @powers, troupe: @troupe, fortunes: @fortunes, stance }
 }
 
 // The plans that are still yours to order.

@@ -17,23 +17,7 @@ h4 { grid-area: label; font: 700 1.1rem/1.25 var(--font-story); }
 .terms { grid-area: terms; display: flex; flex-wrap: wrap; align-items: center; gap: 0.3rem; }
 .terms > .aim:nth-child(2) { margin-right: 0.4rem; }
 .buttons { grid-area: buttons; display: flex; align-items: start; gap: 0.4rem; }
-
-.needs {
-  grid-area: needs;
-  display: flex;
-  flex-wrap: wrap;
-  gap: 0.3rem 1.1rem;
-  margin: 0.2rem 0 0;
-  padding: 0;
-  list-style: none;
-}
-
-.needs li { display: flex; align-items: center; gap: 0.4rem; margin: 0; line-height: 1.15; }
-.needs b { display: block; font-size: 0.85rem; }
-.needs small { display: block; color: var(--faded); font-size: 0.82rem; }
-.needs [data-leaning="willing"] { color: var(--good); }
-.needs [data-leaning^="needs"] { color: #8a5a00; }
-.needs [data-leaning="unmoved"] { color: var(--bad); }
+.plan :global(.needs) { grid-area: needs; }
 
 @media (max-width: 560px) {
   .plan { grid-template: "label" "terms" "needs" "buttons" / 1fr; }

@@ -1,14 +1,12 @@
 // A dilemma, with the plans that you can order and those that you can only advise.
 import icons { Icon }
-import ../art/balloons { Token }
 import ../game
-import ../rules/cast { Power }
 import ../rules/dilemma { Choice }
-import ../rules/leaning { Leaning, leaning }
-import ../rules/meeting { Meeting }
+import ../rules/leaning { leaning }
 import ../rules/season { Season }
 import ./parts { Heading, MoveButton, in_words }
 import ./gauges { Effects }
+import ./needs { Needs, leaning_words }
 
 pub view Deciding(season: Season, place: Str) {
   live meeting = season.meeting(:quiet)
@@ -65,11 +63,12 @@ view PlanCard(season: Season, choice: Choice, is_yours: Bool) {
       for aim in @plan.aims { <span class="aim">{aim.label}</span> }
       <Effects effect={@plan.outcome.effect}/>
     </p>
-    <ul class="needs" aria-label="Needs the consent of">
-      for power in @plan.needs() {
-        <Need meeting={@meeting} choice={choice} power={power}/>
+    <Needs plan={@plan} powers={season.powers}>
+      view holder(who) {
+        lean = leaning(@meeting, who, choice)
+        <small data-leaning={lean.name}>"{who.label} {leaning_words(lean)}"</small>
       }
-    </ul>
+    </Needs>
     <div class="buttons">
       if not @meeting.is_affordable(choice) {
         <span class="aside">"Not enough cash"</span>
@@ -92,27 +91,4 @@ view PlanCard(season: Season, choice: Choice, is_yours: Bool) {
       }
     </div>
   </article>
-}
-
-table forecast(leaning: Leaning) -> Str {
-  :willing      => "is for it"
-  :needs_advice => "will if you ask"
-  :needs_plea   => "will if you plead"
-  :unmoved      => "won't agree"
-}
-
-view Need(meeting: Meeting, choice: Choice, power: Power) {
-  <li>
-    <Token power={power}/>
-    <span>
-      <b>"{power.label} "</b>
-      match meeting.powers.holder(power) {
-        :ringmaster => <small>"yours"</small>
-        :performer(who) => {
-          lean = leaning(meeting, who, choice)
-          <small data-leaning={lean.name}>"{who.label} {forecast(lean)}"</small>
-        }
-      }
-    </span>
-  </li>
 }

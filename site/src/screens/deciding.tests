@@ -1,5 +1,6 @@
 import test_tabs { css }
 import ../driving { give, open_saved, reach_first_town, reach_first_handover, reach_flood }
+import ../rules/cast { Power }
 import ../rules/dilemma { Choice }
 import ../rules/edition { latest_edition }
 import ../rules/meeting { Stance }

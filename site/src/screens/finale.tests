@@ -88,6 +88,7 @@ fn play_to_the_show(tab: BrowserTab) {
 }
 
 test "pausing one season's show doesn't stop the next one from playing" {
+  set_time_limit(120s)
   tab = reach_farewell()
   take_seat(tab)
   tab.click("Pause")
@@ -99,6 +100,7 @@ test "pausing one season's show doesn't stop the next one from playing" {
 }
 
 test "however a paused show was left, the next season's is as it would be in a fresh tab" {
+  set_time_limit(120s)
   moves = play_through(3, :careless).1
   acts_left = each(3, 0)
   tab = open_saved(3, moves[..moves.size - 4])

@@ -1,18 +1,21 @@
-// What you know about the troupe, in three tabs under the stage.
+// What you know about the troupe and the final show, in four tabs under the stage.
 import icons { Icon }
 import widgets/tabs
 import ../art/balloons { Token }
 import ../art/faces { Portrait }
 import ../rules/cast { Performer }
+import ../rules/programme { Programme }
 import ../rules/season { Season }
 import ../rules/troupe { max_trust }
 import ./bonds { Bonds }
+import ./listings { Listings }
 import ./logbook { Logbook }
 
 table Note | label: Str {
   troupe   | "Troupe"
   bonds    | "Bonds"
   logbook  | "Logbook"
+  programme | "Programme"
 }
 
 pub view Notes(season: Season) {
@@ -34,6 +37,7 @@ pub view Notes(season: Season) {
       </ul>
       :bonds => <Bonds troupe={season.troupe}/>
       :logbook => <Logbook season={season}/>
+      :programme => <Listings programme={Programme { season }}/>
     }
   </tabs.Panel>
 }

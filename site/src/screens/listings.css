@@ -1,0 +1,18 @@
+.programme { display: grid; grid-template-columns: repeat(auto-fit, minmax(min(100%, 30rem), 1fr)); gap: 0.6rem 1rem; }
+.programme > p { grid-column: 1 / -1; }
+section { display: grid; align-content: start; gap: 0.35rem; }
+
+.listing {
+  display: flex;
+  flex-wrap: wrap;
+  align-items: center;
+  gap: 0.15rem 0.6rem;
+  padding: 0.45rem 0.6rem;
+  border: 1px solid var(--rule);
+  border-radius: 8px;
+  background: var(--paper-bright);
+}
+
+h4 { flex: 1 1 auto; font: 700 1rem/1.25 var(--font-story); }
+.terms { display: flex; flex-wrap: wrap; align-items: center; gap: 0.3rem; }
+.terms, .listing :global(.needs) { width: 100%; }

@@ -1,0 +1,57 @@
+// The programme: the final show's plans, and what each of their holders would say.
+import ../rules/dilemma { Act, Choice }
+import ../rules/meeting { Meeting }
+import ../rules/programme { Programme }
+import ./gauges { Effects }
+import ./needs { Needs, forecast_words }
+
+pub view Listings(programme: Programme) {
+  <div class="programme">
+    <p class="aside">"The final show, and how each holder would vote as things stand."</p>
+    for act in Act.all {
+      <section data-act={act.name}>
+        <h3 class="divider">{programme.season.act(act).title}</h3>
+        if programme.season.played(act) is some(meeting) { <Played meeting={meeting}/> }
+        for choice in Choice.all {
+          <Listing programme={programme} act={act} choice={choice}/>
+        }
+      </section>
+    }
+  </div>
+}
+
+view Played(meeting: Meeting) {
+  outcome = meeting.outcome() else return
+
+  <div class="notice played">
+    <b>
+      if meeting.verdict() is :carried(choice) {
+        "Carried: {meeting.plan(choice).label}."
+      } else {
+        "Nothing was agreed."
+      }
+    </b>
+    <Effects effect={meeting.fortunes.change_from(outcome.effect)}/>
+  </div>
+}
+
+view Listing(programme: Programme, act: Act, choice: Choice) {
+  live plan = programme.season.act(act).plan(choice)
+
+  <article class="listing" data-plan={choice.name}>
+    <h4>{@plan.label}</h4>
+    <p class="terms">
+      for aim in @plan.aims { <span class="aim">{aim.label}</span> }
+      <Effects effect={@plan.outcome.effect}/>
+    </p>
+    <Needs plan={@plan} powers={programme.season.powers}>
+      view holder(who) {
+        if programme.forecast(act, choice, who) is some(forecast) {
+          <small data-leaning={forecast.name}>"{who.label} {forecast_words(forecast)}"</small>
+        } else {
+          <small>{who.label}</small>
+        }
+      }
+    </Needs>
+  </article>
+}
