@@ -170,7 +170,7 @@ The owner settled the first five.
   person and that plan, and is never their consent.
 - A forecast is how a holder would vote if the plan were heard then, so a plan that can't be paid
   for has forecasts too. An earlier act can still sour a bond, and so change a later act's forecast.
-- The programme's tab opens by itself at the last word, and counts a word as soon as it's picked.
+- The last word's screen has the programme too, and both copies count a word as soon as it's picked.
   The notes stay on the page during the show, where a played act has its result and no forecasts.
 - A preview's changes are those to the programme. Of the next crisis, a gift shows just the heir's
   forecasts.

@@ -56,12 +56,11 @@ button:not(.primary, .danger, .ghost, [role="tab"]):hover { border-color: var(--
   gap: 0.8rem 1.1rem;
 }
 
-/* During the final show there's nothing to plan, so the stage takes over. */
-.watching .notes { display: none; }
-
+/* During the final show there's nothing to plan, so the stage takes over, and the notes go below. */
 @media (min-width: 901px) {
-  .spread.watching { grid-template: "stage story" / minmax(0, 3fr) minmax(0, 2fr); }
+  .spread.watching { grid-template: "stage story" "notes notes" / minmax(0, 3fr) minmax(0, 2fr); }
   .watching .stage { position: sticky; top: 0.5rem; }
+  .watching .notes { position: relative; }
 }
 
 .sheet { overflow: hidden; border-radius: 10px; background: var(--paper); box-shadow: 0 6px 24px #0006; }

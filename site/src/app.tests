@@ -113,11 +113,9 @@ test "on any screen, a tip that only a mouse can show tells nothing that a keybo
   for screen in every_kind_of_screen() {
     tab = open_saved(screen.seed, screen.moves)
     expect tab.count(css("[data-tip]")) > 0 and tab.count(css("[data-tip]:not({found})")) == 0
-    if screen.season.phase is not :finale(_) {
-      for note in ["Bonds", "Logbook", "Programme"] {
-        tab.click(note)
-        expect tab.count(css("[data-tip]:not({found})")) == 0
-      }
+    for note in ["Bonds", "Logbook", "Programme"] {
+      tab.click(note)
+      expect tab.count(css("[data-tip]:not({found})")) == 0
     }
 
     tab.close()

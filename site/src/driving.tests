@@ -120,7 +120,7 @@ pub fn idle_through(gifts: [(Power, Performer)]) -> BrowserTab {
 
 // What the programme says of the holder of each of a plan's powers. Its tab has to be open.
 pub fn holders_of(tab: BrowserTab, act: Act, choice: Choice) -> List<Text> {
-  tab.texts(css(".programme [data-act={act.name}] [data-plan={choice.name}] .needs small"))
+  tab.texts(css(".notes [data-act={act.name}] [data-plan={choice.name}] .needs small"))
 }
 
 // Makes a move as a person would, by the page's own buttons.

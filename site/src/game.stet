@@ -2,13 +2,14 @@
 // read it, and can change it only by making a move or beginning again.
 import storage
 import widgets/dialog
-import ./rules/cast { Power }
+import ./rules/cast { Aim, Power }
 import ./rules/dilemma { Plan }
+import ./rules/programme { programme_of }
 import ./rules/season { Move }
 import ./story/journal { Journal, Outdated, read_journal }
 
 // What the player is looking at. Its balloons glow, and faces show what they think of a plan.
-pub type Spotlight = off | on_plan(Plan) | on_power(Power)
+pub type Spotlight = off | on_plan(Plan) | on_power(Power) | on_last_word(Aim)
 
 pub var spotlight = Spotlight.off
 
@@ -38,6 +39,10 @@ pub live has_begun = @found is not none
 pub live is_unreadable = if @has_moved { @saved.is_unreadable } else { @old_save.is_unreadable }
 pub live seed = @journal.seed
 pub live season = @journal.replay() else panic("only allowed moves are recorded")
+
+// A last word counts in the programme as soon as it's picked.
+pub live programme =
+  programme_of(@season, if @spotlight is :on_last_word(aim) { some(aim) } else { none })
 
 // This is different after every move, so that a screen can start afresh.
 pub live turn = "{@seed} {@journal.moves.size}"

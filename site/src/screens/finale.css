@@ -1,6 +1,3 @@
-.rehearsal { display: flex; flex-wrap: wrap; align-items: center; gap: 0.25rem; }
-.act { flex: 1 1 12rem; }
-.rehearsal .aim { background: var(--paper-bright); }
 .picker.sayings { grid-template-columns: repeat(2, 1fr); }
 .sayings button { flex-direction: column; gap: 0; padding-block: 0.5rem; }
 .sayings q { font: italic 1.05rem/1.25 var(--font-story); }

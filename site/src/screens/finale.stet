@@ -1,12 +1,12 @@
 // Your parting words, and then the final show, which plays by itself.
 import icons { Icon }
-import ../art/balloons { Token }
 import ../game
 import ../rules/cast { Aim }
 import ../rules/dilemma { Choice }
 import ../rules/meeting { Meeting }
-import ../rules/season { Season }
+import ../rules/programme { Programme }
 import ../story/endings { parting_words }
+import ./listings { Listings }
 import ./minutes { Motions, Result }
 import ./parts { Heading, MoveButton }
 
@@ -21,30 +21,17 @@ task end_the_pause_with_its_season {
   @is_paused = false
 }
 
-pub view Farewell(season: Season, place: Str) {
-  var chosen: Aim? = none
-
+pub view Farewell(programme: Programme, place: Str) {
   <Heading kicker={place} title="One last word"/>
   <p class="prose">
     "Your hands are empty. At the tent flap they ask if you've any advice, and there's time for one sentence. It will count toward every plan with that aim, as far as each of them trusts you."
   </p>
-  <div class="notice">
-    <b>"At their best, judging by the rehearsals:"</b>
-    for act in season.acts() key act.title {
-      best = act.plan(:first)
-      <p class="rehearsal">
-        <span class="act">{act.title}</span>
-        for aim in best.aims { <span class="aim">{aim.label}</span> }
-        for power in best.needs() { <Token power={power}/> }
-      </p>
-    }
-  </div>
   <div class="picker sayings" role="group" aria-label="Parting words">
     for aim in Aim.all {
       <button
         aria-label="{aim.label}: {parting_words(aim)}"
-        aria-pressed={@chosen == aim}
-        on.click={@chosen = aim}
+        aria-pressed={programme.last_word == aim}
+        on.click={game.shine(:on_last_word(aim))}
       >
         <q>{parting_words(aim)}</q>
         <small>{aim.label}</small>
@@ -52,12 +39,13 @@ pub view Farewell(season: Season, place: Str) {
     }
   </div>
   <footer class="actions">
-    if @chosen is some(aim) {
+    if programme.last_word is some(aim) {
       <MoveButton move={:part_with(aim)} class="primary">"Say it, and take your seat"</MoveButton>
     } else {
       <button class="primary" disabled>"Choose your words"</button>
     }
   </footer>
+  <Listings programme={programme}/>
 }
 
 // The show waits for a player who has gone to another tab, or has a dialog open over it.

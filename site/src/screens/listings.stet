@@ -7,7 +7,9 @@ import ./needs { Needs, forecast_words }
 
 pub view Listings(programme: Programme) {
   <div class="programme">
-    <p class="aside">"The final show, and how each holder would vote as things stand."</p>
+    <p class="aside">
+      "The programme of the final show, and how each holder would vote as things stand."
+    </p>
     for act in Act.all {
       <section data-act={act.name}>
         <h3 class="divider">{programme.season.act(act).title}</h3>

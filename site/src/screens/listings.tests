@@ -1,5 +1,8 @@
 import test_tabs { css }
-import ../driving { give, holders_of, open_saved, reach_first_handover, reach_first_town }
+import ../driving {
+  give, holders_of, idle_through, open_saved, reach_first_handover, reach_first_town,
+}
+import ../rules/cast { Performer, Power }
 import ../rules/edition { Edition }
 import ../story/finale
 import ../story/players { play_through }
@@ -53,4 +56,37 @@ test "an act that has been played has its result, and no forecasts" {
   ]
   expect tab.texts(css("[data-act=three] .played .effect")) == ["−2 Renown", "−2 Spirits"]
   expect tab.count(css(".programme [data-leaning]")) == 0
+}
+
+// Kit has no feelings about putting every hand on the rope, which is daring and generous.
+test "the programme counts a last word once it's picked, in its tab and on that screen" {
+  tab = idle_through(Power.all.map(power => (power, Performer.kit)))
+  tab.click("Programme")
+  expect holders_of(tab, :three, :second)[0] == "Kit will if your last word suits"
+  for (word, forecast) in [
+    ("Daring: Go higher than I did.", "Kit is for it"),
+    ("Thrift: Keep something for winter.", "Kit won't agree"),
+  ] {
+    tab.click(word)
+    expect holders_of(tab, :three, :second)[0] == forecast
+    expect not tab.has_text(css(".notes"), "last word suits")
+    expect tab.texts(css(".story .listing")) == tab.texts(css(".notes .listing"))
+  }
+
+  tab.reload()
+  expect tab.is_disabled("Choose your words") and tab.has_text(css(".story"), "last word suits")
+}
+
+test "the programme can be read during the show, and follows it act by act" {
+  tab = idle_through(Power.all.map(power => (power, Performer.kit)))
+  for target in ["Daring: Go higher than I did.", "Say it, and take your seat", "Programme"] {
+    tab.click(target)
+  }
+
+  expect tab.texts(css(".played b")) == ["Nothing was agreed."]
+  expect holders_of(tab, :one, :third) == ["Kit"]
+  expect holders_of(tab, :three, :second) == ["Kit is for it", "Kit is for it"]
+  tab.click("Applaud")
+  expect tab.texts(css(".played b"))
+    == ["Nothing was agreed.", "Carried: Let the goose lead, in a small top hat."]
 }

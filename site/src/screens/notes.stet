@@ -3,18 +3,18 @@ import icons { Icon }
 import widgets/tabs
 import ../art/balloons { Token }
 import ../art/faces { Portrait }
+import ../game
 import ../rules/cast { Performer }
-import ../rules/programme { Programme }
 import ../rules/season { Season }
 import ../rules/troupe { max_trust }
 import ./bonds { Bonds }
 import ./listings { Listings }
 import ./logbook { Logbook }
 
-table Note | label: Str {
-  troupe   | "Troupe"
-  bonds    | "Bonds"
-  logbook  | "Logbook"
+table Note  | label: Str {
+  troupe    | "Troupe"
+  bonds     | "Bonds"
+  logbook   | "Logbook"
   programme | "Programme"
 }
 
@@ -37,7 +37,7 @@ pub view Notes(season: Season) {
       </ul>
       :bonds => <Bonds troupe={season.troupe}/>
       :logbook => <Logbook season={season}/>
-      :programme => <Listings programme={Programme { season }}/>
+      :programme => <Listings programme={game.programme}/>
     }
   </tabs.Panel>
 }

@@ -61,7 +61,7 @@ table sight_of(act: Int, choice: Choice) -> Sight {
 
 fn lit_powers(spotlight: Spotlight) -> List<Power> {
   match spotlight {
-    :off => []
+    :off | :on_last_word(_) => []
     :on_plan(plan) => plan.needs()
     :on_power(power) => [power]
   }

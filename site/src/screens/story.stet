@@ -1,4 +1,5 @@
 // The screen for whichever part of the season has been reached.
+import ../game
 import ../rules/season { Season, town_count }
 import ../story/towns { Town }
 import ./curtain { Curtain }
@@ -26,7 +27,7 @@ pub view Story(season: Season) {
       }
       :evening => <Fireside season={season} place={@place}/>
       :handover => <Handover season={season} place={@place}/>
-      :farewell => <Farewell season={season} place={@place}/>
+      :farewell => <Farewell programme={game.programme} place={@place}/>
       :finale(parting) => if season.meetings.last() is some(meeting) {
         <Act meeting={meeting} parting={parting}/>
       }
