@@ -11,7 +11,7 @@ fn agrees_under(pressure: Pressure, meeting: Meeting, who: Performer, choice: Ch
   opinion_of(who, meeting.plan(choice), pressure, meeting.powers, meeting.troupe).is_yes()
 }
 
-spec fn foretells(leaning: Leaning, meeting: Meeting, who: Performer, choice: Choice) -> Bool {
+pub spec fn foretells(leaning: Leaning, meeting: Meeting, who: Performer, choice: Choice) -> Bool {
   meeting.opinion(who, choice).is_yes() == match leaning {
     :willing => true
     :needs_advice => meeting.pressure(choice) != :silence

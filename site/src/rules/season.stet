@@ -147,6 +147,17 @@ pub fn Season.act_meeting(self, act: Act, stance: Stance) -> Meeting {
   @meeting_at(tour_length + Int(act), stance)
 }
 
+// The meeting that this town's crisis would have, if it came now and you said nothing.
+pub fn Season.crisis_meeting(self) -> Meeting? {
+  claim (result is none) == (@town() == town_count)
+  claim if result is some(meeting) {
+    meeting.dilemma == @crisis(@town()) and meeting.powers == @powers and meeting.troupe == @troupe
+  }
+
+  if @town() == town_count { return none }
+  @meeting_at((@town() + 1) * dilemmas_per_town - 1, :quiet)
+}
+
 fn Season.meeting_at(self, at: Int, stance: Stance) -> Meeting {
   Meeting { dilemma: @script[at], powers: @powers, troupe: @troupe, fortunes: @fortunes, stance }
 }

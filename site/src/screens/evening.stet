@@ -6,6 +6,7 @@ import ../rules/feelings { Evening, after_evening }
 import ../rules/night { night_effect, overload, takings, wages }
 import ../rules/season { Season }
 import ./changes { Changes }
+import ./foresight { Foresight }
 import ./parts { Heading, MoveButton, in_words }
 import ./gauges { Effects }
 
@@ -46,6 +47,7 @@ pub view Fireside(season: Season, place: Str) {
       if after == season.troupe {
         <p class="aside">"They couldn't be any fonder than they are."</p>
       }
+      <Foresight season={season} move={:spend(evening)}/>
     }
   </div>
   <footer class="actions">

@@ -6,6 +6,7 @@ import ../rules/dilemma { Choice }
 import ../rules/meeting { Meeting }
 import ../rules/programme { Programme }
 import ../story/endings { parting_words }
+import ./foresight { Foresight }
 import ./listings { Listings }
 import ./minutes { Motions, Result }
 import ./parts { Heading, MoveButton }
@@ -36,6 +37,11 @@ pub view Farewell(programme: Programme, place: Str) {
         <q>{parting_words(aim)}</q>
         <small>{aim.label}</small>
       </button>
+    }
+  </div>
+  <div class="preview" role="status">
+    if programme.last_word is some(aim) {
+      <Foresight season={programme.season} move={:part_with(aim)}/>
     }
   </div>
   <footer class="actions">

@@ -10,6 +10,7 @@ import ../story/evenings { tell_latest, title_of }
 import ../story/towns { Town }
 import ../story/voices { thanks }
 import ./changes { Changes }
+import ./foresight { Foresight }
 import ./parts { Heading, MoveButton, in_words }
 
 pub view Handover(season: Season, place: Str) {
@@ -53,6 +54,7 @@ pub view Handover(season: Season, place: Str) {
       <p class="aside">"Whoever has {power.title} decides {power.scope}."</p>
       if @heir is some(heir) {
         <Consequences season={season} gift={Gift { power, heir }}/>
+        <Foresight season={season} move={:give(power, heir)}/>
       }
     }
   </div>
