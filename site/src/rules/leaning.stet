@@ -8,7 +8,8 @@ import ./season { Season }
 pub type Leaning = willing | needs_advice | needs_plea | unmoved
 
 fn agrees_under(pressure: Pressure, meeting: Meeting, who: Performer, choice: Choice) -> Bool {
-  opinion_of(who, meeting.plan(choice), pressure, meeting.powers, meeting.troupe).is_yes()
+  (plan, promised) = (meeting.plan(choice), meeting.has_promise(who, choice))
+  opinion_of(who, plan, pressure, meeting.powers, meeting.troupe, has_promised: promised).is_yes()
 }
 
 pub spec fn foretells(leaning: Leaning, meeting: Meeting, who: Performer, choice: Choice) -> Bool {

@@ -5,6 +5,7 @@ import ./dilemma { Choice, Dilemma, Outcome, Plan }
 import ./fortunes { Fortunes }
 import ./opinion { Opinion, Pressure, deciders, has_a_say, opinion_of }
 import ./powers { Powers }
+import ./rehearsal { Rehearsal }
 import ./troupe { Troupe }
 
 // What you said when the meeting began. In the final show you aren't there, and they have only
@@ -24,6 +25,7 @@ pub data Meeting {
   powers: Powers,
   troupe: Troupe,
   fortunes: Fortunes,
+  rehearsal: Rehearsal? = none,
   stance: Stance = :quiet,
   granted: Choice? = none,
   refused: List<Choice> = [],
@@ -51,8 +53,38 @@ pub fn Meeting.is_backed(self, choice: Choice) -> Bool {
   @stance == :backing(choice) or @stance == :pleading(choice)
 }
 
+pub fn Meeting.has_promise(self, who: Performer, choice: Choice) -> Bool {
+  @rehearsal is some(rehearsal) and rehearsal.has_promise(who, choice)
+}
+
+// Whether this is the final show, and this plan is the one that was rehearsed for it.
+pub fn Meeting.is_rehearsed(self, choice: Choice) -> Bool {
+  @stance is :remembered(_) and @rehearsal?.choice == choice
+}
+
 pub fn Meeting.opinion(self, who: Performer, choice: Choice) -> Opinion {
-  opinion_of(who, @plan(choice), @pressure(choice), @powers, @troupe)
+  has_promised = @has_promise(who, choice)
+  opinion_of(who, @plan(choice), @pressure(choice), @powers, @troupe, has_promised: has_promised)
+}
+
+// A promise adds 3 to its maker's sum for its plan, whatever you've said, and nothing to any other.
+pub proof fn a_promise_counts_for_its_maker_and_plan(
+  meeting: Meeting,
+  who: Performer,
+  choice: Choice,
+) {
+  spec unrehearsed = Meeting { ..meeting, rehearsal: none }.opinion(who, choice).total()
+  spec is_promised = meeting.rehearsal is some(rehearsal)
+    and rehearsal.choice == choice
+    and rehearsal.promised_in(who) is not none
+  claim meeting.opinion(who, choice).total() == unrehearsed + if is_promised { 3 } else { 0 }
+}
+
+// Nobody is held to a plan that they're against, whoever has promised it.
+pub proof fn a_promise_is_not_consent(meeting: Meeting, who: Performer, choice: Choice) {
+  require has_a_say(who, meeting.plan(choice), meeting.powers)
+  require Meeting { ..meeting, rehearsal: none }.opinion(who, choice).total() <= -3
+  claim meeting.verdict() != :carried(choice)
 }
 
 // Whatever you say counts for the plans that it's about, and for no others.
@@ -109,9 +141,10 @@ pub fn Meeting.is_on_agenda(self, choice: Choice) -> Bool {
   @is_affordable(choice) and (@is_backed(choice) or not @powers.is_yours(@plan(choice).lead))
 }
 
-// Your own order or plea is heard first. After that, whoever is keenest on their plan speaks next.
-// The sort is stable, so plans that tie are heard as they're listed.
+// Your own order or plea is heard first, and so is a rehearsed plan. After that, whoever is keenest
+// on their plan speaks next. The sort is stable, so plans that tie are heard as they're listed.
 fn Meeting.place(self, choice: Choice) -> (Int, Int) {
+  if @is_rehearsed(choice) { return (0, 0) }
   match @powers.holder(@plan(choice).lead) {
     :performer(leader) if @pressure(choice) != :plea => (1, -@opinion(leader, choice).total())
     else => (0, 0)
@@ -124,15 +157,18 @@ spec fn keenness(meeting: Meeting, choice: Choice) -> Int {
   meeting.opinion(leader, choice).total()
 }
 
-spec fn is_order_or_plea(meeting: Meeting, choice: Choice) -> Bool {
+spec fn is_heard_first(meeting: Meeting, choice: Choice) -> Bool {
   meeting.stance == :pleading(choice)
     or (meeting.stance == :backing(choice) and meeting.powers.is_yours(meeting.plan(choice).lead))
+    or (meeting.stance is :remembered(_)
+      and meeting.rehearsal is some(rehearsal)
+      and rehearsal.choice == choice)
 }
 
 // The order of hearing, as "How to play" gives it.
 pub spec fn goes_before(meeting: Meeting, one: Choice, other: Choice) -> Bool {
-  if is_order_or_plea(meeting, other) { return false }
-  is_order_or_plea(meeting, one)
+  if is_heard_first(meeting, other) { return false }
+  is_heard_first(meeting, one)
     or keenness(meeting, one) > keenness(meeting, other)
     or (keenness(meeting, one) == keenness(meeting, other) and Int(one) < Int(other))
 }

@@ -58,3 +58,26 @@ test "parting words count as advice for each plan with that aim, and aren't your
   expect meeting.opinion(:renata, :second).trust == 0
   expect meeting.verdict() == :awaiting(:first)
 }
+
+fn rehearsed(take meeting: Meeting, choice: Choice, makers: [Performer]) -> Meeting {
+  var rehearsal = Rehearsal { choice }
+  rehearsal.add_promises(makers, 0)
+  Meeting { ..meeting, rehearsal }
+}
+
+test "a rehearsed plan is heard before a keener one, if it can be paid for" {
+  plain = flood_meeting([(:route, :odile), (:megaphone, :pim)], :remembered(:thrift))
+  var meeting = rehearsed(plain, :first, [:odile])
+  expect plain.agenda() == [Choice.third, Choice.first]
+  expect meeting.agenda() == [Choice.first, Choice.third]
+  meeting.fortunes.cash = 2
+  expect meeting.agenda() == [Choice.third]
+}
+
+// Renata's aims are −3, so her promise alone makes only a tie.
+test "someone who promised may still say no, and then the meeting goes on" {
+  gifts = [Power.route, :safety, :purse, :megaphone].map(power => (power, Performer.renata))
+  meeting = rehearsed(flood_meeting(gifts, :remembered(:thrift)), :first, [:renata])
+  expect meeting.failures() == [Choice.first] and meeting.verdict() == :carried(:third)
+  expect Meeting { ..meeting, stance: :remembered(:daring) }.verdict() == :carried(:first)
+}

@@ -8,14 +8,15 @@ pub const love_weight = 3
 pub const like_weight = 1
 pub const hate_weight = -4
 pub const favour_weight = 3
+pub const promise_weight = 3
 
 // How hard you're pressing for a plan. A plea is advice that also calls in a favour.
 pub type Pressure = silence | advice | plea
 
 // The reasons for and against a plan. `bonds` is how they feel about those they'd be working with.
-pub data Opinion { aims: Int, bonds: Int, trust: Int, favour: Int }
+pub data Opinion { aims: Int, bonds: Int, trust: Int, favour: Int, promise: Int }
 
-pub fn Opinion.total(self) -> Int { @aims + @bonds + @trust + @favour }
+pub fn Opinion.total(self) -> Int { @aims + @bonds + @trust + @favour + @promise }
 
 // Nobody agrees to a plan without some reason to, so a tie is a no.
 pub fn Opinion.is_yes(self) -> Bool {
@@ -24,8 +25,17 @@ pub fn Opinion.is_yes(self) -> Bool {
   @total() > 0
 }
 
-// The reason that tipped an opinion. The first five are for a yes, and the rest for a no.
-pub type Reason = passion | liking | friendship | trust | favour | distaste | feud | indifference
+// The reason that tipped an opinion. The first six are for a yes, and the rest for a no.
+pub type Reason =
+  | passion
+  | liking
+  | friendship
+  | trust
+  | favour
+  | promise
+  | distaste
+  | feud
+  | indifference
 
 pub fn Opinion.reason(self) -> Reason {
   claim (result is :distaste | :feud | :indifference) == not @is_yes()
@@ -34,7 +44,8 @@ pub fn Opinion.reason(self) -> Reason {
     return if @aims < 0 { :distaste } else if @bonds < 0 { :feud } else { :indifference }
   }
 
-  if @aims + @bonds + @trust <= 0 { return :favour }
+  if @aims + @bonds + @trust + @promise <= 0 { return :favour }
+  if @aims + @bonds + @trust <= 0 { return :promise }
   if @aims + @bonds <= 0 { return :trust }
   if @aims >= love_weight { :passion } else if @aims > 0 { :liking } else { :friendship }
 }
@@ -80,6 +91,7 @@ pub fn opinion_of(
   pressure: Pressure,
   powers: Powers,
   troupe: Troupe,
+  has_promised: Bool = false,
 ) -> Opinion {
   // This is the sum that "How to play" gives.
   claim result.aims == plan.aims.sum(aim => promised_weight(who, aim))
@@ -87,8 +99,9 @@ pub fn opinion_of(
     if other != who and has_a_say(other, plan, powers) { troupe.bond(who, other) } else { 0 }
   })
 
+  claim result.promise == if has_promised { 3 } else { 0 }
   claim result.total()
-    == result.aims + result.bonds + match pressure {
+    == result.aims + result.bonds + result.promise + match pressure {
       :silence => 0
       :advice => troupe.trust(who)
       :plea => troupe.trust(who) + if troupe.affection(who) > 0 { 3 } else { 0 }
@@ -99,6 +112,7 @@ pub fn opinion_of(
     bonds: deciders(plan, powers).sum(other => troupe.bond(who, other)),
     trust: if pressure == :silence { 0 } else { troupe.trust(who) },
     favour: if pressure == :plea and troupe.affection(who) > 0 { favour_weight } else { 0 },
+    promise: if has_promised { promise_weight } else { 0 },
   }
 }
 
@@ -108,10 +122,11 @@ pub proof fn advice_weighs_what_trust_does(
   plan: Plan,
   powers: Powers,
   troupe: Troupe,
+  has_promised: Bool,
 ) {
-  spec alone = opinion_of(who, plan, :silence, powers, troupe)
-  spec advised = opinion_of(who, plan, :advice, powers, troupe)
-  spec begged = opinion_of(who, plan, :plea, powers, troupe)
+  spec alone = opinion_of(who, plan, :silence, powers, troupe, has_promised: has_promised)
+  spec advised = opinion_of(who, plan, :advice, powers, troupe, has_promised: has_promised)
+  spec begged = opinion_of(who, plan, :plea, powers, troupe, has_promised: has_promised)
   claim advised.total() == alone.total() + troupe.trust(who)
   claim if alone.is_yes() { advised.is_yes() }
   claim if advised.is_yes() { begged.is_yes() }

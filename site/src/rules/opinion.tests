@@ -34,10 +34,17 @@ test "a plea adds to advice only for someone who is fond of you" {
 
 test "the reason given is the one that tipped the balance" {
   opinions = [
-    (3, -2, 0, 0), (1, 0, 5, 0), (-1, 2, 5, 0), (3, -3, 1, 3), (-4, 0, 2, 3), (-4, -1, 1, 0),
-    (1, -2, 1, 0), (0, 0, 0, 0),
+    (3, -2, 0, 0, 0), (1, 0, 5, 0, 0), (-1, 2, 5, 0, 0), (3, -3, 1, 3, 0), (-4, 0, 2, 3, 0),
+    (-4, 0, 2, 0, 3), (-4, -1, 1, 0, 0), (1, -2, 1, 0, 0), (0, 0, 0, 0, 0),
   ]
-  reasons =
-    opinions.map(((aims, bonds, trust, favour)) => Opinion { aims, bonds, trust, favour }.reason())
+  reasons = opinions.map(
+    ((aims, bonds, trust, favour, promise)) => Opinion {
+      aims,
+      bonds,
+      trust,
+      favour,
+      promise,
+    }.reason()
+  )
   expect reasons == Reason.all
 }

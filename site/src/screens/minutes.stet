@@ -89,7 +89,8 @@ view Motion(meeting: Meeting, choice: Choice, stamp: Stamp) {
 
   <article class="motion" data-stamp={stamp.name}>
     <header>
-      <h3><small>"{whose(meeting.powers.holder(@plan.lead))} call "</small>{@plan.label}</h3>
+      call = if meeting.is_rehearsed(choice) { "call, as rehearsed" } else { "call" }
+      <h3><small>"{whose(meeting.powers.holder(@plan.lead))} {call} "</small>{@plan.label}</h3>
       <span class="stamp">{stamp.label}</span>
     </header>
     for who in @speakers {
@@ -143,6 +144,7 @@ fn arithmetic(opinion: Opinion) -> Text {
     ("bonds", opinion.bonds),
     ("trust", opinion.trust),
     ("favour", opinion.favour),
+    ("promise", opinion.promise),
   ]
   terms = parts.filter(part => part.1 != 0).map(((name, amount)) => "{name} {signed(amount)}")
   if terms.is_empty() { "no reason to agree" } else { terms.join(", ") }
