@@ -2,15 +2,21 @@
 // changed, renamed or removed. "Adding an edition" in README.md says how to change a rule.
 import ./dilemma { Choice, Dilemma, Plan }
 
-pub type Edition = first | second
+pub type Edition = first | second | third
 
 // Every new season begins with this.
 pub const latest_edition = Edition.second
 
 // Whether every plan that lowers cash needs the purse, even if it wasn't written that way.
 pub table Edition.guards_the_purse(self) -> Bool {
-  :first  => false
-  :second => true
+  :first            => false
+  :second or :third => true
+}
+
+// Whether an evening can be spent rehearsing the final show.
+pub table Edition.has_rehearsals(self) -> Bool {
+  :first or :second => false
+  :third            => true
 }
 
 // A dilemma as this edition plays it.

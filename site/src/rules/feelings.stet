@@ -1,6 +1,6 @@
 // How a meeting, an evening or a gift changes the way that people feel.
 import ./cast { Performer, Power }
-import ./dilemma { Choice }
+import ./dilemma { Act, Choice }
 import ./meeting { Meeting }
 import ./opinion { appeal, has_a_say }
 import ./troupe { Troupe, pairs }
@@ -8,8 +8,8 @@ import ./troupe { Troupe, pairs }
 // A plan has to appeal this strongly, one way or the other, to change anyone's trust in you.
 const strong_appeal = 2
 
-// You spend an evening with one performer, or bring two together over supper.
-pub type Evening = visit(Performer) | supper(Performer, Performer)
+// You spend an evening with one performer, bring two together over supper, or rehearse a plan.
+pub type Evening = visit(Performer) | supper(Performer, Performer) | rehearsal(Act, Choice)
 
 pub fn after_meeting(meeting: Meeting) -> Troupe {
   // A plea spends a heart with each of its plan's holders, whatever comes of it. Nothing else at a
@@ -89,6 +89,22 @@ pub fn after_evening(take troupe: Troupe, evening: Evening) -> Troupe {
       troupe.shift_affection(who, 1)
     }
     :supper(one, other) => troupe.shift_bond(one, other, 2)
+    :rehearsal(_, _) => {}  // Only its promises change anything.
+  }
+
+  troupe
+}
+
+pub fn after_promises(take troupe: Troupe, makers: [Performer]) -> Troupe {
+  claim every who: Performer {
+    spec spent = if makers.has(who) { 1 } else { 0 }
+    result.affection(who) == max(0, (old troupe).affection(who) - spent)
+      and result.trust(who) == (old troupe).trust(who)
+      and every other: Performer { result.bond(who, other) == (old troupe).bond(who, other) }
+  }
+
+  for who in Performer.all {
+    if makers.has(who) { troupe.shift_affection(who, -1) }
   }
 
   troupe

@@ -1,7 +1,7 @@
 // What an evening, a gift or a last word would do to the forecasts, before you confirm it.
 import ./cast { Performer }
 import ./dilemma { Act, Choice }
-import ./feelings { after_evening, after_gift }
+import ./feelings { after_evening, after_gift, after_promises }
 import ./leaning { Leaning, foretells, leaning }
 import ./meeting { Meeting, Stance }
 import ./programme { Forecast, Programme }
@@ -18,6 +18,11 @@ pub fn preview_of(season: Season, move: Move) -> Preview? {
   claim if result is some(preview) {
     spec after = preview.after.season
     preview.before == Programme { season } and match move {
+      :spend(:rehearsal(act, choice)) => after.powers == season.powers
+        and after.troupe == after_promises(season.troupe, season.promisers(act, choice))
+        and every who: Performer {
+          if season.promisers(act, choice).has(who) { after.has_promised(who, act, choice) }
+        }
       :spend(evening) =>
         after.troupe == after_evening(season.troupe, evening) and after.powers == season.powers
       :give(power, heir) => after.troupe == after_gift(season.troupe, power, heir)

@@ -3,12 +3,13 @@
 import ./cast { Aim, Performer, Power }
 import ./dilemma { Act, Choice, Dilemma }
 import ./edition { Edition }
-import ./feelings { Evening, after_evening, after_gift, after_meeting }
+import ./feelings { Evening, after_evening, after_gift, after_meeting, after_promises }
 import ./fortunes { Fortunes }
 import ./meeting { Meeting, Stance, consents, has_consent }
 import ./night { night_effect }
-import ./opinion { has_a_say }
+import ./opinion { deciders, has_a_say }
 import ./powers { Powers, keeps_gifts }
+import ./rehearsal { Rehearsal }
 import ./troupe { Troupe }
 
 pub const town_count = 8
@@ -54,11 +55,15 @@ pub type Season {
   pub readonly meetings: List<Meeting> = [],
   pub readonly evenings: List<Evening> = [],
   pub readonly gifts: List<Gift> = [],
+  rehearsals: [Rehearsal?; act_count] = [none; act_count],
 }
   claim every method { keeps_gifts(old @powers, @powers) }
   claim every method { @edition == old @edition and @script == old @script }
   claim if @edition != :first {
     every dilemma in @script { asks_the_purse(dilemma) }
+  }
+  claim if @edition is :first | :second {
+    every act: Act { @rehearsals[Int(act)] is none }
   }
   claim is_on_schedule(@phase, @powers.gift_count(), @meetings.size)
   claim @gifts.size == @powers.gift_count()
@@ -68,6 +73,7 @@ pub type Season {
       and meeting.troupe == @troupe
       and meeting.fortunes == @fortunes
       and meeting.dilemma == @script[@meetings.size]
+      and meeting.rehearsal is none
       and meeting.stance is not :remembered(_)
       and meeting.verdict() is :awaiting(_)
   }
@@ -96,6 +102,7 @@ pub fn Season.new(written: Script, edition: Edition) -> Season {
   claim result.edition == edition
   claim every at, dilemma in written { result.script[at] == edition.amend(dilemma) }
   claim every power: Power { result.powers.is_yours(power) }
+  claim every act: Act { result.rehearsal(act) is none }
 
   script = written.map(dilemma => edition.amend(dilemma))
   fortunes = Fortunes { cash: 8, renown: 6, spirits: 7 }
@@ -120,6 +127,33 @@ pub fn Season.act(self, act: Act) -> read Dilemma { @acts()[Int(act)] }
 // An act's meeting, once it has been played.
 pub fn Season.played(self, act: Act) -> read Meeting? { @meetings.get(tour_length + Int(act)) }
 
+pub fn Season.rehearsal(self, act: Act) -> Rehearsal? { @rehearsals[Int(act)] }
+
+pub fn Season.has_promised(self, who: Performer, act: Act, choice: Choice) -> Bool {
+  @rehearsal(act) is some(rehearsal) and rehearsal.has_promise(who, choice)
+}
+
+spec fn would_promise(season: Season, who: Performer, act: Act, choice: Choice) -> Bool {
+  has_a_say(who, season.act(act).plan(choice), season.powers)
+    and season.troupe.affection(who) >= 1
+    and not season.has_promised(who, act, choice)
+}
+
+// Those who would promise this plan, if it were rehearsed now.
+pub fn Season.promisers(self, act: Act, choice: Choice) -> List<Performer> {
+  claim every who: Performer { result.has(who) == would_promise(self, who, act, choice) }
+
+  holders = deciders(@act(act).plan(choice), @powers)
+  holders.filter(who => @troupe.affection(who) > 0 and not @has_promised(who, act, choice))
+}
+
+fn Season.can_rehearse(self, act: Act, choice: Choice) -> Bool {
+  claim result == is_open_tonight(self, :rehearsal(act, choice))
+
+  if @rehearsal(act) is some(rehearsal) and rehearsal.choice != choice { return false }
+  @edition.has_rehearsals() and not @promisers(act, choice).is_empty()
+}
+
 // The gift that was made by the last move, if that's what it was.
 pub fn Season.fresh_gift(self) -> Gift? {
   if @meetings.size == @town() * dilemmas_per_town and @phase is not :asked(_) {
@@ -140,7 +174,9 @@ pub fn Season.meeting(self, stance: Stance) -> Meeting {
 
 // The meeting that an act would have, if it were played now.
 pub fn Season.act_meeting(self, act: Act, stance: Stance) -> Meeting {
-  claim result.dilemma == @act(act) and opens_with(result, stance)
+  claim result.dilemma == @act(act)
+    and result.rehearsal == @rehearsal(act)
+    and opens_with(result, stance)
   claim result.powers == @powers and result.troupe == @troupe and result.fortunes == @fortunes
   claim if @meetings.size == tour_length + Int(act) { result == @meeting(stance) }
 
@@ -159,7 +195,9 @@ pub fn Season.crisis_meeting(self) -> Meeting? {
 }
 
 fn Season.meeting_at(self, at: Int, stance: Stance) -> Meeting {
-  Meeting { dilemma: @script[at], powers: @powers, troupe: @troupe, fortunes: @fortunes, stance }
+  dilemma = @script[at]
+  rehearsal = if at < tour_length { none } else { @rehearsals[at - tour_length] }
+  Meeting { dilemma, powers: @powers, troupe: @troupe, fortunes: @fortunes, rehearsal, stance }
 }
 
 // The plans that are still yours to order.
@@ -194,6 +232,18 @@ spec fn is_open_to_you(season: Season, move: Move) -> Bool {
   }
 }
 
+// How you may spend an evening.
+spec fn is_open_tonight(season: Season, evening: Evening) -> Bool {
+  match evening {
+    :visit(_) => true
+    :supper(one, other) => one != other
+    :rehearsal(act, choice) => season.edition != :first
+      and season.edition != :second
+      and (season.rehearsal(act) is none or season.rehearsal(act)?.choice == choice)
+      and any who: Performer { would_promise(season, who, act, choice) }
+  }
+}
+
 pub fn Season.allows(self, move: Move) -> Bool {
   claim if result and move is :order(choice) {
     @powers.is_yours(@script[@meetings.size].plan(choice).lead)
@@ -208,7 +258,7 @@ pub fn Season.allows(self, move: Move) -> Bool {
   claim if @phase is :asked(_) { result == (move is :consent | :refuse) }
   claim if @phase is :settled { result == (move == :carry_on) }
   claim if @phase is :evening {
-    result == (move is :spend(:visit(_)) or (move is :spend(:supper(one, other)) and one != other))
+    result == (move is :spend(evening) and is_open_tonight(self, evening))
   }
 
   claim if @phase is :farewell { result == (move is :part_with(_)) }
@@ -223,6 +273,7 @@ pub fn Season.allows(self, move: Move) -> Bool {
     :carry_on => @phase is :settled | :finale(_)
     :spend(:visit(_)) => @phase == :evening
     :spend(:supper(one, other)) => @phase == :evening and one != other
+    :spend(:rehearsal(act, choice)) => @phase == :evening and @can_rehearse(act, choice)
     :give(power, _) => @phase is :handover and @powers.is_yours(power)
     :part_with(_) => @phase == :farewell
   }
@@ -264,6 +315,8 @@ pub fn Season.play(edit self, move: Move) {
   // Feelings change only by a meeting that's over, an evening or a gift.
   claim if succeeds {
     @troupe == match move {
+      :spend(:rehearsal(act, choice)) =>
+        after_promises(old @troupe, (old self).promisers(act, choice))
       :spend(evening) => after_evening(old @troupe, evening)
       :give(power, heir) => after_gift(old @troupe, power, heir)
       else => if @meetings.size > old @meetings.size {
@@ -271,6 +324,39 @@ pub fn Season.play(edit self, move: Move) {
       } else {
         old @troupe
       }
+    }
+  }
+
+  // A promise comes only from a rehearsal of that plan, and is never lost.
+  claim every act: Act {
+    every choice: Choice {
+      every who: Performer {
+        @has_promised(who, act, choice)
+          == ((old self).has_promised(who, act, choice)
+            or (succeeds
+              and move == :spend(:rehearsal(act, choice))
+              and would_promise(old self, who, act, choice)))
+      }
+    }
+  }
+
+  // An act's rehearsed plan is set by its first rehearsal, for good.
+  claim every act: Act {
+    every choice: Choice {
+      (@rehearsal(act)?.choice == choice)
+        == ((old self).rehearsal(act)?.choice == choice
+          or (succeeds and move == :spend(:rehearsal(act, choice))))
+    }
+  }
+
+  // A rehearsal takes one heart for each new promise, and nothing else from anyone.
+  claim if move is :spend(:rehearsal(act, choice)) {
+    every who: Performer {
+      spec is_new =
+        @has_promised(who, act, choice) and not (old self).has_promised(who, act, choice)
+      @troupe.affection(who) == (old @troupe).affection(who) - (if is_new { 1 } else { 0 })
+        and @troupe.trust(who) == (old @troupe).trust(who)
+        and every other: Performer { @troupe.bond(who, other) == (old @troupe).bond(who, other) }
     }
   }
 
@@ -325,6 +411,7 @@ pub fn Season.play(edit self, move: Move) {
     :consent | :refuse => @hold(@answered(move == :consent))
     :carry_on => @carry_on()
     :spend(evening) => {
+      if evening is :rehearsal(act, choice) { @rehearse(act, choice) }
       @troupe = after_evening(@troupe, evening)
       @evenings.push(evening)
       @phase = :handover
@@ -421,13 +508,17 @@ spec fn hears(phase: Phase, move: Move, meeting: Meeting) -> Bool {
   }
 }
 
-// The meeting is about the dilemma at hand, is among the real holders, sees the real gauges, and
-// puts no words in your mouth.
+// The meeting is about the dilemma at hand, is among the real holders, sees the real gauges, has
+// the promises of its own act alone, and puts no words in your mouth.
 spec fn is_faithful(season: Season, move: Move, meeting: Meeting) -> Bool {
   meeting.dilemma == season.script[season.meetings.size]
     and meeting.powers == season.powers
     and meeting.troupe == season.troupe
     and meeting.fortunes == season.fortunes
+    and (season.meetings.size >= tour_length or meeting.rehearsal is none)
+    and (every act: Act {
+      season.meetings.size != tour_length + Int(act) or meeting.rehearsal == season.rehearsal(act)
+    })
     and hears(season.phase, move, meeting)
     and every choice: Choice {
       if meeting.is_backed(choice) or meeting.granted == choice {
@@ -488,6 +579,16 @@ fn Season.carry_on(edit self) {
   } else {
     @phase = :deciding
   }
+}
+
+fn Season.rehearse(edit self, act: Act, choice: Choice) {
+  proved require @can_rehearse(act, choice)
+
+  makers = @promisers(act, choice)
+  var rehearsal = @rehearsal(act) else Rehearsal { choice }
+  rehearsal.add_promises(makers, @town())
+  @rehearsals[Int(act)] = rehearsal
+  @troupe = after_promises(@troupe, makers)
 }
 
 fn Season.give(edit self, power: Power, heir: Performer) {

@@ -1,11 +1,13 @@
 // What happens by the fire, after the show.
 import ../rules/cast { Performer }
+import ../rules/dilemma { Act }
 import ../rules/feelings { Evening }
 
 pub fn title_of(evening: Evening) -> Text {
   match evening {
     :visit(who) => "An evening with {who.label}"
     :supper(one, other) => "Supper with {one.label} and {other.label}"
+    :rehearsal(act, _) => "Rehearsing act {act.name}"
   }
 }
 
@@ -19,6 +21,7 @@ pub fn tell_latest(evenings: [Evening]) -> Str {
     } else {
       supper(other, one)
     }
+    :rehearsal(act, _) => rehearsal(act)
   }
 }
 
@@ -61,6 +64,19 @@ table supper(one: Performer, other: Performer) -> Str {
   :pim    | :kit    => "Kit improves the squirting flower. You're all soaked, and Pim has tears of respect in his eyes."
   :renata | :kit    => "Kit has made earmuffs for the horses. Renata examines the stitching for a long time, and then asks Kit to sit by her."
   _       | _       => "They talk until the fire is out."
+}
+
+// Each of these has to suit all three of its act's plans, whoever promised and whatever comes of
+// it.
+table rehearsal(act: Act) -> Str {
+  :one   => "Two buckets stand for the doors, and you are asked to be the crowd. You queue by yourself until midnight, and are told that you lack conviction."
+  :two   => "They chalk the ring on a field, and pace out the entry by lantern light. You hum the band's part. Each time round, they leave a gap at the front without meaning to."
+  :three => "“Suppose that something went wrong up there,” you say. They go through it with a washing line and a sack of oats, until everyone is calling the sack Zofia."
+  :four  => "A plank and a barrel stand in for the teeterboard. Everyone walks round it very carefully, and you are moved back a yard, and then another."
+}
+
+test "each act has its own story of a rehearsal" {
+  expect Set.of(Act.all.map(act => Text(tell_latest([:rehearsal(act, :first)])))).size == 4
 }
 
 test "a second visit tells a new story, and a supper is the same whoever is named first" {

@@ -87,6 +87,7 @@ test "a save is of the edition that it names, or of the first if it names none" 
   expect read_journal(`{"seed":1}`)?.edition == :first
   expect read_journal(`{"edition":"first","seed":1}`)?.edition == :first
   expect read_journal(`{"edition":"second","seed":1}`)?.edition == :second
+  expect read_journal(`{"edition":"third","seed":1}`)?.edition == :third
   for unknown in [`"ninth"`, `""`, "2", "null"] {
     expect read_journal("\{\"edition\":{unknown},\"seed\":1}") is none
   }

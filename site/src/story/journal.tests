@@ -40,9 +40,9 @@ fn every_dilemma() -> List<Dilemma> {
 fn line_in(edition: Edition, line: Str) -> Text {
   [powers, aims, effects] = line.split_text(" | ").list() else return line
   match edition {
-    :second if effects.starts_with("-") and not powers.contains("purse") =>
+    :second | :third if effects.starts_with("-") and not powers.contains("purse") =>
       "{powers} purse | {aims} | {effects}"
-    :first | :second => line
+    :first | :second | :third => line
   }
 }
 
@@ -202,4 +202,11 @@ test "many seasons of the earlier editions play out as they always have" {
   (edition, digest) =
     each((Edition.first, "db79c322deda22ff"), (Edition.second, "c455dd453a850929"))
   expect digest_of_seasons(edition) == digest
+}
+
+test "a save with a rehearsal in it can be read only in an edition that has them" {
+  edition = each(Edition.all)
+  moves = `[{"order":"first"},"carry_on",{"order":"first"},"carry_on",{"spend":{"visit":"bruno"}},{"give":["purse","odile"]},{"order":"third"},"carry_on",{"order":"second"},"carry_on",{"spend":{"rehearsal":["four","first"]}}]`
+  save = "\{\"edition\":\"{edition.name}\",\"seed\":359800,\"moves\":{moves}}"
+  expect (read_journal(save) is none) == (edition is :first | :second)
 }
