@@ -81,6 +81,7 @@ button:not(.primary, .danger, .ghost, [role="tab"]):hover { border-color: var(--
 }
 
 .screen { display: grid; gap: 0.7rem; padding: 0.8rem clamp(0.8rem, 2.5vw, 1.5rem) 1.1rem; animation: arrive 0.35s; }
+.screen [role="tabpanel"] { display: grid; gap: inherit; margin: 0; padding: 0; }
 .screen h2 { color: var(--red); font-size: 1.65rem; line-height: 1.15; outline: none; }
 
 @keyframes arrive {

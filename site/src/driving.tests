@@ -132,16 +132,17 @@ pub fn click_through(tab: BrowserTab, season: Season, move: Move) {
     :refuse => tab.click("Refuse")
     :give(power, heir) => give(tab, power, heir)
     else => {
-      for label in picks_before(move) { tab.click(label) }
+      for label in picks_before(season, move) { tab.click(label) }
       tab.click(css(".actions button:last-child"))
     }
   }
 }
 
-fn picks_before(move: Move) -> List<Text> {
+fn picks_before(season: Season, move: Move) -> List<Text> {
   match move {
     :spend(:visit(who)) => [who.label]
     :spend(:supper(one, other)) => [one.label, other.label]
+    :spend(:rehearsal(act, choice)) => ["Rehearsal", season.act(act).plan(choice).label]
     :part_with(aim) => ["{aim.label}: {parting_words(aim)}"]
     else => []
   }

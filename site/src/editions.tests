@@ -116,7 +116,7 @@ test "an old season can be clicked through to its old ending, and the next has t
 
   expect gauges(tab) == ending and saved_journal(tab) == whole
   tab.click("Play another season")
-  expect saved_journal(tab).edition == :second
+  expect saved_journal(tab).edition == :third
 }
 
 test "How to play is true of the season in hand, and says that there's no debt" {

@@ -55,7 +55,7 @@ test "a save that's damaged, or of an unknown edition, is owned up to, and is ke
     whole.replace("seed", "reed"),
     whole.replace("carry_on", "juggle"),
     whole.replace("carry_on", "consent"),
-    whole.replace(`"edition":"second"`, `"edition":"ninth"`),
+    whole.replace(`"edition":"third"`, `"edition":"ninth"`),
   ]
   for at, text in damaged {
     tab = open_tab("/", browser: "browser {at}")
@@ -84,7 +84,7 @@ test "a season has the new edition, however it's begun" {
     tab.store(area, "season", save)
     tab.reload()
     for target in targets { tab.click(target) }
-    expect saved_journal(tab).edition == :second and saved_journal(tab).moves.is_empty()
+    expect saved_journal(tab).edition == :third and saved_journal(tab).moves.is_empty()
     tab.close()
   }
 }

@@ -5,7 +5,7 @@ import ./dilemma { Choice, Dilemma, Plan }
 pub type Edition = first | second | third
 
 // Every new season begins with this.
-pub const latest_edition = Edition.second
+pub const latest_edition = Edition.third
 
 // Whether every plan that lowers cash needs the purse, even if it wasn't written that way.
 pub table Edition.guards_the_purse(self) -> Bool {

@@ -1,6 +1,6 @@
 // A small dilemma for the rules' tests, so that they don't depend on the story.
 import ./cast { Aim, Performer, Power }
-import ./dilemma { Choice, Dilemma, Outcome, Plan }
+import ./dilemma { Act, Choice, Dilemma, Outcome, Plan }
 import ./edition { latest_edition }
 import ./fortunes { Effect, Fortunes }
 import ./meeting { Meeting, Stance }
@@ -42,6 +42,7 @@ pub fn every_move() -> List<Move> {
   var moves: List<Move> = [:keep_quiet, :consent, :refuse, :carry_on]
   for choice in Choice.all {
     moves.extend([:order(choice), :advise(choice), :plead(choice)])
+    for act in Act.all { moves.push(:spend(:rehearsal(act, choice))) }
   }
 
   for aim in Aim.all { moves.push(:part_with(aim)) }

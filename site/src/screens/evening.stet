@@ -1,4 +1,5 @@
-// The night's takings, and the choice of whom to spend the evening with.
+// The night's takings, and the choice of how to spend the evening.
+import widgets/tabs
 import ../art/campfire { Campfire }
 import ../art/faces { Portrait }
 import ../rules/cast { Performer }
@@ -9,8 +10,41 @@ import ./changes { Changes }
 import ./foresight { Foresight }
 import ./parts { Heading, MoveButton, in_words }
 import ./gauges { Effects }
+import ./rehearsing { NothingToRehearse, Rehearsing }
+
+table Pastime | label: Str {
+  hosting     | "Visit or supper"
+  rehearsing  | "Rehearsal"
+}
 
 pub view Fireside(season: Season, place: Str) {
+  var pastime = Pastime.hosting
+
+  <Heading kicker={place} title="After the show"/>
+  <Takings season={season}/>
+  if season.edition.has_rehearsals() {
+    <NothingToRehearse season={season}/>
+    <tabs.Tabs
+      id="evening"
+      aria-label="The evening"
+      items={Pastime.all}
+      selected={@pastime}
+      on.select={@pastime = value}
+    >
+      view label(item) { {item.label} }
+    </tabs.Tabs>
+    <tabs.Panel id="evening">
+      match @pastime {
+        :hosting => <Hosting season={season}/>
+        :rehearsing => <Rehearsing season={season}/>
+      }
+    </tabs.Panel>
+  } else {
+    <Hosting season={season}/>
+  }
+}
+
+view Hosting(season: Season) {
   var guests: List<Performer> = []
 
   live evening: Evening? = match @guests {
@@ -26,8 +60,6 @@ pub view Fireside(season: Season, place: Str) {
     if @guests.size > 2 { _ = @guests.remove(0) }
   }
 
-  <Heading kicker={place} title="After the show"/>
-  <Takings season={season}/>
   <p class="prose">
     "The lamps are out, and there are two spare stools by your fire. Ask one performer over, to win their trust and a heart. Or ask two, and let them get to like each other."
   </p>

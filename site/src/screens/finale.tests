@@ -119,7 +119,7 @@ test "however a paused show was left, the next season's is as it would be in a f
 }
 
 test "the ending counts the acts that were agreed, and the gauges that reached the goal" {
-  tab = open_saved(3, play_through(3, :thoughtful).1)
+  tab = open_saved(3, play_through(3, :thoughtful, edition: :second).1)
   expect tab.texts(css(".level")) == ["15", "19", "17"]
   expect tab.texts(css("h2")) == ["The greatest show you never ran"]
   expect tab.texts(css(".score"))

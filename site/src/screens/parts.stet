@@ -1,5 +1,6 @@
 // Small pieces that several screens use.
 import ../game
+import ../rules/cast { Performer }
 import ../rules/season { Move }
 
 // The heading takes the focus, so that a keyboard or a screen reader starts each screen at its top.
@@ -22,6 +23,8 @@ pub fn in_words(names: [Str]) -> Text {
     else => "{names[..names.size - 1].join(", ")} and {names[names.size - 1]}"
   }
 }
+
+pub fn names_of(people: [Performer]) -> Text { in_words(people.map(who => who.label)) }
 
 expect in_words(["Pim"]) == "Pim"
 expect in_words(["Zofia", "Pim", "Kit"]) == "Zofia, Pim and Kit"

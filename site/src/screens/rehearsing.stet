@@ -1,0 +1,91 @@
+// Choosing a plan of the final show to rehearse.
+import ../rules/cast { Performer }
+import ../rules/dilemma { Act, Choice }
+import ../rules/feelings { after_promises }
+import ../rules/opinion { deciders, promise_weight }
+import ../rules/season { Season }
+import ./changes { Changes }
+import ./foresight { Foresight }
+import ./gauges { signed }
+import ./parts { MoveButton, names_of }
+
+pub view Rehearsing(season: Season) {
+  var picked: (Act, Choice)? = none
+
+  <p class="prose">
+    "Rehearse one plan, and it will be heard first on the night. Each of its holders who has a heart spends one, on a promise that's worth {signed(promise_weight)}."
+  </p>
+  for act in Act.all {
+    dilemma = season.act(act)
+    <section class="rehearsable" data-act={act.name}>
+      <h3 class="divider">{dilemma.title}</h3>
+      <div class="picker" role="group" aria-label={dilemma.title}>
+        for choice in Choice.all {
+          <button
+            aria-label={dilemma.plan(choice).label}
+            aria-describedby="prospect-{act.name}-{choice.name}"
+            aria-pressed={@picked == (act, choice)}
+            disabled={not season.allows(:spend(:rehearsal(act, choice)))}
+            on.click={@picked = (act, choice)}
+          >
+            <b>{dilemma.plan(choice).label}</b>
+            <small id="prospect-{act.name}-{choice.name}">{prospect(season, act, choice)}</small>
+          </button>
+        }
+      </div>
+      <div class="preview" role="status">
+        if @picked is some((picked_act, choice)) and picked_act == act {
+          after = after_promises(season.troupe, season.promisers(act, choice))
+          <Changes before={season.troupe} after={after}/>
+          <Foresight season={season} move={:spend(:rehearsal(act, choice))}/>
+        }
+      </div>
+    </section>
+  }
+  <footer class="actions">
+    <p class="aside">"An act keeps its rehearsed plan for good."</p>
+    if @picked is some((act, choice)) {
+      <MoveButton move={:spend(:rehearsal(act, choice))} class="primary">
+        "Rehearse act {act.name}"
+      </MoveButton>
+    } else {
+      <button class="primary" disabled>"Choose a plan"</button>
+    }
+  </footer>
+}
+
+// Who would promise this plan, or why nobody would.
+fn prospect(season: Season, act: Act, choice: Choice) -> Text {
+  if season.rehearsal(act) is some(rehearsal) and rehearsal.choice != choice {
+    return "Act {act.name} already has its plan."
+  }
+
+  makers = season.promisers(act, choice)
+  if not makers.is_empty() { return "{names_of(makers)} would promise." }
+  holders = deciders(season.act(act).plan(choice), season.powers)
+  if holders.is_empty() { return "No performer has a say in it yet." }
+  holders.map(who => excuse(who, season.has_promised(who, act, choice))).join(" ")
+}
+
+fn excuse(who: Performer, has_promised: Bool) -> Text {
+  if has_promised {
+    "{who.label} has already promised."
+  } else {
+    "{who.label} has no heart to spend."
+  }
+}
+
+pub view NothingToRehearse(season: Season) {
+  if Act.all.any(act => Choice.all.any(choice => season.allows(:spend(:rehearsal(act, choice))))) {
+    return
+  }
+
+  <p class="aside no-rehearsal">
+    "Nothing can be rehearsed tonight, since "
+    if season.gifts.is_empty() {
+      "every power is still yours, and only a performer can promise."
+    } else {
+      "no plan that's still open has a holder with a heart to spend on a new promise."
+    }
+  </p>
+}
