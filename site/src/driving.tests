@@ -4,6 +4,7 @@ import test_tabs { BrowserTab, css, open_tab, role }
 import ./rules/cast { Performer, Power }
 import ./rules/dilemma { Act, Choice }
 import ./rules/edition { Edition, latest_edition }
+import ./rules/feelings { Evening }
 import ./rules/season { Move, Phase, Season }
 import ./story/endings { parting_words }
 import ./story/journal { Journal, read_journal }
@@ -11,7 +12,7 @@ import ./story/players { play_through }
 import ./story/script { script_for }
 
 // This seed's first three matters are the riggers' wages, the wedding and the cannon.
-const usual_seed = 359_800
+pub const usual_seed = 359_800
 
 pub fn reach_first_town() -> BrowserTab { open_saved(usual_seed, []) }
 
@@ -106,16 +107,23 @@ pub fn saved_journal(tab: BrowserTab) -> Journal {
 
 // Says nothing and refuses every request, and stops just after the last of these gifts.
 pub fn idle_through(gifts: [(Power, Performer)]) -> BrowserTab {
+  open_saved(
+    usual_seed,
+    idle_moves(gifts.map(((power, heir)) => (Evening.visit(:pim), power, heir))),
+  )
+}
+
+pub fn idle_moves(towns: [(Evening, Power, Performer)]) -> List<Move> {
   var season = Season(script_for(usual_seed), latest_edition), moves = List<Move>()
-  while season.town() < gifts.size {
-    (power, heir) = gifts[season.town()]
-    idle: List<Move> = [:keep_quiet, :refuse, :carry_on, :spend(:visit(:pim)), :give(power, heir)]
+  while season.town() < towns.size {
+    (evening, power, heir) = towns[season.town()]
+    idle: List<Move> = [:keep_quiet, :refuse, :carry_on, :spend(evening), :give(power, heir)]
     move = idle.first_where(move => season.allows(move)) else panic("the season is stuck")
     season.play(move)
     moves.push(move)
   }
 
-  open_saved(usual_seed, moves)
+  moves
 }
 
 // What the programme says of the holder of each of a plan's powers. Its tab has to be open.

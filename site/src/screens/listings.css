@@ -16,3 +16,4 @@ section { display: grid; align-content: start; gap: 0.35rem; }
 h4 { flex: 1 1 auto; font: 700 1rem/1.25 var(--font-story); }
 .terms { display: flex; flex-wrap: wrap; align-items: center; gap: 0.3rem; }
 .terms, .listing :global(.needs) { width: 100%; }
+.promised { margin-top: 0.15rem; font-size: 0.85rem; font-weight: 700; }

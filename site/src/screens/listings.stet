@@ -1,9 +1,12 @@
 // The programme: the final show's plans, and what each of their holders would say.
+import icons { Icon }
+import ../rules/cast { Performer }
 import ../rules/dilemma { Act, Choice }
 import ../rules/meeting { Meeting }
 import ../rules/programme { Programme }
 import ./gauges { Effects }
 import ./needs { Needs, forecast_words }
+import ./parts { names_of }
 
 pub view Listings(programme: Programme) {
   <div class="programme">
@@ -39,6 +42,7 @@ view Played(meeting: Meeting) {
 
 view Listing(programme: Programme, act: Act, choice: Choice) {
   live plan = programme.season.act(act).plan(choice)
+  live promised = Performer.all.filter(who => programme.season.has_promised(who, act, choice))
 
   <article class="listing" data-plan={choice.name}>
     <h4>{@plan.label}</h4>
@@ -55,5 +59,10 @@ view Listing(programme: Programme, act: Act, choice: Choice) {
         }
       }
     </Needs>
+    if not @promised.is_empty() {
+      <p class="promised">
+        <Icon name={icons.heart} class="heart"/>" Rehearsed, and promised by {names_of(@promised)}."
+      </p>
+    }
   </article>
 }

@@ -1,6 +1,6 @@
 import test_tabs { css }
 import ../driving {
-  give, holders_of, idle_through, open_saved, reach_first_handover, reach_first_town,
+  give, holders_of, idle_through, open_saved, reach_first_handover, reach_first_town, usual_seed,
 }
 import ../rules/cast { Performer, Power }
 import ../rules/edition { Edition }
@@ -31,7 +31,7 @@ test "in the first town the programme has twelve plans, all yours, with no forec
 
 test "the programme lists the powers of the season's own edition" {
   (edition, needs) = each((Edition.first, "Animals"), (Edition.second, "Animals Purse"))
-  tab = open_saved(359_800, [], edition: edition)
+  tab = open_saved(usual_seed, [], edition: edition)
   tab.click("Programme")
   expect tab.texts(css("{rides} .needs b")).join(" ") == needs
 }

@@ -1,7 +1,9 @@
 // The season so far, with the latest town first.
+import ../rules/cast { Performer }
 import ../rules/meeting { Meeting }
 import ../rules/season { Season }
 import ../story/towns { Town }
+import ./parts { names_of }
 
 pub view Logbook(season: Season) {
   <div class="logbook" tabindex="0" role="group" aria-label="Entries">
@@ -14,6 +16,7 @@ pub view Logbook(season: Season) {
         for i, meeting in meetings key i {
           <li><b>{meeting.dilemma.title}</b>" · {entry(meeting)}"</li>
         }
+        if rehearsal_entry(season, town) is some(words) { <li>{words}</li> }
         if season.gifts.get(town) is some(gift) {
           <li><b>"You gave {gift.power.title} to {gift.heir.label}."</b></li>
         }
@@ -29,4 +32,11 @@ fn entry(meeting: Meeting) -> Text {
     :ringmaster => "Your plan: {plan.label}."
     :performer(who) => "{who.label}'s plan: {plan.label}."
   }
+}
+
+fn rehearsal_entry(season: Season, town: Int) -> Text? {
+  :rehearsal(act, choice) = (try season.evenings.get(town)) else return none
+  rehearsal = try season.rehearsal(act)
+  makers = Performer.all.filter(who => rehearsal.promised_in(who) == town)
+  "You rehearsed act {act.name}. {names_of(makers)} promised “{season.act(act).plan(choice).label}”."
 }

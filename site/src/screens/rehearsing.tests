@@ -1,5 +1,10 @@
 import test_tabs { BrowserTab, css }
-import ../driving { give, holders_of, reach_first_evening, reach_flood }
+import ../driving {
+  give, holders_of, idle_moves, open_saved, reach_first_evening, reach_flood, usual_seed,
+}
+import ../rules/cast { Performer, Power }
+import ../rules/edition { Edition }
+import ../rules/feelings { Evening }
 
 with test_tabs
 
@@ -55,6 +60,14 @@ test "a rehearsal previews the heart that goes and the forecast that changes, an
   expect tab.count(css("[data-who=odile] .heart")) == 0
   expect tab.count(css("[data-who=odile] .trust .full")) == 2
   expect tab.texts(css(".level")) == ["4", "9", "9"]
+
+  tab.reload()
+  tab.click("Programme")
+  expect tab.count(css(".promised")) == 1
+  expect tab.texts(css("[data-act=four] [data-plan=first] .promised"))
+    == ["Rehearsed, and promised by Odile."]
+  tab.click("Logbook")
+  expect tab.texts(css(".logbook li"))[2] == "You rehearsed act four. Odile promised “{top_hat}”."
 }
 
 test "a later heir hasn't promised, and can do so at another rehearsal of the same plan" {
@@ -76,4 +89,88 @@ test "a later heir hasn't promised, and can do so at another rehearsal of the sa
   tab.click("Rehearse act four")
   expect holders_of(tab, :four, :first)
     == ["yours", "Bruno will if your last word suits", "Odile is for it"]
+  expect tab.texts(css(".promised")) == ["Rehearsed, and promised by Bruno and Odile."]
+  tab.click("Logbook")
+  expect tab.texts(css(".logbook li")).filter(entry => entry.contains("promised"))
+    == ["Bruno", "Odile"].map(name => "You rehearsed act four. {name} promised “{top_hat}”.")
+}
+
+const rehearsed_tour: List<(Evening, Power, Performer)> = [
+  (:visit(:zofia), :safety, :kit),
+  (:visit(:kit), :purse, :odile),
+  (:visit(:kit), :megaphone, :zofia),
+  (:rehearsal(:three, :second), :bill, :bruno),
+  (:rehearsal(:four, :third), :hiring, :zofia),
+  (:rehearsal(:two, :third), :route, :kit),
+  (:visit(:odile), :animals, :zofia),
+  (:rehearsal(:one, :first), :tent, :zofia),
+]
+
+test "hearts to spare don't open an act that has its plan, or buy a second promise" {
+  moves = idle_moves(rehearsed_tour)
+  tab = open_saved(usual_seed, moves[..moves.size - 2])
+  tab.click("Rehearsal")
+  expect open_plans(tab) == [walls, "Close the doors at nine hundred"]
+  expect tab.count(css("[data-who=kit] .heart")) == 2
+  expect prospects(tab, :four)[0] == "Act four already has its plan."
+  expect prospects(tab, :three)[1] == "Zofia has no heart to spend. Kit has already promised."
+}
+
+test "a promise and a last word add up in the forecast" {
+  tab = open_saved(usual_seed, idle_moves(rehearsed_tour))
+  tab.click("Programme")
+  expect holders_of(tab, :four, :third)[1] == "Odile will if your last word suits"
+  for (word, forecast) in [
+    ("Novelty: Do nothing my way.", "Odile is for it"),
+    ("Thrift: Keep something for winter.", "Odile won't agree"),
+  ] {
+    tab.click(word)
+    expect holders_of(tab, :four, :third)[1] == forecast
+    expect tab.texts(css(".foreseen p:last-child > *")) == [
+      "Act four Have the elephant give the children rides",
+      "{forecast} (was: will if your last word suits)",
+    ]
+  }
+}
+
+test "in the show a rehearsed plan is heard first if it can be paid for, and each promise adds 3" {
+  tab = open_saved(usual_seed, idle_moves(rehearsed_tour))
+  expect tab.texts(css(".level")) == ["0", "0", "0"]
+  for target in ["Novelty: Do nothing my way.", "Say it, and take your seat"] { tab.click(target) }
+  expect tab.texts(css(".unpaid")) == ["“{walls}” can't be paid for, so it's left out."]
+  expect tab.is_visible("Nothing is agreed")
+
+  tab.click("Applaud")
+  expect tab.texts(css(".motion h3")) == [
+    "Zofia's call, as rehearsed Have everyone simply walk on together",
+    "Zofia's call Let the goose lead, in a small top hat",
+  ]
+  expect tab.texts(css(".stamp")) == ["Refused", "Carried"]
+  expect tab.texts(css(".voter b"))[0] == "Zofia: no"
+  expect tab.texts(css(".sum"))[0] == "aims −4, promise +3"
+
+  tab.click("Applaud")
+  expect tab.texts(css(".motion h3"))
+    == ["Zofia's call, as rehearsed Put every hand on the rope, and fly"]
+  expect tab.texts(css(".voter b")) == ["Zofia: yes", "Kit: yes"]
+  expect tab.texts(css(".sum")) == ["aims +3, bonds +1", "bonds +1, promise +3"]
+
+  tab.click("Applaud")
+  expect tab.has_text(css("[data-stamp=carried] h3"), "the children rides")
+  expect tab.texts(css(".voter b"))[1] == "Odile: yes"
+  expect tab.texts(css(".sum"))[1] == "aims −4, trust +3, promise +3"
+  expect tab.is_visible("A promise is a debt, and I pay mine.")
+  expect tab.texts(css(".level")) == ["0", "3", "1"]
+  expect tab.count(css("[data-who=kit] .heart")) == 2
+}
+
+test "an older season's evening has previews, and no rehearsal" {
+  moves = idle_moves(rehearsed_tour[..3])
+  tab = open_saved(
+    usual_seed,
+    moves[..moves.size - 2],
+    edition: each(Edition.first, Edition.second),
+  )
+  tab.click("Kit")
+  expect tab.count(css(".foreseen")) == 1 and not tab.screen().lower_ascii().contains("rehears")
 }
