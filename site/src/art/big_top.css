@@ -11,7 +11,10 @@
 .confetti-0 { fill: #ffd873; }
 .confetti-1 { fill: #7fd6cd; }
 .confetti-2 { fill: #f7a8b8; }
+.burst { animation: burst 2.4s ease-out infinite; }
+.banner { fill: #8c2226; font: 700 42px var(--font-heading); text-anchor: middle; }
 
+@keyframes burst { from { scale: 0.1; } 60% { scale: 1; opacity: 1; } to { scale: 1.15; opacity: 0; } }
 @keyframes sweep { from { rotate: -9deg; } to { rotate: 9deg; } }
 @keyframes swing { from { rotate: -24deg; } to { rotate: 24deg; } }
 @keyframes tumble { to { rotate: 360deg; } }

@@ -16,13 +16,14 @@ pub table Sight | description: Str {
   trapeze       | "Zofia is flying."
   teeterboard   | "The teeterboard is in the ring."
   flying_hat    | "Your hat is flying off the teeterboard."
+  fireworks     | "Fireworks burst over the elephant, and a banner says “Encore!”"
 }
 
 pub view FinalShow(powers: Powers, moods: [Mood], sight: Sight) {
   live flyer: Performer? = if sight == :trapeze { :zofia } else { none }
 
   <g class="show" data-sight={sight.name}>
-    <Canvas is_open={sight == :open_walls}/>
+    <Canvas is_open={sight is :open_walls | :fireworks}/>
     <ellipse cx="400" cy="372" rx="450" ry="84" fill="#b5271f"/>
     <ellipse cx="400" cy="372" rx="428" ry="72" fill="#d9b676"/>
     <g class="beams">
@@ -82,8 +83,33 @@ view Feature(sight: Sight) {
         </g>
       </g>
     </g>
+    :fireworks => {
+      <Fireworks/>
+      <g transform="translate(135 380) scale(1.1)"><Elephant/></g>
+    }
     :dark | :bows | :open_walls => {}
   }
+}
+
+const bursts: [(Int, Int); 5] = [(90, 90), (215, 185), (440, 190), (600, 170), (715, 85)]
+
+view Fireworks() {
+  for i, (x, y) in bursts key i {
+    <g transform="translate({x} {y})">
+      <g class="burst confetti-{i % 3}" style.animation-delay="{-i * 700}ms">
+        for ray in 0..12 {
+          <path d="M0 -12 L3.5 -46 L0 -56 L-3.5 -46Z" transform="rotate({ray * 30})"/>
+        }
+      </g>
+    </g>
+  }
+  <path
+    d="M240 40 Q400 62 560 40 L542 72 L560 102 Q400 124 240 102 L258 72Z"
+    fill="#e9b44c"
+    stroke="#fff6d6"
+    stroke-width="3"
+  />
+  <text class="banner" x="400" y="96">"Encore!"</text>
 }
 
 view Confetti() {

@@ -19,6 +19,12 @@ pub table Edition.has_rehearsals(self) -> Bool {
   :third            => true
 }
 
+// Whether a triumph can earn an encore.
+pub table Edition.has_an_encore(self) -> Bool {
+  :first or :second => false
+  :third            => true
+}
+
 // A dilemma as this edition plays it.
 pub fn Edition.amend(self, written: Dilemma) -> Dilemma {
   claim if self == :first { result == written }

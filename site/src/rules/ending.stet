@@ -1,7 +1,9 @@
 // How a season is judged. A circus stands on three poles, so it's judged by its shortest.
 import ./cast { Performer }
+import ./dilemma { Act }
 import ./fortunes { Fortunes, Gauge, goal_level }
 import ./powers { Powers }
+import ./season { Season }
 import ./troupe { Troupe }
 
 // A gauge that ends below this level is in trouble.
@@ -10,18 +12,39 @@ pub const sound_level = 7
 // A performer who was given nothing stays on only if they trust you this much.
 const loyal_trust = 3
 
-pub type Ending = triumph | goes_on | short_of(Gauge) | folds
+pub type Ending = encore | triumph | goes_on | short_of(Gauge) | folds
 pub type Fate = leads | stays | leaves
 
 pub fn ending_for(fortunes: Fortunes) -> Ending {
   claim (result == :triumph)
     == (fortunes.cash >= 12 and fortunes.renown >= 12 and fortunes.spirits >= 12)
+  claim result != :encore
 
   if Gauge.all.all(gauge => fortunes.level(gauge) >= goal_level) { return :triumph }
   match Gauge.all.filter(gauge => fortunes.level(gauge) < sound_level) {
     [] => :goes_on
     [gauge] => :short_of(gauge)
     else => :folds
+  }
+}
+
+pub fn ending_of(season: Season) -> Ending {
+  claim (result == :encore)
+    == (season.edition != :first
+      and season.edition != :second
+      and season.fortunes.cash >= 12
+      and season.fortunes.renown >= 12
+      and season.fortunes.spirits >= 12
+      and season.meetings.size == 20
+      and every at in 16..20 { season.meetings[at].verdict() == :carried(:first) })
+  claim result == :encore or result == ending_for(season.fortunes)
+
+  ending = ending_for(season.fortunes)
+  is_flawless = Act.all.all(act => season.played(act)?.verdict() == :carried(:first))
+  if ending == :triumph and is_flawless and season.edition.has_an_encore() {
+    :encore
+  } else {
+    ending
   }
 }
 

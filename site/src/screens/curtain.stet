@@ -3,14 +3,14 @@ import ../art/balloons { Token }
 import ../art/faces { Portrait }
 import ../game
 import ../rules/cast { Performer }
-import ../rules/ending { ending_for, fate_of }
+import ../rules/ending { ending_of, fate_of }
 import ../rules/fortunes { Gauge, goal_level }
 import ../rules/season { Season, act_count, tour_length }
 import ../story/endings { afterword, epilogue, headline }
 import ./parts { Heading }
 
 pub view Curtain(season: Season) {
-  live ending = ending_for(season.fortunes)
+  live ending = ending_of(season)
   live reached = Gauge.all.count(gauge => season.fortunes.level(gauge) >= goal_level)
   live agreed = season.meetings[tour_length..].count(act => act.verdict() is :carried(_))
 

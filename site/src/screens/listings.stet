@@ -13,6 +13,11 @@ pub view Listings(programme: Programme) {
     <p class="aside">
       "The programme of the final show, and how each holder would vote as things stand."
     </p>
+    if programme.season.edition.has_an_encore() {
+      <p class="aside">
+        "A triumph earns an encore if every act carries its first plan. Those four are marked."
+      </p>
+    }
     for act in Act.all {
       <section data-act={act.name}>
         <h3 class="divider">{programme.season.act(act).title}</h3>
@@ -46,6 +51,9 @@ view Listing(programme: Programme, act: Act, choice: Choice) {
 
   <article class="listing" data-plan={choice.name}>
     <h4>{@plan.label}</h4>
+    if choice == :first and programme.season.edition.has_an_encore() {
+      <span class="for-encore"><Icon name={icons.sparkles}/>"For the encore"</span>
+    }
     <p class="terms">
       for aim in @plan.aims { <span class="aim">{aim.label}</span> }
       <Effects effect={@plan.outcome.effect}/>

@@ -6,7 +6,7 @@ import ../art/landscape { Landscape }
 import ../game { Spotlight }
 import ../rules/cast { Performer, Power }
 import ../rules/dilemma { Choice, Plan }
-import ../rules/ending { ending_for }
+import ../rules/ending { ending_of }
 import ../rules/opinion { appeal }
 import ../rules/season { Season, tour_length, town_count }
 import ../story/towns { Town }
@@ -35,7 +35,8 @@ pub view Stage(season: Season) {
 // What's in the ring, or none until the final show has begun.
 fn final_sight(season: Season) -> Sight? {
   if season.phase == :over {
-    return match ending_for(season.fortunes) {
+    return match ending_of(season) {
+      :encore => :fireworks
       :triumph => :elephant
       :folds => :dark
       else => :bows

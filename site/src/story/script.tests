@@ -1,5 +1,5 @@
 import ../rules/edition { Edition }
-import ../rules/ending { ending_for }
+import ../rules/ending { ending_for, ending_of }
 import ../rules/season { Season }
 import ./players { Player, play_through }
 
@@ -14,6 +14,13 @@ test "a triumph takes thought, about people as well as plans" {
   expect triumphs_in_40_seasons(:careless, edition) <= 2
   expect 4 <= triumphs_in_40_seasons(:bossy, edition) <= 20
   expect 24 <= triumphs_in_40_seasons(:thoughtful, edition) <= 36
+}
+
+test "an encore is rare for anyone who isn't aiming at it" {
+  set_time_limit(120s)
+  player = each(Player.all)
+  endings = List.filled_by(100, seed => ending_of(play_through(seed, player).0))
+  expect endings.count(ending => ending == :encore) <= 5
 }
 
 test "a season knows each town's crisis and the final show's acts, as its edition plays them" (
