@@ -4,6 +4,7 @@ import ./driving {
   click_through, give, old_save_of, open_old_save, open_saved, reach_first_handover, reach_flood,
   saved_journal,
 }
+import ./rules/edition { Edition }
 import ./rules/season { Season }
 import ./story/journal { read_journal }
 import ./story/script { script_for }
@@ -137,4 +138,14 @@ test "How to play is true of the season in hand, and says that there's no debt" 
   expect tab.has_text(css(".help"), always_needed) and tab.is_visible(no_debt)
   expect not tab.has_text(css(".help"), only_if_listed)
   expect tab.texts(css(".scopes li"))[2] == "Purse: what is spent, and on whom"
+}
+
+test "How to play explains rehearsals and the encore just where the season has them" {
+  edition = each(Edition.all)
+  tab = open_saved(1, [], edition: edition)
+  tab.click("How to play")
+  expect tab.has_text(css(".help"), "The programme lists its four acts")
+  for words in ["rehears", "promise", "encore", "A promise: +3 in the final show"] {
+    expect tab.has_text(css(".help"), words) == (edition == :third)
+  }
 }

@@ -5,7 +5,7 @@ import ../rules/cast { Power }
 import ../rules/edition { Edition }
 import ../rules/fortunes { goal_level }
 import ../rules/night { fair_load, renown_per_coin, wages }
-import ../rules/opinion { favour_weight, hate_weight, like_weight, love_weight }
+import ../rules/opinion { favour_weight, hate_weight, like_weight, love_weight, promise_weight }
 import ../story/towns { Town }
 import ./gauges { signed }
 import ./parts { in_words }
@@ -47,6 +47,12 @@ pub view Help(edition: Edition, on.close) {
         <b>"A favour: "</b>
         "{signed(favour_weight)} if you plead, and they have a heart for you. A plea is heard first, and spends a heart with each of the plan's holders."
       </li>
+      if edition.has_rehearsals() {
+        <li>
+          <b>"A promise: "</b>
+          "{signed(promise_weight)} in the final show, if they promised that plan at a rehearsal. They may still say no."
+        </li>
+      }
     </ul>
     <h3>"How feelings change"</h3>
     <ul>
@@ -61,6 +67,7 @@ pub view Help(edition: Edition, on.close) {
       "The house pays 1 cash for every {renown_per_coin} renown, and wages are {wages}. Each power that a performer holds beyond {fair_load} costs 1 spirits."
     </p>
     <p>"There's no debt: what an empty cash box can't pay of wages or a deadlock is forgiven."</p>
+    <FinalShow edition={edition}/>
     <h3>"The powers"</h3>
     <ul class="scopes">
       for power in Power.all {
@@ -78,4 +85,28 @@ pub view Help(edition: Edition, on.close) {
       <button class="primary" on.click={on.close()}>"Back to the circus"</button>
     </footer>
   </dialog.Dialog>
+}
+
+view FinalShow(edition: Edition) {
+  <h3>"The final show"</h3>
+  <p>
+    "The programme lists its four acts, and how each holder would vote as things stand. Your last word adds their trust to every plan with its aim. Before you confirm an evening, a gift or a last word, you see each forecast that it would change."
+  </p>
+  if edition.has_rehearsals() {
+    <p>
+      "In place of a visit or a supper, you may "
+      <b>"rehearse"</b>
+      " one plan of one act. Each of its holders who has a heart, and hasn't yet promised it, spends one heart and promises. Someone has to. In the show that plan is heard first, if it can be paid for."
+    </p>
+    <p>
+      "An act keeps its one rehearsed plan for good. A promise belongs to the person, so a later heir hasn't made it, but you can rehearse the plan again."
+    </p>
+  }
+  if edition.has_an_encore() {
+    <p>
+      "Ending with {goal_level} or more on all three gauges is a triumph. If every act also carried its first plan, which the programme marks, you earn an "
+      <b>"encore"</b>
+      "."
+    </p>
+  }
 }
