@@ -73,6 +73,14 @@ pub fn deciders(plan: Plan, powers: Powers) -> List<Performer> {
   Performer.all.filter(who => powers.holds_any(:performer(who), plan.needs()))
 }
 
+fn bonds_with_holders(who: Performer, plan: Plan, powers: Powers, troupe: Troupe) -> Int {
+  claim result == Performer.all.sum(other => {
+    if other != who and has_a_say(other, plan, powers) { troupe.bond(who, other) } else { 0 }
+  })
+
+  deciders(plan, powers).sum(other => troupe.bond(who, other))
+}
+
 spec fn promised_weight(who: Performer, aim: Aim) -> Int {
   if who.loves == aim {
     3
@@ -109,7 +117,7 @@ pub fn opinion_of(
 
   Opinion {
     aims: appeal(who, plan),
-    bonds: deciders(plan, powers).sum(other => troupe.bond(who, other)),
+    bonds: bonds_with_holders(who, plan, powers, troupe),
     trust: if pressure == :silence { 0 } else { troupe.trust(who) },
     favour: if pressure == :plea and troupe.affection(who) > 0 { favour_weight } else { 0 },
     promise: if has_promised { promise_weight } else { 0 },

@@ -554,7 +554,7 @@ fn Season.hold(edit self, meeting: Meeting) {
   proved require if meeting.stance is :remembered(_) {
     @phase is :farewell | :finale(_)
   } else {
-    @phase is :deciding | :asked(_)
+    @phase is :deciding | :asked(_) and meeting.rehearsal is none
   }
 
   outcome = meeting.outcome() else {
@@ -582,7 +582,7 @@ fn Season.carry_on(edit self) {
 }
 
 fn Season.rehearse(edit self, act: Act, choice: Choice) {
-  proved require @can_rehearse(act, choice)
+  proved require @phase is :evening and @can_rehearse(act, choice)
 
   makers = @promisers(act, choice)
   var rehearsal = @rehearsal(act) else Rehearsal { choice }
