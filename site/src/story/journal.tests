@@ -19,6 +19,8 @@ const triumph: [u8] = embed "golden/triumph.json"
 const muddle: [u8] = embed "golden/muddle.json"
 const second_triumph: [u8] = embed "golden/second_triumph.json"
 const second_muddle: [u8] = embed "golden/second_muddle.json"
+const third_encore: [u8] = embed "golden/third_encore.json"
+const third_rehearsed: [u8] = embed "golden/third_rehearsed.json"
 
 fn terms(effect: Effect) -> Text { "{effect.cash} {effect.renown} {effect.spirits}" }
 
@@ -145,6 +147,28 @@ test "a saved season of careless moves in the second edition replays as it was p
   expect feelings(season.troupe) == "3 4 5 1 5 1 | 1 0 0 1 0 1 | 2 1 -1 -2 1 2 2 0 -2 -1 1 0 2 0 -1"
 }
 
+test "a saved encore in the third edition replays as it was played" {
+  season = load(third_encore)
+  expect season.phase == :over
+  expect gauges_after_each_meeting(season) == [
+    "8 7 7", "8 10 7", "5 11 9", "4 14 10", "3 17 8", "6 16 5", "6 18 4", "7 19 5", "6 19 7",
+    "7 20 7", "9 20 7", "11 20 7", "12 19 8", "10 19 11", "11 18 11", "11 20 12", "11 20 15",
+    "12 20 15", "12 20 17", "13 20 19",
+  ]
+  expect feelings(season.troupe) == "3 4 1 4 5 2 | 2 0 0 2 2 1 | 1 0 0 -2 1 0 2 0 -2 -2 1 0 0 0 -1"
+}
+
+test "a saved season of rehearsals in the third edition replays as it was played" {
+  season = load(third_rehearsed)
+  expect season.phase == :over
+  expect gauges_after_each_meeting(season) == [
+    "7 6 6", "6 4 5", "2 3 5", "0 2 4", "0 2 3", "0 2 1", "0 1 0", "0 0 0", "1 0 0", "0 0 0",
+    "1 1 0", "0 0 0", "0 0 1", "0 0 0", "0 0 0", "2 0 0", "0 0 0", "1 0 1", "1 3 0", "0 3 1",
+  ]
+  expect feelings(season.troupe)
+    == "5 2 3 0 0 4 | 0 0 0 0 0 2 | -1 0 0 -2 1 0 2 -1 -2 -2 1 0 0 0 -1"
+}
+
 test "a season is under way from its first move until its last" {
   whole = read_journal(muddle.utf8_lossy()) else panic("the save can't be read")
   for made in 0..=whole.moves.size {
@@ -197,10 +221,13 @@ fn digest_of_seasons(edition: Edition) -> Text {
   codec.hex(sha256.sha256(record)).first_bytes(16)
 }
 
-test "many seasons of the earlier editions play out as they always have" {
+test "many seasons of each edition play out as they always have" {
   set_time_limit(120s)
-  (edition, digest) =
-    each((Edition.first, "db79c322deda22ff"), (Edition.second, "c455dd453a850929"))
+  (edition, digest) = each(
+    (Edition.first, "db79c322deda22ff"),
+    (Edition.second, "c455dd453a850929"),
+    (Edition.third, "13c5260f6386c04c"),
+  )
   expect digest_of_seasons(edition) == digest
 }
 
