@@ -128,6 +128,8 @@ button:not(.primary, .danger, .ghost, [role="tab"]):hover { border-color: var(--
 @media (max-width: 560px) {
   .picker { grid-template-columns: repeat(2, 1fr); }
   .picker.people { grid-template-columns: repeat(3, 1fr); }
+  .notes [role="tablist"] { justify-content: space-between; gap: 0.3rem; }
+  .actions button { height: auto; min-height: 2.5rem; white-space: normal; }
 }
 
 @media (max-width: 900px) {

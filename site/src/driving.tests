@@ -140,15 +140,21 @@ pub fn click_through(tab: BrowserTab, season: Season, move: Move) {
     :refuse => tab.click("Refuse")
     :give(power, heir) => give(tab, power, heir)
     else => {
-      for label in picks_before(season, move) { tab.click(label) }
+      pick(tab, season, move)
       tab.click(css(".actions button:last-child"))
     }
   }
 }
 
+// Makes the choices that come before a move, and doesn't confirm them.
+pub fn pick(tab: BrowserTab, season: Season, move: Move) {
+  for label in picks_before(season, move) { tab.click(label) }
+  if move is :give(power, _) { tab.click(role(:button, power.label)) }
+}
+
 fn picks_before(season: Season, move: Move) -> List<Text> {
   match move {
-    :spend(:visit(who)) => [who.label]
+    :spend(:visit(who)) | :give(_, who) => [who.label]
     :spend(:supper(one, other)) => [one.label, other.label]
     :spend(:rehearsal(act, choice)) => ["Rehearsal", season.act(act).plan(choice).label]
     :part_with(aim) => ["{aim.label}: {parting_words(aim)}"]

@@ -51,6 +51,7 @@ pub view Farewell(programme: Programme, place: Str) {
       <button class="primary" disabled>"Choose your words"</button>
     }
   </footer>
+  <h2>"The programme"</h2>
   <Listings programme={programme}/>
 }
 

@@ -1,6 +1,9 @@
 import test_tabs { css, role }
-import ../driving { idle_through, reach_first_handover, reach_flood }
-import ../rules/cast { Power }
+import ../driving {
+  click_through, idle_through, open_saved, pick, reach_first_handover, reach_flood, saved_journal,
+}
+import ../rules/cast { Aim, Power }
+import ../story/journal { read_journal }
 
 with test_tabs
 
@@ -67,4 +70,83 @@ test "a last word settles each forecast that was waiting for it" {
       "Act three Put every hand on the rope, and fly Kit is for it",
       "Act four Send your top hat up, for whoever catches it Kit is for it",
     ].map(line => "{line} (was: will if your last word suits)")
+}
+
+const rehearsed: [u8] = embed "../story/golden/third_rehearsed.json"
+const muddle: [u8] = embed "../story/golden/muddle.json"
+
+// What the page should say of a holder, found by holding the act after each last word that's left.
+fn foreseen(season: Season, words: [Aim], act: Act, choice: Choice, who: Performer) -> Text? {
+  if not season.act_meeting(act, :quiet).deciders(choice).has(who) { return none }
+  ayes =
+    words.count(aim => season.act_meeting(act, :remembered(aim)).opinion(who, choice).total() > 0)
+  if ayes == words.size { return "is for it" }
+  if ayes == 0 { "won't agree" } else { "will if your last word suits" }
+}
+
+// The lines that a move's preview should have about the final show.
+fn lines_for(before: Season, move: Move) -> List<Text> {
+  var after = copy before, words: List<Aim> = Aim.all, lines = List<Text>()
+  if move is :part_with(aim) { words = [aim] } else { after.play(move) }
+  for act in Act.all {
+    for choice in Choice.all {
+      plan = before.act(act).plan(choice)
+      votes = Performer.all.filter_map(who => {
+        now = try foreseen(after, words, act, choice, who)
+        was = foreseen(before, Aim.all, act, choice, who) else now
+        if was != now { return some("{who.label} {now} (was: {was})") }
+        is_heir = move is :give(power, heir) and heir == who and plan.requires(power)
+        if is_heir { some("{who.label} {now}") } else { none }
+      })
+
+      if not votes.is_empty() { lines.push("Act {act.name} {plan.label} {votes.join(" ")}") }
+    }
+  }
+
+  lines
+}
+
+// The forecasts that the programme should have, one for each power that a performer holds.
+fn forecasts_in(season: Season) -> List<Text> {
+  var words: List<Aim> = Aim.all, lines = List<Text>()
+  if season.phase is :finale(aim) { words = [aim] }
+  for act in Act.all[max(0, season.meetings.size - 16)..] {
+    for choice in Choice.all {
+      for power in season.act(act).plan(choice).needs() {
+        :performer(who) = season.powers.holder(power) else continue
+        lines.push("{who.label} {foreseen(season, words, act, choice, who) else "has no say"}")
+      }
+    }
+  }
+
+  lines
+}
+
+test "through a whole season on a phone, the programme and each preview are right, and fit" {
+  set_time_limit(180s)
+  whole = read_journal(each(rehearsed.utf8_lossy(), muddle.utf8_lossy()))
+    else panic("the save can't be read")
+  tab = open_saved(whole.seed, [], edition: whole.edition)
+  tab.resize(320, 740)
+  tab.click("Programme")
+  var season = saved_journal(tab).replay() else panic("the save can't be read")
+  for made, move in whole.moves {
+    if move is :spend(_) | :give(_, _) | :part_with(_) {
+      pick(tab, season, move)
+      expect tab.texts(css(".in-show p:not(.aside)")) == lines_for(season, move)
+      expect saved_journal(tab).moves == whole.moves[..made]
+      for part in ["html", ".story", ".notes", ".notes [role=tablist]"] {
+        expect not tab.overflows_horizontally(css(part))
+      }
+
+      tab.click(css(".actions button"))
+    } else {
+      click_through(tab, season, move)
+    }
+
+    season.play(move)
+    expect tab.texts(css(".notes [data-leaning]")) == forecasts_in(season)
+  }
+
+  expect saved_journal(tab) == whole
 }

@@ -10,9 +10,7 @@ import ./parts { names_of }
 
 pub view Listings(programme: Programme) {
   <div class="programme">
-    <p class="aside">
-      "The programme of the final show, and how each holder would vote as things stand."
-    </p>
+    <p class="aside">"The final show, and how each holder would vote as things stand."</p>
     if programme.season.edition.has_an_encore() {
       <p class="aside">
         "A triumph earns an encore if every act carries its first plan. Those four are marked."

@@ -6,7 +6,7 @@
 /* A plan that can't be picked says why, so it has to stay readable. */
 .picker button:disabled { border: 1px dashed #b9a57c; background: none; color: var(--faded); opacity: 1; }
 .picker button:disabled b { font-weight: 400; }
-.rehearsable .preview { min-height: 0; }
+.rehearsable .preview { min-height: 0; padding-left: 0.7rem; border-left: 4px solid var(--gold); }
 
 @media (max-width: 560px) {
   .rehearsable .picker { grid-template-columns: 1fr; }

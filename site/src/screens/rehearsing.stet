@@ -13,7 +13,7 @@ pub view Rehearsing(season: Season) {
   var picked: (Act, Choice)? = none
 
   <p class="prose">
-    "Rehearse one plan, and it will be heard first on the night. Each of its holders who has a heart spends one, on a promise that's worth {signed(promise_weight)}."
+    "Rehearse one plan, and it will be heard first in the show, if it can be paid for. Each of its holders who has a heart spends one, on a promise that's worth {signed(promise_weight)}."
   </p>
   for act in Act.all {
     dilemma = season.act(act)
@@ -43,8 +43,10 @@ pub view Rehearsing(season: Season) {
     </section>
   }
   <footer class="actions">
-    <p class="aside">"An act keeps its rehearsed plan for good."</p>
     if @picked is some((act, choice)) {
+      <p class="aside">
+        "“{season.act(act).plan(choice).label}” will be act {act.name}'s rehearsed plan, for good."
+      </p>
       <MoveButton move={:spend(:rehearsal(act, choice))} class="primary">
         "Rehearse act {act.name}"
       </MoveButton>

@@ -22,7 +22,7 @@ pub table headline(ending: Ending) -> Str {
 }
 
 pub table epilogue(ending: Ending) -> Str {
-  :encore             => "Four acts, and each the best that they had in them. The house won't go home. It stamps until the snow slides off the canvas, so they roll up the walls, light every rocket that Kit owns, and do it all again. Somebody in row C is shouting for more, louder than anyone. It turns out that you never needed the megaphone."
+  :encore             => "Four acts, and each the best that they had in them. The house won't go home. It stamps until the snow slides off the canvas, so they light every rocket that Kit owns, and do it all again. Somebody in row C is shouting for more, louder than anyone. It turns out that you never needed the megaphone."
   :triumph            => "The whole tent is on its feet, except for you, on account of the leg. It was better than anything that you ever put on, and they didn't look at you once. You have never been so proud, or so unnecessary."
   :goes_on            => "It's a good show, with a few patches in it, like all the shows that you remember. In spring the wagons go past your gate. Somebody is shouting the wrong directions, and you find that you can let them."
   :short_of(:cash)    => "They love the work, and the work is loved, and the cash box has a moth in it. They'll get through the winter on turnips. You quietly sell your gold watch, having no more need to know the time."
