@@ -47,23 +47,42 @@ These are proved for any dilemmas and any moves. Up to "Saving", they're about s
 - **After the first edition, no plan takes cash without the consent of the purse's holder.** Each
   plan that costs cash needs the purse, which comes last if it wasn't listed. Nothing else about a
   dilemma differs from how it's written, and in the first edition nothing does.
-- **Your order or plea is heard first, and then the keenest leader's plan.** Of two that are equally
-  keen, the one that's listed first goes first. When your advice goes unheard, the meeting reports
-  that, and rightly says whether it lost to a keener plan or on a tie.
+- **Your order or plea, or an act's rehearsed plan, is heard first, and then the keenest leader's.**
+  Of two that are equally keen, the one that's listed first goes first. When your advice goes
+  unheard, the meeting reports that, and rightly says whether it lost to a keener plan or on a tie.
 - **A meeting stops at the first plan that nobody says no to,** and is deadlocked only if there's
   none. Its agenda has every plan that can be paid for, apart from your own that you didn't back.
   A deadlock is what comes of doing nothing, so it needs no power.
 
 **Holders**
-- **Holders decide by their aims, their bonds and their trust,** by the sum in "How to play".
+- **Holders decide by their aims, bonds, trust and promises,** by the sum in "How to play".
 - **Advice adds just as much as that performer trusts you,** to that plan and no other, and never
   turns their yes into a no. A plea adds 3 more if they have a heart for you.
 - **The forecast of how each holder will vote is right,** whichever stance you then take. If it says
   "will if you plead" of a plan that you can pay for, you may plead, and advice wouldn't have done.
 - **A plea spends a heart with each of the plan's holders who has one,** even if the plan fails.
-  Hearts change in no other way, except that a visit or a wished-for gift wins one, up to three.
+  Hearts change in no other way, except that a promise spends one, and a visit or a wished-for gift
+  wins one, up to three.
 - **Feelings change only after a meeting, an evening or a gift.** A visit adds 1 to trust, and a
   supper adds 2 to a bond, up to their limits.
+
+**The final show**
+- **A promise comes only from a rehearsal of that plan, and is never lost.** It's made by just those
+  of the plan's holders who have a heart, and haven't made it yet.
+- **A promise costs its maker just one heart.** A rehearsal changes no other heart, and no gauge,
+  trust or bond.
+- **A promise adds 3 for that person, on that plan of that act,** and counts nowhere else.
+- **A promise is never consent.** A plan isn't carried over a holder whose sum is still zero or less.
+- **You can spend an evening rehearsing a plan just when someone would promise it,** and its act has
+  no other rehearsed plan. An act keeps that plan for good. The first two editions have no rehearsals.
+- **A forecast in the programme is how that holder would vote if the act were played now,** with the
+  last word that you've picked or said, or else with whichever you might. Each performer who holds
+  one of a plan's powers has one until the act is played, and none waits on a word that's been picked.
+- **A preview uses the feelings that its evening or gift would leave.** It has just the programme's
+  forecasts that would change, and the heir's on each plan that needs the gift, in the show and in
+  the next crisis.
+- **An encore is just a triumph in which all four acts carried their first plans,** and never comes
+  in the first two editions.
 
 **The season**
 - **A season keeps the edition and the dilemmas that it began with.**
@@ -107,11 +126,15 @@ functions, with the save that was on the screen, is only tested.
 ### Only tested
 
 - How much trust and bonds change after a meeting or a gift, which is compared with a plain model.
-- A save of either edition replays to the same gauges and feelings. One that names no edition is of
-  the first, and one that names an unknown edition can't be read.
+- A save of any edition replays to the same gauges and feelings, and so do sixty seasons of each. One
+  that names no edition is of the first, and one that names an unknown edition can't be read.
 - A crisis's plan that one power carries alone has effects that add up to less than zero.
-- In each edition, a triumph is rare for a random player, and usual for a thoughtful one. Which of
-  the other endings you get, and who stays on, is checked against examples.
+- In each edition, a triumph is rare for a random player, and usual for a thoughtful one. An encore
+  is rare for either, since neither aims at it. Which of the other endings you get, and who stays on,
+  is checked against examples.
+- Looking at the programme or a preview saves no move. The page draws both for the season in hand and
+  the choice that's picked, which is read back through two whole seasons at a phone's width.
+- The reasons why a plan can't be rehearsed, and the town that the logbook gives for a promise.
 - A save in the old place is taken over whole, and a copy there doesn't come back over a later save.
 - A move outlasts a killed browser. test/killed_browser.py kills Chromium three seconds after one,
   and starts it again. A power cut is untried, and so is a move in the moment before the save comes
@@ -122,7 +145,7 @@ functions, with the save that was on the screen, is only tested.
 - Each act of the final show lasts thirty seconds, not counting time when it's paused, in a hidden
   tab or behind a dialog. A pause lasts until "Play", a reload or the next season.
 - What the page shows: the menus, forecasts, votes and their powers, gauges, balloons, notes and
-  "How to play". Whole seasons are played by clicking, one of them at a phone's width, and each
+  "How to play". Whole seasons are played by clicking, some of them at a phone's width, and each
   button saves the move that it names.
 
 ## Where things are
@@ -136,7 +159,8 @@ functions, with the save that was on the screen, is only tested.
 | game.stet | The season that's being played, and its saving |
 
 The page uses Stet's look, icons, dialogs, tabs and tooltips. It leaves extra/data_table, since the
-logbook is a list of sentences, and the troupe is six cards with nothing to sort or filter.
+logbook is a list of sentences, and the troupe and the programme are cards with nothing to sort or
+filter.
 
 ## Choices that the brief left open
 
@@ -146,7 +170,7 @@ The owner settled the first five.
   dilemma doesn't list the purse, it comes last, so the same power leads. Its holder is then one of
   the plan's holders in every way. Wages and a deadlock's cost need nobody's consent.
 - **A crisis may have a plan that one power carries alone,** so long as that plan's three effects
-  add up to less than zero.
+  add up to less than zero. That's a rule for the towns' crises, and not for the final show.
 - **There's no debt.** What an empty cash box can't pay of wages or a deadlock is forgiven.
 - **A season is finished under the edition of the rules that it began with.** Every new season has
   the latest. In the first edition, a plan needs the purse only where its dilemma lists it.
@@ -204,6 +228,7 @@ are under way. Words can change freely. For anything else:
 3. Make "How to play" true of each edition. A screen reads its dilemmas from the season, and not
    from story/, so that it shows them as amended.
 4. Pin the edition in story/journal.tests: say in `line_in` how its plans differ from
-   story/golden/ledger.txt, and add two whole saves. Those tests also hold the troupe, and what four
-   seeds draw. If what they expect of an earlier edition has to change, the code is wrong.
+   story/golden/ledger.txt, and add two whole saves and a digest. Those tests also hold the troupe,
+   and what four seeds draw. If what they expect of an earlier edition has to change, the code is
+   wrong.
 5. Run `stet accept`, and commit what it writes.
