@@ -15,12 +15,22 @@ holder. Before you confirm an evening, a gift or a last word, a **preview** show
 it would change. An evening can go on a **rehearsal** of one plan, whose holders each spend a heart
 and promise it. A triumph in which every act carried its first plan earns an **encore**.
 
+**Undo** returns the season to just before your latest choice, and again for each press. It stops at
+a gift or a rehearsal, since those are for good.
+
 It's written in Stet, whose pages are experimental. It has been tried only in Chromium.
 
     stet run --watch    # serves it at http://127.0.0.1:8080, and needs Node 22.15 or later
     stet test           # runs the tests, some of them in Chromium. --scripts kills one, too
     stet prove          # proves the claims
     stet release        # writes the site to site/dist
+
+## Open questions
+
+- **Should Undo take back a gift?** Its ticket makes no exception, but the brief says that a gift can
+  never be taken back, and the ticket doesn't lift that. So it doesn't.
+- **Should Undo take back a rehearsal?** An act keeps its rehearsed plan for good, and a promise is
+  never lost. The ticket names neither rule, so it doesn't.
 
 ## The rules, and what's proved
 
@@ -180,9 +190,22 @@ The owner settled the first five.
 - Of two equally keen plans, the one that's listed first is heard first. Your advice counts toward
   keenness, and doesn't also break the tie.
 - Before the final show you leave one piece of advice, so that trust still counts when you're silent.
-- "Start over" forgets a whole season and begins another. There's no undo within one.
-- If another tab has changed the save since you last saw it, your move or your new season is
-  dropped, and the page shows that save. That includes a change while "Start over" is asking.
+- "Start over" forgets a whole season and begins another. Undo doesn't bring that season back.
+- If another tab has changed the save since you last saw it, your move, your undo or your new season
+  is dropped, and the page shows that save. That includes a change while "Start over" is asking.
+
+### Undo
+
+- A choice is an order, advice, a plea, leaving it to them, an answer to a request for your consent,
+  an evening or the last word. "Carry on" isn't one, and nor is going on to the next act, so the same
+  press passes over those.
+- All that came of the choice goes with it, and its screen comes back with nothing picked. Undo asks
+  nothing, costs nothing and has no redo. It works in every edition, and the season keeps its own.
+- A gift or a rehearsal can't be undone, and so nor can anything before it. Then, and before the
+  first choice, the button is disabled, and a line under it says why.
+- During the final show, or at the ending, Undo leaves the show and goes back to the last word. A
+  pause goes with the show that was undone.
+- An undo is saved at once, as a move is.
 
 ### The final show
 
