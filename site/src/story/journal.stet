@@ -53,6 +53,54 @@ pub fn Journal.record(edit self, seen: Journal, move: Move) {
   if @replay() is some(season) and season.allows(move) { @moves.push(move) }
 }
 
+// Why there's no choice to undo.
+pub type Obstacle = no_choice | gift | rehearsal
+
+fn Journal.latest_choice(self) -> Int? { @moves.find_last_where(move => move != :carry_on) }
+
+// Returns none if the latest choice can be undone. Gifts and rehearsals are for good.
+pub fn Journal.obstacle_to_undo(self) -> Obstacle? {
+  claim (result == :no_choice) == @moves.all(move => move == :carry_on)
+  claim every at, move in @moves {
+    if is_latest_choice(@moves, at) {
+      (result == :gift) == (move is :give(_, _))
+        and (result == :rehearsal) == (move is :spend(:rehearsal(_, _)))
+    }
+  }
+
+  at = @latest_choice() else return :no_choice
+  match @moves[at] {
+    :give(_, _) => :gift
+    :spend(:rehearsal(_, _)) => :rehearsal
+    else => none
+  }
+}
+
+spec fn is_latest_choice(moves: [Move], at: Int) -> Bool {
+  0 <= at < moves.size
+    and moves[at] != :carry_on
+    and every later in at + 1..moves.size { moves[later] == :carry_on }
+}
+
+// Goes back to just before the latest choice in `seen`, if that can be undone.
+pub fn Journal.undo(edit self, seen: Journal) {
+  claim succeeds == (old self == seen)
+  claim @edition == old @edition and @seed == old @seed
+  claim if succeeds and seen.obstacle_to_undo() is none {
+    is_latest_choice(seen.moves, @moves.size) and @moves == seen.moves[..@moves.size]
+  } else {
+    self == old self
+  }
+
+  // No gift is taken back, no act loses its rehearsed plan, and no promise is lost.
+  claim every at, move in old @moves {
+    if move is :give(_, _) | :spend(:rehearsal(_, _)) { @moves.get(at) == move }
+  }
+
+  if self != seen { fail Outdated {} }
+  if @obstacle_to_undo() is none and @latest_choice() is some(at) { @moves.truncate(at) }
+}
+
 // Forgets the season that was `seen`, and begins another.
 pub fn Journal.replace(edit self, seen: Journal, seed: Int) {
   claim succeeds == (old self == seen)

@@ -202,6 +202,68 @@ test "tabs that act at once never undo a move, or make one on a screen that has 
   }
 }
 
+test "at any point of a season, an undo gives the season as it stood before the latest choice" {
+  set_time_limit(120s)
+  (edition, seed) = (each(Edition.all), each(3, 5))
+  var journal = Journal { edition, seed }, season = Season(script_for(seed), edition)
+  var earlier: (Journal, Season)? = none
+  expect journal.obstacle_to_undo() == :no_choice
+  for move in play_through(seed, :careless, edition: edition).1 {
+    earlier = match move {
+      :carry_on => earlier
+      :give(_, _) | :spend(:rehearsal(_, _)) => none
+      else => some((journal, season))
+    }
+
+    journal.record(copy journal, move)
+    season.play(move)
+    var undone = copy journal
+    undone.undo(journal)
+    (expected_journal, expected_season) = earlier else (journal, season)
+    expect (journal.obstacle_to_undo() is none) == (earlier is not none)
+    expect undone == expected_journal and undone.replay() == expected_season
+    expect undone.replay()?.powers == season.powers
+  }
+}
+
+// Each tab also tries to undo, from what it saw when it last looked.
+type Errand = look | undo | press(u8)
+
+test "tabs that play and undo at once take back only a choice that they saw, and bring none back" (
+  steps: List<(Tab, Errand)>,
+) {
+  // This is the save before each choice that can still be undone.
+  var history = List<Journal>()
+  var saved = Journal { edition: :third, seed: 5 }
+  var seen = Tab.all.map(_ => copy saved)
+  for (tab, errand) in steps {
+    shown = copy seen[Int(tab)]
+    var expected = copy saved
+    match errand {
+      :look => {}
+      :undo => {
+        if shown == saved and history.pop() is some(earlier) { expected = earlier }
+        saved.undo(shown) catch Outdated {} {}
+      }
+      :press(pick) => {
+        moves = allowed_moves(shown.replay() else panic("the save can't be read"))
+        if moves.is_empty() { continue }
+        move = moves[pick % moves.size]
+        if shown == saved {
+          if move != :carry_on { history.push(saved) }
+          if move is :give(_, _) | :spend(:rehearsal(_, _)) { history.clear() }
+          expected.moves.push(move)
+        }
+
+        saved.record(shown, move) catch Outdated {} {}
+      }
+    }
+
+    expect saved == expected
+    seen[Int(tab)] = copy saved
+  }
+}
+
 // Stands for every move, verdict, gauge and feeling in twenty seasons of each kind of player.
 fn digest_of_seasons(edition: Edition) -> Text {
   var record = ""
