@@ -45,9 +45,12 @@ button:not(.primary, .danger, .ghost, [role="tab"]):hover { border-color: var(--
 
 .masthead h1 { color: var(--gold); font-size: 1.3rem; }
 
-.tools { display: flex; }
+.tools { display: grid; grid-template-columns: repeat(3, auto); }
 .tools button { color: var(--paper); }
-.tools button:hover { background: #ffffff22; }
+.tools button:enabled:hover { background: #ffffff22; }
+
+/* This line keeps its room while it's empty, so that no button moves between two presses of Undo. */
+.tools p { grid-column: 1 / -1; width: 0; min-width: 100%; min-height: 1lh; padding-inline: 0.75rem; font-size: 0.78rem; line-height: 1.3; }
 
 .spread {
   display: grid;
@@ -126,6 +129,7 @@ button:not(.primary, .danger, .ghost, [role="tab"]):hover { border-color: var(--
 .page .picker button[aria-pressed="true"] { border-color: var(--red); background: #ffe9b0; box-shadow: 0 0 0 2px var(--red); color: var(--ink); }
 
 @media (max-width: 560px) {
+  .tools button, .tools p { padding-inline: 0.4rem; }
   .picker { grid-template-columns: repeat(2, 1fr); }
   .picker.people { grid-template-columns: repeat(3, 1fr); }
   .notes [role="tablist"] { justify-content: space-between; gap: 0.3rem; }

@@ -9,9 +9,10 @@ import ./screens/route { Route }
 import ./screens/stage { Stage }
 import ./screens/story { Story }
 import ./screens/title { Title }
+import ./story/journal { Obstacle }
 
-// Nothing writes to the save, except to add a move or to begin a season.
-claim never uses Storage.set except [game.play, game.replace]
+// Nothing writes to the save, except to add a move, to undo a choice or to begin a season.
+claim never uses Storage.set except [game.play, game.undo, game.replace]
 
 // A season that's under way is never forgotten unless the player has said yes.
 claim before game.replace(seen) { not seen.is_under_way() or dialog.confirm returned true }
@@ -24,6 +25,12 @@ view Page() {
   </div>
 }
 
+table explain(obstacle: Obstacle) -> Str {
+  :no_choice => "There's no choice to undo yet."
+  :gift      => "A gift can never be taken back."
+  :rehearsal => "A rehearsal is for good, and can't be undone."
+}
+
 view Tour() {
   var shows_help = false
 
@@ -31,12 +38,23 @@ view Tour() {
     <h1>"The Ringmaster Steps Down"</h1>
     <Route town={game.season.town()}/>
     <div class="tools">
+      <button
+        class="ghost"
+        disabled={game.obstacle_to_undo is not none}
+        aria-describedby="why-no-undo"
+        on.click={game.undo()}
+      >
+        <Icon name={icons.undo_2}/>"Undo"
+      </button>
       <button class="ghost" on.click={@shows_help = true}>
         <Icon name={icons.book_open}/>"How to play"
       </button>
       <button class="ghost" on.click={game.start_over()}>
         <Icon name={icons.rotate_ccw}/>"Start over"
       </button>
+      <p id="why-no-undo">
+        if game.obstacle_to_undo is some(obstacle) { {explain(obstacle)} }
+      </p>
     </div>
   </header>
   if @shows_help {

@@ -1,5 +1,5 @@
 // The season that's being played, which is saved in the browser after every move. Other files can
-// read it, and can change it only by making a move or beginning again.
+// read it, and can change it only by making a move, undoing a choice or beginning again.
 import storage
 import widgets/dialog
 import ./rules/cast { Aim, Power }
@@ -39,6 +39,7 @@ pub live has_begun = @found is not none
 pub live is_unreadable = if @has_moved { @saved.is_unreadable } else { @old_save.is_unreadable }
 pub live seed = @journal.seed
 pub live season = @journal.replay() else panic("only allowed moves are recorded")
+pub live obstacle_to_undo = @journal.obstacle_to_undo()
 
 // A last word counts in the programme as soon as it's picked.
 pub live programme =
@@ -78,6 +79,12 @@ fn replace(seen: Journal) {
 pub fn play(move: Move) {
   seen = copy @journal
   save(newest => newest.record(seen, move))
+  turn_page()
+}
+
+pub fn undo() {
+  seen = copy @journal
+  save(newest => newest.undo(seen))
   turn_page()
 }
 

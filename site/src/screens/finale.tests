@@ -61,7 +61,8 @@ test "the show waits while you read How to play" {
 test "an act gets its thirty seconds in view, whatever is opened over it and whenever" {
   moves = play_through(3, :careless).1
   tab = open_saved(3, moves[..moves.size - 4])
-  (tools, watched) = (tab.texts(css(".masthead button")), each(0s, 12s, 28s))
+  tools = tab.texts(css(".masthead button")).filter(tool => tool != "Undo")  // It opens nothing.
+  watched = each(0s, 12s, 28s)
   wait(watched)
   for tool in tools {
     tab.click(tool)

@@ -1,0 +1,147 @@
+// The Undo button. The numbered cases are its ticket's.
+import test_tabs { BrowserTab, css, open_tab }
+import ./driving {
+  give, open_old_save, reach_first_evening, reach_first_handover, reach_first_town, save_of,
+  saved_journal, usual_seed,
+}
+import ./rules/cast { Performer }
+import ./story/journal { Journal }
+
+with test_tabs
+
+fn gauges(tab: BrowserTab) -> Text { tab.texts(css(".level")).join(" ") }
+
+fn shows_cards(tab: BrowserTab, title: Str) -> Bool {
+  tab.texts(css("h2")) == [title] and tab.count(css(".plan")) == 3
+}
+
+fn has_trust(tab: BrowserTab, who: Performer, trust: Int) -> Bool {
+  tab.attribute(css("[data-who={who.name}] .trust"), "aria-label") == "Trust {trust} of 5"
+}
+
+fn hearts(tab: BrowserTab, who: Performer) -> Int { tab.count(css("[data-who={who.name}] .heart")) }
+
+// What the page says beside the button, which is disabled just when it says something.
+fn why_not(tab: BrowserTab) -> Text {
+  words = tab.texts(css(".tools p")).join("")
+  expect tab.is_disabled("Undo") == (words != "")
+  words
+}
+
+const riggers = "The riggers want a word"
+const again = "They want to see it again"
+const bridge = "The bridge is out"
+
+test "case 1: the first order is undone, and another is given" {
+  tab = reach_first_town()
+  expect why_not(tab) == "There's no choice to undo yet."
+  tab.click("Order: Give them a share of the takings")
+  expect gauges(tab) == "6 6 10" and why_not(tab) == ""
+  tab.click("Undo")
+  for _ in 0..2 {
+    expect shows_cards(tab, riggers) and gauges(tab) == "8 6 7"
+    expect Performer.all.all(who => has_trust(tab, who, 1))
+    expect why_not(tab) == "There's no choice to undo yet."
+    tab.click("Logbook")
+    expect tab.texts(css(".logbook")) == ["Nothing has been decided yet."]
+    tab.reload()
+  }
+
+  tab.click("Order: Read them their contracts")
+  expect gauges(tab) == "10 6 5"
+}
+
+test "case 2: a press passes over Carry on and the night's accounts" {
+  tab = reach_first_evening()
+  expect gauges(tab) == "4 9 10"
+  tab.click("Undo")
+  expect shows_cards(tab, again) and gauges(tab) == "6 6 10"
+  tab.click("Undo")
+  expect shows_cards(tab, riggers) and gauges(tab) == "8 6 7"
+}
+
+test "case 3: an evening is undone, and no guest is picked" {
+  tab = reach_first_handover()
+  expect has_trust(tab, :bruno, 1) and hearts(tab, :bruno) == 1
+  tab.click("Undo")
+  expect tab.texts(css("h2")) == ["After the show"] and tab.is_disabled("Choose one or two guests")
+  expect has_trust(tab, :bruno, 0) and hearts(tab, :bruno) == 0 and gauges(tab) == "4 9 10"
+}
+
+test "cases 4 and 5: a plea, a refusal and a consent are each undone" {
+  tab = reach_first_handover()
+  give(tab, :route, :bruno)
+  for target in ["Advise: Move on, and leave them the field", "Carry on"] { tab.click(target) }
+  tab.click("Plead: Let the elephant ferry the whole town over")
+  expect gauges(tab) == "3 12 11" and has_trust(tab, :bruno, 2) and hearts(tab, :bruno) == 0
+  tab.click("Undo")
+  expect shows_cards(tab, bridge)
+  expect gauges(tab) == "4 9 10" and has_trust(tab, :bruno, 3) and hearts(tab, :bruno) == 1
+
+  tab.click("Leave it to them")
+  question = tab.screen()
+  expect tab.has_text(css("[data-stamp=waiting] h3"), "old road")
+  tab.click("Refuse")
+  expect gauges(tab) == "2 8 9" and has_trust(tab, :bruno, 2)
+  tab.click("Undo")
+  expect tab.screen() == question
+  tab.click("Consent")
+  expect gauges(tab) == "3 9 10" and has_trust(tab, :bruno, 4)
+  tab.click("Undo")
+  expect tab.screen() == question
+  tab.click("Undo")
+  expect shows_cards(tab, bridge)
+}
+
+test "case 6: a tab that has missed a move undoes nothing, and catches up" {
+  tab = reach_first_evening()
+  newest = save_of(usual_seed, saved_journal(tab).moves + [:spend(:visit(:bruno))])
+  tab.store(:unsent, "season", newest, is_heard: false)
+  tab.click("Undo")
+  expect tab.stored(:unsent, "season") == newest
+  expect tab.texts(css("h2")) == ["An evening with Bruno", "Let one go"]
+}
+
+test "case 7: an undo takes an old save over, in its own edition" {
+  tab = open_old_save(`{"seed":359800,"moves":[{"order":"first"},"carry_on",{"order":"first"}]}`)
+  expect gauges(tab) == "6 9 10"
+  tab.click("Undo")
+  tab.reload()
+  expect shows_cards(tab, again) and gauges(tab) == "6 6 10"
+  expect saved_journal(tab)
+    == Journal { edition: :first, seed: 359_800, moves: [:order(:first), :carry_on] }
+  expect tab.stored(:local, "season") is none
+}
+
+test "Undo stops at a gift, however it's come back to" {
+  tab = reach_first_handover()
+  give(tab, :purse, :odile)
+  given = tab.screen()
+  expect why_not(tab) == "A gift can never be taken back."
+  for target in ["Order: Move on, and leave them the field", "Carry on", "Undo"] {
+    tab.click(target)
+  }
+
+  expect tab.screen() == given and why_not(tab) == "A gift can never be taken back."
+  expect why_not(open_tab("/")) == "A gift can never be taken back."
+}
+
+test "Undo stops at a rehearsal" {
+  tab = reach_first_handover()
+  give(tab, :route, :bruno)
+  for target in [
+    "Advise: Move on, and leave them the field",
+    "Carry on",
+    "Leave it to them",
+    "Consent",
+    "Carry on",
+    "Rehearsal",
+    css("[data-act=four] .picker button:first-child"),
+  ] {
+    tab.click(target)
+  }
+
+  expect why_not(tab) == ""
+  tab.click("Rehearse act four")
+  expect why_not(tab) == "A rehearsal is for good, and can't be undone."
+}
