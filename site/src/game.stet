@@ -1,5 +1,6 @@
 // The season that's being played, which is saved in the browser after every move. Other files can
 // read it, and can change it only by making a move, undoing a choice or beginning again.
+import json
 import storage
 import widgets/dialog
 import ./rules/cast { Aim, Power }
@@ -14,7 +15,9 @@ pub type Spotlight = off | on_plan(Plan) | on_power(Power) | on_last_word(Aim)
 pub var spotlight = Spotlight.off
 
 const save_key = "season"
-const no_save = Journal { seed: 0 }
+
+// No season draws this seed, so one whose every choice has been undone isn't taken for no save.
+const no_save = Journal { seed: -1 }
 
 // This area outlasts a killed browser.
 live saved = storage.slot(
@@ -45,8 +48,9 @@ pub live obstacle_to_undo = @journal.obstacle_to_undo()
 pub live programme =
   programme_of(@season, if @spotlight is :on_last_word(aim) { some(aim) } else { none })
 
-// This is different after every move, so that a screen can start afresh.
-pub live turn = "{@seed} {@journal.moves.size}"
+// This is different after every change, so that a screen can start afresh. A count of the moves
+// wouldn't do, since another tab may undo a choice and make a different one.
+pub live turn = json.encode(@journal)
 
 // Begins the first season, or the one after a season that's over.
 pub fn begin() {

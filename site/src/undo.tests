@@ -1,11 +1,13 @@
 // The Undo button. The numbered cases are its ticket's.
-import test_tabs { BrowserTab, css, open_tab }
+import test_tabs { BrowserTab, css, open_tab, wait }
 import ./driving {
-  give, open_old_save, reach_first_evening, reach_first_handover, reach_first_town, save_of,
-  saved_journal, usual_seed,
+  give, old_save_of, open_old_save, open_saved, reach_first_evening, reach_first_handover,
+  reach_first_town, save_of, saved_journal, usual_seed,
 }
 import ./rules/cast { Performer }
+import ./rules/season { Move }
 import ./story/journal { Journal }
+import ./story/players { play_through }
 
 with test_tabs
 
@@ -144,4 +146,84 @@ test "Undo stops at a rehearsal" {
   expect why_not(tab) == ""
   tab.click("Rehearse act four")
   expect why_not(tab) == "A rehearsal is for good, and can't be undone."
+}
+
+test "a second tab follows an undo, and neither brings the choice back" {
+  first = reach_first_evening()
+  second = open_tab("/")
+  first.click("Undo")
+  wait(1s)
+  expect shows_cards(second, again)
+  second.click("Undo")
+  wait(1s)
+  first.reload()
+  expect shows_cards(first, riggers) and saved_journal(first).moves.is_empty()
+}
+
+test "a tab that has missed an undo neither plays on from the choice, nor undoes another" {
+  tab = reach_first_evening()
+  undone = save_of(usual_seed, [:order(:first), :carry_on])
+  tab.store(:unsent, "season", undone, is_heard: false)
+  for target in each(["Undo"], ["Kit", "Spend the evening with Kit"]) { tab.click(target) }
+  expect tab.stored(:unsent, "season") == undone and shows_cards(tab, again)
+}
+
+test "a tab that has missed a gift doesn't take it back" {
+  tab = reach_first_handover()
+  newest = save_of(usual_seed, saved_journal(tab).moves + [:give(:tent, :kit)])
+  tab.store(:unsent, "season", newest, is_heard: false)
+  tab.click("Undo")
+  expect tab.stored(:unsent, "season") == newest
+  expect why_not(tab) == "A gift can never be taken back."
+}
+
+test "a screen starts afresh when another tab has undone a choice and made a different one" {
+  tab = reach_first_evening()
+  tab.click("Kit")
+  is_heard = each(true, false)
+  other_way = save_of(usual_seed, [:order(:first), :carry_on, :keep_quiet, :carry_on])
+  tab.store(:unsent, "season", other_way, is_heard: is_heard)
+  if is_heard { wait(1s) } else { tab.click("Undo") }
+  expect tab.stored(:unsent, "season") == other_way
+  expect tab.is_visible("Choose one or two guests")
+}
+
+test "the show plays on in a tab that has missed a change of last word" {
+  moves = play_through(3, :careless).1
+  before = moves[..moves.size - 5]
+  tab = open_saved(3, before + [:part_with(:daring)])
+  tab.store(:unsent, "season", save_of(3, before + [:part_with(:thrift)]), is_heard: false)
+  wait(62s)
+  expect saved_journal(tab).moves == before + [:part_with(:thrift), :carry_on]
+}
+
+test "an old save's only choice stays undone, whatever its seed" {
+  seed = each(0, 1)
+  tab = open_old_save(old_save_of(seed, [:keep_quiet]))
+  tab.click("Undo")
+  expect why_not(tab) == "There's no choice to undo yet."
+  tab.reload()
+  expect why_not(tab) == "There's no choice to undo yet."
+  expect saved_journal(tab) == Journal { edition: :first, seed }
+}
+
+test "a copy in the old place doesn't bring back a choice that was undone" {
+  old_save = old_save_of(each(0, 1), [:keep_quiet])
+  tab = open_old_save(old_save)
+  tab.click("Undo")
+  tab.store(:local, "season", old_save)
+  tab.reload()
+  tab.click(css(".plan:first-of-type button"))
+  expect saved_journal(tab).moves == [Move.order(:first)]
+}
+
+test "an undo works when the browser won't save, and is saved with the next move once it can be" {
+  seed = each(0, 1)
+  tab = open_old_save(old_save_of(seed, [:keep_quiet]))
+  tab.set_storage_full(true)
+  tab.click("Undo")
+  expect why_not(tab) == "There's no choice to undo yet." and tab.count(css("[role=alert]")) == 1
+  tab.set_storage_full(false)
+  tab.click(css(".plan:first-of-type button"))
+  expect saved_journal(tab) == Journal { edition: :first, seed, moves: [:order(:first)] }
 }
