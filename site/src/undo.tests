@@ -1,13 +1,15 @@
 // The Undo button. The numbered cases are its ticket's.
 import test_tabs { BrowserTab, css, open_tab, wait }
 import ./driving {
-  give, old_save_of, open_old_save, open_saved, reach_first_evening, reach_first_handover,
-  reach_first_town, save_of, saved_journal, usual_seed,
+  click_through, give, old_save_of, open_old_save, open_saved, reach_first_evening,
+  reach_first_handover, reach_first_town, save_of, saved_journal, take_seat, usual_seed,
 }
 import ./rules/cast { Performer }
-import ./rules/season { Move }
+import ./rules/edition { Edition }
+import ./rules/season { Move, Season }
 import ./story/journal { Journal }
 import ./story/players { play_through }
+import ./story/script { script_for }
 
 with test_tabs
 
@@ -226,4 +228,46 @@ test "an undo works when the browser won't save, and is saved with the next move
   tab.set_storage_full(false)
   tab.click(css(".plan:first-of-type button"))
   expect saved_journal(tab) == Journal { edition: :first, seed, moves: [:order(:first)] }
+}
+
+test "from any act or the ending, Undo goes back to the last word, and the show plays as it did" {
+  moves = play_through(3, :careless).1
+  (applauded, is_paused) = (each(0, 2, 4), each(false, true))
+  tab = open_saved(3, moves[..moves.size - 5])
+  last_word = tab.screen()
+  take_seat(tab)
+  first_act = tab.screen()
+  if is_paused { tab.click("Pause") }
+  for _ in 0..applauded { tab.click("Applaud") }
+  tab.click("Undo")
+  wait(1m)
+  expect tab.screen() == last_word and why_not(tab) == "A gift can never be taken back."
+  take_seat(tab)
+  expect tab.screen() == first_act
+  wait(31s)
+  expect tab.texts(css("h2")) == ["Act two: The grand entry"]
+}
+
+test "through a whole season of each edition, a choice can be undone, and made again to the same end" {
+  set_time_limit(120s)
+  edition = each(Edition.all)
+  tab = open_saved(5, [], edition: edition)
+  var season = Season(script_for(5), edition)
+  for move in play_through(5, :careless, edition: edition).1 {
+    before = (tab.screen(), saved_journal(tab))
+    click_through(tab, season, move)
+    match move {
+      :carry_on => {}
+      :give(_, _) | :spend(:rehearsal(_, _)) => expect tab.is_disabled("Undo")
+      else => {
+        after = (tab.screen(), saved_journal(tab))
+        tab.click("Undo")
+        expect (tab.screen(), saved_journal(tab)) == before
+        click_through(tab, season, move)
+        expect (tab.screen(), saved_journal(tab)) == after
+      }
+    }
+
+    season.play(move)
+  }
 }

@@ -16,8 +16,9 @@ const seconds_per_act = 30
 // This outlasts each act's screen, so that a paused show stays paused.
 var is_paused = false
 
-task end_the_pause_with_its_season {
-  restart on game.seed
+// Undo goes back to the last word, and the show that follows is a new one.
+task end_the_pause_with_its_show {
+  restart on game.seed, game.season.phase == :farewell
 
   @is_paused = false
 }
