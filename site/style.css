@@ -47,7 +47,8 @@ button:not(.primary, .danger, .ghost, [role="tab"]):hover { border-color: var(--
 
 .tools { display: grid; grid-template-columns: repeat(3, auto); }
 .tools button { color: var(--paper); }
-.tools button:enabled:hover { background: #ffffff22; }
+.tools button:hover { background: #ffffff22; }
+.tools button:disabled { background: none; }
 
 /* This line keeps its room while it's empty, so that no button moves between two presses of Undo. */
 .tools p { grid-column: 1 / -1; width: 0; min-width: 100%; min-height: 1lh; padding-inline: 0.75rem; font-size: 0.78rem; line-height: 1.3; }
@@ -130,6 +131,7 @@ button:not(.primary, .danger, .ghost, [role="tab"]):hover { border-color: var(--
 
 @media (max-width: 560px) {
   .tools button, .tools p { padding-inline: 0.4rem; }
+  .tools button { font-size: 0.875rem; }
   .picker { grid-template-columns: repeat(2, 1fr); }
   .picker.people { grid-template-columns: repeat(3, 1fr); }
   .notes [role="tablist"] { justify-content: space-between; gap: 0.3rem; }

@@ -1,5 +1,5 @@
 // The Undo button. The numbered cases are its ticket's.
-import test_tabs { BrowserTab, css, open_tab, wait }
+import test_tabs { BrowserTab, css, open_blank_tab, open_tab, wait }
 import ./driving {
   click_through, give, old_save_of, open_old_save, open_saved, reach_first_evening,
   reach_first_handover, reach_first_town, save_of, saved_journal, take_seat, usual_seed,
@@ -270,4 +270,49 @@ test "through a whole season of each edition, a choice can be undone, and made a
 
     season.play(move)
   }
+}
+
+test "How to play explains Undo, and where it stops in the season's edition" {
+  (edition, limit) = each(
+    (Edition.first, "A gift is"),
+    (Edition.second, "A gift is"),
+    (Edition.third, "A gift or a rehearsal is"),
+  )
+  tab = open_saved(usual_seed, [], edition: edition)
+  tab.click("How to play")
+  expect tab.has_text(css(".help"), "Undo goes back to just before your latest choice")
+  expect tab.is_visible("{limit} for good, so Undo can't go back past one.")
+}
+
+test "the top of the page fits a small phone, and Undo stays put beside How to play" {
+  set_time_limit(120s)
+  moves = saved_journal(reach_first_handover()).moves + [
+    :give(:route, :bruno), :advise(:third), :carry_on, :keep_quiet, :consent, :carry_on,
+    :spend(:rehearsal(:four, :first)),
+  ]
+  tab = open_blank_tab()
+  if each(true, false) { tab.add_touch_screen() }
+  tab.resize(320, 640)
+  tab.visit("/")
+  undo = tab.bounding_box("Undo")
+  var reasons = Set<Text>()
+  for made in [0, 1, 6, moves.size] {
+    tab.store(:unsent, "season", save_of(usual_seed, moves[..made]))
+    wait(1s)
+    reasons.add(why_not(tab))
+    expect tab.bounding_box("Undo") == undo and tab.bounding_box("How to play").y == undo.y
+    expect tab.bounding_boxes(css(".masthead > *, .tools > *"))
+      .all(box => box.x >= 0 and box.x + box.width <= 320)
+    expect not tab.overflows_horizontally(css("html"))
+    expect not tab.overflows_horizontally(css(".masthead"))
+  }
+
+  expect reasons.size == 4
+}
+
+test "on a phone, two quick presses go back two choices" {
+  tab = reach_first_evening()
+  tab.resize(320, 640)
+  tab.double_click("Undo")
+  expect shows_cards(tab, riggers)
 }

@@ -68,6 +68,7 @@ pub view Help(edition: Edition, on.close) {
     </p>
     <p>"There's no debt: what an empty cash box can't pay of wages or a deadlock is forgiven."</p>
     <FinalShow edition={edition}/>
+    <Undoing edition={edition}/>
     <h3>"The powers"</h3>
     <ul class="scopes">
       for power in Power.all {
@@ -109,4 +110,19 @@ view FinalShow(edition: Edition) {
       "."
     </p>
   }
+}
+
+view Undoing(edition: Edition) {
+  <h3>"A slip of the thumb"</h3>
+  <p>
+    <b>"Undo"</b>
+    " goes back to just before your latest choice, and all that came of it goes too. Press it again to go back one more. It costs nothing, and there's no redo. An answer to a request for your consent is a choice, and so is your last word, but “Carry on” and “Applaud” aren't."
+  </p>
+  <p>
+    if edition.has_rehearsals() {
+      "A gift or a rehearsal is for good, so Undo can't go back past one."
+    } else {
+      "A gift is for good, so Undo can't go back past one."
+    }
+  </p>
 }
