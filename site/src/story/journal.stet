@@ -101,6 +101,21 @@ pub fn Journal.undo(edit self, seen: Journal) {
   if @obstacle_to_undo() is none and @latest_choice() is some(at) { @moves.truncate(at) }
 }
 
+// A season is replayed from its journal alone, so an undo leaves nothing of the choice behind.
+pub proof fn undo_restores(before: Journal, choice: Move, after: Journal) {
+  require choice is not :carry_on | :give(_, _) | :spend(:rehearsal(_, _))
+  require after.edition == before.edition and after.seed == before.seed
+  require after.moves.starts_with(before.moves + [choice])
+  require every later in before.moves.size + 1..after.moves.size { after.moves[later] == :carry_on }
+  claim undone(after) == before
+}
+
+spec fn undone(journal: Journal) -> Journal? {
+  var changed = copy journal
+  changed.undo(journal) catch _ { return none }
+  changed
+}
+
 // Forgets the season that was `seen`, and begins another.
 pub fn Journal.replace(edit self, seen: Journal, seed: Int) {
   claim succeeds == (old self == seen)
