@@ -146,6 +146,7 @@ def main():
     for old_save, labels, words in [
         (OLD_SAVE, ["Purse", "Odile", "Give the purse to Odile"], "Odile has the purse"),
         (OLD_SAVE, ["Start over", "Abandon it", "Do nothing"], "Nothing is agreed"),
+        (OLD_SAVE, ["Undo", "Undo"], "Yours to order"),
         (None, ["Begin the last tour", "Do nothing"], "Nothing is agreed"),
     ]:
         outlasts_a_kill(f"http://127.0.0.1:{server.server_port}/", old_save, labels, words)
