@@ -30,11 +30,12 @@ It's written in Stet, whose pages are experimental. It has been tried only in Ch
 - **Should Undo take back a gift?** Its ticket makes no exception, but the brief says that a gift can
   never be taken back, and the ticket doesn't lift that. So it doesn't.
 - **Should Undo take back a rehearsal?** An act keeps its rehearsed plan for good, and a promise is
-  never lost. The ticket names neither rule, so it doesn't.
+  never lost. The ticket names neither rule, so it doesn't. `Journal.obstacle_to_undo` decides both.
 
 ## The rules, and what's proved
 
 These are proved for any dilemmas and any moves. Up to "Saving", they're about site/src/rules.
+An undo isn't a move. It shortens the save, and the season is replayed from what's left.
 
 **Powers**
 - **Every power has exactly one holder,** and you start with all eight.
@@ -106,6 +107,10 @@ These are proved for any dilemmas and any moves. Up to "Saving", they're about s
 **Saving**
 - **A move is added to a save just when it's allowed and the save is as you saw it,** and this
   changes no earlier move. A new season replaces a save just when that's as you saw it.
+- **An undo gives back just the save that there was before the latest choice,** with its edition and
+  its seed. It does so just when the save is as you saw it, and has a latest choice that isn't a gift
+  or a rehearsal. Otherwise it changes nothing.
+- **An undo never takes a gift or a rehearsal out of a save.**
 - **A save that loads has just the gifts that were made in it,** each with its own heir.
 - **A save keeps its edition, and is loaded under it.** A new season has the latest.
 - **The old place is cleared only once the new one holds a save.** That this save has all the old
@@ -114,8 +119,8 @@ These are proved for any dilemmas and any moves. Up to "Saving", they're about s
   count as under way, and that the dialog is the one for "Start over", are only tested.
 
 Those are proved of story/journal.stet and game.stet. The compiler also checks that the page writes
-to storage only by way of `game.play` and `game.replace`. That those two go through the proved
-functions, with the save that was on the screen, is only tested.
+to storage only by way of `game.play`, `game.undo` and `game.replace`. That those three go through
+the proved functions, with the save that was on the screen, is only tested.
 
 ### Where the proofs stop
 
@@ -146,14 +151,18 @@ functions, with the save that was on the screen, is only tested.
   the choice that's picked, which is read back through two whole seasons at a phone's width.
 - The reasons why a plan can't be rehearsed, and the town that the logbook gives for a promise.
 - A save in the old place is taken over whole, and a copy there doesn't come back over a later save.
-- A move outlasts a killed browser. test/killed_browser.py kills Chromium three seconds after one,
-  and starts it again. A power cut is untried, and so is a move in the moment before the save comes
-  back (see "Saves").
-- A reload or a second tab doesn't undo a move, even if that tab has missed some. The exception is a
-  browser that won't save. The page says so and you can play on, but a reload or another tab starts
-  from the last move that it did save. If that tab then saves a move, the first one's stay unsaved.
+- A move or an undo outlasts a killed browser. test/killed_browser.py kills Chromium three seconds
+  after one, and starts it again. A power cut is untried, and so is a press in the moment before the
+  save comes back (see "Saves").
+- A reload or a second tab doesn't lose a move, or bring back a choice that was undone, even if that
+  tab has missed some. The exception is a browser that won't save. The page says so and you can play
+  on and undo, but a reload or another tab starts from the last thing that it did save. If that tab
+  then saves a move, the first one's stay unsaved.
+- After an undo, the page is as it was before the choice, with nothing picked, and the same choice
+  has the same result. That's read back through a whole season of each edition. The button is
+  disabled just when the page says why, and the top of the page fits 320 pixels.
 - Each act of the final show lasts thirty seconds, not counting time when it's paused, in a hidden
-  tab or behind a dialog. A pause lasts until "Play", a reload or the next season.
+  tab or behind a dialog. A pause lasts until "Play", a reload, an undo or the next season.
 - What the page shows: the menus, forecasts, votes and their powers, gauges, balloons, notes and
   "How to play". Whole seasons are played by clicking, some of them at a phone's width, and each
   button saves the move that it names.
@@ -170,7 +179,7 @@ functions, with the save that was on the screen, is only tested.
 
 The page uses Stet's look, icons, dialogs, tabs and tooltips. It leaves extra/data_table, since the
 logbook is a list of sentences, and the troupe and the programme are cards with nothing to sort or
-filter.
+filter. The reason why Undo is disabled is a plain line and not a tooltip, so that a phone shows it.
 
 ## Choices that the brief left open
 
@@ -229,8 +238,8 @@ storage, which outlasts a crash. After one, the page may show an earlier screen 
 the latest save comes back.
 
 The page used to save under the same key in `:local`. That old place counts only while the new one
-is empty. The player's next move, or their next season, is saved in the new place, and each save
-that succeeds clears the old one. So a tab that still runs the old page goes back to its first
+is empty. The player's next move, undo or season is saved in the new place, and each save that
+succeeds clears the old one. So a tab that still runs the old page goes back to its first
 screen, and a season that's begun there isn't taken over.
 
 If a save is damaged, or names an edition that the page doesn't know, the page opens at its first
