@@ -34,8 +34,9 @@ It's written in Stet, whose pages are experimental. It has been tried only in Ch
 
 ## The rules, and what's proved
 
-These are proved for any dilemmas and any moves. Up to "Saving", they're about site/src/rules.
-An undo isn't a move. It shortens the save, and the season is replayed from what's left.
+These are proved for any dilemmas and any moves, within the limits in "Where the proofs stop". A
+move is any step forward in a season, and a save is the list of moves so far. An undo isn't a move:
+it shortens that list. A plan's holders are the performers who hold the powers that it needs.
 
 **Powers**
 - **Every power has exactly one holder,** and you start with all eight.
@@ -47,8 +48,8 @@ An undo isn't a move. It shortens the save, and the season is replayed from what
   a heart for you. Each of those also needs the cash for the plan, and nothing else.
 
 **Meetings**
-- **A meeting hears just what you said.** An order, advice, a plea or silence is held as that, about
-  the dilemma at hand, among the real holders, and with the real gauges.
+- **A meeting hears just what you said,** whether that's an order, advice, a plea or nothing. It's
+  about the dilemma at hand, and uses the season's holders, feelings and gauges as they stand.
 - **No plan is carried out without the consent of every power that it needs.** A performer consents
   when their opinion adds up to more than zero. You consent only by backing that plan, or by saying
   yes when you're asked.
@@ -58,9 +59,9 @@ An undo isn't a move. It shortens the save, and the season is replayed from what
 - **After the first edition, no plan takes cash without the consent of the purse's holder.** Each
   plan that costs cash needs the purse, which comes last if it wasn't listed. Nothing else about a
   dilemma differs from how it's written, and in the first edition nothing does.
-- **Your order or plea, or an act's rehearsed plan, is heard first, and then the keenest leader's.**
-  Of two that are equally keen, the one that's listed first goes first. When your advice goes
-  unheard, the meeting reports that, and rightly says whether it lost to a keener plan or on a tie.
+- **Your order or plea is heard first,** and so is an act's rehearsed plan, if it can be paid for.
+  The rest go by how keen each plan's leader is, and a tie goes to the one that's listed first. When
+  your advice goes unheard, the meeting rightly says whether it lost to a keener plan or on a tie.
 - **A meeting stops at the first plan that nobody says no to,** and is deadlocked only if there's
   none. Its agenda has every plan that can be paid for, apart from your own that you didn't back.
   A deadlock is what comes of doing nothing, so it needs no power.
@@ -86,12 +87,13 @@ An undo isn't a move. It shortens the save, and the season is replayed from what
 - **A promise is never consent.** A plan isn't carried over a holder whose sum is still zero or less.
 - **You can spend an evening rehearsing a plan just when someone would promise it,** and its act has
   no other rehearsed plan. An act keeps that plan for good. The first two editions have no rehearsals.
-- **A forecast in the programme is how that holder would vote if the act were played now,** with the
-  last word that you've picked or said, or else with whichever you might. Each performer who holds
-  one of a plan's powers has one until the act is played, and none waits on a word that's been picked.
+- **A forecast in the programme is how that holder would vote if the act were played now.** Each of
+  a plan's holders has one until the act is played. It's right for any last word, and once you've
+  picked yours, it's a plain yes or no for that one. The vote itself can differ, since feelings can
+  change before the act, even during the show.
 - **A preview uses the feelings that its evening or gift would leave.** It has just the programme's
-  forecasts that would change, and the heir's on each plan that needs the gift, in the show and in
-  the next crisis.
+  forecasts that would change. A gift's also has the heir's forecast on each plan that needs that
+  power, in the show and in the next crisis.
 - **An encore is just a triumph in which all four acts carried their first plans,** and never comes
   in the first two editions.
 
@@ -105,30 +107,33 @@ An undo isn't a move. It shortens the save, and the season is replayed from what
   skips a part of a town, and no run of moves goes on for ever.
 
 **Saving**
-- **A move is added to a save just when it's allowed and the save is as you saw it,** and this
-  changes no earlier move. A new season replaces a save just when that's as you saw it.
+- **A move, an undo or a new season changes the save only if it's still as you saw it.** It won't be
+  if another tab has changed it.
+- **If it is, an allowed move is added to its end,** and any other move changes nothing. A new season
+  replaces it.
 - **An undo gives back just the save that there was before the latest choice,** with its edition and
-  its seed. It does so just when the save is as you saw it, and has a latest choice that isn't a gift
-  or a rehearsal. Otherwise it changes nothing.
+  its seed. It changes nothing if there's no choice yet, or the latest is a gift or a rehearsal.
 - **An undo never takes a gift or a rehearsal out of a save.**
 - **A save that loads has just the gifts that were made in it,** each with its own heir.
-- **A save keeps its edition, and is loaded under it.** A new season has the latest.
-- **The old place is cleared only once the new one holds a save.** That this save has all the old
-  one's moves is only tested.
+- **A save keeps its edition, and is replayed under it.** A new season has the latest.
+- **A save from an older version of the page is cleared only once something is saved in the new
+  place** (see "Saves"). That this has all the old one's moves is only tested.
 - **A season that's under way is forgotten only after you've said yes in a dialog.** Which seasons
-  count as under way, and that the dialog is the one for "Start over", are only tested.
-
-Those are proved of story/journal.stet and game.stet. The compiler also checks that the page writes
-to storage only by way of `game.play`, `game.undo` and `game.replace`. That those three go through
-the proved functions, with the save that was on the screen, is only tested.
+  count as under way, and that the dialog is the one for "Start over", are only tested. A season
+  that has reached its ending is forgotten without asking.
+- **The page writes to storage only for a move, an undo or a new season.** That it then follows the
+  rules above, with the save that was on the screen, is only tested.
 
 ### Where the proofs stop
 
-- They're about a `Season`, its moves and its save, and none is about what a view draws. The
-  page's buttons, its words, and all but the gifts and the edition in the replay of a save are only
-  tested.
-- They suppose that memory doesn't run out. Those about anything but a move say nothing of a call
-  that panics.
+- None is about what the page draws. Its buttons and its words are only tested.
+- The page rebuilds the season from its save after every move or undo. The gifts and the edition are
+  proved to come out right. That the rest does, such as the dilemmas, gauges and promises, is only
+  tested, and so is that a good save loads at all.
+- Writing a save to the browser and reading it back are only tested. If the browser won't save, the
+  page says so, and a reload can then take back a gift or bring back a choice that was undone.
+- Playing a move is proved never to panic. The rest, such as a forecast or an undo, are proved right
+  if they don't panic. All suppose that memory doesn't run out.
 - They hold for any story, so they don't notice a change to a plan's numbers. See "Adding an
   edition".
 
