@@ -67,3 +67,72 @@ README.md names the first three as gaps or choices.
   tab of the new one. I wrote such a save to the old place by hand, and no copy was kept.
 - **With a keyboard, Undo can't simply be pressed again.** The first Enter undoes a choice and moves
   the focus to the screen's heading, so a second Enter does nothing.
+
+## 2027-01-09, again, at 46cd7f3
+
+This looked where the review above didn't, on the built page in Chromium. The code hasn't changed
+since, so that review's findings stand. "The encore save" is site/src/story/golden/third_encore.json.
+To open a save, put it under "season" in an empty localStorage, and reload.
+
+- Every screen of two seasons, checked for cut-off text at nine sizes, with a phone on its side and a
+  tablet among them. Some screens in dark mode, in high contrast and with larger text.
+- A whole season by keyboard alone, double taps on "Carry on" and "Applaud", and a processor slowed
+  six times, on which the last presses of a season took under a quarter of a second each.
+- 150 random seasons. Trust and hearts moved by just what was shown, and each ending fitted its gauges.
+- IndexedDB full, blocked or wiped, a frozen tab, two windows that give one power at the same moment,
+  and saves with odd seeds or moves past the end.
+
+I found no wrong answer in the rules, and no new way to lose a save. Both bugs are in what's drawn.
+
+### Bugs
+
+1. **On a narrow phone the Spirits gauge is cut off, so 19 reads as 1.** Open the encore save at 320
+   pixels with touch.
+   - *Right:* the gauges read 13, 20 and 19. The ending is judged by them, and the ticket names 320
+     pixels as a phone's width.
+   - *Seen:* "Cash 13", "Renown 20" and "Spirits 1". Nothing shows that a digit is missing, apart
+     from the bar. Some of the number was cut on 25 of the 113 screens that I measured.
+   - It depends on the font. With DejaVu Serif, which the style sheet names, it fits from 335 pixels,
+     and with Liberation Serif it fits at 320. Larger text brings it to wider phones. At 390 pixels
+     with the browser's font size at 20, the 19 is all but gone. At 24, a fresh season shows "Spi"
+     and no number, and "Undo" and "Start over" run off the two sides.
+
+2. **In high contrast, everyone's trust is shown as 0.** Turn on forced colours, light or dark, as a
+   Windows contrast theme does. I used Chromium's emulation. Open the first 30 moves of the encore
+   save, and look at "Troupe".
+   - *Right:* Zofia has 5 of 5, Bruno 2, Odile 0, Pim 3, Renata 1 and Kit 4, as in ordinary colours.
+     Trust is what your advice is worth, and the notes give it only as dots.
+   - *Seen:* all six have five empty dots. The gauges also lose their bars and the mark at 12, and
+     the row of towns doesn't show where you are.
+
+### For the owner to decide
+
+README.md names the first two as choices.
+
+- **The programme doesn't say when a plan can't be paid for.** At the last word of the save below,
+  cash is 0. Pick Tradition, and Zofia, Pim and Kit are each "for" act one's first plan, which costs
+  1. The act then leaves it out. That was certain before the last word, and a town's card would have
+  said "Not enough cash". It came up in 29 of the 150 seasons.
+
+  ```json
+  {"edition":"third","seed":2,"moves":[{"order":"second"},"carry_on",{"order":"first"},"carry_on",{"spend":{"visit":"bruno"}},{"give":["purse","pim"]},{"plead":"second"},"carry_on","keep_quiet","carry_on",{"spend":{"visit":"pim"}},{"give":["megaphone","kit"]},{"plead":"third"},"carry_on",{"order":"third"},"carry_on",{"spend":{"visit":"renata"}},{"give":["hiring","kit"]},"keep_quiet","carry_on","keep_quiet","carry_on",{"spend":{"visit":"pim"}},{"give":["safety","pim"]},{"order":"third"},"carry_on",{"advise":"first"},"carry_on",{"spend":{"visit":"bruno"}},{"give":["route","zofia"]},{"order":"second"},"carry_on","keep_quiet","carry_on",{"spend":{"visit":"kit"}},{"give":["bill","renata"]},"keep_quiet","carry_on","keep_quiet","carry_on",{"spend":{"visit":"zofia"}},{"give":["animals","renata"]},{"plead":"second"},"carry_on",{"plead":"first"},"carry_on",{"spend":{"visit":"zofia"}},{"give":["tent","zofia"]}]}
+  ```
+
+- **After one failed save, two tabs can play different seasons.** With localStorage full, I gave the
+  purse to Odile. I freed the room, and gave it to Pim in a second tab. The first played on with
+  Odile and saved nothing more, and a reload gave it Pim. Its notice says "Your changes couldn't be
+  saved on this device", and nothing of the other tab.
+- **A gift's forecast for the next crisis may not last until that crisis,** since a dilemma comes
+  between them. In the save below, pick Tent and Bruno, and he "will if you ask" about the toll raft.
+  Give it, and order the local amateurs. At the bridge he "won't agree". Of 905 such forecasts, 29
+  changed, and 19 of those for the worse. The gift is for good, and the preview has no warning.
+
+  ```json
+  {"edition":"third","seed":113,"moves":[{"order":"first"},"carry_on","keep_quiet","carry_on",{"spend":{"visit":"odile"}}]}
+  ```
+
+- **The show takes the page away from someone who is reading the programme.** On a phone 390 pixels
+  wide, scroll down it during act one. When the act ends, the page jumps to the top. "Pause" would
+  have held it, but was more than a screen away.
+- **"Pause" holds only its own window.** With the show in view in a second one, the paused window
+  moves on to the next act, and its button still says "Play".
