@@ -1,5 +1,5 @@
-import test_tabs { BrowserTab, css }
-import ../driving { open_saved, reach_first_town }
+import test_tabs { BrowserTab, css, open_tab, wait }
+import ../driving { open_saved, reach_first_town, saved_journal }
 import ../rules/edition { Edition }
 import ../story/finale
 import ../story/journal { read_journal }
@@ -49,4 +49,81 @@ test "the programme marks the four plans of an encore, and says so" {
   expect tab.is_visible(
     "A triumph earns an encore if every act carries its first plan. Those four are marked."
   )
+}
+
+const in_act_four = `
+  {"edition":"third","seed":174219,"moves":[{"order":"second"},"carry_on",{"order":"first"},
+  "carry_on",{"spend":{"visit":"pim"}},{"give":["megaphone","odile"]},{"order":"first"},
+  "carry_on",{"order":"first"},"carry_on",{"spend":{"supper":["renata","zofia"]}},
+  {"give":["bill","odile"]},"keep_quiet","carry_on","keep_quiet","carry_on",
+  {"spend":{"visit":"kit"}},{"give":["hiring","zofia"]},{"advise":"second"},"carry_on",
+  {"advise":"second"},"carry_on",{"spend":{"visit":"kit"}},{"give":["route","pim"]},"keep_quiet",
+  "refuse","carry_on",{"plead":"third"},"carry_on",{"spend":{"visit":"kit"}},
+  {"give":["animals","bruno"]},"keep_quiet","carry_on","keep_quiet","carry_on",
+  {"spend":{"visit":"zofia"}},{"give":["purse","pim"]},{"advise":"first"},"carry_on",
+  {"advise":"second"},"consent","carry_on",{"spend":{"rehearsal":["four","first"]}},
+  {"give":["tent","pim"]},{"advise":"second"},"carry_on",{"plead":"second"},"carry_on",
+  {"spend":{"supper":["renata","kit"]}},{"give":["safety","renata"]},{"part_with":"thrift"},
+  "carry_on","carry_on","carry_on"]}
+  `
+
+test "a click that comes just too late for Applaud leaves the ending, the save and Undo" {
+  act_four = read_journal(in_act_four) else panic("the save can't be read")
+  tab = open_saved(act_four.seed, act_four.moves)
+  tab.resize(1440, 900)
+  tab.hover("Applaud")
+  if each(true, false) {
+    wait(30.1s)
+  } else {
+    tab.click("Applaud")
+    wait(650ms)
+  }
+
+  tab.pointer_down()
+  tab.pointer_up()
+
+  // Which button has come under the pointer depends on the fonts.
+  if tab.is_visible("Cancel") { tab.click("Cancel") }
+  for _ in 0..2 {
+    expect tab.texts(css("h2")) == ["The last fold of the canvas"]
+    expect tab.texts(css(".level")) == ["6", "18", "6"]
+    tab.reload()
+  }
+
+  tab.click("Undo")
+  expect tab.has_text(css("h2"), "One last word") and tab.texts(css(".level")) == ["3", "19", "4"]
+}
+
+fn open_the_encore() -> BrowserTab {
+  whole = read_journal(encore.utf8_lossy()) else panic("the save can't be read")
+  open_saved(whole.seed, whole.moves)
+}
+
+test "another season begins only after a yes, to a question that says what will be lost" {
+  tab = open_the_encore()
+  before = (tab.screen(), saved_journal(tab))
+  tab.click("Play another season")
+  expect tab.has_text(css("dialog"), "This season will be forgotten")
+  if each(true, false) { tab.click("Cancel") } else { tab.press("escape") }
+  expect (tab.screen(), saved_journal(tab)) == before and tab.is_enabled("Undo")
+
+  for target in ["Play another season", "Begin a new season"] { tab.click(target) }
+  expect tab.texts(css("[aria-current]")) == ["Little Tumbling"]
+  expect tab.texts(css(".level")) == ["8", "6", "7"]
+  expect saved_journal(tab).edition == :third and saved_journal(tab).moves.is_empty()
+}
+
+test "a yes to another season is dropped if a second tab has pressed Undo meanwhile" {
+  first = open_the_encore()
+  second = open_tab("/")
+  first.click("Play another season")
+  second.click("Undo")
+  undone = saved_journal(second)
+  wait(1s)
+  first.click("Begin a new season")
+  wait(1s)
+  for tab in [first, second] {
+    expect tab.has_text(css("h2"), "One last word")
+    expect tab.texts(css(".level")) == ["12", "20", "12"] and saved_journal(tab) == undone
+  }
 }
