@@ -14,8 +14,8 @@ import ./story/journal { Obstacle }
 // Nothing writes to the save, except to add a move, to undo a choice or to begin a season.
 claim never uses Storage.set except [game.play, game.undo, game.replace]
 
-// A season that's under way is never forgotten unless the player has said yes.
-claim before game.replace(seen) { not seen.is_under_way() or dialog.confirm returned true }
+// A new season never replaces another, even a finished one, until the player has said yes.
+claim before game.replace(seen) { seen == game.no_save or dialog.confirm returned true }
 
 view Page() {
   <div class="page light">

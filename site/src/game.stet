@@ -17,7 +17,7 @@ pub var spotlight = Spotlight.off
 const save_key = "season"
 
 // No season draws this seed, so one whose every choice has been undone isn't taken for no save.
-const no_save = Journal { seed: -1 }
+pub const no_save = Journal { seed: -1 }
 
 // This area outlasts a killed browser.
 live saved = storage.slot(
