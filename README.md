@@ -118,9 +118,8 @@ it shortens that list. A plan's holders are the performers who hold the powers t
 - **A save keeps its edition, and is replayed under it.** A new season has the latest.
 - **A save from an older version of the page is cleared only once something is saved in the new
   place** (see "Saves"). That this has all the old one's moves is only tested.
-- **A season that's under way is forgotten only after you've said yes in a dialog.** Which seasons
-  count as under way, and that the dialog is the one for "Start over", are only tested. A season
-  that has reached its ending is forgotten without asking.
+- **A new season never replaces another, even a finished one, until you've said yes in a dialog.**
+  What the dialog says, and that the season is the one that it asked about, are only tested.
 - **The page writes to storage only for a move, an undo or a new season.** That it then follows the
   rules above, with the save that was on the screen, is only tested.
 
@@ -140,7 +139,6 @@ it shortens that list. A plan's holders are the performers who hold the powers t
 ### Checked as it runs
 
 - A save is played through as it's loaded, and isn't loaded if one of its moves wasn't allowed.
-- The first screen and the ending can't begin a season over one that's under way.
 - A script has twenty dilemmas, and the page doesn't ask for a meeting or a menu after the last.
 
 ### Only tested
@@ -204,9 +202,12 @@ The owner settled the first five.
 - Of two equally keen plans, the one that's listed first is heard first. Your advice counts toward
   keenness, and doesn't also break the tie.
 - Before the final show you leave one piece of advice, so that trust still counts when you're silent.
-- "Start over" forgets a whole season and begins another. Undo doesn't bring that season back.
+- "Start over" and "Play another season" forget a whole season and begin another, and Undo doesn't
+  bring it back. So each asks first, and a no changes nothing. "Begin the last tour" asks nothing,
+  since it's offered only when there's no save that can be read.
 - If another tab has changed the save since you last saw it, your move, your undo or your new season
-  is dropped, and the page shows that save. That includes a change while "Start over" is asking.
+  is dropped, and the page shows that save. That includes a change while "Start over" or "Play
+  another season" is asking.
 
 ### Undo
 

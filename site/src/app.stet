@@ -49,7 +49,7 @@ view Tour() {
       <button class="ghost" on.click={@shows_help = true}>
         <Icon name={icons.book_open}/>"How to play"
       </button>
-      <button class="ghost" on.click={game.start_over()}>
+      <button class="ghost" on.click={game.start_over("Abandon this season?", "Abandon it")}>
         <Icon name={icons.rotate_ccw}/>"Start over"
       </button>
       <p id="why-no-undo">

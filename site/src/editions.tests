@@ -116,7 +116,7 @@ test "an old season can be clicked through to its old ending, and the next has t
   }
 
   expect gauges(tab) == ending and saved_journal(tab) == whole
-  tab.click("Play another season")
+  for target in ["Play another season", "Begin a new season"] { tab.click(target) }
   expect saved_journal(tab).edition == :third
 }
 

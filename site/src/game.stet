@@ -52,24 +52,15 @@ pub live programme =
 // wouldn't do, since another tab may undo a choice and make a different one.
 pub live turn = json.encode(@journal)
 
-// Begins the first season, or the one after a season that's over.
-pub fn begin() {
-  seen = copy @journal
-  if seen.is_under_way() { panic("only `start_over` may abandon a season") }
-  replace(seen)
-}
+// Begins a season only if there's none to lose, so it needn't ask.
+pub fn begin() { replace(no_save) }
 
-pub action start_over() {
+pub action start_over(question: Text, accept: Text) {
   skip if running
 
   seen = copy @journal
   detail = "This season will be forgotten, and a new one will begin in April."
-  if await dialog.confirm(
-    "Abandon this season?",
-    detail: detail,
-    accept: "Abandon it",
-    is_destructive: true,
-  ) {
+  if await dialog.confirm(question, detail: detail, accept: accept, is_destructive: true) {
     replace(seen)
   }
 }

@@ -77,7 +77,7 @@ test "a season has the new edition, however it's begun" {
     ("?", ["Begin the last tour"]),
     (`{"seed":1}`, ["Start over", "Abandon it"]),
     (`{"seed":1,"moves":["keep_quiet"]}`, ["Start over", "Abandon it"]),
-    (finished, ["Play another season"]),
+    (finished, ["Play another season", "Begin a new season"]),
   ]
   for at, (save, targets) in ways {
     tab = open_tab("/", browser: "browser {at}")
@@ -158,7 +158,7 @@ test "a first screen that was left open doesn't erase a season that has begun si
 test "an ending that was left open doesn't erase a season that has begun since" {
   tab = open_saved(3, play_through(3, :careless).1)
   tab.store(:unsent, "season", other_season(), is_heard: false)
-  tab.click("Play another season")
+  for target in ["Play another season", "Begin a new season"] { tab.click(target) }
   expect tab.stored(:unsent, "season") == other_season()
   expect tab.texts(css("[aria-current]")) == ["Cinderby"]
 }
@@ -200,7 +200,7 @@ test "on any screen, a tab that has fallen behind saves nothing, and catches up"
     } else if screen.next is some(move) {
       click_through(tab, screen.season, move)
     } else {
-      tab.click("Play another season")
+      for target in ["Play another season", "Begin a new season"] { tab.click(target) }
     }
 
     expect tab.stored(:unsent, "season") == newest

@@ -32,6 +32,11 @@ pub view Curtain(season: Season) {
     }
   </ul>
   <footer class="actions">
-    <button class="primary" on.click={game.begin()}>"Play another season"</button>
+    <button
+      class="primary"
+      on.click={game.start_over("Play another season?", "Begin a new season")}
+    >
+      "Play another season"
+    </button>
   </footer>
 }

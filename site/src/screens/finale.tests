@@ -28,7 +28,7 @@ test "the final show offers no choices, and plays to the end by itself" {
 
   expect tab.texts(css("h2")) == ["The last fold of the canvas"]
   expect tab.count(css(".fate .token")) == 8
-  tab.click("Play another season")
+  for target in ["Play another season", "Begin a new season"] { tab.click(target) }
   expect tab.texts(css(".level")) == ["8", "6", "7"]
 }
 
@@ -94,7 +94,7 @@ test "pausing one season's show doesn't stop the next one from playing" {
   take_seat(tab)
   tab.click("Pause")
   for _ in 0..4 { tab.click("Applaud") }
-  tab.click("Play another season")
+  for target in ["Play another season", "Begin a new season"] { tab.click(target) }
   play_to_the_show(tab)
   wait(31s)
   expect tab.texts(css("h2")) == ["Act two: The grand entry"]

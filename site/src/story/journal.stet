@@ -38,9 +38,6 @@ pub fn Journal.replay(self) -> Season? {
   season
 }
 
-// Whether forgetting this journal would lose a season that has begun and hasn't ended.
-pub fn Journal.is_under_way(self) -> Bool { not @moves.is_empty() and @replay()?.phase != :over }
-
 // Adds a move that was chosen while looking at `seen`, if it's allowed.
 pub fn Journal.record(edit self, seen: Journal, move: Move) {
   claim succeeds == (old self == seen)

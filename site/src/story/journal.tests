@@ -169,14 +169,6 @@ test "a saved season of rehearsals in the third edition replays as it was played
     == "5 2 3 0 0 4 | 0 0 0 0 0 2 | -1 0 0 -2 1 0 2 -1 -2 -2 1 0 0 0 -1"
 }
 
-test "a season is under way from its first move until its last" {
-  whole = read_journal(muddle.utf8_lossy()) else panic("the save can't be read")
-  for made in 0..=whole.moves.size {
-    so_far = Journal { ..whole, moves: whole.moves[..made] }
-    expect so_far.is_under_way() == (0 < made < whole.moves.size)
-  }
-}
-
 // Each tab tries a move that was allowed when it last looked, however long ago that was.
 type Tab = one | two | three
 type Step = look(Tab) | press(Tab, u8)
