@@ -1,10 +1,12 @@
-import test_tabs { css }
+import test_tabs { BrowserTab, css }
 import ../driving {
   give, holders_of, idle_through, open_saved, reach_first_handover, reach_first_town, usual_seed,
 }
 import ../rules/cast { Performer, Power }
 import ../rules/edition { Edition }
+import ../story/endings { parting_words }
 import ../story/finale
+import ../story/journal { read_journal }
 import ../story/players { play_through }
 
 with test_tabs
@@ -89,4 +91,57 @@ test "the programme can be read during the show, and follows it act by act" {
   tab.click("Applaud")
   expect tab.texts(css(".played b"))
     == ["Nothing was agreed.", "Carried: Let the goose lead, in a small top hat."]
+}
+
+const penniless = `
+  {"edition":"third","seed":2,"moves":[{"order":"second"},"carry_on",{"order":"first"},"carry_on",
+  {"spend":{"visit":"bruno"}},{"give":["purse","pim"]},{"plead":"second"},"carry_on","keep_quiet",
+  "carry_on",{"spend":{"visit":"pim"}},{"give":["megaphone","kit"]},{"plead":"third"},"carry_on",
+  {"order":"third"},"carry_on",{"spend":{"visit":"renata"}},{"give":["hiring","kit"]},
+  "keep_quiet","carry_on","keep_quiet","carry_on",{"spend":{"visit":"pim"}},
+  {"give":["safety","pim"]},{"order":"third"},"carry_on",{"advise":"first"},"carry_on",
+  {"spend":{"visit":"bruno"}},{"give":["route","zofia"]},{"order":"second"},"carry_on",
+  "keep_quiet","carry_on",{"spend":{"visit":"kit"}},{"give":["bill","renata"]},"keep_quiet",
+  "carry_on","keep_quiet","carry_on",{"spend":{"visit":"zofia"}},{"give":["animals","renata"]},
+  {"plead":"second"},"carry_on",{"plead":"first"},"carry_on",{"spend":{"visit":"zofia"}},
+  {"give":["tent","zofia"]}]}
+  `
+
+const cash_warning = "Not enough cash as things stand"
+
+const dear_plans: List<Text> = [
+  "Roll up the walls and let them all see",
+  "Have the elephant give the children rides",
+]
+
+// The plans that have the warning, in the copy of the programme that's in this part of the page.
+fn warned_of(tab: BrowserTab, part: Str) -> List<Text> {
+  cards = tab.texts(css("{part} .listing"))
+  labels = tab.texts(css("{part} .listing h4"))
+  expect labels.size == 12
+  labels.filter(label => cards.any(card => card.starts_with(label) and card.contains(cash_warning)))
+}
+
+test "at the last word, both programmes mark the plans that can't be paid for, and keep their forecasts" {
+  save = read_journal(penniless) else panic("the save can't be read")
+  tab = open_saved(save.seed, save.moves)
+  expect tab.texts(css(".level")) == ["0", "6", "1"]
+  for target in ["Programme", "Tradition: {parting_words(:tradition)}"] { tab.click(target) }
+  expect warned_of(tab, ".story") == dear_plans and warned_of(tab, ".notes") == dear_plans
+  expect holders_of(tab, :one, :first).sorted()
+    == ["Kit is for it", "Pim is for it", "Zofia is for it"]
+  expect not tab.has_text(css(".preview"), cash_warning)
+
+  tab.click("Say it, and take your seat")
+  expect tab.texts(css(".played b")) == ["Carried: Close the doors at nine hundred."]
+  expect tab.texts(css(".level")) == ["1", "5", "1"] and warned_of(tab, ".notes").is_empty()
+}
+
+test "the programme marks a plan once the night's accounts have taken the last coin" {
+  save = read_journal(penniless) else panic("the save can't be read")
+  tab = open_saved(save.seed, save.moves[..21])
+  tab.click("Programme")
+  expect tab.texts(css(".gauge-cash .level")) == ["1"] and warned_of(tab, ".notes").is_empty()
+  tab.click("Carry on")
+  expect tab.texts(css(".gauge-cash .level")) == ["0"] and warned_of(tab, ".notes") == dear_plans
 }
