@@ -1,13 +1,17 @@
 import test_tabs { BrowserTab, css }
 import ../driving {
-  give, holders_of, idle_through, open_saved, reach_first_handover, reach_first_town, usual_seed,
+  click_through, give, holders_of, idle_through, open_saved, reach_first_handover, reach_first_town,
+  usual_seed,
 }
 import ../rules/cast { Performer, Power }
+import ../rules/dilemma { Act, Choice }
 import ../rules/edition { Edition }
+import ../rules/season { Season }
 import ../story/endings { parting_words }
 import ../story/finale
 import ../story/journal { read_journal }
 import ../story/players { play_through }
+import ../story/script { script_for }
 
 with test_tabs
 
@@ -144,4 +148,39 @@ test "the programme marks a plan once the night's accounts have taken the last c
   expect tab.texts(css(".gauge-cash .level")) == ["1"] and warned_of(tab, ".notes").is_empty()
   tab.click("Carry on")
   expect tab.texts(css(".gauge-cash .level")) == ["0"] and warned_of(tab, ".notes") == dear_plans
+}
+
+// The coming plans whose cards show a cost that's more than the cash gauge shows.
+fn dearer_than_the_gauge(tab: BrowserTab) -> List<Text> {
+  cash = tab.texts(css(".gauge-cash .level"))[0].to_int() else panic("the gauge has no number")
+  var labels = List<Text>()
+  for act in Act.all {
+    if tab.count(css(".notes [data-act={act.name}] .played")) > 0 { continue }
+    for choice in Choice.all {
+      card = ".notes [data-act={act.name}] [data-plan={choice.name}]"
+      effects = tab.texts(css("{card} .effect"))
+      cost = effects.filter_map(effect => effect.strip_prefix("−")?.strip_suffix(" Cash")?.to_int())
+      if cost.any(coins => coins > cash) { labels.append(tab.texts(css("{card} h4"))) }
+    }
+  }
+
+  labels
+}
+
+test "through whole seasons of each edition, the programme marks just the coming plans that cost more than the gauge shows" {
+  set_time_limit(120s)
+  (seed, edition) = (each(2, 5), each(Edition.all))
+  tab = open_saved(seed, [], edition: edition)
+  tab.click("Programme")
+  var season = Season(script_for(seed), edition), warnings = 0
+  for move in play_through(seed, :careless, edition: edition).1 {
+    click_through(tab, season, move)
+    season.play(move)
+    dear = dearer_than_the_gauge(tab)
+    expect warned_of(tab, ".notes") == dear
+    if season.phase == :farewell { expect warned_of(tab, ".story") == dear }
+    warnings += dear.size
+  }
+
+  expect warnings > 0
 }
