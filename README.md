@@ -91,6 +91,8 @@ it shortens that list. A plan's holders are the performers who hold the powers t
   a plan's holders has one until the act is played. It's right for any last word, and once you've
   picked yours, it's a plain yes or no for that one. The vote itself can differ, since feelings can
   change before the act, even during the show.
+- **The programme marks just those coming plans that cost more than today's cash,** in every
+  edition. If its act were played now, it would carry none of them, and could pay for any other.
 - **A preview uses the feelings that its evening or gift would leave.** It has just the programme's
   forecasts that would change. A gift's also has the heir's forecast on each plan that needs that
   power, in the show and in the next crisis.
@@ -152,6 +154,8 @@ it shortens that list. A plan's holders are the performers who hold the powers t
   is checked against examples.
 - Looking at the programme or a preview saves no move. The page draws both for the season in hand and
   the choice that's picked, which is read back through two whole seasons at a phone's width.
+- The plans that say "Not enough cash as things stand" are the ones that are marked. That's read back
+  against the cash gauge through two whole seasons of each edition.
 - The reasons why a plan can't be rehearsed, and the town that the logbook gives for a promise.
 - A save in the old place is taken over whole, and a copy there doesn't come back over a later save.
 - A move or an undo outlasts a killed browser. test/killed_browser.py kills Chromium three seconds
@@ -230,8 +234,11 @@ The owner settled the first five.
   heart and promises. Someone has to. An act keeps its one rehearsed plan for good.
 - In the show, a rehearsed plan is heard first if it can be paid for. A promise adds 3 for that
   person and that plan, and is never their consent.
-- A forecast is how a holder would vote if the plan were heard then, so a plan that can't be paid
-  for has forecasts too. An earlier act can still sour a bond, and so change a later act's forecast.
+- A forecast is how a holder would vote if the plan were heard then. An earlier act can still sour a
+  bond, and so change a later act's forecast.
+- In both copies of the programme, a coming plan that costs more than the cash gauge shows says "Not
+  enough cash as things stand". It keeps its forecasts and can be rehearsed, since cash may come in.
+  A preview doesn't have that line.
 - The last word's screen has the programme too, and both copies count a word as soon as it's picked.
   The notes stay on the page during the show, where a played act has its result and no forecasts.
 - A preview's changes are those to the programme. Of the next crisis, a gift shows just the heir's

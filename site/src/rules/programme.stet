@@ -64,3 +64,23 @@ pub fn Programme.forecast(self, act: Act, choice: Choice, who: Performer) -> For
 
   :unmoved
 }
+
+// Whether a plan is still to come, and today's cash can't pay for it.
+pub fn Programme.is_too_dear(self, act: Act, choice: Choice) -> Bool {
+  claim result
+    == (@season.played(act) is none
+      and -@season.act(act).plan(choice).outcome.effect.cash > @season.fortunes.cash)
+
+  // If the act were played now, it would carry no plan that's marked, and could pay for the rest.
+  claim every aim: Aim {
+    spec meeting = @season.act_meeting(act, :remembered(aim))
+    if result {
+      meeting.verdict() != :carried(choice)
+    } else {
+      @season.played(act) is not none or meeting.is_affordable(choice)
+    }
+  }
+
+  @season.played(act) is none
+    and not @season.fortunes.can_afford(@season.act(act).plan(choice).outcome.effect)
+}

@@ -56,6 +56,9 @@ view Listing(programme: Programme, act: Act, choice: Choice) {
       for aim in @plan.aims { <span class="aim">{aim.label}</span> }
       <Effects effect={@plan.outcome.effect}/>
     </p>
+    if programme.is_too_dear(act, choice) {
+      <p class="too-dear">"Not enough cash as things stand"</p>
+    }
     <Needs plan={@plan} powers={programme.season.powers}>
       view holder(who) {
         if programme.forecast(act, choice, who) is some(forecast) {

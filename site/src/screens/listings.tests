@@ -169,7 +169,7 @@ fn dearer_than_the_gauge(tab: BrowserTab) -> List<Text> {
 
 test "through whole seasons of each edition, the programme marks just the coming plans that cost more than the gauge shows" {
   set_time_limit(120s)
-  (seed, edition) = (each(2, 5), each(Edition.all))
+  (seed, edition) = (each(6, 7), each(Edition.all))
   tab = open_saved(seed, [], edition: edition)
   tab.click("Programme")
   var season = Season(script_for(seed), edition), warnings = 0
