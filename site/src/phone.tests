@@ -1,0 +1,48 @@
+// What has to be readable on the smallest phone.
+import test_tabs { BoundingBox, BrowserTab, css, open_blank_tab, role }
+import ./driving { save_of, usual_seed }
+
+with test_tabs
+
+const encore: [u8] = embed "story/golden/third_encore.json"
+
+fn open_on_a_phone(save: Str, width: Int) -> BrowserTab {
+  tab = open_blank_tab()
+  tab.add_touch_screen()
+  tab.resize(width, 640)
+  tab.visit("/")
+  tab.store(:unsent, "season", save)
+  tab.reload()
+  tab
+}
+
+fn spans(outer: BoundingBox, inner: BoundingBox) -> Bool {
+  outer.x <= inner.x and inner.x + inner.width <= outer.x + outer.width
+}
+
+test "on a small phone, each gauge shows its whole name, number and bar" {
+  tab = open_on_a_phone(encore.utf8_lossy(), 320)
+  expect tab.texts(css(".level")) == ["13", "20", "19"]
+  panel = tab.bounding_box(css(".stage"))
+  expect tab.bounding_boxes(css(".gauge > *")).all(part => spans(panel, part))
+  expect not tab.overflows_horizontally(css(".gauge > *"))
+  for gauge in ["cash", "renown", "spirits"] {
+    name = tab.bounding_box(css(".gauge-{gauge} dt"))
+    number = tab.bounding_box(css(".gauge-{gauge} .level"))
+    expect name.x + name.width + 4.0 <= number.x or name.y + name.height <= number.y
+  }
+}
+
+test "on a small phone, the buttons that confirm a supper and a gift show their whole labels" {
+  first_evening = save_of(usual_seed, [:order(:first), :carry_on, :order(:first), :carry_on])
+  tab = open_on_a_phone(first_evening, each(320, 360))
+  for (one, other, label) in [
+    ("Bruno", "Renata", "Spend the evening with Bruno and Renata"),
+    ("Safety", "Renata", "Give the last word on safety to Renata"),
+  ] {
+    for choice in [one, other] { tab.click(role(:button, choice)) }
+    expect spans(tab.bounding_box(css(".story")), tab.bounding_box(label))
+    expect not tab.overflows_horizontally(label)
+    tab.click(label)
+  }
+}
