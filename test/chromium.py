@@ -56,7 +56,8 @@ class Browser:
                 return reply.get("result", {})
 
     def run(self, script):
-        return self.call("Runtime.evaluate", expression=script).get("result", {}).get("value")
+        reply = self.call("Runtime.evaluate", expression=script, returnByValue=True)
+        return reply.get("result", {}).get("value")
 
     def open_page(self, address):
         target = self.call("Target.createTarget", url=address)["targetId"]
