@@ -21,7 +21,7 @@ a gift or a rehearsal, since those are for good.
 It's written in Stet, whose pages are experimental. It has been tried only in Chromium.
 
     stet run --watch    # serves it at http://127.0.0.1:8080, and needs Node 22.15 or later
-    stet test           # runs the tests, some of them in Chromium. --scripts kills one, too
+    stet test           # runs the tests, some of them in Chromium. --scripts adds those in test/
     stet prove          # proves the claims
     stet release        # writes the site to site/dist
 
@@ -170,6 +170,10 @@ it shortens that list. A plan's holders are the performers who hold the powers t
   disabled just when the page says why, and the top of the page fits 320 pixels.
 - Each act of the final show lasts thirty seconds, not counting time when it's paused, in a hidden
   tab or behind a dialog. A pause lasts until "Play", a reload, an undo or the next season.
+- No number or label is cut off or runs into another, at any width from 320 pixels, and from 390 with
+  the browser's font size at up to 24. test/layout.py measures each kind of screen at the widths where
+  it's tightest. slow/layout_everywhere.py, which `stet test` doesn't run, tries many more, and whole
+  seasons. Both use whichever fonts are installed, and have been run with DejaVu and Liberation.
 - What the page shows: the menus, forecasts, votes and their powers, gauges, balloons, notes and
   "How to play". Whole seasons are played by clicking, some of them at a phone's width, and each
   button saves the move that it names.
@@ -202,6 +206,8 @@ The owner settled the first five.
   the latest. In the first edition, a plan needs the purse only where its dilemma lists it.
 - **A save outlasts a killed browser.** One from before that is taken over with all its moves, and a
   copy that's left in the old place never comes back over later moves or a later season.
+- The gauges have a line each where three won't fit side by side. Larger text gets the layout of a
+  narrower screen.
 - The gauges, the goal of 12, and hearts as the measure of affection are this game's own.
 - Of two equally keen plans, the one that's listed first is heard first. Your advice counts toward
   keenness, and doesn't also break the tie.

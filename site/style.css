@@ -29,7 +29,7 @@ html { background: var(--night); }
 
 h1, h2, h3, h4, p { margin: 0; }
 h1, h2 { font-family: var(--font-heading); font-weight: 700; }
-button { font-weight: 600; }
+button { max-width: 100%; font-weight: 600; white-space: normal; }
 button:not(.primary, .danger, .ghost, [role="tab"]) { border: 1px solid #a8946c; background: var(--paper-bright); }
 button:not(.primary, .danger, .ghost, [role="tab"]):hover { border-color: var(--ink); }
 
@@ -45,13 +45,13 @@ button:not(.primary, .danger, .ghost, [role="tab"]):hover { border-color: var(--
 
 .masthead h1 { color: var(--gold); font-size: 1.3rem; }
 
-.tools { display: grid; grid-template-columns: repeat(3, auto); }
+.tools { display: flex; flex-wrap: wrap; justify-content: center; }
 .tools button { color: var(--paper); }
 .tools button:hover { background: #ffffff22; }
 .tools button:disabled { background: none; }
 
 /* This line keeps its room while it's empty, so that no button moves between two presses of Undo. */
-.tools p { grid-column: 1 / -1; width: 0; min-width: 100%; min-height: 1lh; padding-inline: 0.75rem; font-size: 0.78rem; line-height: 1.3; }
+.tools p { width: 0; min-width: 100%; min-height: 1lh; padding-inline: 0.75rem; font-size: 0.78rem; line-height: 1.3; }
 
 .spread {
   display: grid;
@@ -61,16 +61,17 @@ button:not(.primary, .danger, .ghost, [role="tab"]):hover { border-color: var(--
 }
 
 /* During the final show there's nothing to plan, so the stage takes over, and the notes go below. */
-@media (min-width: 901px) {
+@media (width > 56.25em) {
   .spread.watching { grid-template: "stage story" "notes notes" / minmax(0, 3fr) minmax(0, 2fr); }
   .watching .stage { position: sticky; top: 0.5rem; }
   .watching .notes { position: relative; }
 }
 
 .sheet { overflow: hidden; border-radius: 10px; background: var(--paper); box-shadow: 0 6px 24px #0006; }
-.stage { grid-area: stage; }
+.stage { grid-area: stage; container-type: inline-size; }
 .scene { display: block; width: 100%; }
 .notes { grid-area: notes; padding: 0.1rem 0.7rem 0.7rem; }
+.sheet [role="tablist"] { flex-wrap: wrap; row-gap: 0; }
 .notes [role="tabpanel"] { margin: 0; padding: 0.55rem 0 0; }
 .story { grid-area: story; }
 
@@ -104,6 +105,7 @@ button:not(.primary, .danger, .ghost, [role="tab"]):hover { border-color: var(--
 .prose { font: 1.12rem/1.45 var(--font-story); }
 .aside { color: var(--faded); font-size: 0.9rem; }
 .actions { display: flex; flex-wrap: wrap; align-items: center; justify-content: end; gap: 0.6rem; }
+.actions button, dialog button { padding-block: 0.25rem; }
 .actions > p { display: flex; flex-wrap: wrap; align-items: center; gap: 0 0.5rem; margin-right: auto; }
 .aim { padding: 0 0.5em; border-radius: 1em; background: #efe2c4; font-size: 0.8rem; }
 .heart { color: var(--red); fill: currentColor; }
@@ -121,24 +123,25 @@ button:not(.primary, .danger, .ghost, [role="tab"]):hover { border-color: var(--
 .strain { color: var(--bad); }
 
 /* A picker is a grid of buttons, of which the chosen ones are pressed. */
-.picker { display: grid; grid-template-columns: repeat(4, 1fr); gap: 0.4rem; }
+.picker { display: grid; gap: 0.4rem; }
+.picker.powers { grid-template-columns: repeat(auto-fill, minmax(max(8.25rem, 22%), 1fr)); }
 .picker.people { grid-template-columns: repeat(6, 1fr); }
-.picker button { min-width: 0; height: auto; padding: 0.35rem 0.4rem; white-space: normal; }
+.picker button { min-width: 0; height: auto; padding: 0.35rem 0.4rem; }
 .picker.people button { flex-direction: column; justify-content: start; gap: 0.1rem; }
 .picker .portrait { width: 3.4rem; height: 3.4rem; }
 .picker small { color: var(--faded); font-size: 0.74rem; font-weight: 400; }
 .page .picker button[aria-pressed="true"] { border-color: var(--red); background: #ffe9b0; box-shadow: 0 0 0 2px var(--red); color: var(--ink); }
 
-@media (max-width: 560px) {
+/* Widths are in em, so that larger text gets the layout of a narrower screen. */
+@media (width <= 35em) {
   .tools button, .tools p { padding-inline: 0.4rem; }
   .tools button { font-size: 0.875rem; }
-  .picker { grid-template-columns: repeat(2, 1fr); }
   .picker.people { grid-template-columns: repeat(3, 1fr); }
   .notes [role="tablist"] { justify-content: space-between; gap: 0.3rem; }
-  .actions button { height: auto; min-height: 2.5rem; white-space: normal; }
+  .actions button { min-height: 2.5rem; }
 }
 
-@media (max-width: 900px) {
+@media (width <= 56.25em) {
   .page { padding-inline: 0.5rem; }
   .masthead { justify-content: center; gap: 0.3rem 1.5rem; }
   .spread { grid-template: "stage" "story" "notes" / minmax(0, 1fr); }

@@ -7,19 +7,25 @@ import sys
 import tempfile
 
 from chromium import Browser, serve_site
-from screens import EVERY_KIND_OF_SCREEN
+from screens import every_kind_of_screen
 
-# The common ones, and both sides of those at which the page is laid out afresh.
 WIDTHS = [320, 360, 390, 430, 480, 560, 561, 640, 768, 900, 901, 1024, 1280, 1440]
+
+# Past each of these widths, in em, the page puts more side by side, so it's tightest just there.
+BREAKPOINTS = [28, 35, 56.25]
 
 
 def sizes(widths, font_sizes):
-    return [(width, font) for font in font_sizes for width in widths if font == 16 or width >= 390]
+    return [
+        (width, font)
+        for font in font_sizes
+        for width in sorted({*widths, *(int(em * font) + 1 for em in BREAKPOINTS)})
+        if font == 16 or width >= 390
+    ]
 
 
-def faults_of(browser, screen, sizes):
-    """Maps each fault of this screen to the sizes at which it shows."""
-    screen.open(browser)
+def faults_of(browser, sizes):
+    """Maps each fault of the screen that's open to the sizes at which it shows."""
     with open("test/layout.js") as file:
         browser.run(file.read())
 
@@ -29,7 +35,7 @@ def faults_of(browser, screen, sizes):
         for is_phone in [False, True] if width <= 480 else [False]:
             browser.call("Page.setFontSizes", fontSizes={"standard": font})
             browser.call("Emulation.setTouchEmulationEnabled", enabled=is_phone)
-            browser.call("Emulation.setScrollbarsHidden", hidden=is_phone)
+            browser.run(f"document.documentElement.style.scrollbarWidth = '{'none' * is_phone}'")
             browser.call(
                 "Emulation.setDeviceMetricsOverride",
                 width=width, height=700, deviceScaleFactor=1, mobile=False,
@@ -47,6 +53,7 @@ def faults_of(browser, screen, sizes):
 
 
 def check(screens, sizes, seconds):
+    """`screens` takes the browser to one screen after another, and yields their names."""
     address = serve_site(seconds)
     count = 0
     with tempfile.TemporaryDirectory(ignore_cleanup_errors=True) as profile:
@@ -54,9 +61,9 @@ def check(screens, sizes, seconds):
             browser.open_page(address)
             still = [{"name": "prefers-reduced-motion", "value": "reduce"}]
             browser.call("Emulation.setEmulatedMedia", features=still)
-            for screen in screens:
-                for fault, where in faults_of(browser, screen, sizes).items():
-                    print(f"{screen.name}: {fault} ({', '.join(where)})", flush=True)
+            for name in screens(browser):
+                for fault, where in faults_of(browser, sizes).items():
+                    print(f"{name}: {fault} ({', '.join(where)})", flush=True)
                     count += 1
 
     if count:
@@ -64,4 +71,4 @@ def check(screens, sizes, seconds):
 
 
 if __name__ == "__main__":
-    check(EVERY_KIND_OF_SCREEN, sizes(WIDTHS, [16, 24]), seconds=400)
+    check(every_kind_of_screen, sizes(WIDTHS, [16, 24]), seconds=400)

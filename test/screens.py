@@ -33,7 +33,7 @@ def after(season, moves, *labels, **options):
     return Screen(", ".join([f"{season} after {moves} moves", *labels]), save, labels, **options)
 
 
-EVERY_KIND_OF_SCREEN = [
+KINDS = [
     Screen("the first screen, with a save that can't be read", "?"),
     after("third_encore", 0),
     after("third_encore", 0, "How to play"),
@@ -49,7 +49,14 @@ EVERY_KIND_OF_SCREEN = [
     after("third_encore", 53, "Play another season"),
     after("third_rehearsed", 15),  # You're asked for your consent.
     after("third_rehearsed", 33, "Rehearsal", "Have the elephant give the children rides"),
+    after("third_rehearsed", 38),  # A stamp is beside a long word.
     after("third_rehearsed", 52, "Tent", "Zofia"),
     after("third_rehearsed", 55, "Programme"),
     after("second_muddle", 36, "Programme"),
 ]
+
+
+def every_kind_of_screen(browser):
+    for screen in KINDS:
+        screen.open(browser)
+        yield screen.name

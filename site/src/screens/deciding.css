@@ -19,7 +19,7 @@ h4 { grid-area: label; font: 700 1.1rem/1.25 var(--font-story); }
 .buttons { grid-area: buttons; display: flex; align-items: start; gap: 0.4rem; }
 .plan :global(.needs) { grid-area: needs; }
 
-@media (max-width: 560px) {
+@media (width <= 35em) {
   .plan { grid-template: "label" "terms" "needs" "buttons" / 1fr; }
   .buttons { margin-top: 0.3rem; }
   .buttons :global(button) { flex: 1; }

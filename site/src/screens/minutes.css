@@ -8,7 +8,8 @@
 }
 
 .motion[data-stamp="refused"] { background: none; }
-header { display: flex; align-items: center; justify-content: space-between; gap: 0.6rem; }
+header { display: flex; flex-wrap: wrap; align-items: center; gap: 0.2rem 0.6rem; }
+header h3 { flex: 1; }
 h3 { font: 700 1.1rem/1.2 var(--font-story); }
 h3 small { display: block; color: var(--faded); font: 0.8rem var(--font-sans); }
 

@@ -8,6 +8,6 @@
 .picker button:disabled b { font-weight: 400; }
 .rehearsable .preview { min-height: 0; padding-left: 0.7rem; border-left: 4px solid var(--gold); }
 
-@media (max-width: 560px) {
+@media (width <= 35em) {
   .rehearsable .picker { grid-template-columns: 1fr; }
 }
