@@ -56,7 +56,9 @@ class Browser:
                 return reply.get("result", {})
 
     def run(self, script):
-        reply = self.call("Runtime.evaluate", expression=script, returnByValue=True)
+        reply = self.call(
+            "Runtime.evaluate", expression=script, returnByValue=True, awaitPromise=True
+        )
         return reply.get("result", {}).get("value")
 
     def open_page(self, address):
