@@ -32,3 +32,55 @@ function readMarks(picture) {
     ),
   };
 }
+
+// A cue is something that the page says without words: a bare shape, a class that it has, or any
+// element's being pressed, selected or current. Each is listed by its name, with a way to remove it.
+function findCues() {
+  const cues = {};
+  const nameOf = element => [element.localName, ...element.classList].join(".");
+  const root = document.querySelector("dialog[open]") ?? document.body;
+  for (const element of root.querySelectorAll(":not(svg, svg *, .sr-only)")) {
+    const { width, height } = element.getBoundingClientRect();
+    if (width == 0 || height == 0) continue;
+    const add = (what, attribute, without) => {
+      cues[`${nameOf(element.parentElement)} > ${nameOf(element)}${what}`] ??= { element, attribute, without };
+    };
+
+    for (const state of ["aria-pressed", "aria-selected", "aria-current"]) {
+      if ((element.getAttribute(state) ?? "false") != "false") add(`, its ${state}`, state, null);
+    }
+
+    if (element.querySelector("svg") || element.textContent != (element.querySelector(".sr-only")?.textContent ?? "")) continue;
+    add("", "style", `${element.style.cssText} visibility: hidden`);
+    for (const name of element.classList) {
+      add(`, its class ${name}`, "class", [...element.classList].filter(other => other != name).join(" "));
+    }
+  }
+
+  return cues;
+}
+
+// Takes a cue away, or puts it back.
+function toggle(cue) {
+  const before = cue.element.getAttribute(cue.attribute);
+  if (cue.without == null) cue.element.removeAttribute(cue.attribute);
+  else cue.element.setAttribute(cue.attribute, cue.without);
+  cue.without = before;
+}
+
+// The part of the page to take a picture of.
+function around(element) {
+  element.scrollIntoView({ block: "center" });
+  const { x, y, width, height } = element.getBoundingClientRect();
+  return { x: x + scrollX - 4, y: y + scrollY - 4, width: width + 8, height: height + 8, scale: 1 };
+}
+
+// The most that two pictures differ by, at any point.
+function greatestContrast(one, other, { width, height }) {
+  let most = 1;
+  for (let y = 0; y < height - 1; y++) {
+    for (let x = 0; x < width - 1; x++) most = Math.max(most, contrast(one(x, y), other(x, y)));
+  }
+
+  return most;
+}

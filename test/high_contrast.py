@@ -8,7 +8,7 @@ import sys
 import tempfile
 
 from chromium import Browser, serve_site
-from screens import after
+from screens import after, every_kind_of_screen
 
 FORCED = ["light", "dark"]
 
@@ -31,9 +31,9 @@ def load_the_reader(browser):
         browser.run(file.read())
 
 
-def picture(browser):
+def picture(browser, **options):
     """Takes one, and returns a script that reads it."""
-    data = browser.call("Page.captureScreenshot", optimizeForSpeed=True)["data"]
+    data = browser.call("Page.captureScreenshot", **options)["data"]
     return f"await readPicture({json.dumps(data)})"
 
 
@@ -54,6 +54,34 @@ def misreadings(browser):
                 yield f"forced {forced}: a picture gives {part} as {seen[part]}, not {right[part]}"
 
 
+def strength(browser, cue, forced):
+    """How much a cue changes the picture, as a ratio of contrast."""
+    set_colours(browser, forced)
+    clip = browser.run(f"around({cue}.element)")
+    pictures = []
+    for _ in range(2):
+        pictures.append(picture(browser, clip=clip))
+        browser.run(f"toggle({cue})")
+    return browser.run(f"(async () => greatestContrast({', '.join(pictures)}, {json.dumps(clip)}))()")
+
+
+def lost_cues(browser):
+    """Whatever shows without words in the page's own colours has to show clearly in forced ones."""
+    tried = set()
+    for screen in every_kind_of_screen(browser):
+        load_the_reader(browser)
+        for name in sorted({*browser.run("Object.keys(window.cues = findCues())")} - tried):
+            cue = f"cues[{json.dumps(name)}]"
+            if strength(browser, cue, None) < 1.1:
+                continue
+            tried.add(name)
+            for forced in FORCED:
+                if strength(browser, cue, forced) < 3:
+                    yield f"forced {forced}: {name} doesn't show ({screen})"
+
+    assert tried, "No cue was found."
+
+
 def main():
     address = serve_site(seconds=400)
     with tempfile.TemporaryDirectory(ignore_cleanup_errors=True) as profile:
@@ -63,7 +91,7 @@ def main():
                 "Emulation.setDeviceMetricsOverride",
                 width=1280, height=900, deviceScaleFactor=1, mobile=False,
             )
-            faults = [*misreadings(browser)]
+            faults = [*misreadings(browser), *lost_cues(browser)]
 
     if faults:
         sys.exit("\n".join(faults))

@@ -44,14 +44,14 @@ KINDS = [
     after("third_encore", 30),  # There's a plea to make.
     after("third_encore", 31, "Bonds"),
     after("third_encore", 48, "Generosity: Let the children in free."),
-    after("third_encore", 50, "Logbook"),
+    after("third_encore", 50, "Pause", "Logbook"),
     after("third_encore", 53),
     after("third_encore", 53, "Play another season"),
     after("third_rehearsed", 15),  # You're asked for your consent.
     after("third_rehearsed", 33, "Rehearsal", "Have the elephant give the children rides"),
     after("third_rehearsed", 38),  # A stamp is beside a long word.
     after("third_rehearsed", 52, "Tent", "Zofia"),
-    after("third_rehearsed", 55, "Programme"),
+    after("third_rehearsed", 55, "Pause", "Programme"),
     after("second_muddle", 36, "Programme"),
 ]
 
