@@ -174,6 +174,8 @@ it shortens that list. A plan's holders are the performers who hold the powers t
   the browser's font size at up to 24. test/layout.py measures each kind of screen at the widths where
   it's tightest. slow/layout_everywhere.py, which `stet test` doesn't run, tries many more, and whole
   seasons. Both use whichever fonts are installed, and have been run with DejaVu and Liberation.
+- In forced colours, light or dark, trust, the gauges' bars and marks, the row of towns and an act's
+  timer can all be read. test/high_contrast.py reads them from pictures, in Chromium's emulation.
 - What the page shows: the menus, forecasts, votes and their powers, gauges, balloons, notes and
   "How to play". Whole seasons are played by clicking, some of them at a phone's width, and each
   button saves the move that it names.

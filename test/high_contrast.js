@@ -33,7 +33,7 @@ function readMarks(picture) {
   };
 }
 
-// A cue is something that the page says without words: a bare shape, a class that it has, or any
+// A cue is something that the page says without words: a bare shape, its class or value, or any
 // element's being pressed, selected or current. Each is listed by its name, with a way to remove it.
 function findCues() {
   const cues = {};
@@ -50,6 +50,7 @@ function findCues() {
       if ((element.getAttribute(state) ?? "false") != "false") add(`, its ${state}`, state, null);
     }
 
+    if (element.matches("progress")) add(", its value", "value", element.max / 2);
     if (element.querySelector("svg") || element.textContent != (element.querySelector(".sr-only")?.textContent ?? "")) continue;
     add("", "style", `${element.style.cssText} visibility: hidden`);
     for (const name of element.classList) {

@@ -27,6 +27,12 @@ dd { margin: 0; }
   .track { grid-column: auto; }
 }
 
+@media (forced-colors: active) {
+  .track { outline: 1px solid CanvasText; }
+  .fill { background: Highlight; }
+  .goal { top: -4px; bottom: -4px; outline: 1px solid Canvas; background: CanvasText; }
+}
+
 .effects { display: inline-flex; flex-wrap: wrap; gap: 0.1rem 0.7rem; font-family: var(--font-sans); }
 .effect { display: inline-flex; align-items: center; gap: 0.2em; color: var(--good); font-size: 0.88rem; font-weight: 700; }
 .effect.loss { color: var(--bad); }

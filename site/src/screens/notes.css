@@ -31,3 +31,7 @@ p { grid-column: 1 / -1; font-size: 0.8rem; line-height: 1.3; }
 .trust i { width: 9px; height: 9px; border: 1px solid #2f62b3; border-radius: 50%; }
 .trust i:first-of-type { margin-left: 2px; }
 .trust i.full { background: #2f62b3; }
+
+@media (forced-colors: active) {
+  .trust i.full { background: CanvasText; }
+}

@@ -21,3 +21,8 @@ li + li::before {
 li.passed { background: var(--gold); }
 li[aria-current] { background: #fff; box-shadow: 0 0 0 3px var(--red), 0 0 12px 4px #ffd87388; }
 li:last-child { border-radius: 2px; }
+
+@media (forced-colors: active) {
+  li.passed { background: CanvasText; }
+  li[aria-current] { outline: 3px solid Highlight; outline-offset: 1px; background: Highlight; }
+}
