@@ -33,17 +33,19 @@ function readMarks(picture) {
   };
 }
 
+const inFront = () => document.querySelector("dialog[open]") ?? document.body;
+const nameOf = element =>
+  [element.parentElement, element].map(part => [part.localName, ...part.classList].join(".")).join(" > ");
+
 // A cue is something that the page says without words: a bare shape, its class or value, or any
 // element's being pressed, selected or current. Each is listed by its name, with a way to remove it.
 function findCues() {
   const cues = {};
-  const nameOf = element => [element.localName, ...element.classList].join(".");
-  const root = document.querySelector("dialog[open]") ?? document.body;
-  for (const element of root.querySelectorAll(":not(svg, svg *, .sr-only)")) {
+  for (const element of inFront().querySelectorAll(":not(svg, svg *, .sr-only)")) {
     const { width, height } = element.getBoundingClientRect();
     if (width == 0 || height == 0) continue;
     const add = (what, attribute, without) => {
-      cues[`${nameOf(element.parentElement)} > ${nameOf(element)}${what}`] ??= { element, attribute, without };
+      cues[nameOf(element) + what] ??= { element, attribute, without };
     };
 
     for (const state of ["aria-pressed", "aria-selected", "aria-current"]) {
@@ -59,6 +61,14 @@ function findCues() {
   }
 
   return cues;
+}
+
+// The label of each kind of button, in the same form.
+function findLabels() {
+  const buttons = [...inFront().querySelectorAll("button:enabled")];
+  return Object.fromEntries(
+    buttons.map(element => [nameOf(element), { element, attribute: "style", without: "color: transparent" }])
+  );
 }
 
 // Takes a cue away, or puts it back.

@@ -1,5 +1,5 @@
 #!/usr/bin/env python3
-"""Checks, from pictures of the page, that forced colours hide nothing.
+"""Checks, from pictures of the page, that neither its own colours nor forced ones hide anything.
 
 A page test can't do this, since it can't force colours, or read a picture.
 """
@@ -82,6 +82,17 @@ def lost_cues(browser):
     assert tried, "No cue was found."
 
 
+def faint_labels(browser):
+    """A button's label has to stand out in the page's own colours too."""
+    tried = set()
+    for screen in every_kind_of_screen(browser):
+        load_the_reader(browser)
+        for name in sorted({*browser.run("Object.keys(window.cues = findLabels())")} - tried):
+            tried.add(name)
+            if strength(browser, f"cues[{json.dumps(name)}]", None) < 3:
+                yield f"the label of {name} doesn't show ({screen})"
+
+
 def main():
     address = serve_site(seconds=400)
     with tempfile.TemporaryDirectory(ignore_cleanup_errors=True) as profile:
@@ -91,7 +102,7 @@ def main():
                 "Emulation.setDeviceMetricsOverride",
                 width=1280, height=900, deviceScaleFactor=1, mobile=False,
             )
-            faults = [*misreadings(browser), *lost_cues(browser)]
+            faults = [*misreadings(browser), *lost_cues(browser), *faint_labels(browser)]
 
     if faults:
         sys.exit("\n".join(faults))
