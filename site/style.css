@@ -30,7 +30,7 @@ html { background: var(--night); }
 h1, h2, h3, h4, p { margin: 0; }
 h1, h2 { font-family: var(--font-heading); font-weight: 700; }
 button { max-width: 100%; font-weight: 600; white-space: normal; }
-button:not(.primary, .danger, .ghost, [role="tab"]) { border: 1px solid #a8946c; background: var(--paper-bright); }
+button:not(.primary, .danger, .ghost, [role="tab"]) { border: 1px solid #a8946c; background: var(--paper-bright); color: var(--ink); }
 button:not(.primary, .danger, .ghost, [role="tab"]):hover { border-color: var(--ink); }
 
 .masthead {
