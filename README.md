@@ -27,10 +27,11 @@ It's written in Stet, whose pages are experimental. It has been tried only in Ch
 
 ## Open questions
 
-- **Should Undo take back a gift?** Its ticket makes no exception, but the brief says that a gift can
-  never be taken back, and the ticket doesn't lift that. So it doesn't.
-- **Should Undo take back a rehearsal?** An act keeps its rehearsed plan for good, and a promise is
-  never lost. The ticket names neither rule, so it doesn't. `Journal.obstacle_to_undo` decides both.
+There are none. The owner has settled these as the page has them.
+
+- **Undo takes back neither a gift nor a rehearsal.** `Journal.obstacle_to_undo` decides both.
+- **Undo may go back from the show or the ending to the last word.**
+- **A browser that won't save is an exception to what a reload keeps,** so long as the page says so.
 
 ## The rules, and what's proved
 
@@ -176,6 +177,7 @@ it shortens that list. A plan's holders are the performers who hold the powers t
   seasons. Both use whichever fonts are installed, and have been run with DejaVu and Liberation.
 - In forced colours, light or dark, trust, the gauges' bars and marks, the row of towns and an act's
   timer can all be read. test/high_contrast.py reads them from pictures, in Chromium's emulation.
+  It also checks that each kind of button's label stands out in ordinary colours.
 - What the page shows: the menus, forecasts, votes and their powers, gauges, balloons, notes and
   "How to play". Whole seasons are played by clicking, some of them at a phone's width, and each
   button saves the move that it names.
