@@ -155,8 +155,8 @@ it shortens that list. A plan's holders are the performers who hold the powers t
   is checked against examples.
 - Looking at the programme or a preview saves no move. The page draws both for the season in hand and
   the choice that's picked, which is read back through two whole seasons at a phone's width.
-- The plans that say "Not enough cash as things stand" are the ones that are marked. That's read back
-  against the cash gauge through two whole seasons of each edition.
+- The plans that say "Not enough cash as things stand" are the ones that are marked. That's read
+  back against the cash gauge through two whole seasons of each edition.
 - The reasons why a plan can't be rehearsed, and the town that the logbook gives for a promise.
 - A save in the old place is taken over whole, and a copy there doesn't come back over a later save.
 - A move or an undo outlasts a killed browser. test/killed_browser.py kills Chromium three seconds
@@ -171,9 +171,9 @@ it shortens that list. A plan's holders are the performers who hold the powers t
   disabled just when the page says why, and the top of the page fits 320 pixels.
 - Each act of the final show lasts thirty seconds, not counting time when it's paused, in a hidden
   tab or behind a dialog. A pause lasts until "Play", a reload, an undo or the next season.
-- No number or label is cut off or runs into another, at any width from 320 pixels, and from 390 with
-  the browser's font size at up to 24. test/layout.py measures each kind of screen at the widths where
-  it's tightest. slow/layout_everywhere.py, which `stet test` doesn't run, tries many more, and whole
+- No number or label is cut off or runs into another, at any width from 320 pixels, and from 390
+  with the browser's font size at up to 24. test/layout.py measures each kind of screen at a few
+  dozen sizes. slow/layout_everywhere.py, which `stet test` doesn't run, tries many more, and whole
   seasons. Both use whichever fonts are installed, and have been run with DejaVu and Liberation.
 - In forced colours, light or dark, trust, the gauges' bars and marks, the row of towns and an act's
   timer can all be read. test/high_contrast.py reads them from pictures, in Chromium's emulation.
@@ -210,8 +210,6 @@ The owner settled the first five.
   the latest. In the first edition, a plan needs the purse only where its dilemma lists it.
 - **A save outlasts a killed browser.** One from before that is taken over with all its moves, and a
   copy that's left in the old place never comes back over later moves or a later season.
-- The gauges have a line each where three won't fit side by side. Larger text gets the layout of a
-  narrower screen.
 - The gauges, the goal of 12, and hearts as the measure of affection are this game's own.
 - Of two equally keen plans, the one that's listed first is heard first. Your advice counts toward
   keenness, and doesn't also break the tie.
@@ -222,6 +220,8 @@ The owner settled the first five.
 - If another tab has changed the save since you last saw it, your move, your undo or your new season
   is dropped, and the page shows that save. That includes a change while "Start over" or "Play
   another season" is asking.
+- The gauges have a line each where three won't fit side by side. Larger text gets the layout of a
+  narrower screen.
 
 ### Undo
 

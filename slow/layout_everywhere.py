@@ -25,9 +25,12 @@ def random_seasons(browser):
         heir = "[aria-label=Renata]" if seed % 2 else "button"
         while True:
             browser.click(rng.choice(NOTES))
-            press(browser, rng, "[role=tab]")
-            press(browser, rng, ".powers button, .sayings button, .rehearsable button, [aria-label=Guests] button")
-            press(browser, rng, f"[aria-label=Heirs] {heir}, [aria-label=Guests] [aria-pressed=false]")
+            for picks in [
+                "[role=tab]",
+                ":is(.powers, .sayings, .rehearsable, [aria-label=Guests]) button",
+                f"[aria-label=Heirs] {heir}, [aria-label=Guests] [aria-pressed=false]",
+            ]:
+                press(browser, rng, picks)
             yield f"seed {seed}, " + browser.run("document.querySelector('h2').textContent")
             if browser.run("!!document.querySelector('.fate')"):
                 break
@@ -41,5 +44,6 @@ def press(browser, rng, selector):
         browser.run(f"{buttons}[{rng.randrange(count)}].click()")
 
 
-check(every_kind_of_screen, sizes([*range(320, 620, 10), *range(620, 1500, 40), 1920], [16, 20, 24]), 1800)
-check(random_seasons, sizes([320, 390], [16, 24]), 1800)
+widths = [*range(320, 620, 10), *range(620, 1500, 40), 1920]
+check(every_kind_of_screen, sizes(widths, [16, 20, 24]), seconds=1800)
+check(random_seasons, sizes([320, 390], [16, 24]), seconds=1800)

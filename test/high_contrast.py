@@ -62,7 +62,8 @@ def strength(browser, cue, forced):
     for _ in range(2):
         pictures.append(picture(browser, clip=clip))
         browser.run(f"toggle({cue})")
-    return browser.run(f"(async () => greatestContrast({', '.join(pictures)}, {json.dumps(clip)}))()")
+    arguments = ", ".join([*pictures, json.dumps(clip)])
+    return browser.run(f"(async () => greatestContrast({arguments}))()")
 
 
 def lost_cues(browser):
