@@ -1,10 +1,11 @@
 import test_tabs { css, open_tab }
 import ./driving {
-  click_through, every_kind_of_screen, open_saved, reach_first_evening, reach_first_town,
+  click_through, every_kind_of_screen, gauges, open_saved, reach_first_evening, reach_first_town,
   saved_journal,
 }
 import ./rules/cast { Performer, Power }
 import ./rules/edition { latest_edition }
+import ./rules/samples { levels }
 import ./rules/season { Move, Season }
 import ./story/players { Player, play_through }
 import ./story/script { script_for }
@@ -22,7 +23,7 @@ test "the ringmaster starts with all eight balloons" {
 test "the gauges and the tour start where the season does" {
   tab = reach_first_town()
   expect tab.texts(css(".gauge dt")) == ["Cash", "Renown", "Spirits"]
-  expect tab.texts(css(".level")) == ["8", "6", "7"]
+  expect gauges(tab) == "8 6 7"
   expect tab.texts(css("[aria-current]")) == ["Little Tumbling"]
 }
 
@@ -57,10 +58,10 @@ test "starting over asks first" {
   tab = reach_first_evening()
   tab.click("Start over")
   tab.click("Cancel")
-  expect tab.texts(css(".level")) == ["4", "9", "10"]
+  expect gauges(tab) == "4 9 10"
   tab.click("Start over")
   tab.click("Abandon it")
-  expect tab.texts(css(".level")) == ["8", "6", "7"]
+  expect gauges(tab) == "8 6 7"
 }
 
 test "reading the rules leaves a half-made choice as it was" {
@@ -141,9 +142,7 @@ test "whole seasons can be played by clicking, and a gift never returns to the m
     made.push(move)
     expect saved_journal(tab).moves == made
     if move is :give(power, _) { given.push(power) }
-    fortunes = season.fortunes
-    expect tab.texts(css(".level"))
-      == ["{fortunes.cash}", "{fortunes.renown}", "{fortunes.spirits}"]
+    expect gauges(tab) == levels(season.fortunes)
     expect tab.count(css(".profile .token")) == given.size
     leads = tab.texts(css(".menu .needs li:first-child b"))
     expect given.all(power => not leads.has(power.label))

@@ -126,6 +126,14 @@ pub fn idle_moves(towns: [(Evening, Power, Performer)]) -> List<Move> {
   moves
 }
 
+// The cash, renown and spirits that the page shows, as in "8 6 7".
+pub fn gauges(tab: BrowserTab) -> Text { tab.texts(css(".level")).join(" ") }
+
+pub fn cash_shown(tab: BrowserTab) -> Int {
+  [level] = tab.texts(css(".gauge-cash .level")) else panic("there isn't just one cash gauge")
+  level.to_int() else panic("the gauge has no number")
+}
+
 // What the programme says of the holder of each of a plan's powers. Its tab has to be open.
 pub fn holders_of(tab: BrowserTab, act: Act, choice: Choice) -> List<Text> {
   tab.texts(css(".notes [data-act={act.name}] [data-plan={choice.name}] .needs small"))

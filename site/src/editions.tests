@@ -1,8 +1,8 @@
 // Each edition of the rules, as a player meets it.
 import test_tabs { BrowserTab, css }
 import ./driving {
-  click_through, give, old_save_of, open_old_save, open_saved, reach_first_handover, reach_flood,
-  saved_journal,
+  click_through, gauges, give, old_save_of, open_old_save, open_saved, reach_first_handover,
+  reach_flood, saved_journal,
 }
 import ./rules/edition { Edition }
 import ./rules/season { Season }
@@ -25,8 +25,6 @@ fn needs_of(tab: BrowserTab, plan: Str) -> List<Text> {
   (section, place) = if at < in_menu { ("menu", at) } else { ("others", at - in_menu) }
   tab.texts(css(".{section} .plan:nth-of-type({place + 1}) .needs b"))
 }
-
-fn gauges(tab: BrowserTab) -> Text { tab.texts(css(".level")).join(" ") }
 
 test "a plan that costs cash lists the purse last, with its forecast, and fits on a phone" {
   tab = reach_flood(:purse, :odile)

@@ -1,7 +1,7 @@
 import test_tabs { TabStorageArea, css, open_tab, role, wait }
 import ./driving {
-  click_through, every_kind_of_screen, give, open_saved, reach_farewell, reach_first_town,
-  reach_first_handover, save_of, saved_journal, take_seat,
+  click_through, every_kind_of_screen, gauges, give, open_saved, reach_farewell,
+  reach_first_handover, reach_first_town, save_of, saved_journal, take_seat,
 }
 import ./story/players { play_through }
 
@@ -35,7 +35,7 @@ test "a save that can't be read leads to the first screen" {
   tab.store(:unsent, "season", `{"seed":1,"moves":["consent"]}`)
   tab.reload()
   tab.click("Begin the last tour")
-  expect tab.texts(css(".level")) == ["8", "6", "7"]
+  expect gauges(tab) == "8 6 7"
 }
 
 const lost_save_notice = "Your saved season can't be read, so the tour will have to begin again."
@@ -63,7 +63,7 @@ test "a save that's damaged, or of an unknown edition, is owned up to, and is ke
     tab.reload()
     expect tab.is_visible(lost_save_notice)
     tab.click("Begin the last tour")
-    expect tab.texts(css(".level")) == ["8", "6", "7"]
+    expect gauges(tab) == "8 6 7"
     expect tab.stored(area, "season.unread") == text
     tab.close()
   }
@@ -128,7 +128,7 @@ test "starting over works when the browser won't save, or the save can't be read
   tab = reach_first_handover()
   if each(true, false) { tab.set_storage_full(true) } else { tab.store(:unsent, "season", "?") }
   for target in ["Start over", "Abandon it"] { tab.click(target) }
-  expect tab.texts(css(".level")) == ["8", "6", "7"]
+  expect gauges(tab) == "8 6 7"
   tab.click("Do nothing")
   expect tab.is_visible("Nothing is agreed")
 }

@@ -1,7 +1,8 @@
 // Saves in the place where the page used to keep them, and how they're taken over.
 import test_tabs { BrowserTab, css, open_tab, wait }
 import ./driving {
-  click_through, every_kind_of_screen, give, old_save_of, open_old_save, save_of, saved_journal,
+  click_through, every_kind_of_screen, gauges, give, old_save_of, open_old_save, save_of,
+  saved_journal,
 }
 import ./rules/season { Move }
 import ./story/journal { Journal }
@@ -159,6 +160,6 @@ test "starting over works when an old save is damaged while it's open, and keeps
   tab = open_old_save(before_the_gift())
   tab.store(:local, "season", "?")
   for target in ["Start over", "Abandon it"] { tab.click(target) }
-  expect tab.texts(css(".level")) == ["8", "6", "7"]
+  expect gauges(tab) == "8 6 7"
   expect tab.stored(:local, "season.unread") == "?"
 }

@@ -1,6 +1,6 @@
 // What has to be readable on the smallest phone.
 import test_tabs { BoundingBox, BrowserTab, css, open_blank_tab, role }
-import ./driving { save_of, usual_seed }
+import ./driving { gauges, save_of, usual_seed }
 
 with test_tabs
 
@@ -22,7 +22,7 @@ fn spans(outer: BoundingBox, inner: BoundingBox) -> Bool {
 
 test "on a small phone, each gauge shows its whole name, number and bar" {
   tab = open_on_a_phone(encore.utf8_lossy(), 320)
-  expect tab.texts(css(".level")) == ["13", "20", "19"]
+  expect gauges(tab) == "13 20 19"
   panel = tab.bounding_box(css(".stage"))
   expect tab.bounding_boxes(css(".gauge > *")).all(part => spans(panel, part))
   expect not tab.overflows_horizontally(css(".gauge > *"))

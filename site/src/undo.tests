@@ -1,7 +1,7 @@
 // The Undo button. The numbered cases are its ticket's.
 import test_tabs { BrowserTab, css, open_blank_tab, open_tab, wait }
 import ./driving {
-  click_through, give, old_save_of, open_old_save, open_saved, reach_first_evening,
+  click_through, gauges, give, old_save_of, open_old_save, open_saved, reach_first_evening,
   reach_first_handover, reach_first_town, save_of, saved_journal, take_seat, usual_seed,
 }
 import ./rules/cast { Performer }
@@ -12,8 +12,6 @@ import ./story/players { play_through }
 import ./story/script { script_for }
 
 with test_tabs
-
-fn gauges(tab: BrowserTab) -> Text { tab.texts(css(".level")).join(" ") }
 
 fn shows_cards(tab: BrowserTab, title: Str) -> Bool {
   tab.texts(css("h2")) == [title] and tab.count(css(".plan")) == 3

@@ -58,3 +58,6 @@ pub fn every_move() -> List<Move> {
 pub fn allowed_moves(season: Season) -> List<Move> {
   every_move().filter(move => season.allows(move))
 }
+
+// Cash, renown and spirits, as in "8 6 7".
+pub fn levels(fortunes: Fortunes) -> Text { "{fortunes.cash} {fortunes.renown} {fortunes.spirits}" }

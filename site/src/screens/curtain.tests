@@ -1,5 +1,5 @@
 import test_tabs { BrowserTab, css, open_tab, wait }
-import ../driving { open_saved, reach_first_town, saved_journal }
+import ../driving { gauges, open_saved, reach_first_town, saved_journal }
 import ../rules/edition { Edition }
 import ../story/finale
 import ../story/journal { read_journal }
@@ -21,7 +21,7 @@ fn watch(word: Str, edition: Edition) -> BrowserTab {
 test "a triumph in which every act carried its first plan earns an encore" {
   tab = watch("Caution: Check every knot twice.", :third)
   expect tab.texts(css(".played b")) == finale.acts.map(act => "Carried: {act.plan(:first).label}.")
-  expect tab.texts(css(".level")) == ["13", "20", "19"]
+  expect gauges(tab) == "13 20 19"
   expect tab.texts(css("h2")) == ["Encore! Encore!"]
   expect tab.has_text(css(".story .prose"), "The house won't go home.")
   expect tab.attribute(css(".show"), "data-sight") == "fireworks" and tab.count(css(".burst")) == 5
@@ -30,14 +30,14 @@ test "a triumph in which every act carried its first plan earns an encore" {
 test "a triumph with a deadlock in it earns none" {
   tab = watch("Daring: Go higher than I did.", :third)
   expect tab.texts(css("[data-act=three] .played b")) == ["Nothing was agreed."]
-  expect tab.texts(css(".level")) == ["13", "19", "15"]
+  expect gauges(tab) == "13 19 15"
   expect tab.texts(css("h2")) == ["The greatest show you never ran"]
   expect tab.attribute(css(".show"), "data-sight") == "elephant"
 }
 
 test "the same moves in the second edition are a plain triumph, with no word of an encore" {
   tab = watch("Caution: Check every knot twice.", :second)
-  expect tab.texts(css(".level")) == ["13", "20", "19"]
+  expect gauges(tab) == "13 20 19"
   expect tab.texts(css("h2")) == ["The greatest show you never ran"]
   expect tab.count(css(".listing")) == 12 and not tab.screen().lower_ascii().contains("encore")
 }
@@ -86,12 +86,12 @@ test "a click that comes just too late for Applaud leaves the ending, the save a
   if tab.is_visible("Cancel") { tab.click("Cancel") }
   for _ in 0..2 {
     expect tab.texts(css("h2")) == ["The last fold of the canvas"]
-    expect tab.texts(css(".level")) == ["6", "18", "6"]
+    expect gauges(tab) == "6 18 6"
     tab.reload()
   }
 
   tab.click("Undo")
-  expect tab.has_text(css("h2"), "One last word") and tab.texts(css(".level")) == ["3", "19", "4"]
+  expect tab.has_text(css("h2"), "One last word") and gauges(tab) == "3 19 4"
 }
 
 fn open_the_encore() -> BrowserTab {
@@ -109,7 +109,7 @@ test "another season begins only after a yes, to a question that says what will 
 
   for target in ["Play another season", "Begin a new season"] { tab.click(target) }
   expect tab.texts(css("[aria-current]")) == ["Little Tumbling"]
-  expect tab.texts(css(".level")) == ["8", "6", "7"]
+  expect gauges(tab) == "8 6 7"
   expect saved_journal(tab).edition == :third and saved_journal(tab).moves.is_empty()
 }
 
@@ -124,6 +124,6 @@ test "a yes to another season is dropped if a second tab has pressed Undo meanwh
   wait(1s)
   for tab in [first, second] {
     expect tab.has_text(css("h2"), "One last word")
-    expect tab.texts(css(".level")) == ["12", "20", "12"] and saved_journal(tab) == undone
+    expect gauges(tab) == "12 20 12" and saved_journal(tab) == undone
   }
 }

@@ -1,5 +1,7 @@
 import test_tabs { css }
-import ../driving { give, open_saved, reach_first_town, reach_first_handover, reach_flood }
+import ../driving {
+  cash_shown, gauges, give, open_saved, reach_first_handover, reach_first_town, reach_flood,
+}
 import ../rules/cast { Power }
 import ../rules/dilemma { Choice }
 import ../rules/edition { latest_edition }
@@ -13,7 +15,7 @@ test "at first every plan is yours to order, and doing nothing has a price" {
   tab = reach_first_town()
   expect tab.count(css(".menu .plan")) == 3 and tab.count(css(".others")) == 0
   tab.click("Do nothing")
-  expect tab.texts(css(".level")) != ["8", "6", "7"]
+  expect gauges(tab) != "8 6 7"
 }
 
 test "pointing at a plan lights the balloons that it needs" {
@@ -55,7 +57,7 @@ test "a plan that costs more than you have can't be ordered" {
   tab.click("Kit")
   tab.click("Spend the evening with Kit")
   give(tab, :route, :kit)
-  expect tab.texts(css(".level"))[0] == "0"
+  expect cash_shown(tab) == 0
   expect tab.is_visible("Not enough cash")
 }
 

@@ -1,5 +1,5 @@
 import test_tabs { css }
-import ../driving { idle_through, reach_first_evening }
+import ../driving { gauges, idle_through, reach_first_evening }
 
 with test_tabs
 
@@ -7,7 +7,7 @@ test "the evening accounts for the takings" {
   tab = reach_first_evening()
   expect tab.texts(css(".takings p")) == ["With a renown of 9, the house paid 1. Wages came to 3."]
   expect tab.texts(css(".takings .effect")) == ["−2 Cash"]
-  expect tab.texts(css(".level")) == ["4", "9", "10"]
+  expect gauges(tab) == "4 9 10"
 }
 
 test "an evening is for one guest or two, and a third takes the first one's stool" {

@@ -1,6 +1,6 @@
 import test_tabs { BrowserTab, css, wait }
 import ../driving {
-  click_through, idle_through, open_saved, reach_farewell, saved_journal, take_seat,
+  click_through, gauges, idle_through, open_saved, reach_farewell, saved_journal, take_seat,
 }
 import ../rules/cast { Aim, Performer, Power }
 import ../rules/season { Season }
@@ -29,7 +29,7 @@ test "the final show offers no choices, and plays to the end by itself" {
   expect tab.texts(css("h2")) == ["The last fold of the canvas"]
   expect tab.count(css(".fate .token")) == 8
   for target in ["Play another season", "Begin a new season"] { tab.click(target) }
-  expect tab.texts(css(".level")) == ["8", "6", "7"]
+  expect gauges(tab) == "8 6 7"
 }
 
 test "the show waits while it's paused, or while you're in another tab" {
@@ -121,7 +121,7 @@ test "however a paused show was left, the next season's is as it would be in a f
 
 test "the ending counts the acts that were agreed, and the gauges that reached the goal" {
   tab = open_saved(3, play_through(3, :thoughtful, edition: :second).1)
-  expect tab.texts(css(".level")) == ["15", "19", "17"]
+  expect gauges(tab) == "15 19 17"
   expect tab.texts(css("h2")) == ["The greatest show you never ran"]
   expect tab.texts(css(".score"))
     == ["Without you, they agreed on 3 of 4 acts. You left 3 of the 3 gauges at 12 or more."]

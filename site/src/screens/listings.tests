@@ -1,7 +1,7 @@
 import test_tabs { BrowserTab, css }
 import ../driving {
-  click_through, give, holders_of, idle_through, open_saved, reach_first_handover, reach_first_town,
-  usual_seed,
+  cash_shown, click_through, gauges, give, holders_of, idle_through, open_saved,
+  reach_first_handover, reach_first_town, usual_seed,
 }
 import ../rules/cast { Performer, Power }
 import ../rules/dilemma { Act, Choice }
@@ -129,7 +129,7 @@ fn warned_of(tab: BrowserTab, part: Str) -> List<Text> {
 test "at the last word, both programmes mark the plans that can't be paid for, and keep their forecasts" {
   save = read_journal(penniless) else panic("the save can't be read")
   tab = open_saved(save.seed, save.moves)
-  expect tab.texts(css(".level")) == ["0", "6", "1"]
+  expect gauges(tab) == "0 6 1"
   for target in ["Programme", "Tradition: {parting_words(:tradition)}"] { tab.click(target) }
   expect warned_of(tab, ".story") == dear_plans and warned_of(tab, ".notes") == dear_plans
   expect holders_of(tab, :one, :first).sorted()
@@ -138,21 +138,21 @@ test "at the last word, both programmes mark the plans that can't be paid for, a
 
   tab.click("Say it, and take your seat")
   expect tab.texts(css(".played b")) == ["Carried: Close the doors at nine hundred."]
-  expect tab.texts(css(".level")) == ["1", "5", "1"] and warned_of(tab, ".notes").is_empty()
+  expect gauges(tab) == "1 5 1" and warned_of(tab, ".notes").is_empty()
 }
 
 test "the programme marks a plan once the night's accounts have taken the last coin" {
   save = read_journal(penniless) else panic("the save can't be read")
   tab = open_saved(save.seed, save.moves[..21])
   tab.click("Programme")
-  expect tab.texts(css(".gauge-cash .level")) == ["1"] and warned_of(tab, ".notes").is_empty()
+  expect cash_shown(tab) == 1 and warned_of(tab, ".notes").is_empty()
   tab.click("Carry on")
-  expect tab.texts(css(".gauge-cash .level")) == ["0"] and warned_of(tab, ".notes") == dear_plans
+  expect cash_shown(tab) == 0 and warned_of(tab, ".notes") == dear_plans
 }
 
 // The coming plans whose cards show a cost that's more than the cash gauge shows.
 fn dearer_than_the_gauge(tab: BrowserTab) -> List<Text> {
-  cash = tab.texts(css(".gauge-cash .level"))[0].to_int() else panic("the gauge has no number")
+  cash = cash_shown(tab)
   var labels = List<Text>()
   for act in Act.all {
     if tab.count(css(".notes [data-act={act.name}] .played")) > 0 { continue }

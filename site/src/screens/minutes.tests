@@ -1,5 +1,5 @@
 import test_tabs { BrowserTab, css }
-import ../driving { click_through, idle_through, open_saved, reach_first_town, reach_flood }
+import ../driving { click_through, gauges, idle_through, open_saved, reach_first_town, reach_flood }
 import ../rules/cast { Performer }
 import ../rules/edition { Edition }
 import ../rules/season { Move, Season }
@@ -13,7 +13,7 @@ test "an order is carried out, and the troupe judges you by it" {
   tab.click("Order: Give them a share of the takings")
   expect tab.texts(css(".stamp")) == ["Carried"]
   expect tab.texts(css(".result .effect")) == ["−2 Cash", "+3 Spirits"]
-  expect tab.texts(css(".level")) == ["6", "6", "10"]
+  expect gauges(tab) == "6 6 10"
   expect tab.texts(css(".changes li"))
     == ["Odile's trust −1", "Pim's trust +1", "Renata's trust −1", "Kit's trust +1"]
 }
@@ -25,7 +25,7 @@ test "a holder can refuse your order, and then it doesn't happen" {
   tab.click("Order: {ferry}")
   expect tab.texts(css(".stamp")) == ["Refused"] and tab.texts(css(".voter b")) == ["Bruno: no"]
   expect tab.texts(css(".sum")) == ["aims −3, trust +3"]
-  expect tab.texts(css(".level")) == ["2", "8", "9"]
+  expect gauges(tab) == "2 8 9"
 }
 
 test "a plea wins that holder over, and spends a heart" {
@@ -33,7 +33,7 @@ test "a plea wins that holder over, and spends a heart" {
   tab.click("Plead: {ferry}")
   expect tab.texts(css(".voter b")) == ["Bruno: yes", "You: yes"]
   expect tab.texts(css(".sum")) == ["aims −3, trust +3, favour +3"]
-  expect tab.texts(css(".level")) == ["3", "12", "11"]
+  expect gauges(tab) == "3 12 11"
   expect tab.count(css("[data-who=bruno] .heart")) == 1
 }
 
@@ -56,11 +56,11 @@ test "a performer's plan waits for your power, even across a reload" {
   tab.click("Leave it to them")
   tab.reload()
   expect tab.is_visible("Everyone turns to you. It can't be done without the route.")
-  expect tab.texts(css(".level")) == ["4", "9", "10"]
+  expect gauges(tab) == "4 9 10"
   expect tab.texts(css(".actions .effect")) == ["+2 Cash", "−1 Spirits"]
   expect tab.texts(css(".notice .effect")) == ["−2 Cash", "−1 Renown", "−1 Spirits"]
   tab.click("Consent")
-  expect tab.texts(css(".level")) == ["6", "9", "9"]
+  expect gauges(tab) == "6 9 9"
 }
 
 test "refusing a performer's plan costs their trust" {
@@ -69,7 +69,7 @@ test "refusing a performer's plan costs their trust" {
   tab.click("Refuse")
   expect tab.texts(css(".voter b")) == ["You: no"]
   expect tab.texts(css(".changes li")) == ["Kit's trust −1"]
-  expect tab.texts(css(".level")) == ["2", "8", "9"]
+  expect gauges(tab) == "2 8 9"
 }
 
 test "faces show what people make of the plan that was carried" {
@@ -84,7 +84,7 @@ test "faces show what people make of the plan that was carried" {
 
 test "an outcome shows what really changed, so an empty cash box loses nothing" {
   tab = idle_through([(:hiring, :pim), (:animals, :kit)])
-  expect tab.texts(css(".level")) == ["0", "2", "4"]
+  expect gauges(tab) == "0 2 4"
   expect tab.texts(css(".actions .effect")) == ["−1 Cash", "−1 Spirits"]
   tab.click("Do nothing")
   expect tab.texts(css(".result .effect")) == ["−1 Spirits"]
@@ -164,7 +164,7 @@ test "the purse's holder can stop a plan that costs cash" {
   tab.click("Order: {ferry}")
   expect votes(tab) == ["Odile: no, Purse"]
   expect tab.texts(css(".sum")) == ["aims −4, trust +1"]
-  expect tab.is_visible("Nothing is agreed") and tab.texts(css(".level")) == ["2", "8", "9"]
+  expect tab.is_visible("Nothing is agreed") and gauges(tab) == "2 8 9"
 }
 
 test "the purse's holder can agree to one, and each vote shows its own powers" {
@@ -172,7 +172,7 @@ test "the purse's holder can agree to one, and each vote shows its own powers" {
   tab.click("Order: {ferry}")
   expect votes(tab) == ["Pim: yes, Purse", "You: yes, Animals, Safety, Route"]
   expect tab.texts(css(".sum")) == ["aims +3, trust +3"]
-  expect tab.texts(css(".level")) == ["3", "12", "11"]
+  expect gauges(tab) == "3 12 11"
 }
 
 // The votes that a meeting's minutes should show.

@@ -1,6 +1,6 @@
 import test_tabs { BrowserTab, css }
 import ../driving {
-  give, holders_of, idle_moves, open_saved, reach_first_evening, reach_flood, usual_seed,
+  gauges, give, holders_of, idle_moves, open_saved, reach_first_evening, reach_flood, usual_seed,
 }
 import ../rules/cast { Performer, Power }
 import ../rules/edition { Edition }
@@ -59,7 +59,7 @@ test "a rehearsal previews the heart that goes and the forecast that changes, an
   expect tab.has_text(css(".story .prose"), "A plank and a barrel")
   expect tab.count(css("[data-who=odile] .heart")) == 0
   expect tab.count(css("[data-who=odile] .trust .full")) == 2
-  expect tab.texts(css(".level")) == ["4", "9", "9"]
+  expect gauges(tab) == "4 9 9"
 
   tab.reload()
   tab.click("Programme")
@@ -135,7 +135,7 @@ test "a promise and a last word add up in the forecast" {
 
 test "in the show a rehearsed plan is heard first if it can be paid for, and each promise adds 3" {
   tab = open_saved(usual_seed, idle_moves(rehearsed_tour))
-  expect tab.texts(css(".level")) == ["0", "0", "0"]
+  expect gauges(tab) == "0 0 0"
   for target in ["Novelty: Do nothing my way.", "Say it, and take your seat"] { tab.click(target) }
   expect tab.texts(css(".unpaid")) == ["“{walls}” can't be paid for, so it's left out."]
   expect tab.is_visible("Nothing is agreed")
@@ -160,7 +160,7 @@ test "in the show a rehearsed plan is heard first if it can be paid for, and eac
   expect tab.texts(css(".voter b"))[1] == "Odile: yes"
   expect tab.texts(css(".sum"))[1] == "aims −4, trust +3, promise +3"
   expect tab.is_visible("A promise is a debt, and I pay mine.")
-  expect tab.texts(css(".level")) == ["0", "3", "1"]
+  expect gauges(tab) == "0 3 1"
   expect tab.count(css("[data-who=kit] .heart")) == 2
 }
 

@@ -7,7 +7,7 @@ import sha256
 import ../rules/cast { Performer }
 import ../rules/dilemma { Dilemma }
 import ../rules/fortunes { Effect, Fortunes }
-import ../rules/samples { allowed_moves }
+import ../rules/samples { allowed_moves, levels }
 import ../rules/troupe { Troupe, pairs }
 import ./finale
 import ./matters
@@ -67,8 +67,6 @@ fn feelings(troupe: Troupe) -> Text {
   [trusts, hearts, bonds].map(row => row.join(" ")).join(" | ")
 }
 
-fn gauges(fortunes: Fortunes) -> Text { "{fortunes.cash} {fortunes.renown} {fortunes.spirits}" }
-
 test "a seed draws the matters that it always has" {
   drawn = [0, 5, 359_800, 999_999].map(
     seed => script_for(seed).filter_map(dilemma => matters.all.find(dilemma))
@@ -100,7 +98,7 @@ fn load(save: [u8]) -> Season {
 }
 
 fn gauges_after_each_meeting(season: Season) -> List<Text> {
-  season.meetings.map(meeting => gauges(meeting.fortunes_after()))
+  season.meetings.map(meeting => levels(meeting.fortunes_after()))
 }
 
 test "a saved triumph replays as it was played" {
@@ -265,7 +263,7 @@ fn digest_of_seasons(edition: Edition) -> Text {
       record.add(json.encode(Journal { edition, seed, moves }))
       for meeting in season.meetings {
         record.add(if meeting.verdict() is :carried(choice) { choice.name } else { "deadlock" })
-        record.add(" {gauges(meeting.fortunes_after())} {feelings(meeting.troupe)}\n")
+        record.add(" {levels(meeting.fortunes_after())} {feelings(meeting.troupe)}\n")
       }
 
       record.add(feelings(season.troupe))
