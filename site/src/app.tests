@@ -8,6 +8,7 @@ import ./rules/edition { latest_edition }
 import ./rules/samples { levels }
 import ./rules/season { Move, Season }
 import ./story/players { Player, play_through }
+import ./story/saves { journal_of }
 import ./story/script { script_for }
 import ./story/towns { Town }
 
@@ -36,8 +37,8 @@ test "a double click makes one move" {
 // On a phone the buttons are as wide as their cards, so one of them often lands under the pointer.
 test "a double click doesn't press a button on the next screen" {
   set_time_limit(120s)
-  moves = play_through(3, :thoughtful).1
-  tab = open_saved(3, [])
+  moves = play_through(3, :thoughtful).moves
+  tab = open_saved(journal_of(3, []))
   tab.resize(390, 2000)
   var season = Season(script_for(3), latest_edition)
   for made, move in moves[..40] {
@@ -112,7 +113,7 @@ test "on any screen, a tip that only a mouse can show tells nothing that a keybo
   expect readable.contains("12 or more on all three gauges")
   found = (tips + ["[data-tip='Aim to end the season at 12 or more']", "button"]).join(", ")
   for screen in every_kind_of_screen() {
-    tab = open_saved(screen.seed, screen.moves)
+    tab = open_saved(screen.journal)
     expect tab.count(css("[data-tip]")) > 0 and tab.count(css("[data-tip]:not({found})")) == 0
     for note in ["Bonds", "Logbook", "Programme"] {
       tab.click(note)
@@ -134,9 +135,9 @@ test "the first screen starts a season, and hands the focus to its first dilemma
 test "whole seasons can be played by clicking, and a gift never returns to the menu" {
   set_time_limit(120s)
   (seed, player) = (each(0..3), each(Player.careless, Player.thoughtful))
-  tab = open_saved(seed, [])
+  tab = open_saved(journal_of(seed, []))
   var season = Season(script_for(seed), latest_edition), given = List<Power>(), made = List<Move>()
-  for move in play_through(seed, player).1 {
+  for move in play_through(seed, player).moves {
     click_through(tab, season, move)
     season.play(move)
     made.push(move)
@@ -153,10 +154,10 @@ test "whole seasons can be played by clicking, and a gift never returns to the m
 
 test "no screen of a season is too wide for a phone" {
   set_time_limit(120s)
-  tab = open_saved(5, [])
+  tab = open_saved(journal_of(5, []))
   tab.resize(360, 740)
   var season = Season(script_for(5), latest_edition)
-  for move in play_through(5, :careless).1 {
+  for move in play_through(5, :careless).moves {
     click_through(tab, season, move)
     season.play(move)
     expect not tab.overflows_horizontally(css("html"))

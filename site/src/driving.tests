@@ -9,12 +9,13 @@ import ./rules/season { Move, Phase, Season }
 import ./story/endings { parting_words }
 import ./story/journal { Journal, read_journal }
 import ./story/players { play_through }
+import ./story/saves { journal_of }
 import ./story/script { script_for }
 
 // This seed's first three matters are the riggers' wages, the wedding and the cannon.
 pub const usual_seed = 359_800
 
-pub fn reach_first_town() -> BrowserTab { open_saved(usual_seed, []) }
+pub fn reach_first_town() -> BrowserTab { open_saved(journal_of(usual_seed, [])) }
 
 // Plays the first town's dilemmas, which leaves cash at 4, renown at 9 and spirits at 10.
 pub fn reach_first_evening() -> BrowserTab {
@@ -74,20 +75,18 @@ pub fn take_seat(tab: BrowserTab) {
   tab.click("Say it, and take your seat")
 }
 
-pub fn save_of(seed: Int, moves: [Move], edition: Edition = latest_edition) -> Text {
-  json.encode(Journal { edition, seed, moves })
-}
+pub fn text_of(journal: Journal) -> Text { json.encode(journal) }
 
-pub fn open_saved(seed: Int, moves: [Move], edition: Edition = latest_edition) -> BrowserTab {
+pub fn open_saved(journal: Journal) -> BrowserTab {
   tab = open_tab("/")
-  tab.store(:unsent, "season", save_of(seed, moves, edition: edition))
+  tab.store(:unsent, "season", text_of(journal))
   tab.reload()
   tab
 }
 
 // A save as the page wrote it before there were editions.
 pub fn old_save_of(seed: Int, moves: [Move]) -> Text {
-  save_of(seed, moves, edition: :first).replace(`"edition":"first",`, "")
+  text_of(journal_of(seed, moves, edition: :first)).replace(`"edition":"first",`, "")
 }
 
 expect old_save_of(1, [:keep_quiet]) == `{"seed":1,"moves":["keep_quiet"]}`
@@ -107,13 +106,10 @@ pub fn saved_journal(tab: BrowserTab) -> Journal {
 
 // Says nothing and refuses every request, and stops just after the last of these gifts.
 pub fn idle_through(gifts: [(Power, Performer)]) -> BrowserTab {
-  open_saved(
-    usual_seed,
-    idle_moves(gifts.map(((power, heir)) => (Evening.visit(:pim), power, heir))),
-  )
+  open_saved(idle_tour(gifts.map(((power, heir)) => (Evening.visit(:pim), power, heir))))
 }
 
-pub fn idle_moves(towns: [(Evening, Power, Performer)]) -> List<Move> {
+pub fn idle_tour(towns: [(Evening, Power, Performer)]) -> Journal {
   var season = Season(script_for(usual_seed), latest_edition), moves = List<Move>()
   while season.town() < towns.size {
     (evening, power, heir) = towns[season.town()]
@@ -123,7 +119,7 @@ pub fn idle_moves(towns: [(Evening, Power, Performer)]) -> List<Move> {
     moves.push(move)
   }
 
-  moves
+  journal_of(usual_seed, moves)
 }
 
 // The cash, renown and spirits that the page shows, as in "8 6 7".
@@ -171,15 +167,19 @@ fn picks_before(season: Season, move: Move) -> List<Text> {
 }
 
 // The moves that lead to one of each kind of screen, and the move that was made there.
-pub data Screen { seed: Int, moves: List<Move>, season: Season, next: Move? }
+pub data Screen { journal: Journal, season: Season, next: Move? }
 
 pub fn every_kind_of_screen(edition: Edition = latest_edition) -> List<Screen> {
   seed = 5  // In this season you're asked for your consent, which doesn't happen in all of them.
-  moves = play_through(seed, :careless, edition: edition).1
+  moves = play_through(seed, :careless, edition: edition).moves
   var season = Season(script_for(seed), edition), screens = List<Screen>()
   for made in 0..=moves.size {
     if not screens.any(screen => kind_of(screen.season.phase) == kind_of(season.phase)) {
-      screens.push(Screen { seed, moves: moves[..made], season, next: moves.get(made) })
+      screens.push(Screen {
+        journal: journal_of(seed, moves[..made], edition: edition),
+        season,
+        next: moves.get(made),
+      })
     }
 
     if moves.get(made) is some(move) { season.play(move) }

@@ -7,12 +7,10 @@ import ./driving {
 import ./rules/edition { Edition }
 import ./rules/season { Season }
 import ./story/journal { read_journal }
+import ./story/saves { first_moves, golden, journal_of }
 import ./story/script { script_for }
 
 with test_tabs
-
-const triumph: [u8] = embed "story/golden/triumph.json"
-const muddle: [u8] = embed "story/golden/muddle.json"
 
 // The page left this before there were editions. Odile has the purse, and the bridge is out.
 const at_the_bridge = `{"seed":359800,"moves":[{"order":"first"},"carry_on",{"order":"first"},"carry_on",{"spend":{"visit":"bruno"}},{"give":["purse","odile"]},{"order":"third"},"carry_on"]}`
@@ -89,7 +87,7 @@ test "a season from before there were editions goes on without asking the purse"
 
 test "the road ahead of a first-edition season doesn't list the purse" {
   journal = read_journal(at_the_bridge) else panic("the save can't be read")
-  tab = open_saved(journal.seed, journal.moves[..5], edition: :first)
+  tab = open_saved(first_moves(journal, 5))
   expect tab.texts(css(".ahead .tokens > span")) == ["Animals", "Safety", "Route"]
 }
 
@@ -104,8 +102,7 @@ test "starting over from an old season brings the new rules, and a reload keeps 
 
 test "an old season can be clicked through to its old ending, and the next has the new rules" {
   set_time_limit(120s)
-  (save, ending) = each((triumph.utf8_lossy(), "15 17 14"), (muddle.utf8_lossy(), "10 20 2"))
-  whole = read_journal(save) else panic("the save can't be read")
+  (whole, ending) = each((golden(:triumph), "15 17 14"), (golden(:muddle), "10 20 2"))
   tab = open_old_save(old_save_of(whole.seed, []))
   var season = Season(script_for(whole.seed), :first)
   for move in whole.moves {
@@ -140,7 +137,7 @@ test "How to play is true of the season in hand, and says that there's no debt" 
 
 test "How to play explains rehearsals and the encore just where the season has them" {
   edition = each(Edition.all)
-  tab = open_saved(1, [], edition: edition)
+  tab = open_saved(journal_of(1, [], edition: edition))
   tab.click("How to play")
   expect tab.has_text(css(".help"), "The programme lists its four acts")
   for words in ["rehears", "promise", "encore", "A promise: +3 in the final show"] {

@@ -1,9 +1,10 @@
 import test_tabs { TabStorageArea, css, open_tab, role, wait }
 import ./driving {
   click_through, every_kind_of_screen, gauges, give, open_saved, reach_farewell,
-  reach_first_handover, reach_first_town, save_of, saved_journal, take_seat,
+  reach_first_handover, reach_first_town, saved_journal, take_seat, text_of,
 }
 import ./story/players { play_through }
+import ./story/saves { first_moves, followed_by }
 
 with test_tabs
 
@@ -71,7 +72,7 @@ test "a save that's damaged, or of an unknown edition, is owned up to, and is ke
 
 test "a season has the new edition, however it's begun" {
   area = each(TabStorageArea.unsent, TabStorageArea.local)
-  finished = save_of(3, play_through(3, :careless, edition: :first).1, edition: :first)
+  finished = text_of(play_through(3, :careless, edition: :first))
   ways: List<(Text?, List<Text>)> = [
     (none, ["Begin the last tour"]),
     ("?", ["Begin the last tour"]),
@@ -113,13 +114,13 @@ test "a season goes on when the browser stops saving it, and is saved whole once
 test "on any screen, starting over asks first, and begins a season only after a yes" {
   set_time_limit(120s)
   for screen in every_kind_of_screen() {
-    tab = open_saved(screen.seed, screen.moves)
+    tab = open_saved(screen.journal)
     before = tab.stored(:unsent, "season")
     for target in ["Start over", "Cancel"] { tab.click(target) }
     expect tab.stored(:unsent, "season") == before
     for target in ["Start over", "Abandon it"] { tab.click(target) }
     fresh = saved_journal(tab)
-    expect fresh.moves.is_empty() and fresh.seed != screen.seed
+    expect fresh.moves.is_empty() and fresh.seed != screen.journal.seed
     tab.close()
   }
 }
@@ -144,7 +145,7 @@ test "two tabs whose timers end an act together move the show on by one act" {
 }
 
 // What another tab has saved: a season that has reached its third town.
-fn other_season() -> Text { save_of(7, play_through(7, :careless).1[..16]) }
+fn other_season() -> Text { text_of(first_moves(play_through(7, :careless), 16)) }
 
 // A tab that's frozen, or is kept for the Back button, doesn't hear what other tabs save.
 test "a first screen that was left open doesn't erase a season that has begun since" {
@@ -156,7 +157,7 @@ test "a first screen that was left open doesn't erase a season that has begun si
 }
 
 test "an ending that was left open doesn't erase a season that has begun since" {
-  tab = open_saved(3, play_through(3, :careless).1)
+  tab = open_saved(play_through(3, :careless))
   tab.store(:unsent, "season", other_season(), is_heard: false)
   for target in ["Play another season", "Begin a new season"] { tab.click(target) }
   expect tab.stored(:unsent, "season") == other_season()
@@ -188,12 +189,12 @@ test "on any screen, a tab that has fallen behind saves nothing, and catches up"
     (each(Elsewhere.played_on, Elsewhere.began_another, Elsewhere.cleared), each(false, true))
   for screen in every_kind_of_screen() {
     newest: Text? = match elsewhere {
-      :played_on => save_of(screen.seed, screen.moves + [screen.next else continue])
+      :played_on => text_of(followed_by(screen.journal, [screen.next else continue]))
       :began_another => other_season()
       :cleared => none
     }
 
-    tab = open_saved(screen.seed, screen.moves)
+    tab = open_saved(screen.journal)
     tab.store(:unsent, "season", newest, is_heard: false)
     if starts_over {
       for target in ["Start over", "Abandon it"] { tab.click(target) }

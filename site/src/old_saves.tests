@@ -1,11 +1,11 @@
 // Saves in the place where the page used to keep them, and how they're taken over.
 import test_tabs { BrowserTab, css, open_tab, wait }
 import ./driving {
-  click_through, every_kind_of_screen, gauges, give, old_save_of, open_old_save, save_of,
-  saved_journal,
+  click_through, every_kind_of_screen, gauges, give, old_save_of, open_old_save, saved_journal,
+  text_of,
 }
 import ./rules/season { Move }
-import ./story/journal { Journal }
+import ./story/saves { followed_by, journal_of }
 
 with test_tabs
 
@@ -25,10 +25,9 @@ test "on any screen, the next move takes an old save over with all its moves and
   set_time_limit(120s)
   for screen in every_kind_of_screen(edition: :first) {
     move = screen.next else continue
-    tab = open_old_save(old_save_of(screen.seed, screen.moves))
+    tab = open_old_save(old_save_of(screen.journal.seed, screen.journal.moves))
     click_through(tab, screen.season, move)
-    expect saved_journal(tab)
-      == Journal { edition: :first, seed: screen.seed, moves: screen.moves + [move] }
+    expect saved_journal(tab) == followed_by(screen.journal, [move])
     expect tab.stored(:local, "season") is none
     tab.close()
   }
@@ -39,7 +38,7 @@ test "opening an old save writes nothing, so later moves that come back a moment
   tab = open_old_save(before_the_gift())
   wait(1s)
   expect tab.stored(:unsent, "season") is none and not shows_the_gift(tab)
-  tab.store(:unsent, "season", save_of(seed, with_gift, edition: :first))
+  tab.store(:unsent, "season", text_of(journal_of(seed, with_gift, edition: :first)))
   wait(1s)
   expect shows_the_gift(tab)
 }
@@ -110,7 +109,7 @@ type Elsewhere = took_it_over | took_it_over_and_crashed | old_page_played_on | 
 
 test "a tab that has fallen behind an old save saves nothing, and catches up" {
   (elsewhere, starts_over) = (each(Elsewhere.all), each(false, true))
-  later = save_of(seed, with_gift, edition: :first)
+  later = text_of(journal_of(seed, with_gift, edition: :first))
   places: (Text?, Text?) = match elsewhere {
     :took_it_over => (none, later)
     :took_it_over_and_crashed => (before_the_gift(), later)

@@ -1,17 +1,17 @@
 // What has to be readable on the smallest phone.
 import test_tabs { BoundingBox, BrowserTab, css, open_blank_tab, role }
-import ./driving { gauges, save_of, usual_seed }
+import ./driving { gauges, text_of, usual_seed }
+import ./story/journal { Journal }
+import ./story/saves { golden, journal_of }
 
 with test_tabs
 
-const encore: [u8] = embed "story/golden/third_encore.json"
-
-fn open_on_a_phone(save: Str, width: Int) -> BrowserTab {
+fn open_on_a_phone(journal: Journal, width: Int) -> BrowserTab {
   tab = open_blank_tab()
   tab.add_touch_screen()
   tab.resize(width, 640)
   tab.visit("/")
-  tab.store(:unsent, "season", save)
+  tab.store(:unsent, "season", text_of(journal))
   tab.reload()
   tab
 }
@@ -21,7 +21,7 @@ fn spans(outer: BoundingBox, inner: BoundingBox) -> Bool {
 }
 
 test "on a small phone, each gauge shows its whole name, number and bar" {
-  tab = open_on_a_phone(encore.utf8_lossy(), 320)
+  tab = open_on_a_phone(golden(:third_encore), 320)
   expect gauges(tab) == "13 20 19"
   panel = tab.bounding_box(css(".stage"))
   expect tab.bounding_boxes(css(".gauge > *")).all(part => spans(panel, part))
@@ -34,7 +34,7 @@ test "on a small phone, each gauge shows its whole name, number and bar" {
 }
 
 test "on a small phone, the buttons that confirm a supper and a gift show their whole labels" {
-  first_evening = save_of(usual_seed, [:order(:first), :carry_on, :order(:first), :carry_on])
+  first_evening = journal_of(usual_seed, [:order(:first), :carry_on, :order(:first), :carry_on])
   tab = open_on_a_phone(first_evening, each(320, 360))
   for (one, other, label) in [
     ("Bruno", "Renata", "Spend the evening with Bruno and Renata"),

@@ -2,13 +2,14 @@
 import test_tabs { BrowserTab, css, open_blank_tab, open_tab, wait }
 import ./driving {
   click_through, gauges, give, old_save_of, open_old_save, open_saved, reach_first_evening,
-  reach_first_handover, reach_first_town, save_of, saved_journal, take_seat, usual_seed,
+  reach_first_handover, reach_first_town, saved_journal, take_seat, text_of, usual_seed,
 }
 import ./rules/cast { Performer }
 import ./rules/edition { Edition }
 import ./rules/season { Move, Season }
 import ./story/journal { Journal }
 import ./story/players { play_through }
+import ./story/saves { at_last_word, followed_by, journal_of }
 import ./story/script { script_for }
 
 with test_tabs
@@ -97,7 +98,7 @@ test "cases 4 and 5: a plea, a refusal and a consent are each undone" {
 
 test "case 6: a tab that has missed a move undoes nothing, and catches up" {
   tab = reach_first_evening()
-  newest = save_of(usual_seed, saved_journal(tab).moves + [:spend(:visit(:bruno))])
+  newest = text_of(followed_by(saved_journal(tab), [:spend(:visit(:bruno))]))
   tab.store(:unsent, "season", newest, is_heard: false)
   tab.click("Undo")
   expect tab.stored(:unsent, "season") == newest
@@ -162,7 +163,7 @@ test "a second tab follows an undo, and neither brings the choice back" {
 
 test "a tab that has missed an undo neither plays on from the choice, nor undoes another" {
   tab = reach_first_evening()
-  undone = save_of(usual_seed, [:order(:first), :carry_on])
+  undone = text_of(journal_of(usual_seed, [:order(:first), :carry_on]))
   tab.store(:unsent, "season", undone, is_heard: false)
   for target in each(["Undo"], ["Kit", "Spend the evening with Kit"]) { tab.click(target) }
   expect tab.stored(:unsent, "season") == undone and shows_cards(tab, again)
@@ -170,7 +171,7 @@ test "a tab that has missed an undo neither plays on from the choice, nor undoes
 
 test "a tab that has missed a gift doesn't take it back" {
   tab = reach_first_handover()
-  newest = save_of(usual_seed, saved_journal(tab).moves + [:give(:tent, :kit)])
+  newest = text_of(followed_by(saved_journal(tab), [:give(:tent, :kit)]))
   tab.store(:unsent, "season", newest, is_heard: false)
   tab.click("Undo")
   expect tab.stored(:unsent, "season") == newest
@@ -181,7 +182,7 @@ test "a screen starts afresh when another tab has undone a choice and made a dif
   tab = reach_first_evening()
   tab.click("Kit")
   is_heard = each(true, false)
-  other_way = save_of(usual_seed, [:order(:first), :carry_on, :keep_quiet, :carry_on])
+  other_way = text_of(journal_of(usual_seed, [:order(:first), :carry_on, :keep_quiet, :carry_on]))
   tab.store(:unsent, "season", other_way, is_heard: is_heard)
   if is_heard { wait(1s) } else { tab.click("Undo") }
   expect tab.stored(:unsent, "season") == other_way
@@ -189,12 +190,11 @@ test "a screen starts afresh when another tab has undone a choice and made a dif
 }
 
 test "the show plays on in a tab that has missed a change of last word" {
-  moves = play_through(3, :careless).1
-  before = moves[..moves.size - 5]
-  tab = open_saved(3, before + [:part_with(:daring)])
-  tab.store(:unsent, "season", save_of(3, before + [:part_with(:thrift)]), is_heard: false)
+  before = at_last_word(play_through(3, :careless))
+  tab = open_saved(followed_by(before, [:part_with(:daring)]))
+  tab.store(:unsent, "season", text_of(followed_by(before, [:part_with(:thrift)])), is_heard: false)
   wait(62s)
-  expect saved_journal(tab).moves == before + [:part_with(:thrift), :carry_on]
+  expect saved_journal(tab) == followed_by(before, [:part_with(:thrift), :carry_on])
 }
 
 test "an old save's only choice stays undone, whatever its seed" {
@@ -229,9 +229,8 @@ test "an undo works when the browser won't save, and is saved with the next move
 }
 
 test "from any act or the ending, Undo goes back to the last word, and the show plays as it did" {
-  moves = play_through(3, :careless).1
   (applauded, is_paused) = (each(0, 2, 4), each(false, true))
-  tab = open_saved(3, moves[..moves.size - 5])
+  tab = open_saved(at_last_word(play_through(3, :careless)))
   last_word = tab.screen()
   take_seat(tab)
   first_act = tab.screen()
@@ -249,9 +248,9 @@ test "from any act or the ending, Undo goes back to the last word, and the show 
 test "through a whole season of each edition, a choice can be undone, and made again to the same end" {
   set_time_limit(120s)
   edition = each(Edition.all)
-  tab = open_saved(5, [], edition: edition)
+  tab = open_saved(journal_of(5, [], edition: edition))
   var season = Season(script_for(5), edition)
-  for move in play_through(5, :careless, edition: edition).1 {
+  for move in play_through(5, :careless, edition: edition).moves {
     before = (tab.screen(), saved_journal(tab))
     click_through(tab, season, move)
     match move {
@@ -276,7 +275,7 @@ test "How to play explains Undo, and where it stops in the season's edition" {
     (Edition.second, "A gift is"),
     (Edition.third, "A gift or a rehearsal is"),
   )
-  tab = open_saved(usual_seed, [], edition: edition)
+  tab = open_saved(journal_of(usual_seed, [], edition: edition))
   tab.click("How to play")
   expect tab.has_text(css(".help"), "Undo goes back to just before your latest choice")
   expect tab.is_visible("{limit} for good, so Undo can't go back past one.")
@@ -295,7 +294,7 @@ test "the top of the page fits a small phone, and Undo stays put beside How to p
   undo = tab.bounding_box("Undo")
   var reasons = Set<Text>()
   for made in [0, 1, 6, moves.size] {
-    tab.store(:unsent, "season", save_of(usual_seed, moves[..made]))
+    tab.store(:unsent, "season", text_of(journal_of(usual_seed, moves[..made])))
     wait(1s)
     reasons.add(why_not(tab))
     expect tab.bounding_box("Undo") == undo and tab.bounding_box("How to play").y == undo.y

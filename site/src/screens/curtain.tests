@@ -2,17 +2,15 @@ import test_tabs { BrowserTab, css, open_tab, wait }
 import ../driving { gauges, open_saved, reach_first_town, saved_journal }
 import ../rules/edition { Edition }
 import ../story/finale
-import ../story/journal { read_journal }
+import ../story/journal { Journal }
+import ../story/saves { at_last_word, golden }
 
 with test_tabs
 
-const encore: [u8] = embed "../story/golden/third_encore.json"
-
-// Goes back to that season's last word, says this one, and watches the show with the programme
+// Goes back to the encore's last word, says this one, and watches the show with the programme
 // open.
 fn watch(word: Str, edition: Edition) -> BrowserTab {
-  whole = read_journal(encore.utf8_lossy()) else panic("the save can't be read")
-  tab = open_saved(whole.seed, whole.moves[..whole.moves.size - 5], edition: edition)
+  tab = open_saved(Journal { ..at_last_word(golden(:third_encore)), edition })
   for target in [word, "Say it, and take your seat", "Programme"] { tab.click(target) }
   for _ in 0..4 { tab.click("Applaud") }
   tab
@@ -51,25 +49,8 @@ test "the programme marks the four plans of an encore, and says so" {
   )
 }
 
-const in_act_four = `
-  {"edition":"third","seed":174219,"moves":[{"order":"second"},"carry_on",{"order":"first"},
-  "carry_on",{"spend":{"visit":"pim"}},{"give":["megaphone","odile"]},{"order":"first"},
-  "carry_on",{"order":"first"},"carry_on",{"spend":{"supper":["renata","zofia"]}},
-  {"give":["bill","odile"]},"keep_quiet","carry_on","keep_quiet","carry_on",
-  {"spend":{"visit":"kit"}},{"give":["hiring","zofia"]},{"advise":"second"},"carry_on",
-  {"advise":"second"},"carry_on",{"spend":{"visit":"kit"}},{"give":["route","pim"]},"keep_quiet",
-  "refuse","carry_on",{"plead":"third"},"carry_on",{"spend":{"visit":"kit"}},
-  {"give":["animals","bruno"]},"keep_quiet","carry_on","keep_quiet","carry_on",
-  {"spend":{"visit":"zofia"}},{"give":["purse","pim"]},{"advise":"first"},"carry_on",
-  {"advise":"second"},"consent","carry_on",{"spend":{"rehearsal":["four","first"]}},
-  {"give":["tent","pim"]},{"advise":"second"},"carry_on",{"plead":"second"},"carry_on",
-  {"spend":{"supper":["renata","kit"]}},{"give":["safety","renata"]},{"part_with":"thrift"},
-  "carry_on","carry_on","carry_on"]}
-  `
-
 test "a click that comes just too late for Applaud leaves the ending, the save and Undo" {
-  act_four = read_journal(in_act_four) else panic("the save can't be read")
-  tab = open_saved(act_four.seed, act_four.moves)
+  tab = open_saved(golden(:in_act_four))
   tab.resize(1440, 900)
   tab.hover("Applaud")
   if each(true, false) {
@@ -94,13 +75,8 @@ test "a click that comes just too late for Applaud leaves the ending, the save a
   expect tab.has_text(css("h2"), "One last word") and gauges(tab) == "3 19 4"
 }
 
-fn open_the_encore() -> BrowserTab {
-  whole = read_journal(encore.utf8_lossy()) else panic("the save can't be read")
-  open_saved(whole.seed, whole.moves)
-}
-
 test "another season begins only after a yes, to a question that says what will be lost" {
-  tab = open_the_encore()
+  tab = open_saved(golden(:third_encore))
   before = (tab.screen(), saved_journal(tab))
   tab.click("Play another season")
   expect tab.has_text(css("dialog"), "This season will be forgotten")
@@ -114,7 +90,7 @@ test "another season begins only after a yes, to a question that says what will 
 }
 
 test "a yes to another season is dropped if a second tab has pressed Undo meanwhile" {
-  first = open_the_encore()
+  first = open_saved(golden(:third_encore))
   second = open_tab("/")
   first.click("Play another season")
   second.click("Undo")

@@ -5,7 +5,9 @@ import ../driving {
 import ../rules/cast { Aim, Performer, Power }
 import ../rules/season { Season }
 import ../story/endings { parting_words }
+import ../story/journal { Journal }
 import ../story/players { play_through }
+import ../story/saves { in_act }
 import ../story/script { script_for }
 
 with test_tabs
@@ -59,8 +61,7 @@ test "the show waits while you read How to play" {
 
 // The buttons are read from the page, so that a dialog that's added to the masthead is tried too.
 test "an act gets its thirty seconds in view, whatever is opened over it and whenever" {
-  moves = play_through(3, :careless).1
-  tab = open_saved(3, moves[..moves.size - 4])
+  tab = open_saved(in_act(play_through(3, :careless), :one))
   tools = tab.texts(css(".masthead button")).filter(tool => tool != "Undo")  // It opens nothing.
   watched = each(0s, 12s, 28s)
   wait(watched)
@@ -81,7 +82,7 @@ test "an act gets its thirty seconds in view, whatever is opened over it and whe
 fn play_to_the_show(tab: BrowserTab) {
   journal = saved_journal(tab)
   var season = Season(script_for(journal.seed), journal.edition)
-  for move in play_through(journal.seed, :careless, edition: journal.edition).1 {
+  for move in play_through(journal.seed, :careless, edition: journal.edition).moves {
     if season.phase is :finale(_) { return }
     click_through(tab, season, move)
     season.play(move)
@@ -102,9 +103,8 @@ test "pausing one season's show doesn't stop the next one from playing" {
 
 test "however a paused show was left, the next season's is as it would be in a fresh tab" {
   set_time_limit(120s)
-  moves = play_through(3, :careless).1
   acts_left = each(3, 0)
-  tab = open_saved(3, moves[..moves.size - 4])
+  tab = open_saved(in_act(play_through(3, :careless), :one))
   tab.click("Pause")
   for _ in acts_left..3 { tab.click("Applaud") }
   if each(true, false) {
@@ -120,7 +120,7 @@ test "however a paused show was left, the next season's is as it would be in a f
 }
 
 test "the ending counts the acts that were agreed, and the gauges that reached the goal" {
-  tab = open_saved(3, play_through(3, :thoughtful, edition: :second).1)
+  tab = open_saved(Journal { ..play_through(3, :thoughtful, edition: :second), edition: :third })
   expect gauges(tab) == "15 19 17"
   expect tab.texts(css("h2")) == ["The greatest show you never ran"]
   expect tab.texts(css(".score"))
@@ -132,8 +132,7 @@ test "the ending counts the acts that were agreed, and the gauges that reached t
 }
 
 test "the ring shows the act that was agreed on" {
-  moves = play_through(4, :thoughtful).1
-  tab = open_saved(4, moves[..moves.size - 3])
+  tab = open_saved(in_act(play_through(4, :thoughtful), :two))
   for (plan, sight) in [
     ("Bring the parade in", "elephant"),
     ("Put every hand on the rope", "trapeze"),

@@ -3,7 +3,7 @@ import ../driving {
   click_through, idle_through, open_saved, pick, reach_first_handover, reach_flood, saved_journal,
 }
 import ../rules/cast { Aim, Power }
-import ../story/journal { read_journal }
+import ../story/saves { first_moves, golden }
 
 with test_tabs
 
@@ -72,9 +72,6 @@ test "a last word settles each forecast that was waiting for it" {
     ].map(line => "{line} (was: will if your last word suits)")
 }
 
-const rehearsed: [u8] = embed "../story/golden/third_rehearsed.json"
-const muddle: [u8] = embed "../story/golden/muddle.json"
-
 // What the page should say of a holder, found by holding the act after each last word that's left.
 fn foreseen(season: Season, words: [Aim], act: Act, choice: Choice, who: Performer) -> Text? {
   if not season.act_meeting(act, :quiet).deciders(choice).has(who) { return none }
@@ -124,9 +121,8 @@ fn forecasts_in(season: Season) -> List<Text> {
 
 test "through a whole season on a phone, the programme and each preview are right, and fit" {
   set_time_limit(180s)
-  whole = read_journal(each(rehearsed.utf8_lossy(), muddle.utf8_lossy()))
-    else panic("the save can't be read")
-  tab = open_saved(whole.seed, [], edition: whole.edition)
+  whole = each(golden(:third_rehearsed), golden(:muddle))
+  tab = open_saved(first_moves(whole, 0))
   tab.resize(320, 740)
   tab.click("Programme")
   var season = saved_journal(tab).replay() else panic("the save can't be read")

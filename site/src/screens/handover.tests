@@ -1,5 +1,5 @@
 import test_tabs { css, role }
-import ../driving { idle_through, give, reach_first_evening, reach_first_handover }
+import ../driving { give, idle_through, reach_first_evening, reach_first_handover }
 
 with test_tabs
 

@@ -9,8 +9,8 @@ import ../rules/edition { Edition }
 import ../rules/season { Season }
 import ../story/endings { parting_words }
 import ../story/finale
-import ../story/journal { read_journal }
 import ../story/players { play_through }
+import ../story/saves { first_moves, golden, journal_of }
 import ../story/script { script_for }
 
 with test_tabs
@@ -37,7 +37,7 @@ test "in the first town the programme has twelve plans, all yours, with no forec
 
 test "the programme lists the powers of the season's own edition" {
   (edition, needs) = each((Edition.first, "Animals"), (Edition.second, "Animals Purse"))
-  tab = open_saved(usual_seed, [], edition: edition)
+  tab = open_saved(journal_of(usual_seed, [], edition: edition))
   tab.click("Programme")
   expect tab.texts(css("{rides} .needs b")).join(" ") == needs
 }
@@ -52,7 +52,7 @@ test "each performer among a plan's holders has a forecast" {
 }
 
 test "an act that has been played has its result, and no forecasts" {
-  tab = open_saved(3, play_through(3, :thoughtful, edition: :second).1, edition: :second)
+  tab = open_saved(play_through(3, :thoughtful, edition: :second))
   tab.click("Programme")
   expect tab.texts(css(".played b")) == [
     "Carried: Roll up the walls and let them all see.",
@@ -97,20 +97,6 @@ test "the programme can be read during the show, and follows it act by act" {
     == ["Nothing was agreed.", "Carried: Let the goose lead, in a small top hat."]
 }
 
-const penniless = `
-  {"edition":"third","seed":2,"moves":[{"order":"second"},"carry_on",{"order":"first"},"carry_on",
-  {"spend":{"visit":"bruno"}},{"give":["purse","pim"]},{"plead":"second"},"carry_on","keep_quiet",
-  "carry_on",{"spend":{"visit":"pim"}},{"give":["megaphone","kit"]},{"plead":"third"},"carry_on",
-  {"order":"third"},"carry_on",{"spend":{"visit":"renata"}},{"give":["hiring","kit"]},
-  "keep_quiet","carry_on","keep_quiet","carry_on",{"spend":{"visit":"pim"}},
-  {"give":["safety","pim"]},{"order":"third"},"carry_on",{"advise":"first"},"carry_on",
-  {"spend":{"visit":"bruno"}},{"give":["route","zofia"]},{"order":"second"},"carry_on",
-  "keep_quiet","carry_on",{"spend":{"visit":"kit"}},{"give":["bill","renata"]},"keep_quiet",
-  "carry_on","keep_quiet","carry_on",{"spend":{"visit":"zofia"}},{"give":["animals","renata"]},
-  {"plead":"second"},"carry_on",{"plead":"first"},"carry_on",{"spend":{"visit":"zofia"}},
-  {"give":["tent","zofia"]}]}
-  `
-
 const cash_warning = "Not enough cash as things stand"
 
 const dear_plans: List<Text> = [
@@ -127,8 +113,7 @@ fn warned_of(tab: BrowserTab, part: Str) -> List<Text> {
 }
 
 test "at the last word, both programmes mark the plans that can't be paid for, and keep their forecasts" {
-  save = read_journal(penniless) else panic("the save can't be read")
-  tab = open_saved(save.seed, save.moves)
+  tab = open_saved(golden(:penniless))
   expect gauges(tab) == "0 6 1"
   for target in ["Programme", "Tradition: {parting_words(:tradition)}"] { tab.click(target) }
   expect warned_of(tab, ".story") == dear_plans and warned_of(tab, ".notes") == dear_plans
@@ -142,8 +127,7 @@ test "at the last word, both programmes mark the plans that can't be paid for, a
 }
 
 test "the programme marks a plan once the night's accounts have taken the last coin" {
-  save = read_journal(penniless) else panic("the save can't be read")
-  tab = open_saved(save.seed, save.moves[..21])
+  tab = open_saved(first_moves(golden(:penniless), 21))
   tab.click("Programme")
   expect cash_shown(tab) == 1 and warned_of(tab, ".notes").is_empty()
   tab.click("Carry on")
@@ -170,10 +154,10 @@ fn dearer_than_the_gauge(tab: BrowserTab) -> List<Text> {
 test "through whole seasons of each edition, the programme marks just the coming plans that cost more than the gauge shows" {
   set_time_limit(120s)
   (seed, edition) = (each(6, 7), each(Edition.all))
-  tab = open_saved(seed, [], edition: edition)
+  tab = open_saved(journal_of(seed, [], edition: edition))
   tab.click("Programme")
   var season = Season(script_for(seed), edition), warnings = 0
-  for move in play_through(seed, :careless, edition: edition).1 {
+  for move in play_through(seed, :careless, edition: edition).moves {
     click_through(tab, season, move)
     season.play(move)
     dear = dearer_than_the_gauge(tab)

@@ -4,6 +4,7 @@ import ../rules/cast { Performer }
 import ../rules/edition { Edition }
 import ../rules/season { Move, Season }
 import ../story/players { play_through }
+import ../story/saves { journal_of }
 import ../story/script { script_for }
 
 with test_tabs
@@ -112,7 +113,7 @@ test "advice that lost to a keener plan is put down to that" {
 // Kit's total is 3 for a share of the takings, and with your advice it's 3 for an act of their own.
 test "advice that lost a tie isn't put down to a keener plan" {
   idle: List<Move> = [:keep_quiet, :carry_on, :keep_quiet, :carry_on]
-  tab = open_saved(5, idle + [:spend(:supper(:zofia, :kit)), :give(:hiring, :kit)])
+  tab = open_saved(journal_of(5, idle + [:spend(:supper(:zofia, :kit)), :give(:hiring, :kit)]))
   expect tab.texts(css(".others h4"))[..2]
     == ["Give them a share of the takings", "Give them an act of their own instead"]
   tab.click("Advise: Give them an act of their own instead")
@@ -203,9 +204,9 @@ fn votes_at(meeting: Meeting) -> List<Text> {
 test "through a whole season, each vote shows just the powers that its voter holds on that plan" {
   set_time_limit(120s)
   edition = each(Edition.all)
-  tab = open_saved(14, [], edition: edition)
+  tab = open_saved(journal_of(14, [], edition: edition))
   var season = Season(script_for(14), edition)
-  for move in play_through(14, :careless, edition: edition).1 {
+  for move in play_through(14, :careless, edition: edition).moves {
     click_through(tab, season, move)
     season.play(move)
     match season.phase {

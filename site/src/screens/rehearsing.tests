@@ -1,10 +1,12 @@
 import test_tabs { BrowserTab, css }
 import ../driving {
-  gauges, give, holders_of, idle_moves, open_saved, reach_first_evening, reach_flood, usual_seed,
+  gauges, give, holders_of, idle_tour, open_saved, reach_first_evening, reach_flood,
 }
 import ../rules/cast { Performer, Power }
 import ../rules/edition { Edition }
 import ../rules/feelings { Evening }
+import ../story/journal { Journal }
+import ../story/saves { at_latest_evening }
 
 with test_tabs
 
@@ -107,8 +109,7 @@ const rehearsed_tour: List<(Evening, Power, Performer)> = [
 ]
 
 test "hearts to spare don't open an act that has its plan, or buy a second promise" {
-  moves = idle_moves(rehearsed_tour)
-  tab = open_saved(usual_seed, moves[..moves.size - 2])
+  tab = open_saved(at_latest_evening(idle_tour(rehearsed_tour)))
   tab.click("Rehearsal")
   expect open_plans(tab) == [walls, "Close the doors at nine hundred"]
   expect tab.count(css("[data-who=kit] .heart")) == 2
@@ -117,7 +118,7 @@ test "hearts to spare don't open an act that has its plan, or buy a second promi
 }
 
 test "a promise and a last word add up in the forecast" {
-  tab = open_saved(usual_seed, idle_moves(rehearsed_tour))
+  tab = open_saved(idle_tour(rehearsed_tour))
   tab.click("Programme")
   expect holders_of(tab, :four, :third)[1] == "Odile will if your last word suits"
   for (word, forecast) in [
@@ -134,7 +135,7 @@ test "a promise and a last word add up in the forecast" {
 }
 
 test "in the show a rehearsed plan is heard first if it can be paid for, and each promise adds 3" {
-  tab = open_saved(usual_seed, idle_moves(rehearsed_tour))
+  tab = open_saved(idle_tour(rehearsed_tour))
   expect gauges(tab) == "0 0 0"
   for target in ["Novelty: Do nothing my way.", "Say it, and take your seat"] { tab.click(target) }
   expect tab.texts(css(".unpaid")) == ["“{walls}” can't be paid for, so it's left out."]
@@ -165,12 +166,8 @@ test "in the show a rehearsed plan is heard first if it can be paid for, and eac
 }
 
 test "an older season's evening has previews, and no rehearsal" {
-  moves = idle_moves(rehearsed_tour[..3])
-  tab = open_saved(
-    usual_seed,
-    moves[..moves.size - 2],
-    edition: each(Edition.first, Edition.second),
-  )
+  third_evening = at_latest_evening(idle_tour(rehearsed_tour[..3]))
+  tab = open_saved(Journal { ..third_evening, edition: each(Edition.first, Edition.second) })
   tab.click("Kit")
   expect tab.count(css(".foreseen")) == 1 and not tab.screen().lower_ascii().contains("rehears")
 }

@@ -6,21 +6,16 @@ import codec
 import sha256
 import ../rules/cast { Performer }
 import ../rules/dilemma { Dilemma }
-import ../rules/fortunes { Effect, Fortunes }
+import ../rules/fortunes { Effect }
 import ../rules/samples { allowed_moves, levels }
 import ../rules/troupe { Troupe, pairs }
 import ./finale
 import ./matters
 import ./players { Player, play_through }
+import ./saves { golden, season_of }
 import ./towns { Town }
 
 const ledger: [u8] = embed "golden/ledger.txt"
-const triumph: [u8] = embed "golden/triumph.json"
-const muddle: [u8] = embed "golden/muddle.json"
-const second_triumph: [u8] = embed "golden/second_triumph.json"
-const second_muddle: [u8] = embed "golden/second_muddle.json"
-const third_encore: [u8] = embed "golden/third_encore.json"
-const third_rehearsed: [u8] = embed "golden/third_rehearsed.json"
 
 fn terms(effect: Effect) -> Text { "{effect.cash} {effect.renown} {effect.spirits}" }
 
@@ -93,16 +88,12 @@ test "the troupe starts with the aims, wishes and feelings that it was saved wit
   expect feelings(Troupe()) == "1 1 1 1 1 1 | 0 0 0 0 0 0 | 1 0 0 -2 1 0 2 0 -1 -1 1 0 0 0 -1"
 }
 
-fn load(save: [u8]) -> Season {
-  read_journal(save.utf8_lossy())?.replay() else panic("the save can't be read")
-}
-
 fn gauges_after_each_meeting(season: Season) -> List<Text> {
   season.meetings.map(meeting => levels(meeting.fortunes_after()))
 }
 
 test "a saved triumph replays as it was played" {
-  season = load(triumph)
+  season = season_of(golden(:triumph))
   expect season.phase == :over
   expect gauges_after_each_meeting(season) == [
     "6 7 9", "6 10 9", "6 11 8", "5 14 9", "5 14 9", "3 16 12", "6 15 11", "7 16 12", "9 17 10",
@@ -113,7 +104,7 @@ test "a saved triumph replays as it was played" {
 }
 
 test "a saved season of careless moves replays as it was played" {
-  season = load(muddle)
+  season = season_of(golden(:muddle))
   expect season.phase == :over
   expect gauges_after_each_meeting(season) == [
     "6 6 7", "8 6 6", "4 6 9", "3 6 9", "1 6 9", "4 5 6", "3 7 4", "1 10 4", "1 11 2", "2 13 2",
@@ -124,7 +115,7 @@ test "a saved season of careless moves replays as it was played" {
 }
 
 test "a saved triumph of the second edition replays as it was played" {
-  season = load(second_triumph)
+  season = season_of(golden(:second_triumph))
   expect season.phase == :over
   expect gauges_after_each_meeting(season) == [
     "6 7 9", "6 10 9", "6 11 8", "5 14 9", "5 14 9", "3 16 12", "6 15 11", "7 16 12", "9 17 10",
@@ -135,7 +126,7 @@ test "a saved triumph of the second edition replays as it was played" {
 }
 
 test "a saved season of careless moves in the second edition replays as it was played" {
-  season = load(second_muddle)
+  season = season_of(golden(:second_muddle))
   expect season.phase == :over
   expect gauges_after_each_meeting(season) == [
     "6 6 7", "8 6 6", "4 6 9", "3 6 9", "1 6 9", "4 5 6", "3 7 4", "1 10 4", "1 11 2", "2 13 2",
@@ -146,7 +137,7 @@ test "a saved season of careless moves in the second edition replays as it was p
 }
 
 test "a saved encore in the third edition replays as it was played" {
-  season = load(third_encore)
+  season = season_of(golden(:third_encore))
   expect season.phase == :over
   expect gauges_after_each_meeting(season) == [
     "8 7 7", "8 10 7", "5 11 9", "4 14 10", "3 17 8", "6 16 5", "6 18 4", "7 19 5", "6 19 7",
@@ -157,7 +148,7 @@ test "a saved encore in the third edition replays as it was played" {
 }
 
 test "a saved season of rehearsals in the third edition replays as it was played" {
-  season = load(third_rehearsed)
+  season = season_of(golden(:third_rehearsed))
   expect season.phase == :over
   expect gauges_after_each_meeting(season) == [
     "7 6 6", "6 4 5", "2 3 5", "0 2 4", "0 2 3", "0 2 1", "0 1 0", "0 0 0", "1 0 0", "0 0 0",
@@ -198,7 +189,7 @@ test "at any point of a season, an undo gives the season as it stood before the 
   var journal = Journal { edition, seed }, season = Season(script_for(seed), edition)
   var earlier: (Journal, Season)? = none
   expect journal.obstacle_to_undo() == :no_choice
-  for move in play_through(seed, :careless, edition: edition).1 {
+  for move in play_through(seed, :careless, edition: edition).moves {
     earlier = match move {
       :carry_on => earlier
       :give(_, _) | :spend(:rehearsal(_, _)) => none
@@ -259,8 +250,9 @@ fn digest_of_seasons(edition: Edition) -> Text {
   var record = ""
   for player in [Player.careless, :bossy, :thoughtful] {
     for seed in 0..20 {
-      (season, moves) = play_through(seed, player, edition: edition)
-      record.add(json.encode(Journal { edition, seed, moves }))
+      journal = play_through(seed, player, edition: edition)
+      season = season_of(journal)
+      record.add(json.encode(journal))
       for meeting in season.meetings {
         record.add(if meeting.verdict() is :carried(choice) { choice.name } else { "deadlock" })
         record.add(" {levels(meeting.fortunes_after())} {feelings(meeting.troupe)}\n")

@@ -6,6 +6,7 @@ import ../rules/fortunes { Gauge }
 import ../rules/samples { allowed_moves }
 import ../rules/season { Move, Season }
 import ../rules/troupe { pairs }
+import ./journal { Journal }
 import ./script { script_for }
 
 // A bossy player thinks hard about dilemmas, but not about evenings or gifts.
@@ -27,12 +28,8 @@ fn worth_of(take season: Season, move: Move) -> Int {
   max(worth_of(season, :consent), worth_of(season, :refuse))
 }
 
-// Plays a whole season, and returns how it ended and the moves that were made.
-pub fn play_through(
-  seed: Int,
-  player: Player,
-  edition: Edition = latest_edition,
-) -> (Season, List<Move>) {
+// Plays a whole season, and returns its save.
+pub fn play_through(seed: Int, player: Player, edition: Edition = latest_edition) -> Journal {
   var season = Season(script_for(seed), edition), rng = random.new(seed), moves = List<Move>()
   while season.phase != :over {
     var choices = allowed_moves(season)
@@ -46,5 +43,5 @@ pub fn play_through(
     moves.push(choices[0])
   }
 
-  (season, moves)
+  Journal { edition, seed, moves }
 }

@@ -2,11 +2,11 @@ import ../rules/edition { Edition }
 import ../rules/ending { ending_for, ending_of }
 import ../rules/season { Season }
 import ./players { Player, play_through }
+import ./saves { season_of }
 
 fn triumphs_in_40_seasons(player: Player, edition: Edition) -> Int {
-  endings =
-    List.filled_by(40, seed => ending_for(play_through(seed, player, edition: edition).0.fortunes))
-  endings.count(ending => ending == :triumph)
+  seasons = List.filled_by(40, seed => season_of(play_through(seed, player, edition: edition)))
+  seasons.count(season => ending_for(season.fortunes) == :triumph)
 }
 
 test "a triumph takes thought, about people as well as plans" {
@@ -19,7 +19,7 @@ test "a triumph takes thought, about people as well as plans" {
 test "an encore is rare for anyone who isn't aiming at it" {
   set_time_limit(120s)
   player = each(Player.all)
-  endings = List.filled_by(100, seed => ending_of(play_through(seed, player).0))
+  endings = List.filled_by(100, seed => ending_of(season_of(play_through(seed, player))))
   expect endings.count(ending => ending == :encore) <= 5
 }
 
