@@ -1,15 +1,12 @@
 import test_tabs { css, open_tab }
 import ./driving {
-  click_through, every_kind_of_screen, gauges, open_saved, reach_first_evening, reach_first_town,
-  saved_journal,
+  click_through, every_kind_of_screen, gauges, open_saved, open_start_of, reach_first_evening,
+  reach_first_town, saved_journal,
 }
 import ./rules/cast { Performer, Power }
-import ./rules/edition { latest_edition }
 import ./rules/samples { levels }
-import ./rules/season { Move, Season }
 import ./story/players { Player, play_through }
-import ./story/saves { journal_of }
-import ./story/script { script_for }
+import ./story/saves { first_moves, steps_of }
 import ./story/towns { Town }
 
 with test_tabs
@@ -37,14 +34,12 @@ test "a double click makes one move" {
 // On a phone the buttons are as wide as their cards, so one of them often lands under the pointer.
 test "a double click doesn't press a button on the next screen" {
   set_time_limit(120s)
-  moves = play_through(3, :thoughtful).moves
-  tab = open_saved(journal_of(3, []))
+  whole = play_through(3, :thoughtful)
+  tab = open_start_of(whole)
   tab.resize(390, 2000)
-  var season = Season(script_for(3), latest_edition)
-  for made, move in moves[..40] {
-    if move == :carry_on { tab.double_click("Carry on") } else { click_through(tab, season, move) }
-    season.play(move)
-    expect saved_journal(tab).moves == moves[..made + 1]
+  for step in steps_of(first_moves(whole, 40)) {
+    if step.move == :carry_on { tab.double_click("Carry on") } else { click_through(tab, step) }
+    expect saved_journal(tab) == step.save_after
   }
 }
 
@@ -134,16 +129,14 @@ test "the first screen starts a season, and hands the focus to its first dilemma
 
 test "whole seasons can be played by clicking, and a gift never returns to the menu" {
   set_time_limit(120s)
-  (seed, player) = (each(0..3), each(Player.careless, Player.thoughtful))
-  tab = open_saved(journal_of(seed, []))
-  var season = Season(script_for(seed), latest_edition), given = List<Power>(), made = List<Move>()
-  for move in play_through(seed, player).moves {
-    click_through(tab, season, move)
-    season.play(move)
-    made.push(move)
-    expect saved_journal(tab).moves == made
-    if move is :give(power, _) { given.push(power) }
-    expect gauges(tab) == levels(season.fortunes)
+  whole = play_through(each(0..3), each(Player.careless, Player.thoughtful))
+  tab = open_start_of(whole)
+  var given = List<Power>()
+  for step in steps_of(whole) {
+    click_through(tab, step)
+    expect saved_journal(tab) == step.save_after
+    if step.move is :give(power, _) { given.push(power) }
+    expect gauges(tab) == levels(step.after.fortunes)
     expect tab.count(css(".profile .token")) == given.size
     leads = tab.texts(css(".menu .needs li:first-child b"))
     expect given.all(power => not leads.has(power.label))
@@ -154,12 +147,11 @@ test "whole seasons can be played by clicking, and a gift never returns to the m
 
 test "no screen of a season is too wide for a phone" {
   set_time_limit(120s)
-  tab = open_saved(journal_of(5, []))
+  whole = play_through(5, :careless)
+  tab = open_start_of(whole)
   tab.resize(360, 740)
-  var season = Season(script_for(5), latest_edition)
-  for move in play_through(5, :careless).moves {
-    click_through(tab, season, move)
-    season.play(move)
+  for step in steps_of(whole) {
+    click_through(tab, step)
     expect not tab.overflows_horizontally(css("html"))
     expect not tab.overflows_horizontally(css(".story"))
   }

@@ -9,7 +9,7 @@ import ./rules/season { Move, Phase, Season }
 import ./story/endings { parting_words }
 import ./story/journal { Journal, read_journal }
 import ./story/players { play_through }
-import ./story/saves { journal_of }
+import ./story/saves { Step, first_moves, journal_of, steps_of }
 import ./story/script { script_for }
 
 // This seed's first three matters are the riggers' wages, the wedding and the cannon.
@@ -136,24 +136,24 @@ pub fn holders_of(tab: BrowserTab, act: Act, choice: Choice) -> List<Text> {
 }
 
 // Makes a move as a person would, by the page's own buttons.
-pub fn click_through(tab: BrowserTab, season: Season, move: Move) {
-  match move {
-    :order(choice) => tab.click("Order: {season.meeting(:quiet).plan(choice).label}")
-    :advise(choice) => tab.click("Advise: {season.meeting(:quiet).plan(choice).label}")
-    :plead(choice) => tab.click("Plead: {season.meeting(:quiet).plan(choice).label}")
+pub fn click_through(tab: BrowserTab, step: Step) {
+  match step.move {
+    :order(choice) => tab.click("Order: {step.before.meeting(:quiet).plan(choice).label}")
+    :advise(choice) => tab.click("Advise: {step.before.meeting(:quiet).plan(choice).label}")
+    :plead(choice) => tab.click("Plead: {step.before.meeting(:quiet).plan(choice).label}")
     :refuse => tab.click("Refuse")
     :give(power, heir) => give(tab, power, heir)
     else => {
-      pick(tab, season, move)
+      pick(tab, step)
       tab.click(css(".actions button:last-child"))
     }
   }
 }
 
 // Makes the choices that come before a move, and doesn't confirm them.
-pub fn pick(tab: BrowserTab, season: Season, move: Move) {
-  for label in picks_before(season, move) { tab.click(label) }
-  if move is :give(power, _) { tab.click(role(:button, power.label)) }
+pub fn pick(tab: BrowserTab, step: Step) {
+  for label in picks_before(step.before, step.move) { tab.click(label) }
+  if step.move is :give(power, _) { tab.click(role(:button, power.label)) }
 }
 
 fn picks_before(season: Season, move: Move) -> List<Text> {
@@ -166,26 +166,24 @@ fn picks_before(season: Season, move: Move) -> List<Text> {
   }
 }
 
-// The moves that lead to one of each kind of screen, and the move that was made there.
-pub data Screen { journal: Journal, season: Season, next: Move? }
+// Opens the season that these moves were made in, before the first of them.
+pub fn open_start_of(whole: Journal) -> BrowserTab { open_saved(first_moves(whole, 0)) }
+
+// A save that shows one kind of screen, and the move that was made there, unless it's the ending.
+pub data Screen { journal: Journal, next: Step? }
 
 pub fn every_kind_of_screen(edition: Edition = latest_edition) -> List<Screen> {
-  seed = 5  // In this season you're asked for your consent, which doesn't happen in all of them.
-  moves = play_through(seed, :careless, edition: edition).moves
-  var season = Season(script_for(seed), edition), screens = List<Screen>()
-  for made in 0..=moves.size {
-    if not screens.any(screen => kind_of(screen.season.phase) == kind_of(season.phase)) {
-      screens.push(Screen {
-        journal: journal_of(seed, moves[..made], edition: edition),
-        season,
-        next: moves.get(made),
-      })
+  // In this season you're asked for your consent, which doesn't happen in all of them.
+  whole = play_through(5, :careless, edition: edition)
+  var firsts = List<Step>()
+  for step in steps_of(whole) {
+    if firsts.all(first => kind_of(first.before.phase) != kind_of(step.before.phase)) {
+      firsts.push(step)
     }
-
-    if moves.get(made) is some(move) { season.play(move) }
   }
 
-  screens
+  firsts.map(step => Screen { journal: step.save_before, next: step })
+    + [Screen { journal: whole, next: none }]
 }
 
 table kind_of(phase: Phase) -> Str {

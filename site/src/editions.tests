@@ -5,10 +5,8 @@ import ./driving {
   reach_flood, saved_journal,
 }
 import ./rules/edition { Edition }
-import ./rules/season { Season }
 import ./story/journal { read_journal }
-import ./story/saves { first_moves, golden, journal_of }
-import ./story/script { script_for }
+import ./story/saves { first_moves, golden, journal_of, steps_of }
 
 with test_tabs
 
@@ -104,12 +102,7 @@ test "an old season can be clicked through to its old ending, and the next has t
   set_time_limit(120s)
   (whole, ending) = each((golden(:triumph), "15 17 14"), (golden(:muddle), "10 20 2"))
   tab = open_old_save(old_save_of(whole.seed, []))
-  var season = Season(script_for(whole.seed), :first)
-  for move in whole.moves {
-    click_through(tab, season, move)
-    season.play(move)
-  }
-
+  for step in steps_of(whole) { click_through(tab, step) }
   expect gauges(tab) == ending and saved_journal(tab) == whole
   for target in ["Play another season", "Begin a new season"] { tab.click(target) }
   expect saved_journal(tab).edition == :third

@@ -4,7 +4,7 @@ import ./driving {
   reach_first_handover, reach_first_town, saved_journal, take_seat, text_of,
 }
 import ./story/players { play_through }
-import ./story/saves { first_moves, followed_by }
+import ./story/saves { first_moves }
 
 with test_tabs
 
@@ -189,7 +189,7 @@ test "on any screen, a tab that has fallen behind saves nothing, and catches up"
     (each(Elsewhere.played_on, Elsewhere.began_another, Elsewhere.cleared), each(false, true))
   for screen in every_kind_of_screen() {
     newest: Text? = match elsewhere {
-      :played_on => text_of(followed_by(screen.journal, [screen.next else continue]))
+      :played_on => text_of(screen.next?.save_after else continue)
       :began_another => other_season()
       :cleared => none
     }
@@ -198,8 +198,8 @@ test "on any screen, a tab that has fallen behind saves nothing, and catches up"
     tab.store(:unsent, "season", newest, is_heard: false)
     if starts_over {
       for target in ["Start over", "Abandon it"] { tab.click(target) }
-    } else if screen.next is some(move) {
-      click_through(tab, screen.season, move)
+    } else if screen.next is some(step) {
+      click_through(tab, step)
     } else {
       for target in ["Play another season", "Begin a new season"] { tab.click(target) }
     }

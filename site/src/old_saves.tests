@@ -5,7 +5,7 @@ import ./driving {
   text_of,
 }
 import ./rules/season { Move }
-import ./story/saves { followed_by, journal_of }
+import ./story/saves { journal_of }
 
 with test_tabs
 
@@ -24,10 +24,10 @@ fn shows_the_gift(tab: BrowserTab) -> Bool { tab.count(css("[data-who=kit] .toke
 test "on any screen, the next move takes an old save over with all its moves and its edition" {
   set_time_limit(120s)
   for screen in every_kind_of_screen(edition: :first) {
-    move = screen.next else continue
+    step = screen.next else continue
     tab = open_old_save(old_save_of(screen.journal.seed, screen.journal.moves))
-    click_through(tab, screen.season, move)
-    expect saved_journal(tab) == followed_by(screen.journal, [move])
+    click_through(tab, step)
+    expect saved_journal(tab) == step.save_after
     expect tab.stored(:local, "season") is none
     tab.close()
   }

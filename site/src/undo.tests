@@ -1,16 +1,16 @@
 // The Undo button. The numbered cases are its ticket's.
 import test_tabs { BrowserTab, css, open_blank_tab, open_tab, wait }
 import ./driving {
-  click_through, gauges, give, old_save_of, open_old_save, open_saved, reach_first_evening,
-  reach_first_handover, reach_first_town, saved_journal, take_seat, text_of, usual_seed,
+  click_through, gauges, give, old_save_of, open_old_save, open_saved, open_start_of,
+  reach_first_evening, reach_first_handover, reach_first_town, saved_journal, take_seat, text_of,
+  usual_seed,
 }
 import ./rules/cast { Performer }
 import ./rules/edition { Edition }
-import ./rules/season { Move, Season }
+import ./rules/season { Move }
 import ./story/journal { Journal }
 import ./story/players { play_through }
-import ./story/saves { at_last_word, followed_by, journal_of }
-import ./story/script { script_for }
+import ./story/saves { at_last_word, followed_by, journal_of, steps_of }
 
 with test_tabs
 
@@ -247,25 +247,22 @@ test "from any act or the ending, Undo goes back to the last word, and the show 
 
 test "through a whole season of each edition, a choice can be undone, and made again to the same end" {
   set_time_limit(120s)
-  edition = each(Edition.all)
-  tab = open_saved(journal_of(5, [], edition: edition))
-  var season = Season(script_for(5), edition)
-  for move in play_through(5, :careless, edition: edition).moves {
+  whole = play_through(5, :careless, edition: each(Edition.all))
+  tab = open_start_of(whole)
+  for step in steps_of(whole) {
     before = (tab.screen(), saved_journal(tab))
-    click_through(tab, season, move)
-    match move {
+    click_through(tab, step)
+    match step.move {
       :carry_on => {}
       :give(_, _) | :spend(:rehearsal(_, _)) => expect tab.is_disabled("Undo")
       else => {
         after = (tab.screen(), saved_journal(tab))
         tab.click("Undo")
         expect (tab.screen(), saved_journal(tab)) == before
-        click_through(tab, season, move)
+        click_through(tab, step)
         expect (tab.screen(), saved_journal(tab)) == after
       }
     }
-
-    season.play(move)
   }
 }
 

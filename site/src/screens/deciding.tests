@@ -4,11 +4,9 @@ import ../driving {
 }
 import ../rules/cast { Power }
 import ../rules/dilemma { Choice }
-import ../rules/edition { latest_edition }
 import ../rules/meeting { Stance }
 import ../story/players { play_through }
-import ../story/saves { journal_of }
-import ../story/script { script_for }
+import ../story/saves { steps_of }
 
 with test_tabs
 
@@ -73,19 +71,15 @@ fn foreseen(season: Season, choice: Choice, power: Power) -> Text {
 
 test "through a whole season, each plan shows the forecast for its own holders" {
   set_time_limit(120s)
-  moves = play_through(9, :thoughtful).moves
-  var season = Season(script_for(9), latest_edition)
-  for made, move in moves {
-    if season.phase == :deciding {
-      tab = open_saved(journal_of(9, moves[..made]))
-      shown = season.menu() + Choice.all.filter(choice => not season.menu().has(choice))
-      expect tab.texts(css(".plan .needs small")) == shown.flat_map(choice => {
-        season.meeting(:quiet).plan(choice).needs().map(power => foreseen(season, choice, power))
-      })
+  for step in steps_of(play_through(9, :thoughtful)) {
+    season = step.before
+    if season.phase != :deciding { continue }
+    tab = open_saved(step.save_before)
+    shown = season.menu() + Choice.all.filter(choice => not season.menu().has(choice))
+    expect tab.texts(css(".plan .needs small")) == shown.flat_map(choice => {
+      season.meeting(:quiet).plan(choice).needs().map(power => foreseen(season, choice, power))
+    })
 
-      tab.close()
-    }
-
-    season.play(move)
+    tab.close()
   }
 }

@@ -3,12 +3,10 @@ import ../driving {
   click_through, gauges, idle_through, open_saved, reach_farewell, saved_journal, take_seat,
 }
 import ../rules/cast { Aim, Performer, Power }
-import ../rules/season { Season }
 import ../story/endings { parting_words }
 import ../story/journal { Journal }
 import ../story/players { play_through }
-import ../story/saves { in_act }
-import ../story/script { script_for }
+import ../story/saves { in_act, steps_of }
 
 with test_tabs
 
@@ -81,12 +79,8 @@ test "an act gets its thirty seconds in view, whatever is opened over it and whe
 // Plays the season that has just begun, as far as the first act of its final show.
 fn play_to_the_show(tab: BrowserTab) {
   journal = saved_journal(tab)
-  var season = Season(script_for(journal.seed), journal.edition)
-  for move in play_through(journal.seed, :careless, edition: journal.edition).moves {
-    if season.phase is :finale(_) { return }
-    click_through(tab, season, move)
-    season.play(move)
-  }
+  whole = play_through(journal.seed, :careless, edition: journal.edition)
+  for step in steps_of(in_act(whole, :one)) { click_through(tab, step) }
 }
 
 test "pausing one season's show doesn't stop the next one from playing" {

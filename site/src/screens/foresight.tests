@@ -1,9 +1,10 @@
 import test_tabs { css, role }
 import ../driving {
-  click_through, idle_through, open_saved, pick, reach_first_handover, reach_flood, saved_journal,
+  click_through, idle_through, open_start_of, pick, reach_first_handover, reach_flood,
+  saved_journal,
 }
 import ../rules/cast { Aim, Power }
-import ../story/saves { first_moves, golden }
+import ../story/saves { golden, steps_of }
 
 with test_tabs
 
@@ -122,26 +123,24 @@ fn forecasts_in(season: Season) -> List<Text> {
 test "through a whole season on a phone, the programme and each preview are right, and fit" {
   set_time_limit(180s)
   whole = each(golden(:third_rehearsed), golden(:muddle))
-  tab = open_saved(first_moves(whole, 0))
+  tab = open_start_of(whole)
   tab.resize(320, 740)
   tab.click("Programme")
-  var season = saved_journal(tab).replay() else panic("the save can't be read")
-  for made, move in whole.moves {
-    if move is :spend(_) | :give(_, _) | :part_with(_) {
-      pick(tab, season, move)
-      expect tab.texts(css(".in-show p:not(.aside)")) == lines_for(season, move)
-      expect saved_journal(tab).moves == whole.moves[..made]
+  for step in steps_of(whole) {
+    if step.move is :spend(_) | :give(_, _) | :part_with(_) {
+      pick(tab, step)
+      expect tab.texts(css(".in-show p:not(.aside)")) == lines_for(step.before, step.move)
+      expect saved_journal(tab) == step.save_before
       for part in ["html", ".story", ".notes", ".notes [role=tablist]"] {
         expect not tab.overflows_horizontally(css(part))
       }
 
       tab.click(css(".actions button"))
     } else {
-      click_through(tab, season, move)
+      click_through(tab, step)
     }
 
-    season.play(move)
-    expect tab.texts(css(".notes [data-leaning]")) == forecasts_in(season)
+    expect tab.texts(css(".notes [data-leaning]")) == forecasts_in(step.after)
   }
 
   expect saved_journal(tab) == whole

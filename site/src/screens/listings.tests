@@ -1,17 +1,15 @@
 import test_tabs { BrowserTab, css }
 import ../driving {
-  cash_shown, click_through, gauges, give, holders_of, idle_through, open_saved,
+  cash_shown, click_through, gauges, give, holders_of, idle_through, open_saved, open_start_of,
   reach_first_handover, reach_first_town, usual_seed,
 }
 import ../rules/cast { Performer, Power }
 import ../rules/dilemma { Act, Choice }
 import ../rules/edition { Edition }
-import ../rules/season { Season }
 import ../story/endings { parting_words }
 import ../story/finale
 import ../story/players { play_through }
-import ../story/saves { first_moves, golden, journal_of }
-import ../story/script { script_for }
+import ../story/saves { first_moves, golden, journal_of, steps_of }
 
 with test_tabs
 
@@ -153,16 +151,15 @@ fn dearer_than_the_gauge(tab: BrowserTab) -> List<Text> {
 
 test "through whole seasons of each edition, the programme marks just the coming plans that cost more than the gauge shows" {
   set_time_limit(120s)
-  (seed, edition) = (each(6, 7), each(Edition.all))
-  tab = open_saved(journal_of(seed, [], edition: edition))
+  whole = play_through(each(6, 7), :careless, edition: each(Edition.all))
+  tab = open_start_of(whole)
   tab.click("Programme")
-  var season = Season(script_for(seed), edition), warnings = 0
-  for move in play_through(seed, :careless, edition: edition).moves {
-    click_through(tab, season, move)
-    season.play(move)
+  var warnings = 0
+  for step in steps_of(whole) {
+    click_through(tab, step)
     dear = dearer_than_the_gauge(tab)
     expect warned_of(tab, ".notes") == dear
-    if season.phase == :farewell { expect warned_of(tab, ".story") == dear }
+    if step.after.phase == :farewell { expect warned_of(tab, ".story") == dear }
     warnings += dear.size
   }
 

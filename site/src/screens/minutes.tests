@@ -1,11 +1,12 @@
 import test_tabs { BrowserTab, css }
-import ../driving { click_through, gauges, idle_through, open_saved, reach_first_town, reach_flood }
+import ../driving {
+  click_through, gauges, idle_through, open_saved, open_start_of, reach_first_town, reach_flood,
+}
 import ../rules/cast { Performer }
 import ../rules/edition { Edition }
-import ../rules/season { Move, Season }
+import ../rules/season { Move }
 import ../story/players { play_through }
-import ../story/saves { journal_of }
-import ../story/script { script_for }
+import ../story/saves { journal_of, steps_of }
 
 with test_tabs
 
@@ -203,12 +204,11 @@ fn votes_at(meeting: Meeting) -> List<Text> {
 
 test "through a whole season, each vote shows just the powers that its voter holds on that plan" {
   set_time_limit(120s)
-  edition = each(Edition.all)
-  tab = open_saved(journal_of(14, [], edition: edition))
-  var season = Season(script_for(14), edition)
-  for move in play_through(14, :careless, edition: edition).moves {
-    click_through(tab, season, move)
-    season.play(move)
+  whole = play_through(14, :careless, edition: each(Edition.all))
+  tab = open_start_of(whole)
+  for step in steps_of(whole) {
+    click_through(tab, step)
+    season = step.after
     match season.phase {
       :asked(meeting) => expect votes(tab) == votes_at(meeting)
       :settled | :finale(_) =>

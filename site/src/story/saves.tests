@@ -54,6 +54,27 @@ pub fn at_latest_evening(journal: Journal) -> Journal {
   first_moves(journal, spent)
 }
 
+// One move, with the season and its save on each side of it.
+pub data Step {
+  move: Move,
+  before: Season,
+  after: Season,
+  save_before: Journal,
+  save_after: Journal,
+}
+
+pub fn steps_of(whole: Journal) -> List<Step> {
+  var season = season_of(first_moves(whole, 0)), steps = List<Step>()
+  for made, move in whole.moves {
+    before = copy season
+    season.play(move)
+    (save_before, save_after) = (first_moves(whole, made), first_moves(whole, made + 1))
+    steps.push(Step { move, before, after: season, save_before, save_after })
+  }
+
+  steps
+}
+
 test "a save can be wound back to its latest evening, its last word or an act" {
   whole = golden(:third_encore)
   earlier = [
