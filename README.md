@@ -282,7 +282,7 @@ are under way. Words can change freely. For anything else:
    draws, so `script_for` then needs the edition too.
 3. Make "How to play" true of each edition. A screen reads its dilemmas from the season, and not
    from story/, so that it shows them as amended.
-4. Pin the edition in story/journal.tests: say in `line_in` how its plans differ from
+4. Pin the edition in story/pinned.tests: say in `line_in` how its plans differ from
    story/golden/ledger.txt, and add two whole saves and a digest. Those tests also hold the troupe,
    and what four seeds draw. If what they expect of an earlier edition has to change, the code is
    wrong.

@@ -127,28 +127,3 @@ pub fn read_journal(text: Str) -> Journal? {
   journal = try json.try_decode<Journal>(text)
   if journal.replay() is none { none } else { journal }
 }
-
-test "a move is recorded only if it's allowed, and the journal is as the player saw it" {
-  opening = Journal { seed: 1 }
-  var journal = copy opening
-  journal.record(opening, :carry_on)
-  journal.record(opening, :keep_quiet)
-  expect journal.record(opening, :carry_on) fails Outdated {}
-  expect journal.moves == [Move.keep_quiet]
-}
-
-test "a save that breaks the rules can't be read" {
-  fair = Journal { seed: 1, moves: [:keep_quiet] }
-  expect read_journal(json.encode(fair)) == fair
-  expect read_journal(json.encode(Journal { seed: 1, moves: [:give(:purse, :pim)] })) is none
-}
-
-test "a save is of the edition that it names, or of the first if it names none" {
-  expect read_journal(`{"seed":1}`)?.edition == :first
-  expect read_journal(`{"edition":"first","seed":1}`)?.edition == :first
-  expect read_journal(`{"edition":"second","seed":1}`)?.edition == :second
-  expect read_journal(`{"edition":"third","seed":1}`)?.edition == :third
-  for unknown in [`"ninth"`, `""`, "2", "null"] {
-    expect read_journal("\{\"edition\":{unknown},\"seed\":1}") is none
-  }
-}

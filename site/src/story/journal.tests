@@ -1,233 +1,88 @@
-// A save is only an edition, a seed and some moves, so it replays by the code's numbers. These
-// tests hold each edition's numbers as people's saves were made with them. If one fails, your
-// change would alter seasons that are under way, so don't update it: see "Adding an edition" in
-// README.md.
-import codec
-import sha256
-import ../rules/cast { Performer }
-import ../rules/dilemma { Dilemma }
-import ../rules/fortunes { Effect }
-import ../rules/samples { allowed_moves, levels }
-import ../rules/troupe { Troupe, pairs }
-import ./finale
-import ./matters
-import ./players { Player, play_through }
-import ./saves { golden, season_of }
-import ./towns { Town }
+import ../rules/samples { allowed_moves }
+import ./players { play_through }
+import ./saves { season_of, steps_of }
 
-const ledger: [u8] = embed "golden/ledger.txt"
-
-fn terms(effect: Effect) -> Text { "{effect.cash} {effect.renown} {effect.spirits}" }
-
-fn ledger_lines(dilemma: Dilemma) -> List<Text> {
-  plans = dilemma.plans.map(plan => {
-    powers = plan.needs().map(power => power.name).join(" ")
-    aims = plan.aims.map(aim => aim.name).join(" ")
-    "{powers} | {aims} | {terms(plan.outcome.effect)}"
-  })
-
-  plans + ["deadlock | {terms(dilemma.deadlock.effect)}"]
+test "a move is recorded only if it's allowed, and the journal is as the player saw it" {
+  opening = Journal { seed: 1 }
+  var journal = copy opening
+  journal.record(opening, :carry_on)
+  journal.record(opening, :keep_quiet)
+  expect journal.record(opening, :carry_on) fails Outdated {}
+  expect journal.moves == [Move.keep_quiet]
 }
 
-fn every_dilemma() -> List<Dilemma> {
-  matters.all + Town.all.map(town => town.crisis()) + finale.acts
+test "a save that breaks the rules can't be read" {
+  fair = Journal { seed: 1, moves: [:keep_quiet] }
+  expect read_journal(json.encode(fair)) == fair
+  expect read_journal(json.encode(Journal { seed: 1, moves: [:give(:purse, :pim)] })) is none
 }
 
-// The ledger is the first edition's, and this says how each of its lines reads in the others.
-fn line_in(edition: Edition, line: Str) -> Text {
-  [powers, aims, effects] = line.split_text(" | ").list() else return line
-  match edition {
-    :second | :third if effects.starts_with("-") and not powers.contains("purse") =>
-      "{powers} purse | {aims} | {effects}"
-    :first | :second | :third => line
+test "a save is of the edition that it names, or of the first if it names none" {
+  expect read_journal(`{"seed":1}`)?.edition == :first
+  expect read_journal(`{"edition":"first","seed":1}`)?.edition == :first
+  expect read_journal(`{"edition":"second","seed":1}`)?.edition == :second
+  expect read_journal(`{"edition":"third","seed":1}`)?.edition == :third
+  for unknown in [`"ninth"`, `""`, "2", "null"] {
+    expect read_journal("\{\"edition\":{unknown},\"seed\":1}") is none
   }
 }
 
-test "in each edition, every plan has the powers, aims and effects that it was saved with" {
+test "a save with a rehearsal in it can be read only in an edition that has them" {
   edition = each(Edition.all)
-  written =
-    ledger.utf8_lossy().lines().filter(line => not line.is_blank() and not line.starts_with("#"))
-  lines = written.map(line => line_in(edition, line))
-  expect lines.size == 4 * every_dilemma().size
-  for at, dilemma in every_dilemma() {
-    expect ledger_lines(edition.amend(dilemma)).join("\n") == lines[4 * at..4 * at + 4].join("\n")
-  }
-}
-
-// Everyone's trust, then their hearts, then each pair's bond.
-fn feelings(troupe: Troupe) -> Text {
-  trusts = Performer.all.map(who => "{troupe.trust(who)}")
-  hearts = Performer.all.map(who => "{troupe.affection(who)}")
-  bonds = pairs().map(((one, other)) => "{troupe.bond(one, other)}")
-  [trusts, hearts, bonds].map(row => row.join(" ")).join(" | ")
-}
-
-test "a seed draws the matters that it always has" {
-  drawn = [0, 5, 359_800, 999_999].map(
-    seed => script_for(seed).filter_map(dilemma => matters.all.find(dilemma))
-  )
-  expect drawn == [
-    [7, 9, 3, 6, 1, 11, 8, 4],
-    [3, 7, 8, 10, 2, 0, 9, 11],
-    [7, 11, 1, 9, 2, 6, 8, 4],
-    [3, 1, 10, 9, 5, 0, 2, 6],
-  ]
-}
-
-test "the troupe starts with the aims, wishes and feelings that it was saved with" {
-  natures =
-    Performer.all.map(who => "{who.loves.name} {who.likes.name} {who.hates.name} {who.wish.name}")
-  expect natures == [
-    "daring novelty caution bill",
-    "caution generosity daring safety",
-    "thrift caution generosity purse",
-    "generosity tradition thrift purse",
-    "tradition daring novelty bill",
-    "novelty thrift tradition safety",
-  ]
-  expect feelings(Troupe()) == "1 1 1 1 1 1 | 0 0 0 0 0 0 | 1 0 0 -2 1 0 2 0 -1 -1 1 0 0 0 -1"
-}
-
-fn gauges_after_each_meeting(season: Season) -> List<Text> {
-  season.meetings.map(meeting => levels(meeting.fortunes_after()))
-}
-
-test "a saved triumph replays as it was played" {
-  season = season_of(golden(:triumph))
-  expect season.phase == :over
-  expect gauges_after_each_meeting(season) == [
-    "6 7 9", "6 10 9", "6 11 8", "5 14 9", "5 14 9", "3 16 12", "6 15 11", "7 16 12", "9 17 10",
-    "10 19 10", "8 19 13", "10 20 13", "13 20 12", "14 20 12", "16 19 12", "15 19 14", "13 18 13",
-    "14 18 14", "14 16 12", "15 17 14",
-  ]
-  expect feelings(season.troupe) == "5 5 5 0 5 4 | 1 0 2 0 3 0 | 1 0 0 -2 1 -1 2 1 -2 -2 1 0 0 0 -1"
-}
-
-test "a saved season of careless moves replays as it was played" {
-  season = season_of(golden(:muddle))
-  expect season.phase == :over
-  expect gauges_after_each_meeting(season) == [
-    "6 6 7", "8 6 6", "4 6 9", "3 6 9", "1 6 9", "4 5 6", "3 7 4", "1 10 4", "1 11 2", "2 13 2",
-    "1 14 2", "3 15 2", "4 15 1", "3 14 0", "4 14 0", "6 13 0", "8 13 0", "9 16 0", "9 19 0",
-    "10 20 2",
-  ]
-  expect feelings(season.troupe) == "4 3 5 0 5 1 | 0 0 0 1 0 0 | 2 1 -1 -2 1 0 2 0 -2 -1 1 2 2 0 -1"
-}
-
-test "a saved triumph of the second edition replays as it was played" {
-  season = season_of(golden(:second_triumph))
-  expect season.phase == :over
-  expect gauges_after_each_meeting(season) == [
-    "6 7 9", "6 10 9", "6 11 8", "5 14 9", "5 14 9", "3 16 12", "6 15 11", "7 16 12", "9 17 10",
-    "10 19 10", "8 19 13", "10 20 13", "13 20 12", "14 20 12", "16 19 12", "15 19 14", "14 20 17",
-    "14 19 18", "14 20 20", "13 19 18",
-  ]
-  expect feelings(season.troupe) == "4 5 4 2 5 4 | 0 0 1 2 3 0 | 0 0 0 -2 2 0 2 1 -2 -2 1 0 0 0 -1"
-}
-
-test "a saved season of careless moves in the second edition replays as it was played" {
-  season = season_of(golden(:second_muddle))
-  expect season.phase == :over
-  expect gauges_after_each_meeting(season) == [
-    "6 6 7", "8 6 6", "4 6 9", "3 6 9", "1 6 9", "4 5 6", "3 7 4", "1 10 4", "1 11 2", "2 13 2",
-    "1 14 2", "3 15 2", "4 15 1", "3 14 0", "4 14 0", "4 16 1", "7 16 0", "8 19 0", "8 20 0",
-    "9 20 2",
-  ]
-  expect feelings(season.troupe) == "3 4 5 1 5 1 | 1 0 0 1 0 1 | 2 1 -1 -2 1 2 2 0 -2 -1 1 0 2 0 -1"
-}
-
-test "a saved encore in the third edition replays as it was played" {
-  season = season_of(golden(:third_encore))
-  expect season.phase == :over
-  expect gauges_after_each_meeting(season) == [
-    "8 7 7", "8 10 7", "5 11 9", "4 14 10", "3 17 8", "6 16 5", "6 18 4", "7 19 5", "6 19 7",
-    "7 20 7", "9 20 7", "11 20 7", "12 19 8", "10 19 11", "11 18 11", "11 20 12", "11 20 15",
-    "12 20 15", "12 20 17", "13 20 19",
-  ]
-  expect feelings(season.troupe) == "3 4 1 4 5 2 | 2 0 0 2 2 1 | 1 0 0 -2 1 0 2 0 -2 -2 1 0 0 0 -1"
-}
-
-test "a saved season of rehearsals in the third edition replays as it was played" {
-  season = season_of(golden(:third_rehearsed))
-  expect season.phase == :over
-  expect gauges_after_each_meeting(season) == [
-    "7 6 6", "6 4 5", "2 3 5", "0 2 4", "0 2 3", "0 2 1", "0 1 0", "0 0 0", "1 0 0", "0 0 0",
-    "1 1 0", "0 0 0", "0 0 1", "0 0 0", "0 0 0", "2 0 0", "0 0 0", "1 0 1", "1 3 0", "0 3 1",
-  ]
-  expect feelings(season.troupe)
-    == "5 2 3 0 0 4 | 0 0 0 0 0 2 | -1 0 0 -2 1 0 2 -1 -2 -2 1 0 0 0 -1"
-}
-
-// Each tab tries a move that was allowed when it last looked, however long ago that was.
-type Tab = one | two | three
-type Step = look(Tab) | press(Tab, u8)
-
-test "tabs that act at once never undo a move, or make one on a screen that has passed" (
-  steps: List<Step>,
-) {
-  var saved = Journal { seed: 5 }
-  var seen = Tab.all.map(_ => copy saved)
-  for step in steps {
-    match step {
-      :look(tab) => seen[Int(tab)] = copy saved
-      :press(tab, pick) => {
-        moves = allowed_moves(seen[Int(tab)].replay() else panic("the save can't be read"))
-        if moves.is_empty() { return }
-        move = moves[pick % moves.size]
-        expected = if seen[Int(tab)] == saved { saved.moves + [move] } else { copy saved.moves }
-        saved.record(seen[Int(tab)], move) catch Outdated {} {}
-        expect saved.moves == expected
-        seen[Int(tab)] = copy saved
-      }
-    }
-  }
+  moves = `[{"order":"first"},"carry_on",{"order":"first"},"carry_on",{"spend":{"visit":"bruno"}},{"give":["purse","odile"]},{"order":"third"},"carry_on",{"order":"second"},"carry_on",{"spend":{"rehearsal":["four","first"]}}]`
+  save = "\{\"edition\":\"{edition.name}\",\"seed\":359800,\"moves\":{moves}}"
+  expect (read_journal(save) is none) == (edition is :first | :second)
 }
 
 test "at any point of a season, an undo gives the season as it stood before the latest choice" {
   set_time_limit(120s)
   (edition, seed) = (each(Edition.all), each(3, 5))
-  var journal = Journal { edition, seed }, season = Season(script_for(seed), edition)
+  var journal = Journal { edition, seed }
   var earlier: (Journal, Season)? = none
   expect journal.obstacle_to_undo() == :no_choice
-  for move in play_through(seed, :careless, edition: edition).moves {
-    earlier = match move {
+  for step in steps_of(play_through(seed, :careless, edition: edition)) {
+    earlier = match step.move {
       :carry_on => earlier
       :give(_, _) | :spend(:rehearsal(_, _)) => none
-      else => some((journal, season))
+      else => some((journal, step.before))
     }
 
-    journal.record(copy journal, move)
-    season.play(move)
+    journal.record(copy journal, step.move)
     var undone = copy journal
     undone.undo(journal)
-    (expected_journal, expected_season) = earlier else (journal, season)
+    (expected_journal, expected_season) = earlier else (journal, step.after)
     expect (journal.obstacle_to_undo() is none) == (earlier is not none)
     expect undone == expected_journal and undone.replay() == expected_season
-    expect undone.replay()?.powers == season.powers
+    expect undone.replay()?.powers == step.after.powers
   }
 }
 
-// Each tab also tries to undo, from what it saw when it last looked.
+// A tab tries a move or an undo on the save as it last saw it, however long ago that was.
+type Tab = one | two | three
 type Errand = look | undo | press(u8)
 
-test "tabs that play and undo at once take back only a choice that they saw, and bring none back" (
-  steps: List<(Tab, Errand)>,
+test "tabs that act at once change only a save that they saw, and bring no undone choice back" (
+  errands: List<(Tab, Errand)>,
 ) {
+  // Without undos, the tabs get further into the season.
+  (edition, has_undos) = (each(Edition.all), each(true, false))
+
   // This is the save before each choice that can still be undone.
   var history = List<Journal>()
-  var saved = Journal { edition: :third, seed: 5 }
+  var saved = Journal { edition, seed: 5 }
   var seen = Tab.all.map(_ => copy saved)
-  for (tab, errand) in steps {
+  for (tab, errand) in errands {
     shown = copy seen[Int(tab)]
     var expected = copy saved
     match errand {
       :look => {}
+      :undo if not has_undos => continue
       :undo => {
         if shown == saved and history.pop() is some(earlier) { expected = earlier }
         saved.undo(shown) catch Outdated {} {}
       }
       :press(pick) => {
-        moves = allowed_moves(shown.replay() else panic("the save can't be read"))
+        moves = allowed_moves(season_of(shown))
         if moves.is_empty() { continue }
         move = moves[pick % moves.size]
         if shown == saved {
@@ -243,41 +98,4 @@ test "tabs that play and undo at once take back only a choice that they saw, and
     expect saved == expected
     seen[Int(tab)] = copy saved
   }
-}
-
-// Stands for every move, verdict, gauge and feeling in twenty seasons of each kind of player.
-fn digest_of_seasons(edition: Edition) -> Text {
-  var record = ""
-  for player in [Player.careless, :bossy, :thoughtful] {
-    for seed in 0..20 {
-      journal = play_through(seed, player, edition: edition)
-      season = season_of(journal)
-      record.add(json.encode(journal))
-      for meeting in season.meetings {
-        record.add(if meeting.verdict() is :carried(choice) { choice.name } else { "deadlock" })
-        record.add(" {levels(meeting.fortunes_after())} {feelings(meeting.troupe)}\n")
-      }
-
-      record.add(feelings(season.troupe))
-    }
-  }
-
-  codec.hex(sha256.sha256(record)).first_bytes(16)
-}
-
-test "many seasons of each edition play out as they always have" {
-  set_time_limit(120s)
-  (edition, digest) = each(
-    (Edition.first, "db79c322deda22ff"),
-    (Edition.second, "c455dd453a850929"),
-    (Edition.third, "13c5260f6386c04c"),
-  )
-  expect digest_of_seasons(edition) == digest
-}
-
-test "a save with a rehearsal in it can be read only in an edition that has them" {
-  edition = each(Edition.all)
-  moves = `[{"order":"first"},"carry_on",{"order":"first"},"carry_on",{"spend":{"visit":"bruno"}},{"give":["purse","odile"]},{"order":"third"},"carry_on",{"order":"second"},"carry_on",{"spend":{"rehearsal":["four","first"]}}]`
-  save = "\{\"edition\":\"{edition.name}\",\"seed\":359800,\"moves\":{moves}}"
-  expect (read_journal(save) is none) == (edition is :first | :second)
 }

@@ -1,4 +1,4 @@
-# The numbers that the first edition is played with, which ../journal.tests holds the story to.
+# The numbers that the first edition is played with, which ../pinned.tests holds the story to.
 # Each plan is: its powers, with the lead first | its aims | cash, renown and spirits.
 
 # A stowaway
