@@ -6,7 +6,7 @@ import ./driving {
 import ./rules/cast { Performer, Power }
 import ./rules/samples { levels }
 import ./story/players { Player, play_through }
-import ./story/saves { first_moves, steps_of }
+import ./story/saves { steps_of }
 import ./story/towns { Town }
 
 with test_tabs
@@ -29,18 +29,6 @@ test "a double click makes one move" {
   tab = reach_first_town()
   tab.double_click("Do nothing")
   expect tab.is_visible("Nothing is agreed")
-}
-
-// On a phone the buttons are as wide as their cards, so one of them often lands under the pointer.
-test "a double click doesn't press a button on the next screen" {
-  set_time_limit(120s)
-  whole = play_through(3, :thoughtful)
-  tab = open_start_of(whole)
-  tab.resize(390, 2000)
-  for step in steps_of(first_moves(whole, 40)) {
-    if step.move == :carry_on { tab.double_click("Carry on") } else { click_through(tab, step) }
-    expect saved_journal(tab) == step.save_after
-  }
 }
 
 test "a gauge's bar is as long as its level" {
@@ -143,18 +131,6 @@ test "whole seasons can be played by clicking, and a gift never returns to the m
   }
 
   expect tab.is_visible("Play another season")
-}
-
-test "no screen of a season is too wide for a phone" {
-  set_time_limit(120s)
-  whole = play_through(5, :careless)
-  tab = open_start_of(whole)
-  tab.resize(360, 740)
-  for step in steps_of(whole) {
-    click_through(tab, step)
-    expect not tab.overflows_horizontally(css("html"))
-    expect not tab.overflows_horizontally(css(".story"))
-  }
 }
 
 test "clicking about at random breaks nothing" {

@@ -130,6 +130,17 @@ pub fn cash_shown(tab: BrowserTab) -> Int {
   level.to_int() else panic("the gauge has no number")
 }
 
+pub fn shows_cards(tab: BrowserTab, title: Str) -> Bool {
+  tab.texts(css("h2")) == [title] and tab.count(css(".plan")) == 3
+}
+
+// What the page says beside Undo, which is disabled just when it says something.
+pub fn why_no_undo(tab: BrowserTab) -> Text {
+  words = tab.texts(css(".tools p")).join("")
+  expect tab.is_disabled("Undo") == (words != "")
+  words
+}
+
 // What the programme says of the holder of each of a plan's powers. Its tab has to be open.
 pub fn holders_of(tab: BrowserTab, act: Act, choice: Choice) -> List<Text> {
   tab.texts(css(".notes [data-act={act.name}] [data-plan={choice.name}] .needs small"))

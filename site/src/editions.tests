@@ -22,17 +22,12 @@ fn needs_of(tab: BrowserTab, plan: Str) -> List<Text> {
   tab.texts(css(".{section} .plan:nth-of-type({place + 1}) .needs b"))
 }
 
-test "a plan that costs cash lists the purse last, with its forecast, and fits on a phone" {
+test "a plan that costs cash lists the purse last, with its forecast" {
   tab = reach_flood(:purse, :odile)
   expect gauges(tab) == "4 9 10"
   expect needs_of(tab, ferry) == ["Animals", "Safety", "Route", "Purse"]
   expect tab.texts(css(".plan:first-of-type .needs small"))
     == ["yours", "yours", "yours", "Odile won't agree"]
-
-  tab.resize(320, 740)
-  for part in ["html", ".story", ".plan:first-of-type", ".plan:first-of-type .needs"] {
-    expect not tab.overflows_horizontally(css(part))
-  }
 }
 
 test "you're asked about a performer's plan that would spend from your purse" {

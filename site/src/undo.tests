@@ -1,9 +1,9 @@
 // The Undo button. The numbered cases are its ticket's.
-import test_tabs { BrowserTab, css, open_blank_tab, open_tab, wait }
+import test_tabs { BrowserTab, css, open_tab, wait }
 import ./driving {
   click_through, gauges, give, old_save_of, open_old_save, open_saved, open_start_of,
-  reach_first_evening, reach_first_handover, reach_first_town, saved_journal, take_seat, text_of,
-  usual_seed,
+  reach_first_evening, reach_first_handover, reach_first_town, saved_journal, shows_cards,
+  take_seat, text_of, usual_seed, why_no_undo,
 }
 import ./rules/cast { Performer }
 import ./rules/edition { Edition }
@@ -14,22 +14,11 @@ import ./story/saves { at_last_word, followed_by, journal_of, steps_of }
 
 with test_tabs
 
-fn shows_cards(tab: BrowserTab, title: Str) -> Bool {
-  tab.texts(css("h2")) == [title] and tab.count(css(".plan")) == 3
-}
-
 fn has_trust(tab: BrowserTab, who: Performer, trust: Int) -> Bool {
   tab.attribute(css("[data-who={who.name}] .trust"), "aria-label") == "Trust {trust} of 5"
 }
 
 fn hearts(tab: BrowserTab, who: Performer) -> Int { tab.count(css("[data-who={who.name}] .heart")) }
-
-// What the page says beside the button, which is disabled just when it says something.
-fn why_not(tab: BrowserTab) -> Text {
-  words = tab.texts(css(".tools p")).join("")
-  expect tab.is_disabled("Undo") == (words != "")
-  words
-}
 
 const riggers = "The riggers want a word"
 const again = "They want to see it again"
@@ -37,14 +26,14 @@ const bridge = "The bridge is out"
 
 test "case 1: the first order is undone, and another is given" {
   tab = reach_first_town()
-  expect why_not(tab) == "There's no choice to undo yet."
+  expect why_no_undo(tab) == "There's no choice to undo yet."
   tab.click("Order: Give them a share of the takings")
-  expect gauges(tab) == "6 6 10" and why_not(tab) == ""
+  expect gauges(tab) == "6 6 10" and why_no_undo(tab) == ""
   tab.click("Undo")
   for _ in 0..2 {
     expect shows_cards(tab, riggers) and gauges(tab) == "8 6 7"
     expect Performer.all.all(who => has_trust(tab, who, 1))
-    expect why_not(tab) == "There's no choice to undo yet."
+    expect why_no_undo(tab) == "There's no choice to undo yet."
     tab.click("Logbook")
     expect tab.texts(css(".logbook")) == ["Nothing has been decided yet."]
     tab.reload()
@@ -120,13 +109,13 @@ test "Undo stops at a gift, however it's come back to" {
   tab = reach_first_handover()
   give(tab, :purse, :odile)
   given = tab.screen()
-  expect why_not(tab) == "A gift can never be taken back."
+  expect why_no_undo(tab) == "A gift can never be taken back."
   for target in ["Order: Move on, and leave them the field", "Carry on", "Undo"] {
     tab.click(target)
   }
 
-  expect tab.screen() == given and why_not(tab) == "A gift can never be taken back."
-  expect why_not(open_tab("/")) == "A gift can never be taken back."
+  expect tab.screen() == given and why_no_undo(tab) == "A gift can never be taken back."
+  expect why_no_undo(open_tab("/")) == "A gift can never be taken back."
 }
 
 test "Undo stops at a rehearsal" {
@@ -144,9 +133,9 @@ test "Undo stops at a rehearsal" {
     tab.click(target)
   }
 
-  expect why_not(tab) == ""
+  expect why_no_undo(tab) == ""
   tab.click("Rehearse act four")
-  expect why_not(tab) == "A rehearsal is for good, and can't be undone."
+  expect why_no_undo(tab) == "A rehearsal is for good, and can't be undone."
 }
 
 test "a second tab follows an undo, and neither brings the choice back" {
@@ -175,7 +164,7 @@ test "a tab that has missed a gift doesn't take it back" {
   tab.store(:unsent, "season", newest, is_heard: false)
   tab.click("Undo")
   expect tab.stored(:unsent, "season") == newest
-  expect why_not(tab) == "A gift can never be taken back."
+  expect why_no_undo(tab) == "A gift can never be taken back."
 }
 
 test "a screen starts afresh when another tab has undone a choice and made a different one" {
@@ -201,9 +190,9 @@ test "an old save's only choice stays undone, whatever its seed" {
   seed = each(0, 1)
   tab = open_old_save(old_save_of(seed, [:keep_quiet]))
   tab.click("Undo")
-  expect why_not(tab) == "There's no choice to undo yet."
+  expect why_no_undo(tab) == "There's no choice to undo yet."
   tab.reload()
-  expect why_not(tab) == "There's no choice to undo yet."
+  expect why_no_undo(tab) == "There's no choice to undo yet."
   expect saved_journal(tab) == Journal { edition: :first, seed }
 }
 
@@ -222,7 +211,8 @@ test "an undo works when the browser won't save, and is saved with the next move
   tab = open_old_save(old_save_of(seed, [:keep_quiet]))
   tab.set_storage_full(true)
   tab.click("Undo")
-  expect why_not(tab) == "There's no choice to undo yet." and tab.count(css("[role=alert]")) == 1
+  expect why_no_undo(tab) == "There's no choice to undo yet."
+    and tab.count(css("[role=alert]")) == 1
   tab.set_storage_full(false)
   tab.click(css(".plan:first-of-type button"))
   expect saved_journal(tab) == Journal { edition: :first, seed, moves: [:order(:first)] }
@@ -238,7 +228,7 @@ test "from any act or the ending, Undo goes back to the last word, and the show 
   for _ in 0..applauded { tab.click("Applaud") }
   tab.click("Undo")
   wait(1m)
-  expect tab.screen() == last_word and why_not(tab) == "A gift can never be taken back."
+  expect tab.screen() == last_word and why_no_undo(tab) == "A gift can never be taken back."
   take_seat(tab)
   expect tab.screen() == first_act
   wait(31s)
@@ -276,37 +266,4 @@ test "How to play explains Undo, and where it stops in the season's edition" {
   tab.click("How to play")
   expect tab.has_text(css(".help"), "Undo goes back to just before your latest choice")
   expect tab.is_visible("{limit} for good, so Undo can't go back past one.")
-}
-
-test "the top of the page fits a small phone, and Undo stays put beside How to play" {
-  set_time_limit(120s)
-  moves = saved_journal(reach_first_handover()).moves + [
-    :give(:route, :bruno), :advise(:third), :carry_on, :keep_quiet, :consent, :carry_on,
-    :spend(:rehearsal(:four, :first)),
-  ]
-  tab = open_blank_tab()
-  if each(true, false) { tab.add_touch_screen() }
-  tab.resize(320, 640)
-  tab.visit("/")
-  undo = tab.bounding_box("Undo")
-  var reasons = Set<Text>()
-  for made in [0, 1, 6, moves.size] {
-    tab.store(:unsent, "season", text_of(journal_of(usual_seed, moves[..made])))
-    wait(1s)
-    reasons.add(why_not(tab))
-    expect tab.bounding_box("Undo") == undo and tab.bounding_box("How to play").y == undo.y
-    expect tab.bounding_boxes(css(".masthead > *, .tools > *"))
-      .all(box => box.x >= 0 and box.x + box.width <= 320)
-    expect not tab.overflows_horizontally(css("html"))
-    expect not tab.overflows_horizontally(css(".masthead"))
-  }
-
-  expect reasons.size == 4
-}
-
-test "on a phone, two quick presses go back two choices" {
-  tab = reach_first_evening()
-  tab.resize(320, 640)
-  tab.double_click("Undo")
-  expect shows_cards(tab, riggers)
 }

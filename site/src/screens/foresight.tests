@@ -1,10 +1,11 @@
-import test_tabs { css, role }
+import test_tabs { BrowserTab, css, role }
 import ../driving {
   click_through, idle_through, open_start_of, pick, reach_first_handover, reach_flood,
   saved_journal,
 }
 import ../rules/cast { Aim, Power }
-import ../story/saves { golden, steps_of }
+import ../story/journal { Journal }
+import ../story/saves { Golden, golden, steps_of }
 
 with test_tabs
 
@@ -120,21 +121,15 @@ fn forecasts_in(season: Season) -> List<Text> {
   lines
 }
 
-test "through a whole season on a phone, the programme and each preview are right, and fit" {
-  set_time_limit(180s)
-  whole = each(golden(:third_rehearsed), golden(:muddle))
-  tab = open_start_of(whole)
-  tab.resize(320, 740)
+// Clicks through a whole save, and checks the programme after each move and the preview before it.
+pub fn read_back_forecasts(tab: BrowserTab, whole: Journal, at_each_preview: fn()) {
   tab.click("Programme")
   for step in steps_of(whole) {
     if step.move is :spend(_) | :give(_, _) | :part_with(_) {
       pick(tab, step)
       expect tab.texts(css(".in-show p:not(.aside)")) == lines_for(step.before, step.move)
       expect saved_journal(tab) == step.save_before
-      for part in ["html", ".story", ".notes", ".notes [role=tablist]"] {
-        expect not tab.overflows_horizontally(css(part))
-      }
-
+      at_each_preview()
       tab.click(css(".actions button"))
     } else {
       click_through(tab, step)
@@ -144,4 +139,10 @@ test "through a whole season on a phone, the programme and each preview are righ
   }
 
   expect saved_journal(tab) == whole
+}
+
+test "through a whole season, the programme and each preview are right" {
+  set_time_limit(120s)
+  whole = golden(each(Golden.third_rehearsed, Golden.muddle))
+  read_back_forecasts(open_start_of(whole), whole, () => {})
 }
