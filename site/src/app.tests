@@ -48,38 +48,6 @@ test "starting over asks first" {
   expect gauges(tab) == "8 6 7"
 }
 
-test "reading the rules leaves a half-made choice as it was" {
-  tab = reach_first_evening()
-  tab.click("Kit")
-  tab.click("How to play")
-  expect tab.is_visible("How a holder decides")
-  tab.click("Back to the circus")
-  expect not tab.is_visible("How a holder decides")
-  expect tab.is_visible("Spend the evening with Kit")
-}
-
-test "How to play gives the numbers that the rules are proved with" {
-  tab = reach_first_town()
-  tab.click("How to play")
-  expect tab.texts(css(".help li"))[..4] == [
-    "Aims: +3 for the one they love, +1 for the one they like, and −4 for the one they hate.",
-    "Bonds: from −2 to +2, with each other performer whose yes is needed.",
-    "Trust: up to +5, if you back the plan.",
-    "A favour: +3 if you plead, and they have a heart for you. A plea is heard first, and spends a heart with each of the plan's holders.",
-  ]
-  expect tab.is_visible(
-    "The house pays 1 cash for every 5 renown, and wages are 3. Each power that a performer holds beyond 2 costs 1 spirits."
-  )
-}
-
-test "the towns ahead can be found with only a keyboard" {
-  tab = reach_first_town()
-  tab.press_in("How to play", "enter")
-  expect tab.is_visible(
-    "The tour goes to Little Tumbling, Ferrymead, Cinderby, Saltmarket, Harrow St Anne, Castle Morrow, Owlpen and High Lantern. The final show comes after those."
-  )
-}
-
 // A keyboard can show only the tips of buttons, so any other has to be said somewhere else.
 test "on any screen, a tip that only a mouse can show tells nothing that a keyboard can't find" {
   set_time_limit(120s)

@@ -91,6 +91,9 @@ pub fn old_save_of(seed: Int, moves: [Move]) -> Text {
 
 expect old_save_of(1, [:keep_quiet]) == `{"seed":1,"moves":["keep_quiet"]}`
 
+// The page left this before there were editions. Odile has the purse, and the bridge is out.
+pub const at_the_bridge = `{"seed":359800,"moves":[{"order":"first"},"carry_on",{"order":"first"},"carry_on",{"spend":{"visit":"bruno"}},{"give":["purse","odile"]},{"order":"third"},"carry_on"]}`
+
 // Opens the page with this text in the place where it used to save, and nothing in the new one.
 pub fn open_old_save(text: Str) -> BrowserTab {
   tab = open_tab("/")

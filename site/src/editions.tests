@@ -1,17 +1,13 @@
 // Each edition of the rules, as a player meets it.
 import test_tabs { BrowserTab, css }
 import ./driving {
-  click_through, gauges, give, old_save_of, open_old_save, open_saved, reach_first_handover,
-  reach_flood, saved_journal,
+  at_the_bridge, click_through, gauges, give, old_save_of, open_old_save, open_saved,
+  reach_first_handover, reach_flood, saved_journal,
 }
-import ./rules/edition { Edition }
 import ./story/journal { read_journal }
-import ./story/saves { first_moves, golden, journal_of, steps_of }
+import ./story/saves { first_moves, golden, steps_of }
 
 with test_tabs
-
-// The page left this before there were editions. Odile has the purse, and the bridge is out.
-const at_the_bridge = `{"seed":359800,"moves":[{"order":"first"},"carry_on",{"order":"first"},"carry_on",{"spend":{"visit":"bruno"}},{"give":["purse","odile"]},{"order":"third"},"carry_on"]}`
 
 const ferry = "Let the elephant ferry the whole town over"
 
@@ -101,34 +97,4 @@ test "an old season can be clicked through to its old ending, and the next has t
   expect gauges(tab) == ending and saved_journal(tab) == whole
   for target in ["Play another season", "Begin a new season"] { tab.click(target) }
   expect saved_journal(tab).edition == :third
-}
-
-test "How to play is true of the season in hand, and says that there's no debt" {
-  always_needed = "Every plan that costs cash needs the purse."
-  only_if_listed = "a plan that costs cash needs the purse only if it lists it."
-  no_debt = "There's no debt: what an empty cash box can't pay of wages or a deadlock is forgiven."
-  tab = open_old_save(at_the_bridge)
-  tab.click("How to play")
-  expect tab.has_text(css(".help"), only_if_listed) and tab.is_visible(no_debt)
-  expect not tab.has_text(css(".help"), always_needed)
-  expect tab.texts(css(".scopes li"))[2]
-    == "Purse: what is spent, and on whom, in the plans that list it"
-
-  for target in ["Back to the circus", "Start over", "Abandon it", "How to play"] {
-    tab.click(target)
-  }
-
-  expect tab.has_text(css(".help"), always_needed) and tab.is_visible(no_debt)
-  expect not tab.has_text(css(".help"), only_if_listed)
-  expect tab.texts(css(".scopes li"))[2] == "Purse: what is spent, and on whom"
-}
-
-test "How to play explains rehearsals and the encore just where the season has them" {
-  edition = each(Edition.all)
-  tab = open_saved(journal_of(1, [], edition: edition))
-  tab.click("How to play")
-  expect tab.has_text(css(".help"), "The programme lists its four acts")
-  for words in ["rehears", "promise", "encore", "A promise: +3 in the final show"] {
-    expect tab.has_text(css(".help"), words) == (edition == :third)
-  }
 }

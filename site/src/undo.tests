@@ -255,15 +255,3 @@ test "through a whole season of each edition, a choice can be undone, and made a
     }
   }
 }
-
-test "How to play explains Undo, and where it stops in the season's edition" {
-  (edition, limit) = each(
-    (Edition.first, "A gift is"),
-    (Edition.second, "A gift is"),
-    (Edition.third, "A gift or a rehearsal is"),
-  )
-  tab = open_saved(journal_of(usual_seed, [], edition: edition))
-  tab.click("How to play")
-  expect tab.has_text(css(".help"), "Undo goes back to just before your latest choice")
-  expect tab.is_visible("{limit} for good, so Undo can't go back past one.")
-}

@@ -1,8 +1,10 @@
 import test_tabs { BrowserTab, css, open_tab, wait }
-import ../driving { gauges, open_saved, reach_first_town, saved_journal }
+import ../driving { gauges, idle_through, open_saved, reach_farewell, saved_journal, take_seat }
+import ../rules/cast { Performer, Power }
 import ../rules/edition { Edition }
 import ../story/finale
 import ../story/journal { Journal }
+import ../story/players { play_through }
 import ../story/saves { at_last_word, golden }
 
 with test_tabs
@@ -40,13 +42,35 @@ test "the same moves in the second edition are a plain triumph, with no word of 
   expect tab.count(css(".listing")) == 12 and not tab.screen().lower_ascii().contains("encore")
 }
 
-test "the programme marks the four plans of an encore, and says so" {
-  tab = reach_first_town()
-  tab.click("Programme")
-  expect tab.count(css(".for-encore")) == 4 and tab.count(css("[data-plan=first] .for-encore")) == 4
-  expect tab.is_visible(
-    "A triumph earns an encore if every act carries its first plan. Those four are marked."
-  )
+test "the ending counts the acts that were agreed, and the gauges that reached the goal" {
+  tab = open_saved(Journal { ..play_through(3, :thoughtful, edition: :second), edition: :third })
+  expect gauges(tab) == "15 19 17"
+  expect tab.texts(css("h2")) == ["The greatest show you never ran"]
+  expect tab.texts(css(".score"))
+    == ["Without you, they agreed on 3 of 4 acts. You left 3 of the 3 gauges at 12 or more."]
+  tab.click("Logbook")
+  expect tab.texts(css(".logbook ul:first-of-type li"))
+      .count(entry => entry.ends_with("Nothing was agreed."))
+    == 1
+}
+
+test "an idle season folds, and those who got nothing leave unless they trust you" {
+  tab = idle_through(Power.all.map(power => (power, Performer.kit)))
+  take_seat(tab)
+  wait(3m)
+  expect tab.has_text(css(".score"), "You left 0 of the 3 gauges")
+  expect tab.has_text(css(".fate:nth-child(1)"), "signs with Grandioso")
+  expect tab.has_text(css(".fate:nth-child(4)"), "gets a ten-minute routine out of it")
+}
+
+test "a season that's left to the troupe folds with all eight powers held, and another can begin" {
+  tab = reach_farewell()
+  take_seat(tab)
+  wait(4 * 30.1s)
+  expect tab.texts(css("h2")) == ["The last fold of the canvas"]
+  expect tab.count(css(".fate .token")) == 8
+  for target in ["Play another season", "Begin a new season"] { tab.click(target) }
+  expect gauges(tab) == "8 6 7"
 }
 
 test "a click that comes just too late for Applaud leaves the ending, the save and Undo" {

@@ -1,10 +1,9 @@
 import test_tabs { BrowserTab, css, wait }
 import ../driving {
-  click_through, gauges, idle_through, open_saved, reach_farewell, saved_journal, take_seat,
+  click_through, idle_through, open_saved, reach_farewell, saved_journal, take_seat,
 }
 import ../rules/cast { Aim, Performer, Power }
 import ../story/endings { parting_words }
-import ../story/journal { Journal }
 import ../story/players { play_through }
 import ../story/saves { in_act, steps_of }
 
@@ -26,10 +25,7 @@ test "the final show offers no choices, and plays to the end by itself" {
     wait(30.1s)
   }
 
-  expect tab.texts(css("h2")) == ["The last fold of the canvas"]
-  expect tab.count(css(".fate .token")) == 8
-  for target in ["Play another season", "Begin a new season"] { tab.click(target) }
-  expect gauges(tab) == "8 6 7"
+  expect tab.is_visible("Play another season")
 }
 
 test "the show waits while it's paused, or while you're in another tab" {
@@ -113,18 +109,6 @@ test "however a paused show was left, the next season's is as it would be in a f
   expect tab.screen() == shown
 }
 
-test "the ending counts the acts that were agreed, and the gauges that reached the goal" {
-  tab = open_saved(Journal { ..play_through(3, :thoughtful, edition: :second), edition: :third })
-  expect gauges(tab) == "15 19 17"
-  expect tab.texts(css("h2")) == ["The greatest show you never ran"]
-  expect tab.texts(css(".score"))
-    == ["Without you, they agreed on 3 of 4 acts. You left 3 of the 3 gauges at 12 or more."]
-  tab.click("Logbook")
-  expect tab.texts(css(".logbook ul:first-of-type li"))
-      .count(entry => entry.ends_with("Nothing was agreed."))
-    == 1
-}
-
 test "the ring shows the act that was agreed on" {
   tab = open_saved(in_act(play_through(4, :thoughtful), :two))
   for (plan, sight) in [
@@ -136,15 +120,6 @@ test "the ring shows the act that was agreed on" {
     expect tab.attribute(css(".show"), "data-sight") == sight
     tab.click("Applaud")
   }
-}
-
-test "an idle season folds, and those who got nothing leave unless they trust you" {
-  tab = idle_through(Power.all.map(power => (power, Performer.kit)))
-  take_seat(tab)
-  wait(3m)
-  expect tab.has_text(css(".score"), "You left 0 of the 3 gauges")
-  expect tab.has_text(css(".fate:nth-child(1)"), "signs with Grandioso")
-  expect tab.has_text(css(".fate:nth-child(4)"), "gets a ten-minute routine out of it")
 }
 
 test "each parting word is the one that's remembered, in every act" {

@@ -40,6 +40,15 @@ test "the programme lists the powers of the season's own edition" {
   expect tab.texts(css("{rides} .needs b")).join(" ") == needs
 }
 
+test "the programme marks the four plans of an encore, and says so" {
+  tab = reach_first_town()
+  tab.click("Programme")
+  expect tab.count(css(".for-encore")) == 4 and tab.count(css("[data-plan=first] .for-encore")) == 4
+  expect tab.is_visible(
+    "A triumph earns an encore if every act carries its first plan. Those four are marked."
+  )
+}
+
 test "each performer among a plan's holders has a forecast" {
   tab = reach_first_handover()
   tab.click("Programme")
