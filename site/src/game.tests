@@ -31,23 +31,7 @@ test "a gift made in one tab ends the half-made choice in another" {
   expect second.count(css("[data-who=kit] .token")) == 1
 }
 
-test "a save that can't be read leads to the first screen" {
-  tab = reach_first_town()
-  tab.store(:unsent, "season", `{"seed":1,"moves":["consent"]}`)
-  tab.reload()
-  tab.click("Begin the last tour")
-  expect gauges(tab) == "8 6 7"
-}
-
 const lost_save_notice = "Your saved season can't be read, so the tour will have to begin again."
-
-test "the first screen says when a save can't be read, and not otherwise" {
-  tab = open_tab("/")
-  expect not tab.is_visible(lost_save_notice)
-  tab.store(:unsent, "season", `{"seed":1,"moves":["consent"]}`)
-  tab.reload()
-  expect tab.is_visible(lost_save_notice)
-}
 
 test "a save that's damaged, or of an unknown edition, is owned up to, and is kept afterwards" {
   area = each(TabStorageArea.unsent, TabStorageArea.local)
@@ -57,9 +41,11 @@ test "a save that's damaged, or of an unknown edition, is owned up to, and is ke
     whole.replace("carry_on", "juggle"),
     whole.replace("carry_on", "consent"),
     whole.replace(`"edition":"third"`, `"edition":"ninth"`),
+    `{"seed":1,"moves":["consent"]}`,
   ]
   for at, text in damaged {
     tab = open_tab("/", browser: "browser {at}")
+    expect not tab.is_visible(lost_save_notice)
     tab.store(area, "season", text)
     tab.reload()
     expect tab.is_visible(lost_save_notice)

@@ -1,4 +1,4 @@
-// The Undo button. The numbered cases are its ticket's.
+// The Undo button: what it takes back, where it stops, and then other tabs and older saves.
 import test_tabs { BrowserTab, css, open_tab, wait }
 import ./driving {
   click_through, gauges, give, old_save_of, open_old_save, open_saved, open_start_of,
@@ -24,7 +24,7 @@ const riggers = "The riggers want a word"
 const again = "They want to see it again"
 const bridge = "The bridge is out"
 
-test "case 1: the first order is undone, and another is given" {
+test "the first order is undone, and another is given" {
   tab = reach_first_town()
   expect why_no_undo(tab) == "There's no choice to undo yet."
   tab.click("Order: Give them a share of the takings")
@@ -43,7 +43,7 @@ test "case 1: the first order is undone, and another is given" {
   expect gauges(tab) == "10 6 5"
 }
 
-test "case 2: a press passes over Carry on and the night's accounts" {
+test "a press passes over Carry on and the night's accounts" {
   tab = reach_first_evening()
   expect gauges(tab) == "4 9 10"
   tab.click("Undo")
@@ -52,7 +52,7 @@ test "case 2: a press passes over Carry on and the night's accounts" {
   expect shows_cards(tab, riggers) and gauges(tab) == "8 6 7"
 }
 
-test "case 3: an evening is undone, and no guest is picked" {
+test "an evening is undone, and no guest is picked" {
   tab = reach_first_handover()
   expect has_trust(tab, :bruno, 1) and hearts(tab, :bruno) == 1
   tab.click("Undo")
@@ -60,7 +60,7 @@ test "case 3: an evening is undone, and no guest is picked" {
   expect has_trust(tab, :bruno, 0) and hearts(tab, :bruno) == 0 and gauges(tab) == "4 9 10"
 }
 
-test "cases 4 and 5: a plea, a refusal and a consent are each undone" {
+test "a plea, a refusal and a consent are each undone" {
   tab = reach_first_handover()
   give(tab, :route, :bruno)
   for target in ["Advise: Move on, and leave them the field", "Carry on"] { tab.click(target) }
@@ -85,24 +85,42 @@ test "cases 4 and 5: a plea, a refusal and a consent are each undone" {
   expect shows_cards(tab, bridge)
 }
 
-test "case 6: a tab that has missed a move undoes nothing, and catches up" {
-  tab = reach_first_evening()
-  newest = text_of(followed_by(saved_journal(tab), [:spend(:visit(:bruno))]))
-  tab.store(:unsent, "season", newest, is_heard: false)
+test "from any act or the ending, Undo goes back to the last word, and the show plays as it did" {
+  (applauded, is_paused) = (each(0, 2, 4), each(false, true))
+  tab = open_saved(at_last_word(play_through(3, :careless)))
+  last_word = tab.screen()
+  take_seat(tab)
+  first_act = tab.screen()
+  if is_paused { tab.click("Pause") }
+  for _ in 0..applauded { tab.click("Applaud") }
   tab.click("Undo")
-  expect tab.stored(:unsent, "season") == newest
-  expect tab.texts(css("h2")) == ["An evening with Bruno", "Let one go"]
+  wait(1m)
+  expect tab.screen() == last_word and why_no_undo(tab) == "A gift can never be taken back."
+  take_seat(tab)
+  expect tab.screen() == first_act
+  wait(31s)
+  expect tab.texts(css("h2")) == ["Act two: The grand entry"]
 }
 
-test "case 7: an undo takes an old save over, in its own edition" {
-  tab = open_old_save(`{"seed":359800,"moves":[{"order":"first"},"carry_on",{"order":"first"}]}`)
-  expect gauges(tab) == "6 9 10"
-  tab.click("Undo")
-  tab.reload()
-  expect shows_cards(tab, again) and gauges(tab) == "6 6 10"
-  expect saved_journal(tab)
-    == Journal { edition: :first, seed: 359_800, moves: [:order(:first), :carry_on] }
-  expect tab.stored(:local, "season") is none
+test "through a whole season of each edition, a choice can be undone, and made again to the same end" {
+  set_time_limit(120s)
+  whole = play_through(5, :careless, edition: each(Edition.all))
+  tab = open_start_of(whole)
+  for step in steps_of(whole) {
+    before = (tab.screen(), saved_journal(tab))
+    click_through(tab, step)
+    match step.move {
+      :carry_on => {}
+      :give(_, _) | :spend(:rehearsal(_, _)) => expect tab.is_disabled("Undo")
+      else => {
+        after = (tab.screen(), saved_journal(tab))
+        tab.click("Undo")
+        expect (tab.screen(), saved_journal(tab)) == before
+        click_through(tab, step)
+        expect (tab.screen(), saved_journal(tab)) == after
+      }
+    }
+  }
 }
 
 test "Undo stops at a gift, however it's come back to" {
@@ -150,6 +168,15 @@ test "a second tab follows an undo, and neither brings the choice back" {
   expect shows_cards(first, riggers) and saved_journal(first).moves.is_empty()
 }
 
+test "a tab that has missed a move undoes nothing, and catches up" {
+  tab = reach_first_evening()
+  newest = text_of(followed_by(saved_journal(tab), [:spend(:visit(:bruno))]))
+  tab.store(:unsent, "season", newest, is_heard: false)
+  tab.click("Undo")
+  expect tab.stored(:unsent, "season") == newest
+  expect tab.texts(css("h2")) == ["An evening with Bruno", "Let one go"]
+}
+
 test "a tab that has missed an undo neither plays on from the choice, nor undoes another" {
   tab = reach_first_evening()
   undone = text_of(journal_of(usual_seed, [:order(:first), :carry_on]))
@@ -186,6 +213,17 @@ test "the show plays on in a tab that has missed a change of last word" {
   expect saved_journal(tab) == followed_by(before, [:part_with(:thrift), :carry_on])
 }
 
+test "an undo takes an old save over, in its own edition" {
+  tab = open_old_save(`{"seed":359800,"moves":[{"order":"first"},"carry_on",{"order":"first"}]}`)
+  expect gauges(tab) == "6 9 10"
+  tab.click("Undo")
+  tab.reload()
+  expect shows_cards(tab, again) and gauges(tab) == "6 6 10"
+  expect saved_journal(tab)
+    == Journal { edition: :first, seed: 359_800, moves: [:order(:first), :carry_on] }
+  expect tab.stored(:local, "season") is none
+}
+
 test "an old save's only choice stays undone, whatever its seed" {
   seed = each(0, 1)
   tab = open_old_save(old_save_of(seed, [:keep_quiet]))
@@ -216,42 +254,4 @@ test "an undo works when the browser won't save, and is saved with the next move
   tab.set_storage_full(false)
   tab.click(css(".plan:first-of-type button"))
   expect saved_journal(tab) == Journal { edition: :first, seed, moves: [:order(:first)] }
-}
-
-test "from any act or the ending, Undo goes back to the last word, and the show plays as it did" {
-  (applauded, is_paused) = (each(0, 2, 4), each(false, true))
-  tab = open_saved(at_last_word(play_through(3, :careless)))
-  last_word = tab.screen()
-  take_seat(tab)
-  first_act = tab.screen()
-  if is_paused { tab.click("Pause") }
-  for _ in 0..applauded { tab.click("Applaud") }
-  tab.click("Undo")
-  wait(1m)
-  expect tab.screen() == last_word and why_no_undo(tab) == "A gift can never be taken back."
-  take_seat(tab)
-  expect tab.screen() == first_act
-  wait(31s)
-  expect tab.texts(css("h2")) == ["Act two: The grand entry"]
-}
-
-test "through a whole season of each edition, a choice can be undone, and made again to the same end" {
-  set_time_limit(120s)
-  whole = play_through(5, :careless, edition: each(Edition.all))
-  tab = open_start_of(whole)
-  for step in steps_of(whole) {
-    before = (tab.screen(), saved_journal(tab))
-    click_through(tab, step)
-    match step.move {
-      :carry_on => {}
-      :give(_, _) | :spend(:rehearsal(_, _)) => expect tab.is_disabled("Undo")
-      else => {
-        after = (tab.screen(), saved_journal(tab))
-        tab.click("Undo")
-        expect (tab.screen(), saved_journal(tab)) == before
-        click_through(tab, step)
-        expect (tab.screen(), saved_journal(tab)) == after
-      }
-    }
-  }
 }
