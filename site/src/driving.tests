@@ -1,7 +1,7 @@
 // Ways to get the page to a part of the season, for the page's tests.
 import json
 import test_tabs { BrowserTab, css, open_tab, role }
-import ./rules/cast { Performer, Power }
+import ./rules/cast { Aim, Performer, Power }
 import ./rules/dilemma { Act, Choice }
 import ./rules/edition { Edition, latest_edition }
 import ./rules/feelings { Evening }
@@ -49,6 +49,14 @@ pub fn reach_flood(power: Power, heir: Performer) -> BrowserTab {
   tab
 }
 
+// Goes on from there by the toll raft.
+pub fn reach_second_evening(power: Power, heir: Performer) -> BrowserTab {
+  tab = reach_flood(power, heir)
+  tab.click("Order: Lash the tent poles into a toll raft")
+  tab.click("Carry on")
+  tab
+}
+
 // Leaves every dilemma to the troupe, and gives the powers to Zofia and Bruno by turns.
 pub fn reach_farewell() -> BrowserTab {
   tab = reach_first_town()
@@ -70,9 +78,16 @@ pub fn reach_farewell() -> BrowserTab {
   tab
 }
 
-pub fn take_seat(tab: BrowserTab) {
-  tab.click("Daring: Go higher than I did.")
+pub fn pick_last_word(tab: BrowserTab, aim: Aim) { tab.click("{aim.label}: {parting_words(aim)}") }
+
+pub fn take_seat(tab: BrowserTab, last_word: Aim = :daring) {
+  pick_last_word(tab, last_word)
   tab.click("Say it, and take your seat")
+}
+
+pub fn watch_the_show(tab: BrowserTab, last_word: Aim) {
+  take_seat(tab, last_word: last_word)
+  for _ in Act.all { tab.click("Applaud") }
 }
 
 pub fn text_of(journal: Journal) -> Text { json.encode(journal) }

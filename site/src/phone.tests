@@ -128,3 +128,17 @@ test "on a phone, two quick presses of Undo go back two choices" {
   tab.double_click("Undo")
   expect shows_cards(tab, "The riggers want a word")
 }
+
+fn scrolled(tab: BrowserTab) -> F64 { -tab.bounding_box(css("html")).y }
+
+test "on a phone, Undo puts out a glowing balloon, and goes to the top of the page" {
+  tab = reach_first_handover()
+  tab.resize(390, 700)
+  tab.click(role(:button, "Purse"))
+  expect tab.count(css(".balloon.lit")) == 1
+  tab.scroll_by(css("html"), 0.0, 30.0 - scrolled(tab))
+  expect scrolled(tab) == 30.0
+  tab.click("Undo")
+  expect tab.texts(css("h2")) == ["After the show"] and tab.count(css(".balloon.lit")) == 0
+  expect scrolled(tab) == 0.0
+}

@@ -1,25 +1,27 @@
 import test_tabs { BrowserTab, css, open_tab, wait }
-import ../driving { gauges, idle_through, open_saved, reach_farewell, saved_journal, take_seat }
-import ../rules/cast { Performer, Power }
+import ../driving {
+  gauges, give, idle_through, open_saved, reach_farewell, saved_journal, take_seat, watch_the_show,
+}
+import ../rules/cast { Aim, Performer, Power }
 import ../rules/edition { Edition }
 import ../story/finale
 import ../story/journal { Journal }
 import ../story/players { play_through }
-import ../story/saves { at_last_word, golden }
+import ../story/saves { at_last_word, first_moves, golden }
 
 with test_tabs
 
 // Goes back to the encore's last word, says this one, and watches the show with the programme
 // open.
-fn watch(word: Str, edition: Edition) -> BrowserTab {
+fn watch(last_word: Aim, edition: Edition) -> BrowserTab {
   tab = open_saved(Journal { ..at_last_word(golden(:third_encore)), edition })
-  for target in [word, "Say it, and take your seat", "Programme"] { tab.click(target) }
-  for _ in 0..4 { tab.click("Applaud") }
+  tab.click("Programme")
+  watch_the_show(tab, last_word)
   tab
 }
 
 test "a triumph in which every act carried its first plan earns an encore" {
-  tab = watch("Caution: Check every knot twice.", :third)
+  tab = watch(:caution, :third)
   expect tab.texts(css(".played b")) == finale.acts.map(act => "Carried: {act.plan(:first).label}.")
   expect gauges(tab) == "13 20 19"
   expect tab.texts(css("h2")) == ["Encore! Encore!"]
@@ -28,18 +30,49 @@ test "a triumph in which every act carried its first plan earns an encore" {
 }
 
 test "a triumph with a deadlock in it earns none" {
-  tab = watch("Daring: Go higher than I did.", :third)
+  tab = watch(:daring, :third)
   expect tab.texts(css("[data-act=three] .played b")) == ["Nothing was agreed."]
   expect gauges(tab) == "13 19 15"
   expect tab.texts(css("h2")) == ["The greatest show you never ran"]
   expect tab.attribute(css(".show"), "data-sight") == "elephant"
 }
 
+test "another heir for the last gift can cost an act, and with it the encore" {
+  tab = open_saved(first_moves(golden(:third_encore), 47))
+  give(tab, :purse, :zofia)
+  watch_the_show(tab, :caution)
+  tab.click("Programme")
+  var results = finale.acts.map(act => "Carried: {act.plan(:first).label}.")
+  results[1] = "Nothing was agreed."
+  expect tab.texts(css(".played b")) == results and gauges(tab) == "12 20 17"
+  expect tab.texts(css("h2")) == ["The greatest show you never ran"]
+}
+
 test "the same moves in the second edition are a plain triumph, with no word of an encore" {
-  tab = watch("Caution: Check every knot twice.", :second)
+  tab = watch(:caution, :second)
   expect gauges(tab) == "13 20 19"
   expect tab.texts(css("h2")) == ["The greatest show you never ran"]
   expect tab.count(css(".listing")) == 12 and not tab.screen().lower_ascii().contains("encore")
+}
+
+test "after an undo, another last word leads to another ending" {
+  tab = open_saved(at_last_word(golden(:in_act_four)))
+  watch_the_show(tab, :tradition)
+  expect tab.texts(css("h2")) == ["The show goes on"] and gauges(tab) == "8 19 7"
+  tab.click("Undo")
+  watch_the_show(tab, :caution)
+  expect tab.texts(css("h2")) == ["Rich in everything but money"] and gauges(tab) == "4 17 7"
+}
+
+test "a circus that's short of renown alone is one that nobody has heard of" {
+  tab = open_saved(golden(:unheard_of))
+  watch_the_show(tab, :daring)
+  expect tab.texts(css("h2")) == ["The best circus nobody has heard of"] and gauges(tab) == "7 6 9"
+}
+
+test "a circus that's short of spirits alone is a going concern" {
+  tab = open_saved(golden(:muddle))
+  expect tab.texts(css("h2")) == ["A going concern"] and gauges(tab) == "10 20 2"
 }
 
 test "the ending counts the acts that were agreed, and the gauges that reached the goal" {

@@ -22,6 +22,17 @@ test "an evening is for one guest or two, and a third takes the first one's stoo
   expect tab.is_visible("Spend the evening with Renata")
 }
 
+test "a supper that would change nothing says so, and can still be had" {
+  tab = reach_first_evening()
+  for guest in ["Bruno", "Pim"] { tab.click(guest) }
+  expect tab.count(css(".changes li")) == 0
+  expect tab.texts(css(".preview p"))
+    == ["They couldn't be any fonder than they are.", "No forecast would change."]
+  for target in ["Spend the evening with Bruno and Pim", "Bonds"] { tab.click(target) }
+  expect tab.texts(css("h2")) == ["Supper with Bruno and Pim", "Let one go"]
+  expect tab.texts(css(".bonds dl > *"))[..2] == ["Devoted (+2)", "Bruno and Pim"]
+}
+
 test "the accounts name whoever is carrying too much" {
   tab = idle_through([(:hiring, :kit), (:animals, :kit), (:megaphone, :kit)])
   while not tab.is_visible("After the show") { tab.click(css(".actions button:last-child")) }

@@ -125,8 +125,7 @@ test "the ring shows the act that was agreed on" {
 test "each parting word is the one that's remembered, in every act" {
   aim = each(Aim.daring, Aim.caution, Aim.thrift, Aim.generosity, Aim.tradition, Aim.novelty)
   tab = idle_through(Power.all.map(power => (power, Performer.kit)))
-  tab.click("{aim.label}: {parting_words(aim)}")
-  tab.click("Say it, and take your seat")
+  take_seat(tab, last_word: aim)
   for _ in 0..4 {
     expect tab.texts(css(".kicker")) == ["Row C · You told them: “{parting_words(aim)}”"]
     tab.click("Applaud")

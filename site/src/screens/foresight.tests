@@ -1,6 +1,6 @@
 import test_tabs { BrowserTab, css, role }
 import ../driving {
-  click_through, idle_through, open_start_of, pick, reach_first_handover, reach_flood,
+  click_through, idle_through, open_start_of, pick, reach_first_handover, reach_second_evening,
   saved_journal,
 }
 import ../rules/cast { Aim, Power }
@@ -45,13 +45,22 @@ test "the next crisis has the words of its cards, and says if it doesn't need th
   expect tab.texts(css(".in-crisis p")) == ["None of its plans needs the bill."]
 }
 
-// Renata's trust is 0 after the raft, and she has no feelings about the auction.
-test "an evening shows just the forecasts that it would change" {
-  tab = reach_flood(:megaphone, :renata)
-  for target in ["Order: Lash the tent poles into a toll raft", "Carry on", "Kit"] {
+// Pim wished for the purse too, and is already cool toward Odile.
+test "a gift shows the forecast that it would change for someone other than its heir" {
+  tab = reach_second_evening(:bill, :pim)
+  for target in ["Bruno", "Spend the evening with Bruno", role(:button, "Purse"), "Odile"] {
     tab.click(target)
   }
 
+  top_hat = "Act four Send your top hat up, for whoever catches it"
+  expect tab.texts(css(".in-show p")).filter(line => line.starts_with(top_hat))
+    == ["{top_hat} Odile won't agree Pim won't agree (was: is for it)"]
+}
+
+// Renata's trust is 0 after the raft, and she has no feelings about the auction.
+test "an evening shows just the forecasts that it would change" {
+  tab = reach_second_evening(:megaphone, :renata)
+  tab.click("Kit")
   expect tab.texts(css(".foreseen p")) == ["No forecast would change."]
   for target in ["Kit", "Renata"] { tab.click(target) }
   expect tab.texts(css(".foreseen p")) == [

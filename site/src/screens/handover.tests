@@ -1,5 +1,6 @@
 import test_tabs { css, role }
-import ../driving { give, idle_through, reach_first_evening, reach_first_handover }
+import ../driving { give, idle_through, open_saved, reach_first_evening, reach_first_handover }
+import ../story/saves { first_moves, golden }
 
 with test_tabs
 
@@ -39,6 +40,14 @@ test "a power that's gone can't be chosen again, and a third gift to one heir ge
   expect tab.count(css(".strain")) == 0
   tab.click("Kit")
   expect tab.count(css(".strain")) == 1
+}
+
+test "the last gift gets no warning of strain, since no night is left" {
+  tab = open_saved(first_moves(golden(:third_encore), 47))
+  for target in [role(:button, "Purse"), "Zofia"] { tab.click(target) }
+  expect tab.texts(css(".ahead b")) == ["Next is the final show."]
+  expect tab.count(css("[data-who=zofia] .token")) == 2
+  expect tab.is_visible("Give the purse to Zofia") and tab.count(css(".strain")) == 0
 }
 
 test "an heir's thanks depend on whether they wished for the gift" {

@@ -1,12 +1,11 @@
 import test_tabs { BrowserTab, css }
 import ../driving {
   cash_shown, click_through, gauges, give, holders_of, idle_through, open_saved, open_start_of,
-  reach_first_handover, reach_first_town, usual_seed,
+  pick_last_word, reach_first_handover, reach_first_town, usual_seed,
 }
 import ../rules/cast { Performer, Power }
 import ../rules/dilemma { Act, Choice }
 import ../rules/edition { Edition }
-import ../story/endings { parting_words }
 import ../story/finale
 import ../story/players { play_through }
 import ../story/saves { first_moves, golden, journal_of, steps_of }
@@ -104,6 +103,23 @@ test "the programme can be read during the show, and follows it act by act" {
     == ["Nothing was agreed.", "Carried: Let the goose lead, in a small top hat."]
 }
 
+test "an act that sours a bond can change a later act's forecast, and its vote" {
+  tab = open_saved(golden(:souring))
+  tab.click("Programme")
+  pick_last_word(tab, :daring)
+  expect tab.texts(css(".notes [data-act=two] [data-plan=first] h4"))
+    == ["Bring the parade in through the town gates"]
+  expect holders_of(tab, :two, :first).sorted()
+    == ["Kit is for it", "Odile is for it", "Pim is for it"]
+
+  tab.click("Say it, and take your seat")
+  expect tab.texts(css(".changes li")).has("Odile and Kit's bond −1")
+  expect holders_of(tab, :two, :first).has("Kit won't agree")
+  tab.click("Applaud")
+  expect tab.texts(css("[data-act=two] .played b")) == ["Nothing was agreed."]
+  expect gauges(tab) == "0 4 0"
+}
+
 const cash_warning = "Not enough cash as things stand"
 
 const dear_plans: List<Text> = [
@@ -122,7 +138,8 @@ fn warned_of(tab: BrowserTab, part: Str) -> List<Text> {
 test "at the last word, both programmes mark the plans that can't be paid for, and keep their forecasts" {
   tab = open_saved(golden(:penniless))
   expect gauges(tab) == "0 6 1"
-  for target in ["Programme", "Tradition: {parting_words(:tradition)}"] { tab.click(target) }
+  tab.click("Programme")
+  pick_last_word(tab, :tradition)
   expect warned_of(tab, ".story") == dear_plans and warned_of(tab, ".notes") == dear_plans
   expect holders_of(tab, :one, :first).sorted()
     == ["Kit is for it", "Pim is for it", "Zofia is for it"]

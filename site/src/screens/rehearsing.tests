@@ -1,6 +1,6 @@
 import test_tabs { BrowserTab, css }
 import ../driving {
-  gauges, give, holders_of, idle_tour, open_saved, reach_first_evening, reach_flood,
+  gauges, give, holders_of, idle_tour, open_saved, reach_first_evening, reach_second_evening,
 }
 import ../rules/cast { Performer, Power }
 import ../rules/edition { Edition }
@@ -22,12 +22,9 @@ fn prospects(tab: BrowserTab, act: Act) -> List<Text> {
 }
 
 // Odile has the purse, and one heart.
-fn reach_second_evening() -> BrowserTab {
-  tab = reach_flood(:purse, :odile)
-  for target in ["Order: Lash the tent poles into a toll raft", "Carry on", "Rehearsal"] {
-    tab.click(target)
-  }
-
+fn reach_first_rehearsal() -> BrowserTab {
+  tab = reach_second_evening(:purse, :odile)
+  tab.click("Rehearsal")
   tab
 }
 
@@ -42,8 +39,16 @@ test "on the first evening nothing can be rehearsed, and the page says why" {
   expect tab.is_disabled("Choose a plan")
 }
 
+test "on a later evening when no holder has a heart, the page says that nothing can be rehearsed" {
+  tab = reach_second_evening(:bill, :pim)
+  expect gauges(tab) == "4 9 9"
+  expect tab.texts(css(".no-rehearsal")) == [
+    "Nothing can be rehearsed tonight, since no plan that's still open has a holder with a heart to spend on a new promise.",
+  ]
+}
+
 test "a rehearsal previews the heart that goes and the forecast that changes, and moves no gauge" {
-  tab = reach_second_evening()
+  tab = reach_first_rehearsal()
   expect tab.count(css(".no-rehearsal")) == 0
   expect open_plans(tab) == [
     walls,
@@ -73,7 +78,7 @@ test "a rehearsal previews the heart that goes and the forecast that changes, an
 }
 
 test "a later heir hasn't promised, and can do so at another rehearsal of the same plan" {
-  tab = reach_second_evening()
+  tab = reach_first_rehearsal()
   for target in [top_hat, "Rehearse act four", "Programme"] { tab.click(target) }
   give(tab, :route, :bruno)
   expect holders_of(tab, :four, :first) == ["yours", "Bruno won't agree", "Odile is for it"]

@@ -13,6 +13,8 @@ pub type Golden =
   | third_encore
   | third_rehearsed
   | penniless    // It's at the last word, with no cash.
+  | unheard_of   // It's at the last word, with little renown.
+  | souring      // It's at the last word, and act one can sour a bond that act two needs.
   | in_act_four  // The circus is about to fold.
 
 const files = embed "golden/"
