@@ -160,7 +160,7 @@ pub fn why_no_undo(tab: BrowserTab) -> Text {
 }
 
 // What the programme says of the holder of each of a plan's powers. Its tab has to be open.
-pub fn holders_of(tab: BrowserTab, act: Act, choice: Choice) -> List<Text> {
+pub fn forecasts_of(tab: BrowserTab, act: Act, choice: Choice) -> List<Text> {
   tab.texts(css(".notes [data-act={act.name}] [data-plan={choice.name}] .needs small"))
 }
 

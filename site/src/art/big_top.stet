@@ -1,7 +1,7 @@
 // The final show, as it looks from row C.
 import ../rules/cast { Performer }
 import ../rules/powers { Powers }
-import ./company { Troupe }
+import ./company { Company }
 import ./faces { Mood }
 import ./figures { Figure }
 import ./props { Elephant, Goose, Teeterboard, TopHat }
@@ -19,7 +19,7 @@ pub table Sight | description: Str {
   fireworks     | "Fireworks burst over the elephant, and a banner says “Encore!”"
 }
 
-pub view FinalShow(powers: Powers, moods: [Mood], sight: Sight) {
+pub view Ring(powers: Powers, moods: [Mood], sight: Sight) {
   live flyer: Performer? = if sight == :trapeze { :zofia } else { none }
 
   <g class="show" data-sight={sight.name}>
@@ -32,7 +32,7 @@ pub view FinalShow(powers: Powers, moods: [Mood], sight: Sight) {
     </g>
     <Feature sight={sight}/>
     <g transform="translate(142 48) scale(0.82)">
-      <Troupe powers={powers} moods={moods} lit={[]} away={@flyer}/>
+      <Company powers={powers} moods={moods} lit={[]} away={@flyer}/>
     </g>
     <rect class="gloom" width="800" height="460"/>
     if sight != :dark { <Confetti/> }

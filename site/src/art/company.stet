@@ -38,7 +38,7 @@ pub view Ringmaster() {
 
 // `moods` has one for each performer, and `lit` has the powers that are being called on. Someone
 // who is `away` has left their balloons tied to a peg.
-pub view Troupe(powers: Powers, moods: [Mood], lit: [Power], away: Performer? = none) {
+pub view Company(powers: Powers, moods: [Mood], lit: [Power], away: Performer? = none) {
   for power in Power.all {
     holder = powers.holder(power)
     is_pegged = holder is :performer(who) and away == who

@@ -15,29 +15,29 @@ pub fn after_meeting(meeting: Meeting) -> Troupe {
   // A plea spends a heart with each of its plan's holders, whatever comes of it. Nothing else at a
   // meeting spends a heart, or wins one.
   claim every who: Performer {
-    spec hearts = meeting.troupe.affection(who)
+    spec hearts = meeting.troupe.hearts(who)
     spec was_begged =
       meeting.stance is :pleading(choice) and has_a_say(who, meeting.plan(choice), meeting.powers)
-    result.affection(who) == if was_begged and hearts > 0 { hearts - 1 } else { hearts }
+    result.hearts(who) == if was_begged and hearts > 0 { hearts - 1 } else { hearts }
   }
 
   var troupe = meeting.troupe
   if meeting.stance is :pleading(choice) {
-    begged = meeting.deciders(choice)
+    begged = meeting.holders(choice)
     for at, who in begged {
       invariant every other: Performer {
-        spec hearts = meeting.troupe.affection(other)
-        troupe.affection(other) == if begged[..at].has(other) { max(0, hearts - 1) } else { hearts }
+        spec hearts = meeting.troupe.hearts(other)
+        troupe.hearts(other) == if begged[..at].has(other) { max(0, hearts - 1) } else { hearts }
       }
 
-      troupe.shift_affection(who, -1)
+      troupe.shift_hearts(who, -1)
     }
   }
 
   for choice in meeting.failures() { resent_refusal(edit troupe, meeting, choice) }
   if meeting.verdict() is :carried(choice) {
     if meeting.is_backed(choice) { judge_your_advice(edit troupe, meeting, choice) }
-    if meeting.stance == :quiet { grow_together(edit troupe, meeting.deciders(choice)) }
+    if meeting.stance == :quiet { grow_together(edit troupe, meeting.holders(choice)) }
   }
 
   troupe
@@ -61,10 +61,10 @@ fn judge_your_advice(edit troupe: Troupe, meeting: Meeting, choice: Choice) {
 }
 
 // Those who were left to decide, and did, think better of you and of each other.
-fn grow_together(edit troupe: Troupe, deciders: [Performer]) {
-  for who in deciders { troupe.shift_trust(who, 1) }
+fn grow_together(edit troupe: Troupe, holders: [Performer]) {
+  for who in holders { troupe.shift_trust(who, 1) }
   for (one, other) in pairs() {
-    if deciders.has(one) and deciders.has(other) { troupe.shift_bond(one, other, 1) }
+    if holders.has(one) and holders.has(other) { troupe.shift_bond(one, other, 1) }
   }
 }
 
@@ -72,7 +72,7 @@ pub fn after_evening(take troupe: Troupe, evening: Evening) -> Troupe {
   claim every who: Performer {
     spec warmth = if evening == :visit(who) { 1 } else { 0 }
     result.trust(who) == min(5, (old troupe).trust(who) + warmth)
-      and result.affection(who) == min(3, (old troupe).affection(who) + warmth)
+      and result.hearts(who) == min(3, (old troupe).hearts(who) + warmth)
   }
 
   claim every one: Performer {
@@ -86,7 +86,7 @@ pub fn after_evening(take troupe: Troupe, evening: Evening) -> Troupe {
   match evening {
     :visit(who) => {
       troupe.shift_trust(who, 1)
-      troupe.shift_affection(who, 1)
+      troupe.shift_hearts(who, 1)
     }
     :supper(one, other) => troupe.shift_bond(one, other, 2)
     :rehearsal(_, _) => {}  // Only its promises change anything.
@@ -98,13 +98,13 @@ pub fn after_evening(take troupe: Troupe, evening: Evening) -> Troupe {
 pub fn after_promises(take troupe: Troupe, makers: [Performer]) -> Troupe {
   claim every who: Performer {
     spec spent = if makers.has(who) { 1 } else { 0 }
-    result.affection(who) == max(0, (old troupe).affection(who) - spent)
+    result.hearts(who) == max(0, (old troupe).hearts(who) - spent)
       and result.trust(who) == (old troupe).trust(who)
       and every other: Performer { result.bond(who, other) == (old troupe).bond(who, other) }
   }
 
   for who in Performer.all {
-    if makers.has(who) { troupe.shift_affection(who, -1) }
+    if makers.has(who) { troupe.shift_hearts(who, -1) }
   }
 
   troupe
@@ -114,11 +114,11 @@ pub fn after_promises(take troupe: Troupe, makers: [Performer]) -> Troupe {
 pub fn after_gift(take troupe: Troupe, power: Power, heir: Performer) -> Troupe {
   claim every who: Performer {
     spec pleased = if who == heir and who.wish == power { 1 } else { 0 }
-    result.affection(who) == min(3, (old troupe).affection(who) + pleased)
+    result.hearts(who) == min(3, (old troupe).hearts(who) + pleased)
   }
 
   troupe.shift_trust(heir, 1)
-  if heir.wish == power { troupe.shift_affection(heir, 1) }
+  if heir.wish == power { troupe.shift_hearts(heir, 1) }
   for rival in Performer.all {
     if rival == heir or rival.wish != power { continue }
     troupe.shift_trust(rival, -1)

@@ -27,31 +27,31 @@ test "a holder resents whoever blocks their plan, including you" {
 
 test "a plea spends a heart of each holder it's made to, and of nobody else" {
   var meeting = flood_meeting([(:safety, :renata), (:tent, :kit)], :pleading(:first))
-  meeting.troupe.shift_affection(:renata, 2)
-  meeting.troupe.shift_affection(:kit, 2)
+  meeting.troupe.shift_hearts(:renata, 2)
+  meeting.troupe.shift_hearts(:kit, 2)
   troupe = after_meeting(meeting)
-  expect troupe.affection(:renata) == 1 and troupe.affection(:kit) == 2
+  expect troupe.hearts(:renata) == 1 and troupe.hearts(:kit) == 2
 }
 
 test "a plea spends its hearts even when the plan is turned down" {
   var meeting = flood_meeting([(:safety, :bruno), (:purse, :odile)], :pleading(:first))
-  meeting.troupe.shift_affection(:bruno, 2)
-  meeting.troupe.shift_affection(:odile, 1)
+  meeting.troupe.shift_hearts(:bruno, 2)
+  meeting.troupe.shift_hearts(:odile, 1)
   expect meeting.objectors(:first) == [Performer.bruno] and meeting.verdict() == :deadlock
   troupe = after_meeting(meeting)
-  expect troupe.affection(:bruno) == 1 and troupe.affection(:odile) == 0
+  expect troupe.hearts(:bruno) == 1 and troupe.hearts(:odile) == 0
 }
 
 test "an evening warms one performer to you, or two to each other" {
   visited = after_evening(Troupe(), :visit(:kit))
-  expect visited.trust(:kit) == 2 and visited.affection(:kit) == 1
+  expect visited.trust(:kit) == 2 and visited.hearts(:kit) == 1
   expect after_evening(Troupe(), :supper(:renata, :zofia)).bond(:zofia, :renata) == 0
 }
 
 test "a gift that two people wished for pleases one and hurts the other" {
   troupe = after_gift(Troupe(), :purse, :pim)
   expect trusts(troupe) == [1, 1, 0, 2, 1, 1]
-  expect troupe.affection(:pim) == 1 and troupe.bond(:odile, :pim) == -2
+  expect troupe.hearts(:pim) == 1 and troupe.bond(:odile, :pim) == -2
 }
 
 // A plain model of trust and bonds, from the words of "How to play". It keeps each bond in both
@@ -91,7 +91,7 @@ fn model_after(meeting: Meeting) -> Model {
   }
 
   :carried(choice) = meeting.verdict() else return model
-  holders = meeting.deciders(choice)
+  holders = meeting.holders(choice)
   match meeting.stance {
     :backing(backed) | :pleading(backed) if backed == choice => for who in Performer.all {
       feeling = suits(who, meeting.plan(choice).aims)

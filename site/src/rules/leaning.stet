@@ -32,7 +32,7 @@ pub fn leaning(meeting: Meeting, who: Performer, choice: Choice) -> Leaning {
   if agrees_under(:plea, meeting, who, choice) { :needs_plea } else { :unmoved }
 }
 
-// The same promise in terms of your moves. The plan is one that the circus can pay for.
+// The same guarantee, in terms of your moves. The plan is one that the circus can pay for.
 pub proof fn a_forecast_can_be_acted_on(season: Season, who: Performer, choice: Choice) {
   require season.phase is :deciding
 

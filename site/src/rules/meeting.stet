@@ -3,7 +3,7 @@
 import ./cast { Aim, Performer, Power }
 import ./dilemma { Choice, Dilemma, Outcome, Plan }
 import ./fortunes { Fortunes }
-import ./opinion { Opinion, Pressure, deciders, has_a_say, opinion_of }
+import ./opinion { Opinion, Pressure, has_a_say, holders_of, opinion_of }
 import ./powers { Powers }
 import ./rehearsal { Rehearsal }
 import ./troupe { Troupe }
@@ -96,7 +96,7 @@ pub proof fn words_count_for_their_own_plan(
 ) {
   spec alone = Meeting { ..meeting, stance: :quiet }.opinion(who, choice).total()
   spec trust = meeting.troupe.trust(who)
-  spec favour = if meeting.troupe.affection(who) > 0 { 3 } else { 0 }
+  spec favour = if meeting.troupe.hearts(who) > 0 { 3 } else { 0 }
   claim Meeting { ..meeting, stance }.opinion(who, choice).total() == match stance {
     :backing(backed) if backed == choice => alone + trust
     :pleading(backed) if backed == choice => alone + trust + favour
@@ -105,18 +105,18 @@ pub proof fn words_count_for_their_own_plan(
   }
 }
 
-pub fn Meeting.deciders(self, choice: Choice) -> List<Performer> {
-  deciders(@plan(choice), @powers)
+pub fn Meeting.holders(self, choice: Choice) -> List<Performer> {
+  holders_of(@plan(choice), @powers)
 }
 
 pub fn Meeting.objectors(self, choice: Choice) -> List<Performer> {
-  claim result.is_empty() == every who in @deciders(choice) { @opinion(who, choice).is_yes() }
+  claim result.is_empty() == every who in @holders(choice) { @opinion(who, choice).is_yes() }
   claim every who: Performer {
     result.has(who)
       == (has_a_say(who, @plan(choice), @powers) and not @opinion(who, choice).is_yes())
   }
 
-  @deciders(choice).filter(who => not @opinion(who, choice).is_yes())
+  @holders(choice).filter(who => not @opinion(who, choice).is_yes())
 }
 
 pub fn Meeting.needs_you(self, choice: Choice) -> Bool {

@@ -65,7 +65,7 @@ pub spec fn has_a_say(who: Performer, plan: Plan, powers: Powers) -> Bool {
 }
 
 // The performers who hold a power that the plan needs, each named once.
-pub fn deciders(plan: Plan, powers: Powers) -> List<Performer> {
+pub fn holders_of(plan: Plan, powers: Powers) -> List<Performer> {
   claim every who: Performer { result.has(who) == has_a_say(who, plan, powers) }
   claim result == Performer.all.filter(who => has_a_say(who, plan, powers))
   claim every at, who in result { not result[..at].has(who) }
@@ -78,10 +78,11 @@ fn bonds_with_holders(who: Performer, plan: Plan, powers: Powers, troupe: Troupe
     if other != who and has_a_say(other, plan, powers) { troupe.bond(who, other) } else { 0 }
   })
 
-  deciders(plan, powers).sum(other => troupe.bond(who, other))
+  holders_of(plan, powers).sum(other => troupe.bond(who, other))
 }
 
-spec fn promised_weight(who: Performer, aim: Aim) -> Int {
+// The weight of an aim as "How to play" states it, which is kept apart from `weight` to check it.
+spec fn stated_weight(who: Performer, aim: Aim) -> Int {
   if who.loves == aim {
     3
   } else if who.likes == aim {
@@ -102,7 +103,7 @@ pub fn opinion_of(
   has_promised: Bool = false,
 ) -> Opinion {
   // This is the sum that "How to play" gives.
-  claim result.aims == plan.aims.sum(aim => promised_weight(who, aim))
+  claim result.aims == plan.aims.sum(aim => stated_weight(who, aim))
   claim result.bonds == Performer.all.sum(other => {
     if other != who and has_a_say(other, plan, powers) { troupe.bond(who, other) } else { 0 }
   })
@@ -112,14 +113,14 @@ pub fn opinion_of(
     == result.aims + result.bonds + result.promise + match pressure {
       :silence => 0
       :advice => troupe.trust(who)
-      :plea => troupe.trust(who) + if troupe.affection(who) > 0 { 3 } else { 0 }
+      :plea => troupe.trust(who) + if troupe.hearts(who) > 0 { 3 } else { 0 }
     }
 
   Opinion {
     aims: appeal(who, plan),
     bonds: bonds_with_holders(who, plan, powers, troupe),
     trust: if pressure == :silence { 0 } else { troupe.trust(who) },
-    favour: if pressure == :plea and troupe.affection(who) > 0 { favour_weight } else { 0 },
+    favour: if pressure == :plea and troupe.hearts(who) > 0 { favour_weight } else { 0 },
     promise: if has_promised { promise_weight } else { 0 },
   }
 }
@@ -138,5 +139,5 @@ pub proof fn advice_weighs_what_trust_does(
   claim advised.total() == alone.total() + troupe.trust(who)
   claim if alone.is_yes() { advised.is_yes() }
   claim if advised.is_yes() { begged.is_yes() }
-  claim if troupe.trust(who) == 0 and troupe.affection(who) == 0 { begged == alone }
+  claim if troupe.trust(who) == 0 and troupe.hearts(who) == 0 { begged == alone }
 }

@@ -27,7 +27,7 @@ test "a plea adds to advice only for someone who is fond of you" {
   (plan, powers) = (flood().plan(:first), given([(:purse, :renata)]))
   var troupe = Troupe()
   expect opinion_of(:renata, plan, :plea, powers, troupe).total() == -2
-  troupe.shift_affection(:renata, 2)
+  troupe.shift_hearts(:renata, 2)
   expect opinion_of(:renata, plan, :advice, powers, troupe).total() == -2
   expect opinion_of(:renata, plan, :plea, powers, troupe).total() == 1
 }

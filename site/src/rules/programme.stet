@@ -56,7 +56,7 @@ pub fn Programme.forecast(self, act: Act, choice: Choice, who: Performer) -> For
 
   meeting =
     @season.act_meeting(act, if @last_word is some(aim) { :remembered(aim) } else { :quiet })
-  if @season.played(act) is not none or not meeting.deciders(choice).has(who) { return none }
+  if @season.played(act) is not none or not meeting.holders(choice).has(who) { return none }
   if meeting.opinion(who, choice).is_yes() { return :willing }
   if @last_word is none and leaning(meeting, who, choice) == :needs_advice {
     return :needs_last_word

@@ -20,7 +20,7 @@ const third_evening: List<Move> = day
 test "someone with two of a plan's powers promises once, for one heart, and nothing else changes" {
   before = after(third_evening)
   season = after(third_evening + [:spend(:rehearsal(:two, :second))])
-  expect season.troupe.changes_since(before.troupe) is [:affection(:kit, -1)]
+  expect season.troupe.changes_since(before.troupe) is [:hearts(:kit, -1)]
   expect season.fortunes == before.fortunes and season.phase == :handover
   expect Act.all.map(act => season.has_promised(:kit, act, :second)) == [false, true, false, false]
 }
@@ -36,7 +36,7 @@ test "an act keeps its plan, which can be rehearsed again only for a new promise
   expect not joined.has_promised(:bruno, :two, :first)
   joined.play(:spend(:rehearsal(:two, :first)))
   expect joined.rehearsal(:two)?.towns == [none, some(3), none, none, none, some(2)]
-  expect joined.troupe.affection(:kit) == 1 and joined.troupe.affection(:bruno) == 0
+  expect joined.troupe.hearts(:kit) == 1 and joined.troupe.hearts(:bruno) == 0
 }
 
 test "a promise counts for nothing in a town, even on the very same plan" {

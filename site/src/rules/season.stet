@@ -7,7 +7,7 @@ import ./feelings { Evening, after_evening, after_gift, after_meeting, after_pro
 import ./fortunes { Fortunes }
 import ./meeting { Meeting, Stance, consents, has_consent }
 import ./night { night_effect }
-import ./opinion { deciders, has_a_say }
+import ./opinion { has_a_say, holders_of }
 import ./powers { Powers, keeps_gifts }
 import ./rehearsal { Rehearsal }
 import ./troupe { Troupe }
@@ -135,7 +135,7 @@ pub fn Season.has_promised(self, who: Performer, act: Act, choice: Choice) -> Bo
 
 spec fn would_promise(season: Season, who: Performer, act: Act, choice: Choice) -> Bool {
   has_a_say(who, season.act(act).plan(choice), season.powers)
-    and season.troupe.affection(who) >= 1
+    and season.troupe.hearts(who) >= 1
     and not season.has_promised(who, act, choice)
 }
 
@@ -143,8 +143,8 @@ spec fn would_promise(season: Season, who: Performer, act: Act, choice: Choice) 
 pub fn Season.promisers(self, act: Act, choice: Choice) -> List<Performer> {
   claim every who: Performer { result.has(who) == would_promise(self, who, act, choice) }
 
-  holders = deciders(@act(act).plan(choice), @powers)
-  holders.filter(who => @troupe.affection(who) > 0 and not @has_promised(who, act, choice))
+  holders = holders_of(@act(act).plan(choice), @powers)
+  holders.filter(who => @troupe.hearts(who) > 0 and not @has_promised(who, act, choice))
 }
 
 fn Season.can_rehearse(self, act: Act, choice: Choice) -> Bool {
@@ -214,9 +214,9 @@ fn Season.can_back(self, choice: Choice) -> Bool {
   @phase == :deciding and @meeting(:quiet).is_affordable(choice)
 }
 
-// Those who would hear a plea for this plan, which takes some affection for you.
-pub fn Season.fond_deciders(self, choice: Choice) -> List<Performer> {
-  @meeting(:quiet).deciders(choice).filter(who => @troupe.affection(who) > 0)
+// Those who would hear a plea for this plan, which takes a heart for you.
+pub fn Season.fond_holders(self, choice: Choice) -> List<Performer> {
+  @meeting(:quiet).holders(choice).filter(who => @troupe.hearts(who) > 0)
 }
 
 // What you may do about the dilemma at hand.
@@ -227,7 +227,7 @@ spec fn is_open_to_you(season: Season, move: Move) -> Bool {
     :order(_) => season.powers.holder(plan.lead) == :ringmaster
     :advise(_) => season.powers.holder(plan.lead) is :performer(_)
     else => any who: Performer {
-      has_a_say(who, plan, season.powers) and season.troupe.affection(who) > 0
+      has_a_say(who, plan, season.powers) and season.troupe.hearts(who) > 0
     }
   }
 }
@@ -267,7 +267,7 @@ pub fn Season.allows(self, move: Move) -> Bool {
   match move {
     :order(choice) => @can_back(choice) and @menu().has(choice)
     :advise(choice) => @can_back(choice) and not @menu().has(choice)
-    :plead(choice) => @can_back(choice) and not @fond_deciders(choice).is_empty()
+    :plead(choice) => @can_back(choice) and not @fond_holders(choice).is_empty()
     :keep_quiet => @phase == :deciding
     :consent | :refuse => @phase is :asked(_)
     :carry_on => @phase is :settled | :finale(_)
@@ -354,7 +354,7 @@ pub fn Season.play(edit self, move: Move) {
     every who: Performer {
       spec is_new =
         @has_promised(who, act, choice) and not (old self).has_promised(who, act, choice)
-      @troupe.affection(who) == (old @troupe).affection(who) - (if is_new { 1 } else { 0 })
+      @troupe.hearts(who) == (old @troupe).hearts(who) - (if is_new { 1 } else { 0 })
         and @troupe.trust(who) == (old @troupe).trust(who)
         and every other: Performer { @troupe.bond(who, other) == (old @troupe).bond(who, other) }
     }

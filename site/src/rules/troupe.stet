@@ -41,7 +41,7 @@ fn bond_slot(one: Performer, other: Performer) -> Int {
 
 pub fn Troupe.trust(self, who: Performer) -> Trust { @trusts[Int(who)] }
 
-pub fn Troupe.affection(self, who: Performer) -> Hearts { @hearts[Int(who)] }
+pub fn Troupe.hearts(self, who: Performer) -> Hearts { @hearts[Int(who)] }
 
 pub fn Troupe.bond(self, one: Performer, other: Performer) -> Bond {
   if one == other { 0 } else { @bonds[bond_slot(one, other)] }
@@ -51,8 +51,8 @@ pub fn Troupe.shift_trust(edit self, who: Performer, by: Int) {
   @trusts[Int(who)] = (@trust(who) + by).clamp(0, max_trust)
 }
 
-pub fn Troupe.shift_affection(edit self, who: Performer, by: Int) {
-  @hearts[Int(who)] = (@affection(who) + by).clamp(0, max_hearts)
+pub fn Troupe.shift_hearts(edit self, who: Performer, by: Int) {
+  @hearts[Int(who)] = (@hearts(who) + by).clamp(0, max_hearts)
 }
 
 pub fn Troupe.shift_bond(edit self, one: Performer, other: Performer, by: Int) {
@@ -66,18 +66,15 @@ pub fn pairs() -> List<(Performer, Performer)> {
   )
 }
 
-pub type Change =
-  | trust(Performer, Int)
-  | affection(Performer, Int)
-  | bond(Performer, Performer, Int)
+pub type Change = trust(Performer, Int) | hearts(Performer, Int) | bond(Performer, Performer, Int)
 
 pub fn Troupe.changes_since(self, before: Troupe) -> List<Change> {
   var changes = List<Change>()
   for who in Performer.all {
     trust = @trust(who) - before.trust(who)
     if trust != 0 { changes.push(:trust(who, trust)) }
-    affection = @affection(who) - before.affection(who)
-    if affection != 0 { changes.push(:affection(who, affection)) }
+    hearts = @hearts(who) - before.hearts(who)
+    if hearts != 0 { changes.push(:hearts(who, hearts)) }
   }
 
   for (one, other) in pairs() {
@@ -95,9 +92,9 @@ pub proof fn bonds_are_mutual(troupe: Troupe, one: Performer, other: Performer) 
 test "feelings stop at their limits, and a change to one bond leaves the others alone" {
   var troupe = Troupe()
   troupe.shift_trust(:pim, 9)
-  troupe.shift_affection(:pim, -1)
+  troupe.shift_hearts(:pim, -1)
   troupe.shift_bond(:renata, :zofia, 1)
-  expect troupe.trust(:pim) == 5 and troupe.affection(:pim) == 0
+  expect troupe.trust(:pim) == 5 and troupe.hearts(:pim) == 0
   changed = pairs().filter(((one, other)) => troupe.bond(one, other) != Troupe().bond(one, other))
   expect changed == [(Performer.zofia, Performer.renata)]
   expect troupe.bond(:zofia, :renata) == -1

@@ -14,7 +14,7 @@ pub view Changes(before: Troupe, after: Troupe) {
 fn describe(change: Change) -> (Text, Int) {
   match change {
     :trust(who, amount) => ("{who.label}'s trust", amount)
-    :affection(who, amount) => ("{who.label}'s hearts", amount)
+    :hearts(who, amount) => ("{who.label}'s hearts", amount)
     :bond(one, other, amount) => ("{one.label} and {other.label}'s bond", amount)
   }
 }

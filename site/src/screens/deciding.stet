@@ -4,7 +4,7 @@ import ../game
 import ../rules/dilemma { Choice }
 import ../rules/leaning { leaning }
 import ../rules/season { Season }
-import ./parts { Heading, MoveButton, in_words }
+import ./parts { Heading, MoveButton, names_of }
 import ./gauges { Effects }
 import ./needs { Needs, leaning_words }
 
@@ -80,7 +80,7 @@ view PlanCard(season: Season, choice: Choice, is_yours: Bool) {
         <MoveButton move={:advise(choice)} aria-label="Advise: {@plan.label}">"Advise"</MoveButton>
       }
       if season.allows(:plead(choice)) {
-        fond = in_words(season.fond_deciders(choice).map(who => who.label))
+        fond = names_of(season.fond_holders(choice))
         <MoveButton
           move={:plead(choice)}
           aria-label="Plead: {@plan.label}"

@@ -8,7 +8,7 @@ import ../rules/night { night_effect, overload, takings, wages }
 import ../rules/season { Season }
 import ./changes { Changes }
 import ./foresight { Foresight }
-import ./parts { Heading, MoveButton, in_words }
+import ./parts { Heading, MoveButton, names_of }
 import ./gauges { Effects }
 import ./rehearsing { NothingToRehearse, Rehearsing }
 
@@ -85,7 +85,7 @@ view Hosting(season: Season) {
   <footer class="actions">
     if @evening is some(evening) {
       <MoveButton move={:spend(evening)} class="primary">
-        "Spend the evening with {in_words(@guests.map(who => who.label))}"
+        "Spend the evening with {names_of(@guests)}"
       </MoveButton>
     } else {
       <button class="primary" disabled>"Choose one or two guests"</button>
@@ -95,12 +95,12 @@ view Hosting(season: Season) {
 
 view Takings(season: Season) {
   before = season.meetings.last()?.fortunes_after() else return
-  overworked = Performer.all.filter(who => overload(season.powers, who) > 0).map(who => who.label)
+  overworked = Performer.all.filter(who => overload(season.powers, who) > 0)
 
   <div class="notice takings">
     <p>
       "With a renown of {before.renown}, the house paid {takings(before.renown)}. Wages came to {wages}."
-      if not overworked.is_empty() { " Everyone feels the strain on {in_words(overworked)}." }
+      if not overworked.is_empty() { " Everyone feels the strain on {names_of(overworked)}." }
     </p>
     <Effects effect={before.change_from(night_effect(before.renown, season.powers))}/>
   </div>

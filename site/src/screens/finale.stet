@@ -61,7 +61,7 @@ fn is_in_view() -> Bool {
   Window.is_visible() and Window.find("dialog[open]", "").is_empty()
 }
 
-pub view Act(meeting: Meeting, parting: Aim) {
+pub view Performance(meeting: Meeting, parting: Aim) {
   var seconds = 0
 
   task play_on {

@@ -9,7 +9,7 @@ pub view Foresight(season: Season, move: Move) {
   preview = preview_of(season, move) else return
 
   <NextCrisis preview={preview}/>
-  <FinalShow preview={preview}/>
+  <Revisions preview={preview}/>
 }
 
 view NextCrisis(preview: Preview) {
@@ -31,7 +31,7 @@ view NextCrisis(preview: Preview) {
   </section>
 }
 
-view FinalShow(preview: Preview) {
+view Revisions(preview: Preview) {
   live revised = Act.all
     .flat_map(act => Choice.all.map(choice => (act, choice)))
     .filter(

@@ -85,7 +85,7 @@ test "a last word settles each forecast that was waiting for it" {
 
 // What the page should say of a holder, found by holding the act after each last word that's left.
 fn foreseen(season: Season, words: [Aim], act: Act, choice: Choice, who: Performer) -> Text? {
-  if not season.act_meeting(act, :quiet).deciders(choice).has(who) { return none }
+  if not season.act_meeting(act, :quiet).holders(choice).has(who) { return none }
   ayes =
     words.count(aim => season.act_meeting(act, :remembered(aim)).opinion(who, choice).total() > 0)
   if ayes == words.size { return "is for it" }

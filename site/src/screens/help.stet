@@ -67,7 +67,7 @@ pub view Help(edition: Edition, on.close) {
       "The house pays 1 cash for every {renown_per_coin} renown, and wages are {wages}. Each power that a performer holds beyond {fair_load} costs 1 spirits."
     </p>
     <p>"There's no debt: what an empty cash box can't pay of wages or a deadlock is forgiven."</p>
-    <FinalShow edition={edition}/>
+    <RulesOfTheShow edition={edition}/>
     <Undoing edition={edition}/>
     <h3>"The powers"</h3>
     <ul class="scopes">
@@ -88,7 +88,7 @@ pub view Help(edition: Edition, on.close) {
   </dialog.Dialog>
 }
 
-view FinalShow(edition: Edition) {
+view RulesOfTheShow(edition: Edition) {
   <h3>"The final show"</h3>
   <p>
     "The programme lists its four acts, and how each holder would vote as things stand. Your last word adds their trust to every plan with its aim. Before you confirm an evening, a gift or a last word, you see each forecast that it would change."

@@ -1,6 +1,6 @@
 import test_tabs { BrowserTab, css }
 import ../driving {
-  cash_shown, click_through, gauges, give, holders_of, idle_through, open_saved, open_start_of,
+  cash_shown, click_through, forecasts_of, gauges, give, idle_through, open_saved, open_start_of,
   pick_last_word, reach_first_handover, reach_first_town, usual_seed,
 }
 import ../rules/cast { Performer, Power }
@@ -52,9 +52,10 @@ test "each performer among a plan's holders has a forecast" {
   tab = reach_first_handover()
   tab.click("Programme")
   give(tab, :purse, :odile)
-  expect holders_of(tab, :one, :first) == ["yours", "Odile won't agree", "yours"]
-  expect holders_of(tab, :four, :first) == ["yours", "yours", "Odile will if your last word suits"]
-  expect holders_of(tab, :four, :second) == ["Odile is for it", "yours"]
+  expect forecasts_of(tab, :one, :first) == ["yours", "Odile won't agree", "yours"]
+  expect forecasts_of(tab, :four, :first)
+    == ["yours", "yours", "Odile will if your last word suits"]
+  expect forecasts_of(tab, :four, :second) == ["Odile is for it", "yours"]
 }
 
 test "an act that has been played has its result, and no forecasts" {
@@ -74,13 +75,13 @@ test "an act that has been played has its result, and no forecasts" {
 test "the programme counts a last word once it's picked, in its tab and on that screen" {
   tab = idle_through(Power.all.map(power => (power, Performer.kit)))
   tab.click("Programme")
-  expect holders_of(tab, :three, :second)[0] == "Kit will if your last word suits"
+  expect forecasts_of(tab, :three, :second)[0] == "Kit will if your last word suits"
   for (word, forecast) in [
     ("Daring: Go higher than I did.", "Kit is for it"),
     ("Thrift: Keep something for winter.", "Kit won't agree"),
   ] {
     tab.click(word)
-    expect holders_of(tab, :three, :second)[0] == forecast
+    expect forecasts_of(tab, :three, :second)[0] == forecast
     expect not tab.has_text(css(".notes"), "last word suits")
     expect tab.texts(css(".story .listing")) == tab.texts(css(".notes .listing"))
   }
@@ -96,8 +97,8 @@ test "the programme can be read during the show, and follows it act by act" {
   }
 
   expect tab.texts(css(".played b")) == ["Nothing was agreed."]
-  expect holders_of(tab, :one, :third) == ["Kit"]
-  expect holders_of(tab, :three, :second) == ["Kit is for it", "Kit is for it"]
+  expect forecasts_of(tab, :one, :third) == ["Kit"]
+  expect forecasts_of(tab, :three, :second) == ["Kit is for it", "Kit is for it"]
   tab.click("Applaud")
   expect tab.texts(css(".played b"))
     == ["Nothing was agreed.", "Carried: Let the goose lead, in a small top hat."]
@@ -109,12 +110,12 @@ test "an act that sours a bond can change a later act's forecast, and its vote" 
   pick_last_word(tab, :daring)
   expect tab.texts(css(".notes [data-act=two] [data-plan=first] h4"))
     == ["Bring the parade in through the town gates"]
-  expect holders_of(tab, :two, :first).sorted()
+  expect forecasts_of(tab, :two, :first).sorted()
     == ["Kit is for it", "Odile is for it", "Pim is for it"]
 
   tab.click("Say it, and take your seat")
   expect tab.texts(css(".changes li")).has("Odile and Kit's bond −1")
-  expect holders_of(tab, :two, :first).has("Kit won't agree")
+  expect forecasts_of(tab, :two, :first).has("Kit won't agree")
   tab.click("Applaud")
   expect tab.texts(css("[data-act=two] .played b")) == ["Nothing was agreed."]
   expect gauges(tab) == "0 4 0"
@@ -141,7 +142,7 @@ test "at the last word, both programmes mark the plans that can't be paid for, a
   tab.click("Programme")
   pick_last_word(tab, :tradition)
   expect warned_of(tab, ".story") == dear_plans and warned_of(tab, ".notes") == dear_plans
-  expect holders_of(tab, :one, :first).sorted()
+  expect forecasts_of(tab, :one, :first).sorted()
     == ["Kit is for it", "Pim is for it", "Zofia is for it"]
   expect not tab.has_text(css(".preview"), cash_warning)
 

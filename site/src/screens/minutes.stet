@@ -84,7 +84,7 @@ view Motion(meeting: Meeting, choice: Choice, stamp: Stamp) {
   live speakers = if stamp == :refused {
     meeting.objectors(choice)
   } else {
-    meeting.deciders(choice)
+    meeting.holders(choice)
   }
 
   <article class="motion" data-stamp={stamp.name}>

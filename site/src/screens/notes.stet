@@ -44,7 +44,7 @@ pub view Notes(season: Season) {
 
 view Profile(season: Season, who: Performer) {
   live trust = season.troupe.trust(who)
-  live hearts = season.troupe.affection(who)
+  live hearts = season.troupe.hearts(who)
 
   <li class="profile" data-who={who.name}>
     <Portrait who={:performer(who)}/>

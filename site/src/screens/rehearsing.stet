@@ -2,7 +2,7 @@
 import ../rules/cast { Performer }
 import ../rules/dilemma { Act, Choice }
 import ../rules/feelings { after_promises }
-import ../rules/opinion { deciders, promise_weight }
+import ../rules/opinion { holders_of, promise_weight }
 import ../rules/season { Season }
 import ./changes { Changes }
 import ./foresight { Foresight }
@@ -64,7 +64,7 @@ fn prospect(season: Season, act: Act, choice: Choice) -> Text {
 
   makers = season.promisers(act, choice)
   if not makers.is_empty() { return "{names_of(makers)} would promise." }
-  holders = deciders(season.act(act).plan(choice), season.powers)
+  holders = holders_of(season.act(act).plan(choice), season.powers)
   if holders.is_empty() { return "No performer has a say in it yet." }
   holders.map(who => excuse(who, season.has_promised(who, act, choice))).join(" ")
 }

@@ -1,6 +1,6 @@
 import test_tabs { BrowserTab, css }
 import ../driving {
-  gauges, give, holders_of, idle_tour, open_saved, reach_first_evening, reach_second_evening,
+  forecasts_of, gauges, give, idle_tour, open_saved, reach_first_evening, reach_second_evening,
 }
 import ../rules/cast { Performer, Power }
 import ../rules/edition { Edition }
@@ -81,7 +81,7 @@ test "a later heir hasn't promised, and can do so at another rehearsal of the sa
   tab = reach_first_rehearsal()
   for target in [top_hat, "Rehearse act four", "Programme"] { tab.click(target) }
   give(tab, :route, :bruno)
-  expect holders_of(tab, :four, :first) == ["yours", "Bruno won't agree", "Odile is for it"]
+  expect forecasts_of(tab, :four, :first) == ["yours", "Bruno won't agree", "Odile is for it"]
 
   for target in ["Leave it to them", "Carry on", "Leave it to them", "Carry on", "Rehearsal"] {
     tab.click(target)
@@ -94,7 +94,7 @@ test "a later heir hasn't promised, and can do so at another rehearsal of the sa
   tab.click(top_hat)
   expect tab.texts(css(".changes li")) == ["Bruno's hearts −1"]
   tab.click("Rehearse act four")
-  expect holders_of(tab, :four, :first)
+  expect forecasts_of(tab, :four, :first)
     == ["yours", "Bruno will if your last word suits", "Odile is for it"]
   expect tab.texts(css(".promised")) == ["Rehearsed, and promised by Bruno and Odile."]
   tab.click("Logbook")
@@ -125,13 +125,13 @@ test "hearts to spare don't open an act that has its plan, or buy a second promi
 test "a promise and a last word add up in the forecast" {
   tab = open_saved(idle_tour(rehearsed_tour))
   tab.click("Programme")
-  expect holders_of(tab, :four, :third)[1] == "Odile will if your last word suits"
+  expect forecasts_of(tab, :four, :third)[1] == "Odile will if your last word suits"
   for (word, forecast) in [
     ("Novelty: Do nothing my way.", "Odile is for it"),
     ("Thrift: Keep something for winter.", "Odile won't agree"),
   ] {
     tab.click(word)
-    expect holders_of(tab, :four, :third)[1] == forecast
+    expect forecasts_of(tab, :four, :third)[1] == forecast
     expect tab.texts(css(".foreseen p:last-child > *")) == [
       "Act four Have the elephant give the children rides",
       "{forecast} (was: will if your last word suits)",

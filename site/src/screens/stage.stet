@@ -1,6 +1,6 @@
 // The picture of the circus, and the gauges under it.
-import ../art/big_top { FinalShow, Sight }
-import ../art/company { Ringmaster, Troupe, describe }
+import ../art/big_top { Ring, Sight }
+import ../art/company { Company, Ringmaster, describe }
 import ../art/faces { Mood }
 import ../art/landscape { Landscape }
 import ../game { Spotlight }
@@ -19,14 +19,14 @@ pub view Stage(season: Season) {
 
   <svg class="scene" viewBox="0 0 800 460" role="img" aria-label={@description.trim()}>
     if @sight is some(sight) {
-      <FinalShow powers={season.powers} moods={@moods} sight={sight}/>
+      <Ring powers={season.powers} moods={@moods} sight={sight}/>
     } else {
       <Landscape
         town={Town.all[min(season.town(), town_count - 1)]}
         is_night={season.phase is :evening | :handover | :farewell}
       />
       <Ringmaster/>
-      <Troupe powers={season.powers} moods={@moods} lit={lit_powers(game.spotlight)}/>
+      <Company powers={season.powers} moods={@moods} lit={lit_powers(game.spotlight)}/>
     }
   </svg>
   <Gauges fortunes={season.fortunes}/>

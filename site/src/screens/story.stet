@@ -5,7 +5,7 @@ import ../story/towns { Town }
 import ./curtain { Curtain }
 import ./deciding { Deciding }
 import ./evening { Fireside }
-import ./finale { Act, Farewell }
+import ./finale { Farewell, Performance }
 import ./handover { Handover, Thanks }
 import ./minutes { Asked, Settled }
 
@@ -29,7 +29,7 @@ pub view Story(season: Season) {
       :handover => <Handover season={season} place={@place}/>
       :farewell => <Farewell programme={game.programme} place={@place}/>
       :finale(parting) => if season.meetings.last() is some(meeting) {
-        <Act meeting={meeting} parting={parting}/>
+        <Performance meeting={meeting} parting={parting}/>
       }
       :over => <Curtain season={season}/>
     }

@@ -3,7 +3,7 @@
 import ../rules/dilemma { Dilemma }
 import ./writing { outcome, plan }
 
-pub const encore = Dilemma {
+pub const queue = Dilemma {
   title: "They want to see it again",
   story: "Word of your flight has reached three parishes. The queue runs twice round the duck pond, and everyone in it has come to see an old man fired into the bandstand.",
   plans: [

@@ -60,7 +60,7 @@ test "in each edition, every plan has the powers, aims and effects that it was s
 // Everyone's trust, then their hearts, then each pair's bond.
 fn feelings(troupe: Troupe) -> Text {
   trusts = Performer.all.map(who => "{troupe.trust(who)}")
-  hearts = Performer.all.map(who => "{troupe.affection(who)}")
+  hearts = Performer.all.map(who => "{troupe.hearts(who)}")
   bonds = pairs().map(((one, other)) => "{troupe.bond(one, other)}")
   [trusts, hearts, bonds].map(row => row.join(" ")).join(" | ")
 }

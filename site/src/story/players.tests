@@ -15,7 +15,7 @@ pub type Player = careless | bossy | thoughtful
 // A thoughtful player looks after the lowest gauges first, and after the troupe's goodwill.
 fn worth(season: Season) -> Int {
   shortfall = Gauge.all.sum(gauge => (20 - season.fortunes.level(gauge)).pow(2))
-  trust = Performer.all.sum(who => season.troupe.trust(who) + season.troupe.affection(who))
+  trust = Performer.all.sum(who => season.troupe.trust(who) + season.troupe.hearts(who))
   bonds = pairs().sum(((one, other)) => season.troupe.bond(one, other))
   burden = Performer.all.sum(who => season.powers.held_by(:performer(who)).size.pow(2))
   6 * trust + 4 * bonds - 10 * burden - shortfall

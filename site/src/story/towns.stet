@@ -15,7 +15,7 @@ pub table Town | label: Str        | month: Str  | rumour: Str {
 
 pub fn Town.crisis(self) -> Dilemma {
   match self {
-    :tumbling => crises.encore
+    :tumbling => crises.queue
     :ferrymead => crises.flood
     :cinderby => crises.strike
     :saltmarket => crises.gale
