@@ -107,7 +107,6 @@ button:not(.primary, .danger, .ghost, [role="tab"]):hover { border-color: var(--
 .actions { display: flex; flex-wrap: wrap; align-items: center; justify-content: end; gap: 0.6rem; }
 .actions button, dialog button { padding-block: 0.25rem; }
 .actions > p { display: flex; flex-wrap: wrap; align-items: center; gap: 0 0.5rem; margin-right: auto; }
-.aim { padding: 0 0.5em; border-radius: 1em; background: #efe2c4; font-size: 0.8rem; }
 .heart { color: var(--red); fill: currentColor; }
 
 [data-leaning="willing"] { --leaning: var(--good); }

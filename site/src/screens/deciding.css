@@ -14,8 +14,8 @@ section { display: grid; gap: 0.5rem; }
 .others .plan { border: 1px dashed #b9a57c; background: none; }
 .plan:hover, .plan:focus-within { border-color: var(--ink); }
 h4 { grid-area: label; font: 700 1.1rem/1.25 var(--font-story); }
-.terms { grid-area: terms; display: flex; flex-wrap: wrap; align-items: center; gap: 0.3rem; }
-.terms > .aim:nth-child(2) { margin-right: 0.4rem; }
+.plan :global(.terms) { grid-area: terms; }
+.plan :global(.aim:nth-child(2)) { margin-right: 0.4rem; }
 .buttons { grid-area: buttons; display: flex; align-items: start; gap: 0.4rem; }
 .plan :global(.needs) { grid-area: needs; }
 

@@ -7,6 +7,7 @@ import ../rules/season { Season }
 import ./parts { Heading, MoveButton, names_of }
 import ./gauges { Effects }
 import ./needs { Needs, leaning_words }
+import ./terms { Terms }
 
 pub view Deciding(season: Season, place: Str) {
   live meeting = season.meeting(:quiet)
@@ -59,10 +60,7 @@ view PlanCard(season: Season, choice: Choice, is_yours: Bool) {
     on.focusout={game.shine(:off)}
   >
     <h4>{@plan.label}</h4>
-    <p class="terms">
-      for aim in @plan.aims { <span class="aim">{aim.label}</span> }
-      <Effects effect={@plan.outcome.effect}/>
-    </p>
+    <Terms plan={@plan}/>
     <Needs plan={@plan} powers={season.powers}>
       view holder(who) {
         lean = leaning(@meeting, who, choice)

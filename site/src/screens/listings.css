@@ -14,8 +14,7 @@ section { display: grid; align-content: start; gap: 0.35rem; }
 }
 
 h4 { flex: 1 1 auto; font: 700 1rem/1.25 var(--font-story); }
-.terms { display: flex; flex-wrap: wrap; align-items: center; gap: 0.3rem; }
-.terms, .listing :global(.needs) { width: 100%; }
+.listing :global(.terms), .listing :global(.needs) { width: 100%; }
 .too-dear { width: 100%; color: var(--bad); font-size: 0.85rem; font-weight: 700; }
 .promised { margin-top: 0.15rem; font-size: 0.85rem; font-weight: 700; }
 .for-encore { display: inline-flex; align-items: center; gap: 0.25em; padding: 0 0.55em; border-radius: 1em; background: var(--gold); font-size: 0.78rem; font-weight: 700; }

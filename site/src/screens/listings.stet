@@ -7,6 +7,7 @@ import ../rules/programme { Programme }
 import ./gauges { Effects }
 import ./needs { Needs, forecast_words }
 import ./parts { names_of }
+import ./terms { Terms }
 
 pub view Listings(programme: Programme) {
   <div class="programme">
@@ -52,10 +53,7 @@ view Listing(programme: Programme, act: Act, choice: Choice) {
     if choice == :first and programme.season.edition.has_an_encore() {
       <span class="for-encore"><Icon name={icons.sparkles}/>"For the encore"</span>
     }
-    <p class="terms">
-      for aim in @plan.aims { <span class="aim">{aim.label}</span> }
-      <Effects effect={@plan.outcome.effect}/>
-    </p>
+    <Terms plan={@plan}/>
     if programme.is_too_dear(act, choice) {
       <p class="too-dear">"Not enough cash as things stand"</p>
     }
