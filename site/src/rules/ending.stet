@@ -29,6 +29,7 @@ pub fn ending_for(fortunes: Fortunes) -> Ending {
 }
 
 pub fn ending_of(season: Season) -> Ending {
+  // This finds the four acts by its own count, so that it checks `played` too.
   claim (result == :encore)
     == (season.edition != :first
       and season.edition != :second

@@ -10,15 +10,11 @@ import ./night { night_effect }
 import ./opinion { has_a_say, holders_of }
 import ./powers { Powers, keeps_gifts }
 import ./rehearsal { Rehearsal }
+import ./schedule {
+  Script, act_at, act_count, act_position, crisis_position, dilemmas_per_town, tour_length,
+  town_count,
+}
 import ./troupe { Troupe }
-
-pub const town_count = 8
-pub const dilemmas_per_town = 2
-pub const tour_length = town_count * dilemmas_per_town
-pub const act_count = 4
-
-// The tour's dilemmas in order, and then the acts of the final show.
-pub type Script = List<Dilemma> where it.size == tour_length + act_count
 
 pub type Phase =
   | deciding
@@ -116,16 +112,22 @@ pub fn Season.town(self) -> Int { @powers.gift_count() }
 pub fn Season.crisis(self, town: Int) -> read Dilemma {
   require 0 <= town < town_count
 
-  @script[(town + 1) * dilemmas_per_town - 1]
+  @script[crisis_position(town)]
 }
 
-// The acts of the final show, as this season will play them.
-pub fn Season.acts(self) -> [Dilemma] { @script[tour_length..] }
-
-pub fn Season.act(self, act: Act) -> read Dilemma { @acts()[Int(act)] }
+// An act of the final show, as this season will play it.
+pub fn Season.act(self, act: Act) -> read Dilemma { @script[act_position(act)] }
 
 // An act's meeting, once it has been played.
-pub fn Season.played(self, act: Act) -> read Meeting? { @meetings.get(tour_length + Int(act)) }
+pub fn Season.played(self, act: Act) -> read Meeting? { @meetings.get(act_position(act)) }
+
+// The act that's in the ring, which is the latest to have been played.
+pub fn Season.current_act(self) -> Act? {
+  claim (result is not none) == (@phase is :finale(_))
+  claim if result is some(act) { @played(act) == @meetings.last() }
+
+  if @phase is :finale(_) { act_at(@meetings.size - 1) } else { none }
+}
 
 pub fn Season.rehearsal(self, act: Act) -> Rehearsal? { @rehearsals[Int(act)] }
 
@@ -178,9 +180,9 @@ pub fn Season.act_meeting(self, act: Act, stance: Stance) -> Meeting {
     and result.rehearsal == @rehearsal(act)
     and opens_with(result, stance)
   claim result.powers == @powers and result.troupe == @troupe and result.fortunes == @fortunes
-  claim if @meetings.size == tour_length + Int(act) { result == @meeting(stance) }
+  claim if @meetings.size == act_position(act) { result == @meeting(stance) }
 
-  @meeting_at(tour_length + Int(act), stance)
+  @meeting_at(act_position(act), stance)
 }
 
 // The meeting that this town's crisis would have, if it came now and you said nothing.
@@ -191,12 +193,12 @@ pub fn Season.crisis_meeting(self) -> Meeting? {
   }
 
   if @town() == town_count { return none }
-  @meeting_at((@town() + 1) * dilemmas_per_town - 1, :quiet)
+  @meeting_at(crisis_position(@town()), :quiet)
 }
 
-fn Season.meeting_at(self, at: Int, stance: Stance) -> Meeting {
-  dilemma = @script[at]
-  rehearsal = if at < tour_length { none } else { @rehearsals[at - tour_length] }
+fn Season.meeting_at(self, position: Int, stance: Stance) -> Meeting {
+  dilemma = @script[position]
+  rehearsal = if act_at(position) is some(act) { @rehearsal(act) } else { none }
   Meeting { dilemma, powers: @powers, troupe: @troupe, fortunes: @fortunes, rehearsal, stance }
 }
 
@@ -517,7 +519,7 @@ spec fn is_faithful(season: Season, move: Move, meeting: Meeting) -> Bool {
     and meeting.fortunes == season.fortunes
     and (season.meetings.size >= tour_length or meeting.rehearsal is none)
     and (every act: Act {
-      season.meetings.size != tour_length + Int(act) or meeting.rehearsal == season.rehearsal(act)
+      season.meetings.size != act_position(act) or meeting.rehearsal == season.rehearsal(act)
     })
     and hears(season.phase, move, meeting)
     and every choice: Choice {

@@ -3,16 +3,18 @@ import ../art/balloons { Token }
 import ../art/faces { Portrait }
 import ../game
 import ../rules/cast { Performer }
+import ../rules/dilemma { Act }
 import ../rules/ending { ending_of, fate_of }
 import ../rules/fortunes { Gauge, goal_level }
-import ../rules/season { Season, act_count, tour_length }
+import ../rules/schedule { act_count }
+import ../rules/season { Season }
 import ../story/endings { afterword, epilogue, headline }
 import ./parts { Heading }
 
 pub view Curtain(season: Season) {
   live ending = ending_of(season)
   live reached = Gauge.all.count(gauge => season.fortunes.level(gauge) >= goal_level)
-  live agreed = season.meetings[tour_length..].count(act => act.verdict() is :carried(_))
+  live agreed = Act.all.count(act => season.played(act)?.verdict() is some(:carried(_)))
 
   <Heading kicker="The end of the season" title={headline(@ending)}/>
   <p class="prose">{epilogue(@ending)}</p>

@@ -5,7 +5,8 @@ import ../game
 import ../rules/cast { Performer, Power }
 import ../rules/feelings { after_gift }
 import ../rules/night { fair_load }
-import ../rules/season { Gift, Season, town_count }
+import ../rules/schedule { town_count }
+import ../rules/season { Gift, Season }
 import ../story/evenings { tell_latest, title_of }
 import ../story/towns { Town }
 import ../story/voices { thanks }

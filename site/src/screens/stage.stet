@@ -5,10 +5,11 @@ import ../art/faces { Mood }
 import ../art/landscape { Landscape }
 import ../game { Spotlight }
 import ../rules/cast { Performer, Power }
-import ../rules/dilemma { Choice, Plan }
+import ../rules/dilemma { Act, Choice, Plan }
 import ../rules/ending { ending_of }
 import ../rules/opinion { appeal }
-import ../rules/season { Season, tour_length, town_count }
+import ../rules/schedule { town_count }
+import ../rules/season { Season }
 import ../story/towns { Town }
 import ./gauges { Gauges }
 
@@ -43,21 +44,21 @@ fn final_sight(season: Season) -> Sight? {
     }
   }
 
-  if season.phase is not :finale(_) { return none }
-  :carried(choice) = (try season.meetings.last()).verdict() else return :dark
-  sight_of(season.meetings.size - tour_length, choice)
+  act = try season.current_act()
+  :carried(choice) = (try season.played(act)).verdict() else return :dark
+  sight_of(act, choice)
 }
 
-// This follows the plans in ../story/finale, whose acts are counted from 1.
-table sight_of(act: Int, choice: Choice) -> Sight {
-  1 | :first            => :open_walls
-  2 | :first            => :elephant
-  2 | :second           => :goose
-  3 | :first or :second => :trapeze
-  4 | :first            => :flying_hat
-  4 | :second           => :teeterboard
-  4 | :third            => :elephant
-  _ | _                 => :bows
+// This follows the plans in ../story/finale.
+table sight_of(act: Act, choice: Choice) -> Sight {
+  :one   | :first            => :open_walls
+  :two   | :first            => :elephant
+  :two   | :second           => :goose
+  :three | :first or :second => :trapeze
+  :four  | :first            => :flying_hat
+  :four  | :second           => :teeterboard
+  :four  | :third            => :elephant
+  _      | _                 => :bows
 }
 
 fn lit_powers(spotlight: Spotlight) -> List<Power> {

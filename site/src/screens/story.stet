@@ -1,6 +1,7 @@
 // The screen for whichever part of the season has been reached.
 import ../game
-import ../rules/season { Season, town_count }
+import ../rules/schedule { town_count }
+import ../rules/season { Season }
 import ../story/towns { Town }
 import ./curtain { Curtain }
 import ./deciding { Deciding }

@@ -1,6 +1,6 @@
 // Puts a season's dilemmas in order.
 import random
-import ../rules/season { Script, town_count }
+import ../rules/schedule { Script, town_count }
 import ./finale
 import ./matters
 import ./towns { Town }

@@ -1,3 +1,4 @@
+import ../rules/dilemma { Act }
 import ../rules/edition { Edition }
 import ../rules/ending { ending_for, ending_of }
 import ../rules/season { Season }
@@ -32,5 +33,8 @@ test "a season knows each town's crisis and the final show's acts, as its editio
     expect season.crisis(Int(town)) == edition.amend(town.crisis())
   }
 
-  expect season.acts() == finale.acts.map(act => edition.amend(act))
+  expect finale.acts.size == Act.all.size
+  for act in Act.all {
+    expect season.act(act) == edition.amend(finale.acts[Int(act)])
+  }
 }
