@@ -16,6 +16,8 @@ import ./schedule {
 }
 import ./troupe { Troupe }
 
+part season/final_show
+
 pub type Phase =
   | deciding
   | asked(Meeting)
@@ -115,47 +117,6 @@ pub fn Season.crisis(self, town: Int) -> read Dilemma {
   @script[crisis_position(town)]
 }
 
-// An act of the final show, as this season will play it.
-pub fn Season.act(self, act: Act) -> read Dilemma { @script[act_position(act)] }
-
-// An act's meeting, once it has been played.
-pub fn Season.played(self, act: Act) -> read Meeting? { @meetings.get(act_position(act)) }
-
-// The act that's in the ring, which is the latest to have been played.
-pub fn Season.current_act(self) -> Act? {
-  claim (result is not none) == (@phase is :finale(_))
-  claim if result is some(act) { @played(act) == @meetings.last() }
-
-  if @phase is :finale(_) { act_at(@meetings.size - 1) } else { none }
-}
-
-pub fn Season.rehearsal(self, act: Act) -> Rehearsal? { @rehearsals[Int(act)] }
-
-pub fn Season.has_promised(self, who: Performer, act: Act, choice: Choice) -> Bool {
-  @rehearsal(act) is some(rehearsal) and rehearsal.has_promise(who, choice)
-}
-
-spec fn would_promise(season: Season, who: Performer, act: Act, choice: Choice) -> Bool {
-  has_a_say(who, season.act(act).plan(choice), season.powers)
-    and season.troupe.hearts(who) >= 1
-    and not season.has_promised(who, act, choice)
-}
-
-// Those who would promise this plan, if it were rehearsed now.
-pub fn Season.promisers(self, act: Act, choice: Choice) -> List<Performer> {
-  claim every who: Performer { result.has(who) == would_promise(self, who, act, choice) }
-
-  holders = holders_of(@act(act).plan(choice), @powers)
-  holders.filter(who => @troupe.hearts(who) > 0 and not @has_promised(who, act, choice))
-}
-
-fn Season.can_rehearse(self, act: Act, choice: Choice) -> Bool {
-  claim result == is_open_tonight(self, :rehearsal(act, choice))
-
-  if @rehearsal(act) is some(rehearsal) and rehearsal.choice != choice { return false }
-  @edition.has_rehearsals() and not @promisers(act, choice).is_empty()
-}
-
 // The gift that was made by the last move, if that's what it was.
 pub fn Season.fresh_gift(self) -> Gift? {
   if @meetings.size == @town() * dilemmas_per_town and @phase is not :asked(_) {
@@ -172,17 +133,6 @@ pub fn Season.meeting(self, stance: Stance) -> Meeting {
   claim result.powers == @powers and result.troupe == @troupe and result.fortunes == @fortunes
 
   @meeting_at(@meetings.size, stance)
-}
-
-// The meeting that an act would have, if it were played now.
-pub fn Season.act_meeting(self, act: Act, stance: Stance) -> Meeting {
-  claim result.dilemma == @act(act)
-    and result.rehearsal == @rehearsal(act)
-    and opens_with(result, stance)
-  claim result.powers == @powers and result.troupe == @troupe and result.fortunes == @fortunes
-  claim if @meetings.size == act_position(act) { result == @meeting(stance) }
-
-  @meeting_at(act_position(act), stance)
 }
 
 // The meeting that this town's crisis would have, if it came now and you said nothing.
@@ -231,18 +181,6 @@ spec fn is_open_to_you(season: Season, move: Move) -> Bool {
     else => any who: Performer {
       has_a_say(who, plan, season.powers) and season.troupe.hearts(who) > 0
     }
-  }
-}
-
-// How you may spend an evening.
-spec fn is_open_tonight(season: Season, evening: Evening) -> Bool {
-  match evening {
-    :visit(_) => true
-    :supper(one, other) => one != other
-    :rehearsal(act, choice) => season.edition != :first
-      and season.edition != :second
-      and (season.rehearsal(act) is none or season.rehearsal(act)?.choice == choice)
-      and any who: Performer { would_promise(season, who, act, choice) }
   }
 }
 
@@ -581,16 +519,6 @@ fn Season.carry_on(edit self) {
   } else {
     @phase = :deciding
   }
-}
-
-fn Season.rehearse(edit self, act: Act, choice: Choice) {
-  proved require @phase is :evening and @can_rehearse(act, choice)
-
-  makers = @promisers(act, choice)
-  var rehearsal = @rehearsal(act) else Rehearsal { choice }
-  rehearsal.add_promises(makers, @town())
-  @rehearsals[Int(act)] = rehearsal
-  @troupe = after_promises(@troupe, makers)
 }
 
 fn Season.give(edit self, power: Power, heir: Performer) {
