@@ -4,8 +4,7 @@ import test_tabs { BrowserTab, css, open_tab, role }
 import ./rules/cast { Aim, Performer, Power }
 import ./rules/dilemma { Act, Choice }
 import ./rules/edition { Edition, latest_edition }
-import ./rules/feelings { Evening }
-import ./rules/season { Move, Phase, Season }
+import ./rules/season { Evening, Move, Phase, Season }
 import ./story/endings { parting_words }
 import ./story/journal { Journal, read_journal }
 import ./story/players { play_through }

@@ -1,15 +1,12 @@
 // How a meeting, an evening or a gift changes the way that people feel.
 import ./cast { Performer, Power }
-import ./dilemma { Act, Choice }
+import ./dilemma { Choice }
 import ./meeting { Meeting }
 import ./opinion { appeal, has_a_say }
 import ./troupe { Troupe, pairs }
 
 // A plan has to appeal this strongly, one way or the other, to change anyone's trust in you.
 const strong_appeal = 2
-
-// You spend an evening with one performer, bring two together over supper, or rehearse a plan.
-pub type Evening = visit(Performer) | supper(Performer, Performer) | rehearsal(Act, Choice)
 
 pub fn after_meeting(meeting: Meeting) -> Troupe {
   // A plea spends a heart with each of its plan's holders, whatever comes of it. Nothing else at a
@@ -68,30 +65,33 @@ fn grow_together(edit troupe: Troupe, holders: [Performer]) {
   }
 }
 
-pub fn after_evening(take troupe: Troupe, evening: Evening) -> Troupe {
+pub fn after_visit(take troupe: Troupe, guest: Performer) -> Troupe {
   claim every who: Performer {
-    spec warmth = if evening == :visit(who) { 1 } else { 0 }
+    spec warmth = if who == guest { 1 } else { 0 }
     result.trust(who) == min(5, (old troupe).trust(who) + warmth)
       and result.hearts(who) == min(3, (old troupe).hearts(who) + warmth)
+      and every other: Performer { result.bond(who, other) == (old troupe).bond(who, other) }
   }
 
-  claim every one: Performer {
+  troupe.shift_trust(guest, 1)
+  troupe.shift_hearts(guest, 1)
+  troupe
+}
+
+pub fn after_supper(take troupe: Troupe, one: Performer, another: Performer) -> Troupe {
+  claim every who: Performer {
+    result.trust(who) == (old troupe).trust(who) and result.hearts(who) == (old troupe).hearts(who)
+  }
+
+  claim every who: Performer {
     every other: Performer {
       spec dined =
-        one != other and (evening == :supper(one, other) or evening == :supper(other, one))
-      result.bond(one, other) == min(2, (old troupe).bond(one, other) + if dined { 2 } else { 0 })
+        who != other and ((who, other) == (one, another) or (other, who) == (one, another))
+      result.bond(who, other) == min(2, (old troupe).bond(who, other) + if dined { 2 } else { 0 })
     }
   }
 
-  match evening {
-    :visit(who) => {
-      troupe.shift_trust(who, 1)
-      troupe.shift_hearts(who, 1)
-    }
-    :supper(one, other) => troupe.shift_bond(one, other, 2)
-    :rehearsal(_, _) => {}  // Only its promises change anything.
-  }
-
+  troupe.shift_bond(one, another, 2)
   troupe
 }
 

@@ -43,9 +43,9 @@ test "a plea spends its hearts even when the plan is turned down" {
 }
 
 test "an evening warms one performer to you, or two to each other" {
-  visited = after_evening(Troupe(), :visit(:kit))
+  visited = after_visit(Troupe(), :kit)
   expect visited.trust(:kit) == 2 and visited.hearts(:kit) == 1
-  expect after_evening(Troupe(), :supper(:renata, :zofia)).bond(:zofia, :renata) == 0
+  expect after_supper(Troupe(), :renata, :zofia).bond(:zofia, :renata) == 0
 }
 
 test "a gift that two people wished for pleases one and hurts the other" {

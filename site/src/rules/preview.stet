@@ -1,11 +1,12 @@
-// What an evening, a gift or a last word would do to the forecasts, before you confirm it.
+// What an evening, a gift or a last word would do to feelings and forecasts, before it's confirmed.
 import ./cast { Performer }
 import ./dilemma { Act, Choice }
-import ./feelings { after_evening, after_gift, after_promises }
+import ./feelings { after_gift, after_promises, after_supper, after_visit }
 import ./leaning { Leaning, foretells, leaning }
 import ./meeting { Meeting, Stance }
 import ./programme { Forecast, Programme }
 import ./season { Gift, Move, Season }
+import ./troupe { Change }
 
 pub data Preview { before: Programme, after: Programme, gift: Gift? = none }
 
@@ -18,13 +19,15 @@ pub fn preview_of(season: Season, move: Move) -> Preview? {
   claim if result is some(preview) {
     spec after = preview.after.season
     preview.before == Programme { season } and match move {
+      :spend(:visit(who)) =>
+        after.powers == season.powers and after.troupe == after_visit(season.troupe, who)
+      :spend(:supper(one, other)) =>
+        after.powers == season.powers and after.troupe == after_supper(season.troupe, one, other)
       :spend(:rehearsal(act, choice)) => after.powers == season.powers
         and after.troupe == after_promises(season.troupe, season.promisers(act, choice))
         and every who: Performer {
           if season.promisers(act, choice).has(who) { after.has_promised(who, act, choice) }
         }
-      :spend(evening) =>
-        after.troupe == after_evening(season.troupe, evening) and after.powers == season.powers
       :give(power, heir) => after.troupe == after_gift(season.troupe, power, heir)
         and after.powers.holder(power) == :performer(heir)
         and preview.gift == Gift { power, heir }
@@ -43,6 +46,10 @@ pub fn preview_of(season: Season, move: Move) -> Preview? {
   after.play(move) catch _ { panic("the move is allowed") }
   gift = if move is :give(power, heir) { some(Gift { power, heir }) } else { none }
   Preview { before, after: Programme { season: after }, gift }
+}
+
+pub fn Preview.changes(self) -> List<Change> {
+  @after.season.troupe.changes_since(@before.season.troupe)
 }
 
 // A forecast is shown if it would change, or if it's the heir's on a plan that needs the gift.

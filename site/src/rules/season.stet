@@ -3,7 +3,7 @@
 import ./cast { Aim, Performer, Power }
 import ./dilemma { Act, Choice, Dilemma }
 import ./edition { Edition }
-import ./feelings { Evening, after_evening, after_gift, after_meeting, after_promises }
+import ./feelings { after_gift, after_meeting, after_promises, after_supper, after_visit }
 import ./fortunes { Fortunes }
 import ./meeting { Meeting, Stance, consents, has_consent }
 import ./night { night_effect }
@@ -27,6 +27,9 @@ pub type Phase =
   | farewell
   | finale(Aim)
   | over
+
+// You spend an evening with one performer, bring two together over supper, or rehearse a plan.
+pub type Evening = visit(Performer) | supper(Performer, Performer) | rehearsal(Act, Choice)
 
 pub type Move =
   | order(Choice)
@@ -184,6 +187,29 @@ spec fn is_open_to_you(season: Season, move: Move) -> Bool {
   }
 }
 
+// How you may spend an evening.
+spec fn is_open_tonight(season: Season, evening: Evening) -> Bool {
+  match evening {
+    :visit(_) => true
+    :supper(one, other) => one != other
+    :rehearsal(act, choice) => season.edition != :first
+      and season.edition != :second
+      and (season.rehearsal(act) is none or season.rehearsal(act)?.choice == choice)
+      and any who: Performer { would_promise(season, who, act, choice) }
+  }
+}
+
+fn Season.can_spend(self, evening: Evening) -> Bool {
+  claim result == is_open_tonight(self, evening)
+
+  match evening {
+    :visit(_) => true
+    :supper(one, other) => one != other
+    :rehearsal(act, choice) =>
+      @edition.has_rehearsals() and @obstacle_to_rehearsal(act, choice) is none
+  }
+}
+
 pub fn Season.allows(self, move: Move) -> Bool {
   claim if result and move is :order(choice) {
     @powers.is_yours(@script[@meetings.size].plan(choice).lead)
@@ -211,9 +237,7 @@ pub fn Season.allows(self, move: Move) -> Bool {
     :keep_quiet => @phase == :deciding
     :consent | :refuse => @phase is :asked(_)
     :carry_on => @phase is :settled | :finale(_)
-    :spend(:visit(_)) => @phase == :evening
-    :spend(:supper(one, other)) => @phase == :evening and one != other
-    :spend(:rehearsal(act, choice)) => @phase == :evening and @can_rehearse(act, choice)
+    :spend(evening) => @phase == :evening and @can_spend(evening)
     :give(power, _) => @phase is :handover and @powers.is_yours(power)
     :part_with(_) => @phase == :farewell
   }
@@ -255,9 +279,10 @@ pub fn Season.play(edit self, move: Move) {
   // Feelings change only by a meeting that's over, an evening or a gift.
   claim if succeeds {
     @troupe == match move {
+      :spend(:visit(who)) => after_visit(old @troupe, who)
+      :spend(:supper(one, other)) => after_supper(old @troupe, one, other)
       :spend(:rehearsal(act, choice)) =>
         after_promises(old @troupe, (old self).promisers(act, choice))
-      :spend(evening) => after_evening(old @troupe, evening)
       :give(power, heir) => after_gift(old @troupe, power, heir)
       else => if @meetings.size > old @meetings.size {
         after_meeting(@meetings[@meetings.size - 1])
@@ -350,12 +375,7 @@ pub fn Season.play(edit self, move: Move) {
     :keep_quiet => @hold(@meeting(:quiet))
     :consent | :refuse => @hold(@answered(move == :consent))
     :carry_on => @carry_on()
-    :spend(evening) => {
-      if evening is :rehearsal(act, choice) { @rehearse(act, choice) }
-      @troupe = after_evening(@troupe, evening)
-      @evenings.push(evening)
-      @phase = :handover
-    }
+    :spend(evening) => @spend(evening)
     :give(power, heir) => @give(power, heir)
     :part_with(aim) => @hold(@meeting(:remembered(aim)))
   }
@@ -519,6 +539,19 @@ fn Season.carry_on(edit self) {
   } else {
     @phase = :deciding
   }
+}
+
+fn Season.spend(edit self, evening: Evening) {
+  proved require @phase is :evening and @can_spend(evening)
+
+  match evening {
+    :visit(who) => @troupe = after_visit(@troupe, who)
+    :supper(one, other) => @troupe = after_supper(@troupe, one, other)
+    :rehearsal(act, choice) => @rehearse(act, choice)
+  }
+
+  @evenings.push(evening)
+  @phase = :handover
 }
 
 fn Season.give(edit self, power: Power, heir: Performer) {

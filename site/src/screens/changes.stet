@@ -1,10 +1,10 @@
 // A list of the feelings that have changed.
-import ../rules/troupe { Change, Troupe }
+import ../rules/troupe { Change }
 import ./gauges { signed }
 
-pub view Changes(before: Troupe, after: Troupe) {
+pub view Changes(changes: [Change]) {
   <ul class="changes" aria-label="Feelings">
-    for i, change in after.changes_since(before) key i {
+    for i, change in changes key i {
       (words, amount) = describe(change)
       <li class.loss={amount < 0}>"{words} " <b>{signed(amount)}</b></li>
     }

@@ -3,10 +3,8 @@ import widgets/tabs
 import ../art/campfire { Campfire }
 import ../art/faces { Portrait }
 import ../rules/cast { Performer }
-import ../rules/feelings { Evening, after_evening }
 import ../rules/night { night_effect, overload, takings, wages }
-import ../rules/season { Season }
-import ./changes { Changes }
+import ../rules/season { Evening, Season }
 import ./foresight { Foresight }
 import ./parts { Heading, MoveButton, names_of }
 import ./gauges { Effects }
@@ -74,12 +72,13 @@ view Hosting(season: Season) {
   </div>
   <div class="preview" role="status">
     if @evening is some(evening) {
-      after = after_evening(season.troupe, evening)
-      <Changes before={season.troupe} after={after}/>
-      if after == season.troupe {
-        <p class="aside">"They couldn't be any fonder than they are."</p>
-      }
-      <Foresight season={season} move={:spend(evening)}/>
+      <Foresight season={season} move={:spend(evening)}>
+        view remark(preview) {
+          if preview.changes().is_empty() {
+            <p class="aside">"They couldn't be any fonder than they are."</p>
+          }
+        }
+      </Foresight>
     }
   </div>
   <footer class="actions">

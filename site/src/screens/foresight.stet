@@ -1,13 +1,17 @@
-// The forecasts that a choice would change, which are shown beside it until it's confirmed.
+// The feelings and forecasts that a choice would change, shown beside it until it's confirmed.
 import ../rules/cast { Performer }
 import ../rules/dilemma { Act, Choice }
 import ../rules/preview { Preview, preview_of }
 import ../rules/season { Move, Season }
+import ./changes { Changes }
 import ./needs { forecast_words, leaning_words }
 
-pub view Foresight(season: Season, move: Move) {
+// `remark` is whatever else the screen has to say of the choice.
+pub view Foresight(season: Season, move: Move, remark: view(Preview)) {
   preview = preview_of(season, move) else return
 
+  <Changes changes={preview.changes()}/>
+  remark(preview)
   <NextCrisis preview={preview}/>
   <Revisions preview={preview}/>
 }

@@ -3,14 +3,12 @@ import ../art/balloons { Token }
 import ../art/faces { Portrait }
 import ../game
 import ../rules/cast { Performer, Power }
-import ../rules/feelings { after_gift }
 import ../rules/night { fair_load }
 import ../rules/schedule { town_count }
 import ../rules/season { Gift, Season }
 import ../story/evenings { tell_latest, title_of }
 import ../story/towns { Town }
 import ../story/voices { thanks }
-import ./changes { Changes }
 import ./foresight { Foresight }
 import ./parts { Heading, MoveButton, in_words }
 
@@ -54,8 +52,9 @@ pub view Handover(season: Season, place: Str) {
     if @power is some(power) {
       <p class="aside">"Whoever has {power.title} decides {power.scope}."</p>
       if @heir is some(heir) {
-        <Consequences season={season} gift={Gift { power, heir }}/>
-        <Foresight season={season} move={:give(power, heir)}/>
+        <Foresight season={season} move={:give(power, heir)}>
+          view remark(_) { <Strain season={season} heir={heir}/> }
+        </Foresight>
       }
     }
   </div>
@@ -90,14 +89,12 @@ view RoadAhead(season: Season) {
   </div>
 }
 
-view Consequences(season: Season, gift: Gift) {
-  <Changes before={season.troupe} after={after_gift(season.troupe, gift.power, gift.heir)}/>
-
+view Strain(season: Season, heir: Performer) {
   is_last_town = season.town() + 1 == town_count
 
-  if season.powers.held_by(:performer(gift.heir)).size >= fair_load and not is_last_town {
+  if season.powers.held_by(:performer(heir)).size >= fair_load and not is_last_town {
     <p class="aside strain">
-      "{gift.heir.label} has enough to carry. One more will cost 1 Spirits in each town that's left."
+      "{heir.label} has enough to carry. One more will cost 1 Spirits in each town that's left."
     </p>
   }
 }

@@ -53,7 +53,7 @@ pub view Result(meeting: Meeting) {
     if meeting.verdict() == :deadlock { <h3>"Nothing is agreed"</h3> }
     <p class="prose">{outcome.story}</p>
     <Effects effect={meeting.fortunes.change_from(outcome.effect)}/>
-    <Changes before={meeting.troupe} after={after_meeting(meeting)}/>
+    <Changes changes={after_meeting(meeting).changes_since(meeting.troupe)}/>
   </div>
 }
 

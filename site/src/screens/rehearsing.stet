@@ -1,10 +1,8 @@
 // Choosing a plan of the final show to rehearse.
 import ../rules/cast { Performer }
 import ../rules/dilemma { Act, Choice }
-import ../rules/feelings { after_promises }
 import ../rules/opinion { holders_of, promise_weight }
 import ../rules/season { Season }
-import ./changes { Changes }
 import ./foresight { Foresight }
 import ./gauges { signed }
 import ./parts { MoveButton, names_of }
@@ -35,8 +33,6 @@ pub view Rehearsing(season: Season) {
       </div>
       <div class="preview" role="status">
         if @picked is some((picked_act, choice)) and picked_act == act {
-          after = after_promises(season.troupe, season.promisers(act, choice))
-          <Changes before={season.troupe} after={after}/>
           <Foresight season={season} move={:spend(:rehearsal(act, choice))}/>
         }
       </div>
@@ -58,15 +54,15 @@ pub view Rehearsing(season: Season) {
 
 // Who would promise this plan, or why nobody would.
 fn prospect(season: Season, act: Act, choice: Choice) -> Text {
-  if season.rehearsal(act) is some(rehearsal) and rehearsal.choice != choice {
-    return "Act {act.name} already has its plan."
+  match season.obstacle_to_rehearsal(act, choice) {
+    none => "{names_of(season.promisers(act, choice))} would promise."
+    some(:another_plan) => "Act {act.name} already has its plan."
+    some(:no_holders) => "No performer has a say in it yet."
+    some(:no_promisers) => {
+      holders = holders_of(season.act(act).plan(choice), season.powers)
+      holders.map(who => excuse(who, season.has_promised(who, act, choice))).join(" ")
+    }
   }
-
-  makers = season.promisers(act, choice)
-  if not makers.is_empty() { return "{names_of(makers)} would promise." }
-  holders = holders_of(season.act(act).plan(choice), season.powers)
-  if holders.is_empty() { return "No performer has a say in it yet." }
-  holders.map(who => excuse(who, season.has_promised(who, act, choice))).join(" ")
 }
 
 fn excuse(who: Performer, has_promised: Bool) -> Text {

@@ -4,7 +4,7 @@ import ../driving {
 }
 import ../rules/cast { Performer, Power }
 import ../rules/edition { Edition }
-import ../rules/feelings { Evening }
+import ../rules/season { Evening }
 import ../story/journal { Journal }
 import ../story/saves { at_latest_evening }
 

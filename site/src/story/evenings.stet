@@ -1,7 +1,7 @@
 // What happens by the fire, after the show.
 import ../rules/cast { Performer }
 import ../rules/dilemma { Act }
-import ../rules/feelings { Evening }
+import ../rules/season { Evening }
 
 pub fn title_of(evening: Evening) -> Text {
   match evening {

@@ -46,27 +46,17 @@ pub fn Season.promisers(self, act: Act, choice: Choice) -> List<Performer> {
   holders.filter(who => @troupe.hearts(who) > 0 and not @has_promised(who, act, choice))
 }
 
-// How you may spend an evening.
-spec fn is_open_tonight(season: Season, evening: Evening) -> Bool {
-  match evening {
-    :visit(_) => true
-    :supper(one, other) => one != other
-    :rehearsal(act, choice) => season.edition != :first
-      and season.edition != :second
-      and (season.rehearsal(act) is none or season.rehearsal(act)?.choice == choice)
-      and any who: Performer { would_promise(season, who, act, choice) }
-  }
-}
+// Why a plan can't be rehearsed, in an edition that has rehearsals.
+pub type RehearsalObstacle = another_plan | no_holders | no_promisers
 
-fn Season.can_rehearse(self, act: Act, choice: Choice) -> Bool {
-  claim result == is_open_tonight(self, :rehearsal(act, choice))
-
-  if @rehearsal(act) is some(rehearsal) and rehearsal.choice != choice { return false }
-  @edition.has_rehearsals() and not @promisers(act, choice).is_empty()
+pub fn Season.obstacle_to_rehearsal(self, act: Act, choice: Choice) -> RehearsalObstacle? {
+  if @rehearsal(act) is some(rehearsal) and rehearsal.choice != choice { return :another_plan }
+  if not @promisers(act, choice).is_empty() { return none }
+  if holders_of(@act(act).plan(choice), @powers).is_empty() { :no_holders } else { :no_promisers }
 }
 
 fn Season.rehearse(edit self, act: Act, choice: Choice) {
-  proved require @phase is :evening and @can_rehearse(act, choice)
+  proved require @phase is :evening and @can_spend(:rehearsal(act, choice))
 
   makers = @promisers(act, choice)
   var rehearsal = @rehearsal(act) else Rehearsal { choice }
