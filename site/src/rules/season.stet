@@ -16,7 +16,7 @@ import ./schedule {
 }
 import ./troupe { Troupe }
 
-part season/final_show
+part season/allowed, season/play, season/final_show
 
 pub type Phase =
   | deciding
@@ -138,6 +138,10 @@ pub fn Season.meeting(self, stance: Stance) -> Meeting {
   @meeting_at(@meetings.size, stance)
 }
 
+spec fn opens_with(meeting: Meeting, stance: Stance) -> Bool {
+  meeting.stance == stance and meeting.granted is none and meeting.refused.is_empty()
+}
+
 // The meeting that this town's crisis would have, if it came now and you said nothing.
 pub fn Season.crisis_meeting(self) -> Meeting? {
   claim (result is none) == (@town() == town_count)
@@ -163,338 +167,6 @@ pub fn Season.menu(self) -> List<Choice> {
   }
 
   Choice.all.filter(choice => @powers.is_yours(@script[@meetings.size].plan(choice).lead))
-}
-
-fn Season.can_back(self, choice: Choice) -> Bool {
-  @phase == :deciding and @meeting(:quiet).is_affordable(choice)
-}
-
-// Those who would hear a plea for this plan, which takes a heart for you.
-pub fn Season.fond_holders(self, choice: Choice) -> List<Performer> {
-  @meeting(:quiet).holders(choice).filter(who => @troupe.hearts(who) > 0)
-}
-
-// What you may do about the dilemma at hand.
-spec fn is_open_to_you(season: Season, move: Move) -> Bool {
-  (:order(choice) | :advise(choice) | :plead(choice)) = move else return move == :keep_quiet
-  spec plan = season.script[season.meetings.size].plan(choice)
-  season.fortunes.cash + plan.outcome.effect.cash >= 0 and match move {
-    :order(_) => season.powers.holder(plan.lead) == :ringmaster
-    :advise(_) => season.powers.holder(plan.lead) is :performer(_)
-    else => any who: Performer {
-      has_a_say(who, plan, season.powers) and season.troupe.hearts(who) > 0
-    }
-  }
-}
-
-// How you may spend an evening.
-spec fn is_open_tonight(season: Season, evening: Evening) -> Bool {
-  match evening {
-    :visit(_) => true
-    :supper(one, other) => one != other
-    :rehearsal(act, choice) => season.edition != :first
-      and season.edition != :second
-      and (season.rehearsal(act) is none or season.rehearsal(act)?.choice == choice)
-      and any who: Performer { would_promise(season, who, act, choice) }
-  }
-}
-
-fn Season.can_spend(self, evening: Evening) -> Bool {
-  claim result == is_open_tonight(self, evening)
-
-  match evening {
-    :visit(_) => true
-    :supper(one, other) => one != other
-    :rehearsal(act, choice) =>
-      @edition.has_rehearsals() and @obstacle_to_rehearsal(act, choice) is none
-  }
-}
-
-pub fn Season.allows(self, move: Move) -> Bool {
-  claim if result and move is :order(choice) {
-    @powers.is_yours(@script[@meetings.size].plan(choice).lead)
-  }
-
-  claim if @phase is :handover {
-    result == (move is :give(power, _) and @powers.is_yours(power))
-  }
-
-  claim if @phase is :finale(_) { result == (move == :carry_on) }
-  claim if @phase is :deciding { result == is_open_to_you(self, move) }
-  claim if @phase is :asked(_) { result == (move is :consent | :refuse) }
-  claim if @phase is :settled { result == (move == :carry_on) }
-  claim if @phase is :evening {
-    result == (move is :spend(evening) and is_open_tonight(self, evening))
-  }
-
-  claim if @phase is :farewell { result == (move is :part_with(_)) }
-  claim if @phase is :over { not result }
-
-  match move {
-    :order(choice) => @can_back(choice) and @menu().has(choice)
-    :advise(choice) => @can_back(choice) and not @menu().has(choice)
-    :plead(choice) => @can_back(choice) and not @fond_holders(choice).is_empty()
-    :keep_quiet => @phase == :deciding
-    :consent | :refuse => @phase is :asked(_)
-    :carry_on => @phase is :settled | :finale(_)
-    :spend(evening) => @phase == :evening and @can_spend(evening)
-    :give(power, _) => @phase is :handover and @powers.is_yours(power)
-    :part_with(_) => @phase == :farewell
-  }
-}
-
-pub fn Season.play(edit self, move: Move) {
-  claim never panics
-  claim terminates
-  claim succeeds == old @allows(move)
-  claim if fails { identical(self, old self) }
-  claim if succeeds and move is :give(power, heir) { @powers.holder(power) == :performer(heir) }
-  claim move is :give(_, _) or @powers == old @powers
-  claim every power: Power {
-    (move is :give(given, _) and given == power)
-      or @powers.holder(power) == (old @powers).holder(power)
-  }
-
-  // No part of a town is skipped, and no move leaves the season where it was.
-  claim if succeeds {
-    follows(old self, self) and progress(self) > progress(old self)
-  }
-
-  // The circus's fortunes change only by a meeting's outcome, or by the night's takings.
-  claim if @meetings.size == old @meetings.size {
-    if old @phase == :settled and @phase == :evening {
-      @fortunes == (old @fortunes).after(night_effect(old @fortunes.renown, @powers))
-    } else {
-      @fortunes == old @fortunes
-    }
-  } else {
-    @meetings.last() is some(meeting)
-      and @meetings == old @meetings + [meeting]
-      and is_faithful(old self, move, meeting)
-      and is_carried_out(meeting, old @fortunes, @fortunes)
-  }
-
-  claim if succeeds and @phase is :asked(meeting) { is_faithful(old self, move, meeting) }
-
-  // Feelings change only by a meeting that's over, an evening or a gift.
-  claim if succeeds {
-    @troupe == match move {
-      :spend(:visit(who)) => after_visit(old @troupe, who)
-      :spend(:supper(one, other)) => after_supper(old @troupe, one, other)
-      :spend(:rehearsal(act, choice)) =>
-        after_promises(old @troupe, (old self).promisers(act, choice))
-      :give(power, heir) => after_gift(old @troupe, power, heir)
-      else => if @meetings.size > old @meetings.size {
-        after_meeting(@meetings[@meetings.size - 1])
-      } else {
-        old @troupe
-      }
-    }
-  }
-
-  // A promise comes only from a rehearsal of that plan, and is never lost.
-  claim every act: Act {
-    every choice: Choice {
-      every who: Performer {
-        @has_promised(who, act, choice)
-          == ((old self).has_promised(who, act, choice)
-            or (succeeds
-              and move == :spend(:rehearsal(act, choice))
-              and would_promise(old self, who, act, choice)))
-      }
-    }
-  }
-
-  // An act's rehearsed plan is set by its first rehearsal, for good.
-  claim every act: Act {
-    every choice: Choice {
-      (@rehearsal(act)?.choice == choice)
-        == ((old self).rehearsal(act)?.choice == choice
-          or (succeeds and move == :spend(:rehearsal(act, choice))))
-    }
-  }
-
-  // A rehearsal takes one heart for each new promise, and nothing else from anyone.
-  claim if move is :spend(:rehearsal(act, choice)) {
-    every who: Performer {
-      spec is_new =
-        @has_promised(who, act, choice) and not (old self).has_promised(who, act, choice)
-      @troupe.hearts(who) == (old @troupe).hearts(who) - (if is_new { 1 } else { 0 })
-        and @troupe.trust(who) == (old @troupe).trust(who)
-        and every other: Performer { @troupe.bond(who, other) == (old @troupe).bond(who, other) }
-    }
-  }
-
-  // Your consent carries the plan that you were asked about.
-  claim if succeeds and move == :consent and old @phase is :asked(earlier) {
-    earlier.verdict() is :awaiting(choice)
-      and @phase == :settled
-      and @meetings.last()?.verdict() == :carried(choice)
-  }
-
-  // Once you've refused a plan, that meeting neither carries it nor asks about it again.
-  claim if succeeds and old @phase is :asked(earlier) {
-    every choice: Choice {
-      if earlier.refused.has(choice)
-          or (move == :refuse and earlier.verdict() == :awaiting(choice)) {
-        latest_meeting(self) is some(meeting)
-          and meeting.refused.has(choice)
-          and meeting.verdict() != :carried(choice)
-          and meeting.verdict() != :awaiting(choice)
-      }
-    }
-  }
-
-  // A plan that's carried is paid for in full, from cash that the circus had.
-  claim if @meetings.size > old @meetings.size
-      and @meetings.last() is some(meeting)
-      and meeting.verdict() is :carried(choice) {
-    spec left = old @fortunes.cash + meeting.plan(choice).outcome.effect.cash
-    left >= 0 and @fortunes.cash == min(left, 20)
-  }
-
-  // After the first edition, no plan takes cash from the box unless the purse's holder agrees.
-  claim if @edition != :first
-      and @meetings.size > old @meetings.size
-      and @fortunes.cash < old @fortunes.cash {
-    @meetings.last() is some(meeting)
-      and (meeting.verdict() == :deadlock
-        or (meeting.verdict() is :carried(choice) and consents(meeting, :purse, choice)))
-  }
-
-  // Your parting words are the same in every act.
-  claim if succeeds and @phase is :finale(aim) {
-    (move == :part_with(aim) or old @phase == :finale(aim))
-      and @meetings.last()?.stance == :remembered(aim)
-  }
-
-  if not @allows(move) { fail NotAllowed {} }
-  match move {
-    :order(choice) | :advise(choice) => @hold(@meeting(:backing(choice)))
-    :plead(choice) => @hold(@meeting(:pleading(choice)))
-    :keep_quiet => @hold(@meeting(:quiet))
-    :consent | :refuse => @hold(@answered(move == :consent))
-    :carry_on => @carry_on()
-    :spend(evening) => @spend(evening)
-    :give(power, heir) => @give(power, heir)
-    :part_with(aim) => @hold(@meeting(:remembered(aim)))
-  }
-}
-
-// The parts of a season, in their order.
-spec fn follows(before: Season, after: Season) -> Bool {
-  spec held = after.meetings.size - before.meetings.size
-  match before.phase {
-    :deciding | :asked(_) =>
-      (after.phase is :asked(_) and held == 0) or (after.phase is :settled and held == 1)
-    :settled => held == 0
-      and if before.meetings.size % 2 == 0 {
-        after.phase is :evening
-      } else {
-        after.phase is :deciding
-      }
-    :evening => held == 0 and after.phase is :handover
-    :handover => held == 0 and after.phase is :deciding | :farewell
-    :farewell => held == 1 and after.phase is :finale(_)
-    :finale(_) => (after.phase is :finale(_) and held == 1) or (after.phase is :over and held == 0)
-    :over => false
-  }
-}
-
-// How far a season has got. Every move raises this, and it has a limit, so a season can't go on for
-// ever.
-spec fn progress(season: Season) -> Int {
-  8 * season.meetings.size + match season.phase {
-    :settled | :finale(_) => 0
-    :evening | :over => 1
-    :handover => 2
-    :deciding | :farewell => 3
-    :asked(meeting) => 4 + Choice.all.count(choice => meeting.refused.has(choice))
-  }
-}
-
-pub proof fn can_be_played_to_its_end(season: Season) {
-  claim 0 <= progress(season) <= 161
-  claim season.phase is :over or any move: Move { season.allows(move) }
-
-  spec power = season.powers.held_by(:ringmaster).first() else Power.hiring
-  spec move: Move = match season.phase {
-    :deciding => :keep_quiet
-    :asked(_) => :consent
-    :evening => :spend(:visit(:pim))
-    :handover => :give(power, :pim)
-    :farewell => :part_with(:daring)
-    else => :carry_on
-  }
-
-  prove season.phase is :over or season.allows(move)
-}
-
-// You say yes to a plan by backing it when its meeting begins, or by consenting when you're asked.
-spec fn says_yes(phase: Phase, move: Move, choice: Choice) -> Bool {
-  match phase {
-    :asked(earlier) =>
-      earlier.is_backed(choice) or (move == :consent and earlier.verdict() == :awaiting(choice))
-    else => move == :order(choice) or move == :advise(choice) or move == :plead(choice)
-  }
-}
-
-// The meeting that's waiting for you, or else the last one that was settled.
-spec fn latest_meeting(season: Season) -> Meeting? {
-  if season.phase is :asked(meeting) { some(meeting) } else { season.meetings.last() }
-}
-
-spec fn opens_with(meeting: Meeting, stance: Stance) -> Bool {
-  meeting.stance == stance and meeting.granted is none and meeting.refused.is_empty()
-}
-
-// The meeting has just what you said, with your earlier answers if you've been asked.
-spec fn hears(phase: Phase, move: Move, meeting: Meeting) -> Bool {
-  match move {
-    :order(choice) | :advise(choice) => opens_with(meeting, :backing(choice))
-    :plead(choice) => opens_with(meeting, :pleading(choice))
-    :keep_quiet => opens_with(meeting, :quiet)
-    :part_with(aim) => opens_with(meeting, :remembered(aim))
-    :carry_on => phase is :finale(aim) and opens_with(meeting, :remembered(aim))
-    :consent | :refuse => phase is :asked(earlier)
-      and earlier.verdict() is :awaiting(choice)
-      and meeting.stance == earlier.stance
-      and if move == :consent {
-        meeting.granted == choice and meeting.refused == earlier.refused
-      } else {
-        meeting.granted is none and meeting.refused == earlier.refused + [choice]
-      }
-    :spend(_) | :give(_, _) => false
-  }
-}
-
-// The meeting is about the dilemma at hand, is among the real holders, sees the real gauges, has
-// the promises of its own act alone, and puts no words in your mouth.
-spec fn is_faithful(season: Season, move: Move, meeting: Meeting) -> Bool {
-  meeting.dilemma == season.script[season.meetings.size]
-    and meeting.powers == season.powers
-    and meeting.troupe == season.troupe
-    and meeting.fortunes == season.fortunes
-    and (season.meetings.size >= tour_length or meeting.rehearsal is none)
-    and (every act: Act {
-      season.meetings.size != act_position(act) or meeting.rehearsal == season.rehearsal(act)
-    })
-    and hears(season.phase, move, meeting)
-    and every choice: Choice {
-      if meeting.is_backed(choice) or meeting.granted == choice {
-        says_yes(season.phase, move, choice)
-      }
-    }
-}
-
-// The outcome had the consent that it needed, and the fortunes moved by just its effect.
-spec fn is_carried_out(meeting: Meeting, before: Fortunes, after: Fortunes) -> Bool {
-  match meeting.verdict() {
-    :carried(choice) =>
-      has_consent(meeting, choice) and after == before.after(meeting.plan(choice).outcome.effect)
-    :deadlock => after == before.after(meeting.dilemma.deadlock.effect)
-    :awaiting(_) => false
-  }
 }
 
 // The meeting that's waiting for you, with your answer in it.
