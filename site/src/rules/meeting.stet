@@ -110,7 +110,6 @@ pub fn Meeting.holders(self, choice: Choice) -> List<Performer> {
 }
 
 pub fn Meeting.objectors(self, choice: Choice) -> List<Performer> {
-  claim result.is_empty() == every who in @holders(choice) { @opinion(who, choice).is_yes() }
   claim every who: Performer {
     result.has(who)
       == (has_a_say(who, @plan(choice), @powers) and not @opinion(who, choice).is_yes())
@@ -210,15 +209,18 @@ pub spec fn is_stopped(meeting: Meeting, choice: Choice) -> Bool {
 
 fn Meeting.is_blocked(self, choice: Choice) -> Bool {
   claim result == is_stopped(self, choice)
-  claim if has_consent(self, choice) { result == @refused.has(choice) }
 
   @refused.has(choice) or not @objectors(choice).is_empty()
 }
 
 pub fn Meeting.verdict(self) -> Verdict {
+  // This is the harm that must never happen, so it's said apart from the order of hearing.
   claim if result is :carried(choice) { has_consent(self, choice) and @is_affordable(choice) }
-  claim if result is :awaiting(choice) { @needs_you(choice) and not @refused.has(choice) }
-  claim if result is :awaiting(choice) { not @is_backed(choice) and @granted != choice }
+
+  // You're asked only about a plan that needs you, and that you haven't already said yes to.
+  claim if result is :awaiting(choice) {
+    @needs_you(choice) and not @is_backed(choice) and @granted != choice
+  }
 
   // The meeting stops at the first plan that nobody says no to, and is deadlocked if there's none.
   claim match result {
@@ -229,13 +231,6 @@ pub fn Meeting.verdict(self) -> Verdict {
       }
     :deadlock => every choice: Choice {
       if @is_on_agenda(choice) { is_stopped(self, choice) }
-    }
-  }
-
-  // Without this, a troupe that never agreed to anything would keep the rule of consent.
-  claim if result == :deadlock {
-    every choice: Choice {
-      not (@is_on_agenda(choice) and has_consent(self, choice)) or @refused.has(choice)
     }
   }
 

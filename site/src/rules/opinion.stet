@@ -66,9 +66,11 @@ pub spec fn has_a_say(who: Performer, plan: Plan, powers: Powers) -> Bool {
 
 // The performers who hold a power that the plan needs, each named once.
 pub fn holders_of(plan: Plan, powers: Powers) -> List<Performer> {
-  claim every who: Performer { result.has(who) == has_a_say(who, plan, powers) }
   claim result == Performer.all.filter(who => has_a_say(who, plan, powers))
   claim every at, who in result { not result[..at].has(who) }
+
+  // The first claim covers this, but `Meeting.objectors` takes a minute to prove without it.
+  claim every who: Performer { result.has(who) == has_a_say(who, plan, powers) }
 
   Performer.all.filter(who => powers.holds_any(:performer(who), plan.needs()))
 }

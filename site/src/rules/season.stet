@@ -1,5 +1,5 @@
 // A whole game: eight towns, each with two dilemmas, an evening and a gift, and then the final
-// show.
+// show. This file has the season and its tour. To follow a move, start at season/play.stet.
 import ./cast { Aim, Performer, Power }
 import ./dilemma { Act, Choice, Dilemma }
 import ./edition { Edition }

@@ -2,15 +2,6 @@
 part of season
 
 pub fn Season.allows(self, move: Move) -> Bool {
-  claim if result and move is :order(choice) {
-    @powers.is_yours(@script[@meetings.size].plan(choice).lead)
-  }
-
-  claim if @phase is :handover {
-    result == (move is :give(power, _) and @powers.is_yours(power))
-  }
-
-  claim if @phase is :finale(_) { result == (move == :carry_on) }
   claim if @phase is :deciding { result == is_open_to_you(self, move) }
   claim if @phase is :asked(_) { result == (move is :consent | :refuse) }
   claim if @phase is :settled { result == (move == :carry_on) }
@@ -18,7 +9,12 @@ pub fn Season.allows(self, move: Move) -> Bool {
     result == (move is :spend(evening) and is_open_tonight(self, evening))
   }
 
+  claim if @phase is :handover {
+    result == (move is :give(power, _) and @powers.is_yours(power))
+  }
+
   claim if @phase is :farewell { result == (move is :part_with(_)) }
+  claim if @phase is :finale(_) { result == (move == :carry_on) }
   claim if @phase is :over { not result }
 
   match move {

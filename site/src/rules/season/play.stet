@@ -1,5 +1,4 @@
-// Making a move, and all that's proved of one. The spec functions follow in the order of the
-// claims.
+// Making a move, and all that's proved of one. The spec functions come in their claims' order.
 part of season
 
 pub fn Season.play(edit self, move: Move) {
