@@ -3,16 +3,11 @@
 import json
 import storage
 import widgets/dialog
-import ./rules/cast { Aim, Power }
-import ./rules/dilemma { Plan }
+import ./rules/cast { Aim }
 import ./rules/programme { programme_of }
 import ./rules/season { Move }
+import ./spotlight
 import ./story/journal { Journal, Outdated, read_journal }
-
-// What the player is looking at. Its balloons glow, and faces show what they think of a plan.
-pub type Spotlight = off | on_plan(Plan) | on_power(Power) | on_last_word(Aim)
-
-pub var spotlight = Spotlight.off
 
 const save_key = "season"
 
@@ -25,14 +20,14 @@ live saved = storage.slot(
   no_save,
   from_text: read_journal,
   area: :unsent,
-  on.outside_change: @spotlight = :off,
+  on.outside_change: clear_picks(),
 )
 
 // Where the page used to save. What's there counts only while the new place is empty, and it's
 // moved by the player's next move. It mustn't be moved as the page opens: after a crash the new
 // place looks empty for a moment, and the old copy would be saved over what's about to come back.
 live old_save =
-  storage.slot(save_key, no_save, from_text: read_journal, on.outside_change: @spotlight = :off)
+  storage.slot(save_key, no_save, from_text: read_journal, on.outside_change: clear_picks())
 
 live has_moved = @saved.found is not none or @saved.is_unreadable
 live found = if @has_moved { @saved.found } else { @old_save.found }
@@ -44,9 +39,10 @@ pub live seed = @journal.seed
 pub live season = @journal.replay() else panic("only allowed moves are recorded")
 pub live obstacle_to_undo = @journal.obstacle_to_undo()
 
-// A last word counts in the programme as soon as it's picked.
-pub live programme =
-  programme_of(@season, if @spotlight is :on_last_word(aim) { some(aim) } else { none })
+// A last word counts in the programme as soon as it's picked, and before it's said.
+var picked_last_word: Aim? = none
+
+pub live programme = programme_of(@season, @picked_last_word)
 
 // This is different after every change, so that a screen can start afresh. A count of the moves
 // wouldn't do, since another tab may undo a choice and make a different one.
@@ -120,8 +116,13 @@ fn free_unread_key() -> Text {
 }
 
 fn turn_page() {
-  @spotlight = :off
+  clear_picks()
   Window.scroll("html", 0, 0)
 }
 
-pub fn shine(target: Spotlight) { @spotlight = target }
+pub fn pick_last_word(aim: Aim) { @picked_last_word = aim }
+
+fn clear_picks() {
+  @picked_last_word = none
+  spotlight.shine(:off)
+}

@@ -1,9 +1,9 @@
 // A dilemma, with the plans that you can order and those that you can only advise.
 import icons { Icon }
-import ../game
 import ../rules/dilemma { Choice }
 import ../rules/leaning { leaning }
 import ../rules/season { Season }
+import ../spotlight
 import ./parts { Heading, MoveButton, names_of }
 import ./gauges { Effects }
 import ./needs { Needs, leaning_words }
@@ -54,10 +54,10 @@ view PlanCard(season: Season, choice: Choice, is_yours: Bool) {
 
   <article
     class="plan"
-    on.pointerenter={game.shine(:on_plan(@plan))}
-    on.pointerleave={game.shine(:off)}
-    on.focusin={game.shine(:on_plan(@plan))}
-    on.focusout={game.shine(:off)}
+    on.pointerenter={spotlight.shine(:on_plan(@plan))}
+    on.pointerleave={spotlight.shine(:off)}
+    on.focusin={spotlight.shine(:on_plan(@plan))}
+    on.focusout={spotlight.shine(:off)}
   >
     <h4>{@plan.label}</h4>
     <Terms plan={@plan}/>

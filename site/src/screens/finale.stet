@@ -33,7 +33,7 @@ pub view Farewell(programme: Programme, place: Str) {
       <button
         aria-label="{aim.label}: {parting_words(aim)}"
         aria-pressed={programme.last_word == aim}
-        on.click={game.shine(:on_last_word(aim))}
+        on.click={game.pick_last_word(aim)}
       >
         <q>{parting_words(aim)}</q>
         <small>{aim.label}</small>

@@ -1,11 +1,12 @@
 import test_tabs { BrowserTab, css, wait }
 import ../driving {
-  click_through, idle_through, open_saved, reach_farewell, saved_journal, take_seat,
+  click_through, idle_through, open_saved, pick_last_word, reach_farewell, saved_journal, take_seat,
+  text_of,
 }
 import ../rules/cast { Aim, Performer, Power }
 import ../story/endings { parting_words }
 import ../story/players { play_through }
-import ../story/saves { in_act, steps_of }
+import ../story/saves { golden, in_act, steps_of }
 
 with test_tabs
 
@@ -26,6 +27,15 @@ test "the final show offers no choices, and plays to the end by itself" {
   }
 
   expect tab.is_visible("Play another season")
+}
+
+test "a last word that was only picked is forgotten when another tab changes the save" {
+  tab = open_saved(golden(:souring))
+  pick_last_word(tab, :daring)
+  expect tab.is_visible("Say it, and take your seat")
+  tab.store(:unsent, "season", text_of(golden(:penniless)))
+  wait(1s)
+  expect tab.is_disabled("Choose your words")
 }
 
 test "the show waits while it's paused, or while you're in another tab" {

@@ -1,11 +1,11 @@
 // Giving a power away, which is the only way out of town.
 import ../art/balloons { Token }
 import ../art/faces { Portrait }
-import ../game
 import ../rules/cast { Performer, Power }
 import ../rules/night { fair_load }
 import ../rules/schedule { town_count }
 import ../rules/season { Gift, Season }
+import ../spotlight
 import ../story/evenings { tell_latest, title_of }
 import ../story/towns { Town }
 import ../story/voices { thanks }
@@ -30,7 +30,7 @@ pub view Handover(season: Season, place: Str) {
         aria-pressed={@power == yours}
         on.click={
           @power = yours
-          game.shine(:on_power(yours))
+          spotlight.shine(:on_power(yours))
         }
       >
         <Token power={yours}/>

@@ -3,18 +3,18 @@ import ../art/big_top { Ring, Sight }
 import ../art/company { Company, Ringmaster, describe }
 import ../art/faces { Mood }
 import ../art/landscape { Landscape }
-import ../game { Spotlight }
 import ../rules/cast { Performer, Power }
 import ../rules/dilemma { Act, Choice, Plan }
 import ../rules/ending { ending_of }
 import ../rules/opinion { appeal }
 import ../rules/schedule { town_count }
 import ../rules/season { Season }
+import ../spotlight { Spotlight }
 import ../story/towns { Town }
 import ./gauges { Gauges }
 
 pub view Stage(season: Season) {
-  live moods = Performer.all.map(who => mood(season, game.spotlight, who))
+  live moods = Performer.all.map(who => mood(season, spotlight.current, who))
   live sight = final_sight(season)
   live description = "{describe(season.powers)} {@sight?.description else ""}"
 
@@ -27,7 +27,7 @@ pub view Stage(season: Season) {
         is_night={season.phase is :evening | :handover | :farewell}
       />
       <Ringmaster/>
-      <Company powers={season.powers} moods={@moods} lit={lit_powers(game.spotlight)}/>
+      <Company powers={season.powers} moods={@moods} lit={lit_powers(spotlight.current)}/>
     }
   </svg>
   <Gauges fortunes={season.fortunes}/>
@@ -61,9 +61,9 @@ table sight_of(act: Act, choice: Choice) -> Sight {
   _      | _                 => :bows
 }
 
-fn lit_powers(spotlight: Spotlight) -> List<Power> {
-  match spotlight {
-    :off | :on_last_word(_) => []
+fn lit_powers(light: Spotlight) -> List<Power> {
+  match light {
+    :off => []
     :on_plan(plan) => plan.needs()
     :on_power(power) => [power]
   }
@@ -75,8 +75,8 @@ fn reaction(who: Performer, plan: Plan) -> Mood {
 }
 
 // Faces show what people make of a plan, if there's one to look at, or else their trust in you.
-fn mood(season: Season, spotlight: Spotlight, who: Performer) -> Mood {
-  if spotlight is :on_plan(plan) { return reaction(who, plan) }
+fn mood(season: Season, light: Spotlight, who: Performer) -> Mood {
+  if light is :on_plan(plan) { return reaction(who, plan) }
   if season.phase is :settled | :finale(_) and season.meetings.last() is some(meeting) {
     :carried(choice) = meeting.verdict() else return :cross
     return reaction(who, meeting.plan(choice))
