@@ -3,6 +3,7 @@ import icons { Icon }
 import widgets/dialog
 import widgets/tooltips
 import ./game
+import ./saving { no_save }
 import ./screens/help { Help }
 import ./screens/notes { Notes }
 import ./screens/route { Route }
@@ -15,7 +16,7 @@ import ./story/journal { Obstacle }
 claim never uses Storage.set except [game.play, game.undo, game.replace]
 
 // A new season never replaces another, even a finished one, until the player has said yes.
-claim before game.replace(seen) { seen == game.no_save or dialog.confirm returned true }
+claim before game.replace(seen) { seen == no_save or dialog.confirm returned true }
 
 view Page() {
   <div class="page light">
@@ -63,7 +64,8 @@ view Tour() {
   <main class="spread" class.watching={game.season.phase is :finale(_)}>
     <section class="stage sheet" aria-label="The circus"><Stage season={game.season}/></section>
     <section class="story sheet" aria-label="The story">
-      <Story key={game.turn} season={game.season}/>
+      // A screen starts afresh whenever the save changes, even if it has as many moves as before.
+      <Story key={game.journal} season={game.season}/>
     </section>
     <section class="notes sheet" aria-label="Notes"><Notes season={game.season}/></section>
   </main>

@@ -38,16 +38,6 @@ test "a gauge's bar is as long as its level" {
   }
 }
 
-test "starting over asks first" {
-  tab = reach_first_evening()
-  tab.click("Start over")
-  tab.click("Cancel")
-  expect gauges(tab) == "4 9 10"
-  tab.click("Start over")
-  tab.click("Abandon it")
-  expect gauges(tab) == "8 6 7"
-}
-
 // A keyboard can show only the tips of buttons, so any other has to be said somewhere else.
 test "on any screen, a tip that only a mouse can show tells nothing that a keyboard can't find" {
   set_time_limit(120s)

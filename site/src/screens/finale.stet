@@ -18,7 +18,7 @@ var is_paused = false
 
 // Undo goes back to the last word, and the show that follows is a new one.
 task end_the_pause_with_its_show {
-  restart on game.seed, game.season.phase == :farewell
+  restart on game.journal.seed, game.season.phase == :farewell
 
   @is_paused = false
 }
