@@ -1,12 +1,14 @@
-import test_tabs { css, open_tab }
+import test_tabs { css, open_tab, role }
 import ./driving {
   click_through, every_kind_of_screen, gauges, open_saved, open_start_of, reach_first_evening,
   reach_first_town, saved_journal,
 }
 import ./rules/cast { Performer, Power }
 import ./rules/samples { levels }
+import ./story/matters
 import ./story/players { Player, play_through }
-import ./story/saves { steps_of }
+import ./story/saves { journal_of, steps_of }
+import ./story/script { script_for }
 import ./story/towns { Town }
 
 with test_tabs
@@ -71,6 +73,33 @@ test "the first screen starts a season, and hands the focus to its first dilemma
   expect tab.is_focused(css("h2"))
   tab.click("Do nothing")
   expect tab.is_focused(css("h2"))
+}
+
+test "the README's walk to the first gift works, whichever dilemma is drawn first" {
+  set_time_limit(120s)
+  for matter in matters.all {
+    seed = List.filled_by(200, seed => seed).first_where(seed => script_for(seed)[0] == matter)
+      else panic("no seed draws it first")
+    tab = open_saved(journal_of(seed, []))
+    expect gauges(tab) == "8 6 7" and tab.texts(css("h2")) == [matter.title]
+    for target in ["Do nothing", "Carry on"] { tab.click(target) }
+    expect tab.texts(css("h2")) == ["They want to see it again"]
+    for target in [
+      "Order: Fly a dummy in your coat, with fireworks",
+      "Carry on",
+      "Bruno",
+      "Spend the evening with Bruno",
+      role(:button, "Purse"),
+      "Odile",
+      "Give the purse to Odile",
+    ] {
+      tab.click(target)
+    }
+
+    expect tab.texts(css("[aria-current]")) == ["Ferrymead"]
+    expect tab.texts(css(".thanks b")) == ["Odile has the purse now."]
+    tab.close()
+  }
 }
 
 test "whole seasons can be played by clicking, and a gift never returns to the menu" {
