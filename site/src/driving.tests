@@ -1,4 +1,4 @@
-// Ways to get the page to a part of the season, for the page's tests.
+// Ways to get the page to a part of the season, and to read it there, for the page's tests.
 import json
 import test_tabs { BrowserTab, css, open_tab, role }
 import ./rules/cast { Aim, Performer, Power }

@@ -22,7 +22,7 @@ pub fn act_position(act: Act) -> Int {
 pub fn act_at(position: Int) -> Act? {
   claim every act: Act { (result == act) == (position == act_position(act)) }
 
-  Act.all.first_where(act => act_position(act) == position)
+  Act.all.get(position - tour_length)
 }
 
 expect crisis_position(0) == 1 and crisis_position(7) == 15
